@@ -1,0 +1,15 @@
+// These tests break each rule in `State.rules` on purpose. The routes never do, so nothing else
+// would notice if a rule were weakened or removed.
+
+fn is_allowed(make_edit: fn(edit State)) -> Bool {
+  var after = State {}, tx = saved_state.fake_tx("nell", Moment.epoch())
+  make_edit(edit after)
+  saved_state.run_rules(State {}, after, edit tx)
+  tx.broken_rule is none
+}
+
+test "a season's rows belong to it" {
+  spring = Season { title: "Spring" }
+  expect is_allowed(state => state.seasons.put("spring", Private("spring", spring)))
+  expect not is_allowed(state => state.seasons.put("spring", Private("autumn", spring)))
+}
