@@ -1,0 +1,96 @@
+// What each guest thinks of everyone else, and how that shifts overnight. People go by their names.
+
+pub const coldest = -100
+pub const warmest = 100
+pub const friendship = 30
+pub const enmity = -30
+
+pub type Opinion = Int where coldest <= it <= warmest
+
+// For each guest, their opinion of other guests and of hosts. It needn't be returned.
+pub data Opinions { held_by: Map<Text, Map<Text, Opinion>> = Map() }
+
+// A guest is indifferent to someone until they have a reason not to be.
+pub fn Opinions.of(self, holder: Str, subject: Str) -> Opinion {
+  held = @held_by.get(holder) else return 0
+  held.get(subject) else 0
+}
+
+pub fn Opinions.likes(self, holder: Str, subject: Str) -> Bool {
+  @of(holder, subject) >= friendship
+}
+
+pub fn Opinions.detests(self, holder: Str, subject: Str) -> Bool { @of(holder, subject) <= enmity }
+
+pub fn Opinions.shift(edit self, holder: Str, subject: Str, points: Int) {
+  claim @of(holder, subject) == ((old self).of(holder, subject) + points).clamp(coldest, warmest)
+  claim every a: Text, b: Text {
+    (a == holder and b == subject) or @of(a, b) == (old self).of(a, b)
+  }
+
+  opinion = (@of(holder, subject) + points).clamp(coldest, warmest)
+  @held_by.get_or_insert(holder, Map())[subject] = opinion
+}
+
+pub spec fn Opinions.is_enemys_friend(self, guests: [Text], holder: Str, subject: Str) -> Bool {
+  holder != subject
+    and any third in guests { @of(holder, third) <= -30 and @of(subject, third) >= 30 }
+}
+
+const chill_per_enemy = 2
+const worst_chill = 6
+
+// How far one guest's opinion of another moves in a night, for the friends that the other keeps.
+// No number of friends in common makes up for one enemy.
+fn Opinions.drift(self, guests: [Text], holder: Str, subject: Str) -> Int {
+  claim (result < 0) == @is_enemys_friend(guests, holder, subject)
+
+  if holder == subject { return 0 }
+
+  enemies = guests.count(third => @detests(holder, third) and @likes(subject, third))
+  if enemies > 0 { return -min(enemies * chill_per_enemy, worst_chill) }
+  if guests.any(third => @likes(holder, third) and @likes(subject, third)) { 1 } else { 0 }
+}
+
+pub spec fn has_cooled(before: Int, after: Int) -> Bool { after < before or after == coldest }
+
+// The town's opinions after a night's sleep. Everyone goes by the evening's friendships, so the
+// order of the guests doesn't matter.
+pub fn Opinions.slept_on(self, guests: [Text]) -> Opinions {
+  // Friends of enemies grow cooler, and nobody else does.
+  claim every a in guests, b in guests {
+    if @is_enemys_friend(guests, a, b) { has_cooled(@of(a, b), result.of(a, b)) }
+  }
+
+  claim every a: Text, b: Text {
+    @is_enemys_friend(guests, a, b) or result.of(a, b) >= @of(a, b)
+  }
+
+  var morning = copy self
+  for row, holder in guests {
+    invariant every a: Text, b: Text {
+      if @is_enemys_friend(guests, a, b) { morning.of(a, b) <= @of(a, b) }
+    }
+
+    invariant every a in guests[..row], b in guests {
+      if @is_enemys_friend(guests, a, b) { has_cooled(@of(a, b), morning.of(a, b)) }
+    }
+
+    for column, subject in guests {
+      invariant every a: Text, b: Text {
+        if @is_enemys_friend(guests, a, b) { morning.of(a, b) <= @of(a, b) }
+      }
+
+      invariant every b in guests[..column] {
+        if @is_enemys_friend(guests, holder, b) {
+          has_cooled(@of(holder, b), morning.of(holder, b))
+        }
+      }
+
+      points = @drift(guests, holder, subject)
+      if points != 0 { morning.shift(holder, subject, points) }
+    }
+  }
+
+  morning
+}
