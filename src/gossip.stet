@@ -1,0 +1,48 @@
+// A story, and the trail by which it has spread. Only this module can add to a trail.
+
+// What a story does to a listener's opinion of its subject. A scandal's sway is below 0.
+pub type Sway = Int where -40 <= it <= 40
+
+pub data Tale { about: Text, text: Text, sway: Sway }
+pub data Telling { teller: Text, listener: Text }
+
+pub type Story {
+  pub readonly tale: Tale,
+  pub readonly witness: Text,  // The one person who knows it without being told.
+  pub readonly tellings: List<Telling>,
+}
+  // Everyone who told it was its witness, or had been told it earlier.
+  claim every at, telling in @tellings {
+    telling.teller == @witness
+      or any earlier in @tellings[..at] { earlier.listener == telling.teller }
+  }
+
+pub fn Story.new(take tale: Tale, witness: Str) -> Story {
+  claim every person: Text { result.is_known_to(person) == (person == witness) }
+
+  Story { tale, witness, tellings: [] }
+}
+
+pub fn Story.is_known_to(self, person: Str) -> Bool {
+  person == @witness or @tellings.any(telling => telling.listener == person)
+}
+
+// Returns none for the witness, and for someone who hasn't heard it.
+pub fn Story.source_for(self, person: Str) -> Text? {
+  @tellings.first_where(telling => telling.listener == person)?.teller
+}
+
+// Returns whether the listener learned something.
+pub fn Story.pass(edit self, teller: Str, listener: Str) -> Bool {
+  claim result == ((old self).is_known_to(teller) and not (old self).is_known_to(listener))
+  claim every person: Text {
+    @is_known_to(person) == ((old self).is_known_to(person) or (result and person == listener))
+  }
+
+  claim result or identical(self, old self)
+  claim @tale == old @tale and @witness == old @witness
+
+  if not @is_known_to(teller) or @is_known_to(listener) { return false }
+  @tellings.push(Telling { teller, listener })
+  true
+}

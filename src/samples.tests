@@ -1,0 +1,22 @@
+// Small towns for the tests of other modules.
+import ./gossip { Sway, Tale }
+import ./town { Guest, Temperament, Town }
+
+pub const names: List<Text> = ["Ann", "Bo", "Cy", "Di", "Ed", "Flo"]
+
+// Six amiable guests, who hold just these opinions.
+pub fn town_with(held: [(Str, Str, Int)]) -> Town {
+  var town = Town()
+  for name in names { set_temperament(edit town, name, :amiable) }
+  for (holder, subject, points) in held { town.opinions.shift(holder, subject, points) }
+  town
+}
+
+pub fn set_temperament(edit town: Town, name: Str, temperament: Temperament) {
+  town.guests[name] = Guest { description: "A neighbor.", temperament }
+}
+
+pub fn add_story(edit town: Town, about: Str, sway: Sway, witness: Str) -> Size {
+  tale = Tale { about, text: "Story number {town.stories.size}.", sway }
+  town.start_story(tale, witness) else panic("the story is new")
+}

@@ -1,0 +1,93 @@
+// The guests, what they think, and what they've heard.
+import unicode
+import ./gossip { Story, Tale }
+import ./opinions { Opinions, coldest, warmest }
+
+// `chatter` is how many stories a guest tells each neighbor at dinner, and `belief` is the
+// percentage of a story's sway that they feel.
+pub table Temperament | chatter: Size | belief: u8 | repeats_scandal: Bool {
+  amiable             | 1             | 100        | true
+  talkative           | 2             | 100        | true
+  discreet            | 1             | 100        | false
+  credulous           | 1             | 150        | true
+  skeptical           | 1             | 50         | true
+}
+
+pub data Guest { description: Text, temperament: Temperament }
+
+// A story's id is its position in `stories`.
+pub type Town {
+  pub guests: Map<Text, Guest> = Map(),
+  pub opinions: Opinions = Opinions {},
+  pub readonly stories: List<Story> = [],
+}
+  // Nobody ever forgets a story, so it can't be news to them again.
+  claim every method { remembers(old @stories, @stories) }
+
+pub spec fn remembers(before: [Story], after: [Story]) -> Bool {
+  before.size <= after.size and every id, story in before {
+    after[id].tale == story.tale and every person: Text {
+      after[id].is_known_to(person) or not story.is_known_to(person)
+    }
+  }
+}
+
+pub fn Town.new() -> Town { Town {} }
+
+pub fn Town.temperament_of(self, guest: Str) -> Temperament {
+  @guests.get(guest)?.temperament else panic("only a guest has a temperament")
+}
+
+// Returns the new story's id, or none if the same words are already said of the same person. A
+// second copy would sway those who had heard the first.
+pub fn Town.start_story(edit self, take tale: Tale, witness: Str) -> Size? {
+  words = unicode.name_key(tale.text)
+  is_old = @stories.any(story => {
+    story.tale.about == tale.about and unicode.name_key(story.tale.text) == words
+  })
+
+  if is_old { return none }
+  @stories.push(Story(tale, witness))
+  @stories.size - 1
+}
+
+// The only way that a story spreads, or sways anyone. Returns whether it was news.
+pub fn Town.tell(edit self, id: Size, teller: Str, listener: Str) -> Bool {
+  require id < @stories.size
+  spec story = old @stories[id]
+  claim result == (story.is_known_to(teller) and not story.is_known_to(listener))
+  claim if result { @stories[id].is_known_to(listener) } else { identical(self, old self) }
+
+  // It changes nothing but what the listener thinks of its subject.
+  claim every a: Text, b: Text {
+    (a == listener and b == story.tale.about) or @opinions.of(a, b) == (old @opinions).of(a, b)
+  }
+
+  if not @stories[id].pass(teller, listener) { return false }
+
+  // Hosts are players, and make up their own minds.
+  if @guests.get(listener) is some(guest) {
+    tale = @stories[id].tale
+    @opinions.shift(listener, tale.about, tale.sway * guest.temperament.belief / 100)
+  }
+
+  true
+}
+
+// Once someone has heard a story, hearing it again changes nothing, whoever tells it. This is here
+// for its proof.
+pub fn hearing_twice_is_hearing_once(
+  take town: Town,
+  id: Size,
+  listener: Str,
+  first_teller: Str,
+  second_teller: Str,
+) -> ProofOnly<Bool> {
+  require id < town.stories.size and town.stories[id].is_known_to(first_teller)
+  claim result
+
+  _ = town.tell(id, first_teller, listener)
+  spec after_once = town
+  _ = town.tell(id, second_teller, listener)
+  proof_only(identical(town, after_once))
+}

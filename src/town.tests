@@ -1,0 +1,34 @@
+import ./samples { add_story, set_temperament, town_with }
+
+test "a story comes only through someone who knows it" {
+  var town = town_with([])
+  id = add_story(edit town, about: "Flo", sway: -20, witness: "Ann")
+  expect not town.tell(id, "Bo", "Cy")
+  expect not town.stories[id].is_known_to("Cy") and town.opinions.of("Cy", "Flo") == 0
+
+  expect town.tell(id, "Ann", "Bo") and town.tell(id, "Bo", "Cy")
+  expect town.stories[id].source_for("Cy") == "Bo" and town.opinions.of("Cy", "Flo") == -20
+}
+
+test "a story sways a listener once, whoever repeats it" {
+  var town = town_with([])
+  id = add_story(edit town, about: "Flo", sway: -20, witness: "Ann")
+  expect town.tell(id, "Ann", "Bo") and town.tell(id, "Ann", "Cy")
+  expect not town.tell(id, each("Ann", "Cy"), "Bo") and not town.tell(id, "Bo", "Ann")
+  expect town.opinions.of("Bo", "Flo") == -20 and town.opinions.of("Ann", "Flo") == 0
+}
+
+test "temperament decides how much is believed" {
+  (temperament, felt) = each((Temperament.credulous, 30), (Temperament.skeptical, 10))
+  var town = town_with([])
+  set_temperament(edit town, "Bo", temperament)
+  id = add_story(edit town, about: "Flo", sway: 20, witness: "Ann")
+  expect town.tell(id, "Ann", "Bo") and town.opinions.of("Bo", "Flo") == felt
+}
+
+test "the same story can't be started twice" {
+  var town = town_with([])
+  expect town.start_story(Tale { about: "Flo", text: "She snores.", sway: -5 }, "Ann") == 0
+  expect town.start_story(Tale { about: "Flo", text: " she SNORES.", sway: -9 }, "Bo") is none
+  expect town.start_story(Tale { about: "Di", text: "She snores.", sway: -5 }, "Bo") == 1
+}
