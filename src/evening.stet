@@ -1,0 +1,187 @@
+// One night in the town: the guests choose their dinners, talk to their neighbors, and sleep on it.
+import ./dinners { Dinner }
+import ./gossip { Tale }
+import ./opinions { Opinions }
+import ./town { Town }
+
+pub data Remark { story: Size, teller: Text, listener: Text }
+
+// How two neighbors got on. A truce names the friend who kept the peace.
+pub type Rapport = pleasant | truce(Text) | quarrel
+pub data Encounter { first: Text, second: Text, rapport: Rapport }
+
+// What came of a dinner. `guests` is those who came, in the order that they sat.
+pub data Party {
+  dinner: Dinner,
+  guests: List<Text>,
+  confidence_was_news: Bool,
+  remarks: List<Remark>,
+  encounters: List<Encounter>,
+}
+
+// What each of these does to a guest's opinion of their host.
+const hospitality = 3
+const flattery = 5
+const embarrassment = -8
+
+table warmth(rapport: Rapport) -> Int {
+  :pleasant => 8
+  :truce(_) => 16
+  :quarrel  => -10
+}
+
+// Returns a party for each dinner, in the same order.
+pub fn pass_night(edit town: Town, offered: [Dinner]) -> List<Party> {
+  // No guest is at two dinners.
+  claim every here in 0..result.size, there in 0..result.size {
+    here == there or every guest in result[here].guests { not result[there].guests.has(guest) }
+  }
+
+  // Each chose by how they felt as the evening began.
+  claim result.size == offered.size and every at, party in result {
+    party.dinner == offered[at] and every guest in party.guests {
+      dinners.is_best(old town.opinions, guest, offered[at], offered)
+    }
+  }
+
+  tables = dinners.attendance(town.opinions, offered)
+  var parties = List<Party>()
+  for at, dinner in offered {
+    invariant parties.size == at and every done, party in parties {
+      party.guests == tables[done] and party.dinner == offered[done]
+    }
+
+    parties.push(dine(edit town, dinner, tables[at]))
+  }
+
+  town.opinions = town.opinions.slept_on(town.guests.keys())
+  parties
+}
+
+fn dine(edit town: Town, dinner: Dinner, guests: [Text]) -> Party {
+  claim result.guests == guests and result.dinner == dinner
+
+  encounters = meet(town.opinions, guests)
+  confidence_was_news = confide(edit town, dinner, guests)
+  remarks = converse(edit town, dinner, guests)
+  for guest in guests { town.opinions.shift(guest, dinner.host, hospitality) }
+  for encounter in encounters { take_to_heart(edit town.opinions, encounter, dinner.host) }
+  if encounters.first_where(encounter => encounter.rapport is :quarrel) is some(quarrel) {
+    overhear(edit town, quarrel, dinner.host)
+  }
+
+  Party { dinner, guests, confidence_was_news, remarks, encounters }
+}
+
+// Each pair who sit side by side. The table is round, with the host between the last guest and the
+// first, and the chairs of those who declined are taken away.
+fn neighbors(host: Str, guests: [Text]) -> List<(Text, Text)> {
+  var pairs = List<(Text, Text)>()
+  if guests.size > 0 { pairs.push((host, guests[0])) }
+  for at in 1..guests.size { pairs.push((guests[at - 1], guests[at])) }
+  if guests.size > 1 { pairs.push((guests[guests.size - 1], host)) }
+  pairs
+}
+
+// Returns whether the host told their guest anything new.
+fn confide(edit town: Town, dinner: Dinner, guests: [Text]) -> Bool {
+  confidence = dinner.confidence else return false
+  if not guests.has(confidence.guest) { return false }
+
+  is_news = town.tell(confidence.story, dinner.host, confidence.guest)
+  if is_news { town.opinions.shift(confidence.guest, dinner.host, flattery) }
+  is_news
+}
+
+// Returns the remarks that were news. Everyone settles what to say before anyone speaks, so a story
+// moves only one seat in a night, in both directions alike.
+fn converse(edit town: Town, dinner: Dinner, guests: [Text]) -> List<Remark> {
+  var said = List<Remark>(), news = List<Remark>()
+  for (first, second) in neighbors(dinner.host, guests) {
+    for (teller, listener) in [(first, second), (second, first)] {
+      if teller == dinner.host { continue }
+      for story in choose_stories(town, dinner, teller, listener) {
+        said.push(Remark { story, teller, listener })
+      }
+    }
+  }
+
+  for remark in said {
+    if town.tell(remark.story, remark.teller, remark.listener) { news.push(remark) }
+  }
+
+  news
+}
+
+// A guest leads with what the host has just confided, and then the most striking story that their
+// neighbor hasn't heard. A tie goes to the newer.
+fn choose_stories(town: Town, dinner: Dinner, teller: Str, listener: Str) -> List<Size> {
+  var fit = List<Size>()
+  for id, story in town.stories {
+    is_news = story.is_known_to(teller) and not story.is_known_to(listener)
+    if is_news and would_repeat(town, story.tale, teller, listener) { fit.push(id) }
+  }
+
+  confided = if dinner.confidence?.guest == teller { dinner.confidence?.story } else { none }
+  fit.sort_by(id => (confided != id, -town.stories[id].tale.sway.abs(), -id))
+  fit.truncate(town.temperament_of(teller).chatter)
+  fit
+}
+
+// Nobody gossips about themselves or to a person's face, harms a friend, or praises an enemy.
+fn would_repeat(town: Town, tale: Tale, teller: Str, listener: Str) -> Bool {
+  if tale.about == teller or tale.about == listener { return false }
+  if tale.sway >= 0 { return not town.opinions.detests(teller, tale.about) }
+  town.temperament_of(teller).repeats_scandal and not town.opinions.likes(teller, tale.about)
+}
+
+fn meet(opinions: Opinions, guests: [Text]) -> List<Encounter> {
+  var encounters = List<Encounter>()
+  for at in 1..guests.size {
+    (first, second) = (guests[at - 1], guests[at])
+    encounters.push(Encounter { first, second, rapport: rapport(opinions, first, second, guests) })
+  }
+
+  encounters
+}
+
+// Enemies quarrel, unless someone whom they both like is at the table.
+fn rapport(opinions: Opinions, first: Str, second: Str, guests: [Text]) -> Rapport {
+  if not opinions.detests(first, second) and not opinions.detests(second, first) {
+    return :pleasant
+  }
+
+  friend =
+    guests.first_where(guest => opinions.likes(first, guest) and opinions.likes(second, guest))
+  :truce(friend else return :quarrel)
+}
+
+fn take_to_heart(edit opinions: Opinions, encounter: Encounter, host: Str) {
+  for (guest, neighbor) in [
+    (encounter.first, encounter.second),
+    (encounter.second, encounter.first),
+  ] {
+    opinions.shift(guest, neighbor, warmth(encounter.rapport))
+    if encounter.rapport is :quarrel { opinions.shift(guest, host, embarrassment) }
+  }
+}
+
+const insults: List<Text> = [
+  "an upholstered goose",
+  "a sermon in search of a congregation",
+  "the best argument yet for staying at home",
+  "a suet pudding with opinions",
+  "a draught in human form",
+]
+
+// A quarrel costs its host some goodwill, but leaves them with a story of their own.
+fn overhear(edit town: Town, quarrel: Encounter, host: Str) {
+  Encounter { first, second, .. } = quarrel
+  is_first_angrier = town.opinions.of(first, second) <= town.opinions.of(second, first)
+  (speaker, victim) = if is_first_angrier { (first, second) } else { (second, first) }
+  insult = insults[town.stories.size % insults.size]
+  text = "{speaker} was heard at dinner to call {victim} {insult}."
+
+  // An insult that has been used before makes no new story.
+  _ = town.start_story(Tale { about: speaker, text, sway: -15 }, host)
+}
