@@ -1,4 +1,5 @@
 // A story, and the trail by which it has spread. Only this module can add to a trail.
+import server/store
 
 // What a story does to a listener's opinion of its subject. A scandal's sway is below 0.
 pub type Sway = Int where -40 <= it <= 40
@@ -12,10 +13,13 @@ pub type Story {
   pub readonly tellings: List<Telling>,
 }
   // Everyone who told it was its witness, or had been told it earlier.
+  // allow(slow-guard): a story has at most one telling for each person in town.
   claim every at, telling in @tellings {
     telling.teller == @witness
       or any earlier in @tellings[..at] { earlier.listener == telling.teller }
   }
+
+pub Story is store.Row
 
 pub fn Story.new(take tale: Tale, witness: Str) -> Story {
   claim every person: Text { result.is_known_to(person) == (person == witness) }

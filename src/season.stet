@@ -1,4 +1,195 @@
 // One game, from its announcement to its last night.
-pub type Title = Text where 1 <= it.size <= 200
+import error
+import random { Rng }
+import unicode
+import server/store
+import ./aims { Aim }
+import ./cast
+import ./dinners { Dinner }
+import ./evening { Party }
+import ./town { Town, remembers }
 
-pub data Season { title: Title }
+pub const max_hosts = 6
+pub const max_seats = 8
+const opening_stories = 3
+
+pub type Title = Text
+  where it.size <= 200 and is_one_line(it),
+    "must be one line of 1 to 200 bytes, with no space at either end"
+
+pub type Name = Text
+  where it.size <= 60 and is_one_line(it),
+    "must be one line of 1 to 60 bytes, with no space at either end"
+
+pub type NightCount = Int where 1 <= it <= 30
+pub type DayMinutes = Int where 1 <= it <= 10_080
+
+fn is_one_line(text: Str) -> Bool {
+  not text.is_empty()
+    and unicode.trim(text) == text
+    and not text.chars.any(letter => letter.is_unsafe_to_print() or letter is '\n' | '\t')
+}
+
+// A host has no aim until the season begins. `dinner` is their plan for the coming night.
+pub data Host { name: Text, aim: Aim? = none, dinner: Dinner? = none }
+
+pub type Phase = gathering | playing(nightfall: Moment) | over
+
+pub type Season {
+  pub readonly title: Title,
+  pub readonly nights: NightCount,
+  pub readonly day_minutes: DayMinutes,
+  pub readonly town: Town,
+  pub readonly hosts: List<Host> = [],
+  pub readonly phase: Phase = :gathering,
+  pub readonly nights_past: Int = 0,
+}
+  // Nothing that happens in a season makes anyone forget a story.
+  claim every method { remembers(old @town.stories, @town.stories) }
+
+pub Season is store.Row
+
+pub fn Season.new(
+  take title: Title,
+  nights: NightCount,
+  day_minutes: DayMinutes,
+  edit rng: Rng,
+) -> Season {
+  Season { title, nights, day_minutes, town: cast.little_prattling(edit rng) }
+}
+
+pub fn Season.nightfall(self) -> Moment? {
+  if @phase is :playing(nightfall) { nightfall } else { none }
+}
+
+fn Season.position_of(self, host: Str) -> Size {
+  @hosts.find_where(each => each.name == host) else panic("a player's host is in their season")
+}
+
+pub fn Season.host(self, name: Str) -> read Host { @hosts[@position_of(name)] }
+
+// Guests and hosts share one set of names, since a story or an opinion may be about either.
+fn Season.check_name_is_free(self, name: Str) {
+  names = @town.guests.keys() + @hosts.map(host => host.name)
+  if names.any(taken => unicode.name_key(taken) == unicode.name_key(name)) {
+    fail error.conflict("Someone in town already has that name.", code: "name_taken")
+  }
+}
+
+fn Season.check_gathering(self) {
+  if @phase is not :gathering { fail error.conflict("The season has begun.", code: "begun") }
+}
+
+// A request names the night that it means, so one that comes late or twice can't act on the next.
+fn Season.check_is_tonight(self, night: Int) {
+  match @phase {
+    :gathering => fail error.conflict("The season hasn't begun.", code: "not_begun")
+    :over => fail error.conflict("The season is over.", code: "over")
+    :playing(_) => if night != @nights_past + 1 {
+      fail error.conflict("That isn't the coming night.", code: "not_tonight")
+    }
+  }
+}
+
+pub fn Season.add_host(edit self, take name: Name) {
+  @check_gathering()
+  @check_name_is_free(name)
+  if @hosts.size >= max_hosts {
+    fail error.conflict("The town has hosts enough.", code: "full")
+  }
+
+  @hosts.push(Host { name })
+}
+
+// Deals each host an aim, a scandal of their own and some gossip, and starts the clock.
+pub fn Season.begin(edit self, now: Moment, edit rng: Rng) {
+  @check_gathering()
+  if @hosts.is_empty() {
+    fail error.conflict("A season needs a host.", code: "no_hosts")
+  }
+
+  for at, aim in cast.draw_aims(edit rng, @hosts.size) {
+    pay_opening_calls(edit @town, @hosts[at].name, aim, edit rng)
+    @hosts[at].aim = aim
+  }
+
+  for scandal in cast.draw_scandals(edit rng, @hosts.map(host => host.name)) {
+    witness = rng.choice(@town.guests.keys()) else panic("the town has guests")
+    _ = @town.start_story(scandal, witness) else panic("nothing is said of a host yet")
+  }
+
+  @phase = :playing(now + 1m * @day_minutes)
+}
+
+// Even a host's first stories are told to them, by their witnesses. Those that help the aim come
+// first, so that luck doesn't leave anyone without a way to win.
+fn pay_opening_calls(edit town: Town, host: Str, aim: Aim, edit rng: Rng) {
+  var ids = List.filled_by(town.stories.size, id => id)
+  rng.shuffle(edit ids)
+  ids.sort_by(id => not aim.goal.is_helped_by(town.stories[id].tale))
+  for id in ids.first_items(opening_stories) { _ = town.tell(id, town.stories[id].witness, host) }
+}
+
+// Replaces any plan that the host had for that night.
+pub fn Season.plan(edit self, night: Int, take dinner: Dinner) {
+  @check_is_tonight(night)
+  check_dinner(@town, dinner)
+  at = @position_of(dinner.host)
+  @hosts[at].dinner = dinner
+}
+
+fn check_dinner(town: Town, dinner: Dinner) {
+  seats = dinner.seats
+  error.check(1 <= seats.size <= max_seats, "A table seats 1 to 8 guests.", code: "table_size")
+  error.check(
+    seats.all(guest => town.guests.has(guest)),
+    "No guest has that name.",
+    code: "unknown_guest",
+  )
+  error.check(Set.of(seats).size == seats.size, "A guest takes one chair.", code: "seated_twice")
+
+  confidence = dinner.confidence else return
+  error.check(
+    seats.has(confidence.guest),
+    "Confide in someone you've invited.",
+    code: "not_invited",
+  )
+
+  // The answer is the same for a story that doesn't exist, so that a host can't fish for them.
+  is_known = town.stories.get(confidence.story) is some(story) and story.is_known_to(dinner.host)
+  error.check(is_known, "You haven't heard that story.", code: "unknown_story")
+
+  subject = town.stories[confidence.story].tale.about
+  error.check(subject != confidence.guest, "One doesn't say it to their face.", code: "own_story")
+}
+
+pub fn Season.cancel(edit self, night: Int, host: Str) {
+  @check_is_tonight(night)
+  at = @position_of(host)
+  @hosts[at].dinner = none
+}
+
+// The next day is counted from now, so that hosts get a whole one even after an outage.
+pub fn Season.pass_night(edit self, night: Int, now: Moment) -> List<Party> {
+  // Each night happens once, and in its turn.
+  claim succeeds == (old @phase is :playing(_) and night == old @nights_past + 1)
+  claim if succeeds { @nights_past == night } else { identical(self, old self) }
+  claim if succeeds { (@phase is :over) == (night >= @nights) }
+
+  @check_is_tonight(night)
+  parties = evening.pass_night(edit @town, @dinners_by_precedence())
+  for edit host in @hosts { host.dinner = none }
+  @nights_past = night
+  @phase = if night >= @nights { :over } else { :playing(now + 1m * @day_minutes) }
+  parties
+}
+
+// A guest who is torn takes the first invitation, so the hosts take turns to be first.
+fn Season.dinners_by_precedence(self) -> List<Dinner> {
+  var offered = List<Dinner>()
+  for turn in 0..@hosts.size {
+    if @hosts[(@nights_past + turn) % @hosts.size].dinner is some(dinner) { offered.push(dinner) }
+  }
+
+  offered
+}

@@ -1,5 +1,6 @@
 // These tests break each rule in `State.rules` on purpose. The routes never do, so nothing else
 // would notice if a rule were weakened or removed.
+import random
 
 fn is_allowed(make_edit: fn(edit State)) -> Bool {
   var after = State {}, tx = saved_state.fake_tx("nell", Moment.epoch())
@@ -9,7 +10,8 @@ fn is_allowed(make_edit: fn(edit State)) -> Bool {
 }
 
 test "a season's rows belong to it" {
-  spring = Season { title: "Spring" }
+  var rng = random.new(1)
+  spring = Season("Spring", nights: 2, day_minutes: 60, edit rng)
   expect is_allowed(state => state.seasons.put("spring", Private("spring", spring)))
   expect not is_allowed(state => state.seasons.put("spring", Private("autumn", spring)))
 }

@@ -1,5 +1,6 @@
 // The guests, what they think, and what they've heard.
 import unicode
+import server/store
 import ./gossip { Story, Tale }
 import ./opinions { Opinions, coldest, warmest }
 
@@ -23,6 +24,8 @@ pub type Town {
 }
   // Nobody ever forgets a story, so it can't be news to them again.
   claim every method { remembers(old @stories, @stories) }
+
+pub Town is store.Row
 
 pub spec fn remembers(before: [Story], after: [Story]) -> Bool {
   before.size <= after.size and every id, story in before {

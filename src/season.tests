@@ -1,0 +1,113 @@
+import ./dinners { Confidence }
+
+const noon = Moment.epoch()
+
+fn gathered(hosts: [Str], seed: Int = 1) -> Season {
+  var rng = random.new(seed), season = Season("Spring", nights: 2, day_minutes: 60, edit rng)
+  for host in hosts { season.add_host(host) }
+  season
+}
+
+fn begun(hosts: [Str], seed: Int = 1) -> Season {
+  var rng = random.new(seed), season = gathered(hosts, seed)
+  season.begin(noon, edit rng)
+  season
+}
+
+test "a host needs a name of their own, and room, before the season begins" {
+  var season = gathered(["Duke"])
+  var full = gathered(["A", "B", "C", "D", "E", "F"])
+  var late = begun(["Duke"])
+  expect season.add_host(each("DUKE", "miss dove")) fails error.Error { code: "name_taken", .. }
+  expect full.add_host("G") fails error.Error { code: "full", .. }
+  expect late.add_host("Earl") fails error.Error { code: "begun", .. }
+  expect begun([]) fails error.Error { code: "no_hosts", .. }
+}
+
+expect not is_one_line(each("", " ", "Duke ", "Du\nke", "Du\u{1b}ke"))
+
+test "each host is dealt an aim of their own, and is told a story that helps it" (seed: Int) {
+  season = begun(["A", "B", "C", "D", "E", "F"], seed)
+  for host in season.hosts {
+    aim = host.aim else panic("aims are dealt")
+    expect season.hosts.count(other => other.aim == aim) == 1
+    heard = season.town.stories.filter(story => story.is_known_to(host.name))
+    expect heard.size == 3 and heard.any(story => aim.goal.is_helped_by(story.tale))
+    expect heard.all(story => story.source_for(host.name) == story.witness)
+  }
+}
+
+test "a plan is refused if its table can't be laid" {
+  var season = begun(["Duke"])
+  everyone = season.town.guests.keys()
+  tables: List<(List<Text>, Text)> = [
+    ([], "table_size"),
+    (copy everyone[..9], "table_size"),
+    (["Duke"], "unknown_guest"),
+    (["Mr Wisp", "Miss Dove", "Mr Wisp"], "seated_twice"),
+  ]
+
+  for (seats, code) in tables {
+    refusal = {
+      season.plan(1, Dinner { host: "Duke", seats })
+      ""
+    } catch e {
+      copy e.code
+    }
+
+    expect refusal == code
+  }
+
+  season.plan(1, Dinner { host: "Duke", seats: everyone[..8] })
+}
+
+test "a host confides only what they've heard, to someone they've invited" {
+  var season = begun(["Duke"])
+  story = each(0..season.town.stories.size + 1)
+  var dinner = Dinner { host: "Duke", seats: ["Mr Wisp"] }
+  dinner.confidence = Confidence { story, guest: "Miss Dove" }
+  expect season.plan(1, dinner) fails error.Error { code: "not_invited", .. }
+
+  dinner.confidence = Confidence { story, guest: "Mr Wisp" }
+  if season.town.stories.get(story)?.source_for("Duke") is none {
+    expect season.plan(1, dinner) fails error.Error { code: "unknown_story", .. }
+  } else {
+    season.plan(1, dinner)
+  }
+}
+
+test "a story isn't confided to its own subject" {
+  var season = begun(["Duke"])
+  story =
+    season.town.stories.find_where(each => each.is_known_to("Duke")) else panic("he has three")
+  guest = season.town.stories[story].tale.about
+  dinner = Dinner { host: "Duke", seats: [guest], confidence: Confidence { story, guest } }
+  expect season.plan(1, dinner) fails error.Error { code: "own_story", .. }
+}
+
+test "each night happens once, and a plan is for one night" {
+  var season = begun(["Duke"])
+  dinner = Dinner { host: "Duke", seats: ["Mr Wisp"] }
+  season.plan(1, dinner)
+  expect season.pass_night(1, noon + 5h).size == 1 and season.nightfall() == noon + 6h
+  expect season.pass_night(each(1, 3), noon) fails error.Error { code: "not_tonight", .. }
+  expect season.plan(1, dinner) fails error.Error { code: "not_tonight", .. }
+  expect season.pass_night(2, noon).is_empty() and season.phase is :over
+  expect season.pass_night(3, noon) fails error.Error { code: "over", .. }
+}
+
+test "a canceled dinner isn't held" {
+  var season = begun(["Duke"])
+  season.plan(1, Dinner { host: "Duke", seats: ["Mr Wisp"] })
+  season.cancel(1, "Duke")
+  expect season.pass_night(1, noon).is_empty()
+}
+
+test "the hosts take turns to win a tie" {
+  (night, winner) = each((1, "Duke"), (2, "Earl"))
+  var season = begun(["Duke", "Earl"])
+  if night == 2 { _ = season.pass_night(1, noon) }
+  for host in ["Duke", "Earl"] { season.plan(night, Dinner { host, seats: ["Mr Wisp"] }) }
+  attended = season.pass_night(night, noon).filter(party => not party.guests.is_empty())
+  expect attended.size == 1 and attended[0].dinner.host == winner
+}
