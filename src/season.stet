@@ -7,6 +7,7 @@ import ./aims { Aim }
 import ./cast
 import ./dinners { Dinner }
 import ./evening { Party }
+import ./letters { Letter }
 import ./town { Town, remembers }
 
 pub const max_hosts = 6
@@ -34,6 +35,9 @@ fn is_one_line(text: Str) -> Bool {
 pub data Host { name: Text, aim: Aim? = none, dinner: Dinner? = none }
 
 pub type Phase = gathering | playing(nightfall: Moment) | over
+
+// What happened on a night, and the letters that came of it.
+pub data Night { parties: List<Party>, letters: List<Letter> }
 
 pub type Season {
   pub readonly title: Title,
@@ -170,18 +174,19 @@ pub fn Season.cancel(edit self, night: Int, host: Str) {
 }
 
 // The next day is counted from now, so that hosts get a whole one even after an outage.
-pub fn Season.pass_night(edit self, night: Int, now: Moment) -> List<Party> {
+pub fn Season.pass_night(edit self, night: Int, now: Moment) -> Night {
   // Each night happens once, and in its turn.
   claim succeeds == (old @phase is :playing(_) and night == old @nights_past + 1)
   claim if succeeds { @nights_past == night } else { identical(self, old self) }
   claim if succeeds { (@phase is :over) == (night >= @nights) }
 
   @check_is_tonight(night)
+  last_evening = copy @town.opinions
   parties = evening.pass_night(edit @town, @dinners_by_precedence())
   for edit host in @hosts { host.dinner = none }
   @nights_past = night
   @phase = if night >= @nights { :over } else { :playing(now + 1m * @day_minutes) }
-  parties
+  Night { letters: letters.morning_post(@town, last_evening, parties, night), parties }
 }
 
 // A guest who is torn takes the first invitation, so the hosts take turns to be first.

@@ -89,10 +89,10 @@ test "each night happens once, and a plan is for one night" {
   var season = begun(["Duke"])
   dinner = Dinner { host: "Duke", seats: ["Mr Wisp"] }
   season.plan(1, dinner)
-  expect season.pass_night(1, noon + 5h).size == 1 and season.nightfall() == noon + 6h
+  expect season.pass_night(1, noon + 5h).parties.size == 1 and season.nightfall() == noon + 6h
   expect season.pass_night(each(1, 3), noon) fails error.Error { code: "not_tonight", .. }
   expect season.plan(1, dinner) fails error.Error { code: "not_tonight", .. }
-  expect season.pass_night(2, noon).is_empty() and season.phase is :over
+  expect season.pass_night(2, noon).parties.is_empty() and season.phase is :over
   expect season.pass_night(3, noon) fails error.Error { code: "over", .. }
 }
 
@@ -100,7 +100,7 @@ test "a canceled dinner isn't held" {
   var season = begun(["Duke"])
   season.plan(1, Dinner { host: "Duke", seats: ["Mr Wisp"] })
   season.cancel(1, "Duke")
-  expect season.pass_night(1, noon).is_empty()
+  expect season.pass_night(1, noon).parties.is_empty()
 }
 
 test "the hosts take turns to win a tie" {
@@ -108,6 +108,6 @@ test "the hosts take turns to win a tie" {
   var season = begun(["Duke", "Earl"])
   if night == 2 { _ = season.pass_night(1, noon) }
   for host in ["Duke", "Earl"] { season.plan(night, Dinner { host, seats: ["Mr Wisp"] }) }
-  attended = season.pass_night(night, noon).filter(party => not party.guests.is_empty())
+  attended = season.pass_night(night, noon).parties.filter(party => not party.guests.is_empty())
   expect attended.size == 1 and attended[0].dinner.host == winner
 }

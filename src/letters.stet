@@ -1,0 +1,193 @@
+// The morning's post. A letter gives away what its writer feels, and whom they heard talked of, but
+// never a story's words: those travel only by `Town.tell`.
+import ./aims { devotion }
+import ./evening { Encounter, Party }
+import ./opinions { Opinions, enmity, friendship }
+import ./town { Temperament, Town }
+
+pub type Kind = thanks | regrets
+pub data Letter { host: Text, guest: Text, kind: Kind, text: Text }
+
+// One letter for each invitation. Thanks go by how the town feels now, and regrets by how it felt
+// when it chose, which is `last_evening`.
+pub fn morning_post(
+  town: Town,
+  last_evening: Opinions,
+  parties: [Party],
+  night: Int,
+) -> List<Letter> {
+  var post = List<Letter>()
+  for party in parties {
+    host = party.dinner.host
+    for seat, guest in party.dinner.seats {
+      turn = night + seat
+      post.push(
+        if party.guests.has(guest) {
+          Letter { host, guest, kind: :thanks, text: thanks(town, party, guest, turn) }
+        } else {
+          Letter {
+            host,
+            guest,
+            kind: :regrets,
+            text: regrets(last_evening, parties, party, guest, turn),
+          }
+        }
+      )
+    }
+  }
+
+  post
+}
+
+// `turn` differs from seat to seat and from night to night, to vary the wording.
+fn pick(turn: Int, choices: [Text]) -> Text { choices[turn % choices.size] }
+
+fn thanks(town: Town, party: Party, guest: Str, turn: Int) -> Text {
+  var lines: List<Text> = [
+    "Dear {party.dinner.host},",
+    pick(turn, openings(town.temperament_of(guest))),
+  ]
+  for at, encounter in party.encounters {
+    if encounter.first == guest or encounter.second == guest {
+      lines.push(on_neighbor(town.opinions, encounter, guest, turn + at))
+    }
+  }
+
+  if on_confidence(town, party, guest) is some(line) { lines.push(line) }
+  if on_talk(town, party, guest, turn) is some(line) { lines.push(line) }
+  asides = postscripts(town, party, guest)
+  if not asides.is_empty() { lines.push("P.S. {pick(turn, asides)}") }
+  lines.join(" ")
+}
+
+fn openings(temperament: Temperament) -> List<Text> {
+  match temperament {
+    :amiable => [
+      "what a happy evening! I hardly noticed the soup.",
+      "thank you for having me. I hope the stain comes out.",
+      "it was all delightful, and I'm sure the jelly was meant to do that.",
+    ]
+    :talkative => [
+      "just one line, as I have eleven calls to pay about last night.",
+      "such a dinner! I'm told there was food.",
+      "I have quite lost my voice, and can't think how.",
+    ]
+    :discreet => [
+      "thank you for an evening of which I shall say nothing to anyone.",
+      "the flowers were lovely, and useful to look at.",
+      "thank you. I noticed nothing, and have already forgotten it.",
+    ]
+    :credulous => [
+      "to think that you caught the turbot yourself!",
+      "I had no idea that mutton is eaten cold at court.",
+      "what an honor to sit in the very chair that Napoleon disliked!",
+    ]
+    :skeptical => [
+      "thank you for what was described as veal.",
+      "the evening was less bad than I had allowed for.",
+      "I am obliged to you for dinner, and expect to recover.",
+    ]
+  }
+}
+
+fn on_neighbor(opinions: Opinions, encounter: Encounter, guest: Str, turn: Int) -> Text {
+  neighbor = if encounter.first == guest { encounter.second } else { encounter.first }
+  feeling = pick(turn, feelings(neighbor, opinions.of(guest, neighbor)))
+  match encounter.rapport {
+    :pleasant => feeling
+    :truce(friend) => "{feeling} We were civil for the sake of {friend}, and it did us good."
+    :quarrel => "{feeling} We had words, and I shall of course replace the gravy boat."
+  }
+}
+
+// Hosts plan by these, so the words "devoted", "friend" and "enemy" mean just what the rules do.
+fn feelings(name: Str, opinion: Int) -> List<Text> {
+  if opinion >= devotion {
+    ["I am quite devoted to {name}.", "Does it show that I am devoted to {name}?"]
+  } else if opinion >= friendship {
+    ["How kind to put me by my friend {name}.", "{name} is a friend, and gave me the last potato."]
+  } else if opinion >= friendship / 2 {
+    ["{name} improves with every course.", "I could grow fond of {name}, with practice."]
+  } else if opinion > 0 {
+    ["{name} passes the salt agreeably.", "I have nothing against {name} so far."]
+  } else if opinion > enmity {
+    ["I can't say that I care for {name}.", "{name} was, I recall, also there."]
+  } else {
+    ["{name} remains my enemy.", "I have an enemy in {name}, who also has a way of eating celery."]
+  }
+}
+
+fn on_confidence(town: Town, party: Party, guest: Str) -> Text? {
+  confidence = try party.dinner.confidence
+  if confidence.guest != guest { return none }
+
+  subject = town.stories[confidence.story].tale.about
+  opening = if party.confidence_was_news {
+    "I'm honored by what you told me of {subject}"
+  } else {
+    "I already knew that about {subject}"
+  }
+
+  told = party.remarks
+    .filter(remark => remark.teller == guest and remark.story == confidence.story)
+    .map(remark => remark.listener)
+
+  if told.is_empty() { return "{opening}, and it went no further." }
+  "{opening}, and have told nobody but {told.join(" and ")}."
+}
+
+// Hints at one story that the guest heard. One about the host comes first.
+fn on_talk(town: Town, party: Party, guest: Str, turn: Int) -> Text? {
+  heard = party.remarks.filter(remark => remark.listener == guest)
+  remark = try heard.min_by(each => town.stories[each.story].tale.about != party.dinner.host)
+  tale = town.stories[remark.story].tale
+  subject = if tale.about == party.dinner.host { "you" } else { tale.about }
+  reaction = if tale.sway < 0 {
+    pick(turn, ["that I couldn't put on paper", "that quite put me off the trifle"])
+  } else {
+    pick(turn, ["so touching that I needed the napkin", "that restores one's faith in people"])
+  }
+
+  "{remark.teller} told me something about {subject} {reaction}."
+}
+
+// What a guest might let slip about the town at large.
+fn postscripts(town: Town, party: Party, guest: Str) -> List<Text> {
+  others = town.guests.keys().filter(other => other != guest)
+  enemies = others.filter(other => town.opinions.detests(guest, other))
+  var asides = List<Text>()
+  for other in others {
+    if enemies.first_where(enemy => town.opinions.likes(other, enemy)) is some(enemy) {
+      asides.push("I find myself cooling toward {other}, who is so thick with {enemy}.")
+    } else if town.opinions.likes(guest, other) and not party.dinner.seats.has(other) {
+      asides.push("Do ask my friend {other} another time.")
+    }
+  }
+
+  asides
+}
+
+fn regrets(opinions: Opinions, parties: [Party], declined: Party, guest: Str, turn: Int) -> Text {
+  host = declined.dinner.host
+  excuse = match parties.first_where(party => party.guests.has(guest)) {
+    some(party) => "I was promised to {party.dinner.host}, as I found on comparing the cards."
+    none => pick(turn, [
+      "I was kept at home by a headache, which came with your card.",
+      "I regret that I had to sit up with a fern.",
+    ])
+  }
+
+  "Dear {host}, {excuse}{objection(opinions, declined, guest)}"
+}
+
+// The person on the card whom the guest minded most, if they minded anyone enough to say so.
+fn objection(opinions: Opinions, declined: Party, guest: Str) -> Text {
+  company = declined.dinner.seats + [declined.dinner.host]
+  worst = company.min_by(person => opinions.of(guest, person)) else panic("a dinner has a host")
+  if opinions.of(guest, worst) > -10 { return "" }
+  if worst == declined.dinner.host {
+    return " I confess that I don't think of you as I should like to."
+  }
+
+  " It had nothing whatever to do with {worst}."
+}

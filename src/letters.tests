@@ -1,0 +1,51 @@
+import ./dinners { Confidence, Dinner }
+import ./opinions { Opinion }
+import ./samples { add_story, town_with }
+
+fn post_after(take town: Town, offered: [Dinner]) -> List<Letter> {
+  before = copy town.opinions
+  parties = evening.pass_night(edit town, offered)
+  morning_post(town, before, parties, night: 1)
+}
+
+test "a thank-you note gives away feelings and talk, but not the story" {
+  var town = town_with([("Ann", "Bo", 25), ("Ann", "Ed", -50), ("Di", "Ed", 50)])
+  story = add_story(edit town, about: "Flo", sway: -20, witness: "Duke")
+  confidence = Confidence { story, guest: "Bo" }
+  post = post_after(town, [Dinner { host: "Duke", seats: ["Ann", "Bo", "Cy"], confidence }])
+  expect post[0].text
+    == "Dear Duke, thank you for having me. I hope the stain comes out. "
+      + "Bo is a friend, and gave me the last potato. "
+      + "Bo told me something about Flo that quite put me off the trifle. "
+      + "P.S. I find myself cooling toward Di, who is so thick with Ed."
+  expect post[1].text.contains("what you told me of Flo, and have told nobody but Ann and Cy.")
+  expect post.all(letter => not letter.text.contains("Story number"))
+}
+
+test "every invitation is answered, and regrets give away their reason" {
+  post = post_after(town_with([("Ann", "Bo", -40), ("Cy", "Duke", -10)]), [
+    Dinner { host: "Duke", seats: ["Ann", "Bo", "Cy"] },
+    Dinner { host: "Earl", seats: ["Ann"] },
+  ])
+
+  expect post.map(letter => "{letter.guest} {letter.kind} {letter.host}")
+    == ["Ann regrets Duke", "Bo thanks Duke", "Cy regrets Duke", "Ann thanks Earl"]
+  expect post[0].text.contains("promised to Earl") and post[0].text.ends_with("to do with Bo.")
+  expect not post[2].text.contains("promised") and post[2].text.contains("don't think of you")
+}
+
+test "a host is warned of talk about themselves" {
+  var town = town_with([])
+  _ = add_story(edit town, about: "Flo", sway: -40, witness: "Ann")
+  _ = add_story(edit town, about: "Duke", sway: -15, witness: "Cy")
+  post = post_after(town, [Dinner { host: "Duke", seats: ["Ann", "Bo", "Cy"] }])
+  expect post[1].text.contains("Cy told me something about you")
+}
+
+test "a letter's words for a feeling can be relied on" (opinion: Opinion) {
+  for line in feelings("Bo", opinion) {
+    expect line.contains("devoted") == (opinion >= 60)
+    expect line.contains("friend") == (30 <= opinion < 60)
+    expect line.contains("enemy") == (opinion <= -30)
+  }
+}
