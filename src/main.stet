@@ -7,10 +7,15 @@ import server/auth
 import server/config
 import server/http
 import server/members
+import server/private_rows
 import server/saved_state
+import ./access
 import ./accounts
 import ./lobby
 import ./state { database }
+
+// A season's rows are opened only for its players, and for someone who brings its code.
+claim never uses private_rows.read_as except [access.player, access.join_as_host]
 
 fn add_routes(edit router: http.Router<Text>) {
   accounts.add_routes(edit router)

@@ -4,24 +4,49 @@ import server/saved_state { Tx }
 import server/store
 import ./season { Season }
 
+// A member's part in one season. A host's holds the name that they play under.
+pub type Role = narrator | host(Text)
+
 // A season's rows are owned by its id, and not by a member, since all of its players share them.
-pub type State { pub seasons: store.Table<Text, Private<Season>> = store.Table() }
+pub type State {
+  pub seasons: store.Table<Text, Private<Season>> = store.Table(),
+  pub codes: store.Table<Text, Private<Text>> = store.Table(),  // what a host needs to join each
+  pub roles: store.Table<(Text, Text), Role> = store.Table(),   // by member and season
+}
+
 pub State is store.Tables
 
 pub const database = saved_state.Database<State>.new()
 
+const max_seasons_each = 50
+
 // The library calls this as the member who was removed.
-pub fn State.remove_member(edit self, edit _tx: Tx, _member_id: Str) {
-  State { seasons: _ } = self  // A new table won't compile until it's listed here.
+pub fn State.remove_member(edit self, edit tx: Tx, _member_id: Str) {
+  State { seasons: _, codes: _, roles: _ } = self  // A new table won't compile until it's listed.
+  _ = @roles.remove_range(:under(tx.user_id))
 }
 
 pub State is saved_state.Stored {
   keeps_members = true
 
   fn rules(before: State, after: State, edit tx: Tx) {
-    State { seasons } = after  // A new table won't compile until it's listed here.
+    State { seasons, codes, roles } = after  // A new table won't compile until it's listed here.
 
     own_rows = seasons.all_changes(before.seasons, (id, _, row) => row is none or row?.owner == id)
+      and codes.all_changes(before.codes, (id, _, row) => row is none or row?.owner == id)
     tx.guard_rule("a season's rows belong to it", own_rows)
+
+    own_roles = roles.all_changes(before.roles, ((member, _), old_role, new_role) => {
+      member == tx.user_id and (old_role is none or new_role is none)
+    })
+
+    tx.guard_rule("a member takes or gives up only their own role, and never swaps it", own_roles)
+
+    within_quota = roles.count_under(tx.user_id) <= max_seasons_each
+    tx.guard_rule(
+      "a member plays in at most 50 seasons",
+      within_quota,
+      message: "You're in too many seasons. Leave one first.",
+    )
   }
 }

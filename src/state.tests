@@ -15,3 +15,14 @@ test "a season's rows belong to it" {
   expect is_allowed(state => state.seasons.put("spring", Private("spring", spring)))
   expect not is_allowed(state => state.seasons.put("spring", Private("autumn", spring)))
 }
+
+test "a member takes only their own role" {
+  expect is_allowed(state => state.roles.put(("nell", "spring"), :narrator))
+  expect not is_allowed(state => state.roles.put(("ann", "spring"), :narrator))
+}
+
+test "a member plays in at most 50 seasons" {
+  count = each(50, 51)
+  expect is_allowed(state => for i in 0..count { state.roles.put(("nell", "{i}"), :narrator) })
+    == (count == 50)
+}
