@@ -3,9 +3,10 @@ import error
 import sha256
 import server/private_rows { Private, Reader }
 import server/saved_state { Tx }
+import ./dinners { Dinner }
 import ./season { Name, Season }
 import ./state { Role, State }
-import ./views { Overview }
+import ./views { Desk, Morning, Overview, Plan }
 
 // A player in one season. The fields are private, so that handlers can't read its rows themselves.
 pub check Player { reader: Reader, role: Role }
@@ -24,8 +25,15 @@ fn load(state: State, reader: Reader) -> Season {
   stored.read(reader) else panic("a season's rows belong to it")
 }
 
-fn save(edit state: State, reader: Reader, take season: Season) {
+fn change<R: Owned>(
+  edit state: State,
+  reader: Reader,
+  action: fn(edit Season) -> R fails error.Error,
+) -> R {
+  var season = load(state, reader)
+  outcome = action(edit season)
   state.seasons.put(reader.owner, Private(reader.owner, season))
+  outcome
 }
 
 pub fn Player.overview(self, state: State) -> Overview {
@@ -56,8 +64,61 @@ pub fn join_as_host(edit state: State, tx: Tx, id: Str, code: Str, name: Name) {
     fail error.conflict("You already have a part in this season.", code: "already_playing")
   }
 
-  var season = load(state, reader)
-  season.add_host(name)
-  save(edit state, reader, season)
+  change(edit state, reader, season => season.add_host(name))
   state.roles.insert((tx.user_id, id), :host(name))
+}
+
+fn Player.as_host(self) -> Text {
+  @host_name() else fail error.forbidden("Only a host may do that.", code: "hosts_only")
+}
+
+pub fn Player.desk(self, state: State) -> Desk {
+  claim if succeeds { @role == :host(result.host) }
+
+  name = @as_host()
+  season = load(state, @reader)
+  views.desk(season.town, season.host(name))
+}
+
+pub fn Player.plan_dinner(self, edit state: State, night: Int, plan: Plan) {
+  dinner = Dinner { host: @as_host(), seats: plan.seats, confidence: plan.confide }
+  change(edit state, @reader, season => season.plan(night, dinner))
+}
+
+pub fn Player.cancel_dinner(self, edit state: State, night: Int) {
+  name = @as_host()
+  change(edit state, @reader, season => season.cancel(night, name))
+}
+
+pub fn Player.morning(self, state: State, night: Int) -> Morning {
+  // A host reads only their own letters.
+  claim if succeeds and @role is :host(name) {
+    every letter in result.letters { letter.host == name }
+  }
+
+  stored = error.found(state.nights.get((@reader.owner, night)))
+  record = stored.read(@reader) else panic("a season's rows belong to it")
+  letters = record.letters.filter(letter => @role is :narrator or @role == :host(letter.host))
+  views.morning(night, record.parties, letters)
+}
+
+fn Player.check_narrator(self) {
+  if @role is not :narrator {
+    fail error.forbidden("Only the narrator may do that.", code: "narrator_only")
+  }
+}
+
+pub fn Player.narrate(self, edit state: State, action: fn(edit Season) fails error.Error) {
+  @check_narrator()
+  change(edit state, @reader, action)
+}
+
+pub fn Player.bring_on_night(self, edit state: State, night: Int, now: Moment) {
+  @check_narrator()
+  pass_night(edit state, @reader, night, now)
+}
+
+fn pass_night(edit state: State, reader: Reader, night: Int, now: Moment) {
+  record = change(edit state, reader, season => season.pass_night(night, now))
+  state.nights.insert((reader.owner, night), Private(reader.owner, record))
 }

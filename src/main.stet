@@ -11,7 +11,9 @@ import server/private_rows
 import server/saved_state
 import ./access
 import ./accounts
+import ./hosting
 import ./lobby
+import ./narrating
 import ./state { database }
 
 // A season's rows are opened only for its players, and for someone who brings its code.
@@ -20,6 +22,8 @@ claim never uses private_rows.read_as except [access.player, access.join_as_host
 fn add_routes(edit router: http.Router<Text>) {
   accounts.add_routes(edit router)
   lobby.add_routes(edit router)
+  hosting.add_routes(edit router)
+  narrating.add_routes(edit router)
   router.health("/healthz", () => true)
 }
 

@@ -4,6 +4,9 @@ import tasks
 import server/access_test { Customer }
 import server/request_search
 import server/scenarios { Reply, TestClient, anonymous, as_user, day, wait }
+import server/two_worlds
+import ./dinners { Confidence }
+import ./views { Plan }
 
 fn with_server(scenario: fn()) { scenarios.run(main, scenario) }
 
@@ -60,10 +63,130 @@ test "a host joins with the narrator's code, and nobody has two parts" with scen
 
 test "when two members ask for one name at once, one gets it" with scenarios {
   with_server(() => {
-    (game, rivals) = (announce(sign_up("nell")), [sign_up("ann"), sign_up("bo")])
+    (game, hopefuls) = (announce(sign_up("nell")), [sign_up("ann"), sign_up("bo")])
     statuses =
-      simulate(only: [], () => tasks.map(rivals, rival => game.join(rival, "Duke").status()))
+      simulate(only: [], () => tasks.map(hopefuls, member => game.join(member, "Duke").status()))
     expect statuses.sorted() == [201, 409]
+  })
+}
+
+fn Game.begin(self) { expect @narrator.post("{@path}/begin", "").status() == 200 }
+
+fn Game.plan(self, host: TestClient, night: Int, seats: [Text]) -> Reply {
+  host.put("{@path}/nights/{night}/dinner", json.encode(Plan { seats }))
+}
+
+// Plans to confide the first story that the host knows.
+fn Game.confide(self, host: TestClient, night: Int) -> Reply {
+  desk = host.get("{@path}/desk")
+  guest = if desk.text_at("stories.0.about") == "Mr Wisp" { "Canon Plum" } else { "Mr Wisp" }
+  confide = Confidence { story: Size(desk.int_at("stories.0.id")), guest }
+  host.put("{@path}/nights/{night}/dinner", json.encode(Plan { seats: [guest], confide }))
+}
+
+fn Game.bring_on(self, night: Int) -> Reply { @narrator.post("{@path}/nights/{night}", "") }
+
+// A season that has just begun, and its two hosts.
+fn rivals() -> (Game, TestClient, TestClient) {
+  game = announce(sign_up("nell"))
+  (ann, bo) = (game.new_host("ann"), game.new_host("bo"))
+  game.begin()
+  (game, ann, bo)
+}
+
+// Augusta is on both lists, and would far rather see her aunt than her cousin.
+const with_her_aunt: List<Text> = ["Augusta Finch", "Aunt Lavinia"]
+const with_her_cousin: List<Text> = ["Augusta Finch", "Barnaby Finch"]
+
+test "a guest with two invitations accepts one, and each host gets their own post" with scenarios {
+  with_server(() => {
+    (game, ann, bo) = rivals()
+    expect game.plan(ann, 1, with_her_cousin).status() == 200
+    expect game.plan(bo, 1, with_her_aunt).status() == 200
+    expect ann.get("{game.path}/nights/1").status() == 404
+    expect game.bring_on(1).int_at("letters.size") == 4
+
+    (snubbed, thanked) = (ann.get("{game.path}/nights/1"), bo.get("{game.path}/nights/1"))
+    expect snubbed.json_at("dinners.0.guests") == "[]"
+    expect snubbed.json_at("dinners.1.guests") == json.encode(with_her_aunt)
+    expect snubbed.int_at("letters.size") == 2 and snubbed.text_at("letters.0.kind") == "regrets"
+    expect thanked.int_at("letters.size") == 2 and thanked.text_at("letters.0.kind") == "thanks"
+    expect game.plan(ann, 1, with_her_aunt).status() == 409
+  })
+}
+
+test "a host may change or cancel a plan until night falls" with scenarios {
+  with_server(() => {
+    (game, ann, _) = rivals()
+    for seats in [with_her_cousin, with_her_aunt] {
+      expect game.plan(ann, 1, seats).status() == 200
+    }
+
+    expect game.plan(ann, 1, ["Nobody"]).status() == 400
+    expect ann.get("{game.path}/desk").json_at("dinner.seats") == json.encode(with_her_aunt)
+    expect ann.delete("{game.path}/nights/1/dinner").status() == 204
+    expect game.bring_on(1).int_at("dinners.size") == 0
+  })
+}
+
+test "hosts don't narrate, and the narrator doesn't host" with scenarios {
+  with_server(() => {
+    (game, ann, _) = rivals()
+    for route in ["begin", "nights/1"] {
+      expect ann.post("{game.path}/{route}", "").status() == 403
+    }
+
+    expect game.plan(game.narrator, 1, with_her_aunt).status() == 403
+    expect game.narrator.get("{game.path}/desk").status() == 403
+  })
+}
+
+test "a plan that races the night is either held or refused, and the night happens once"
+    with scenarios {
+  with_server(() => {
+    (game, ann, bo) = rivals()
+    statuses = simulate(only: [], () => tasks.map_index(4, task => match task {
+      0 => game.plan(ann, 1, with_her_aunt).status()
+      1 => game.plan(bo, 1, with_her_aunt).status()
+      else => game.bring_on(1).status()
+    }))
+
+    expect statuses[2..].sorted() == [201, 409] and ann.get(game.path).int_at("tonight") == 2
+    for at, host in [ann, bo] {
+      letters = host.get("{game.path}/nights/1").int_at("letters.size")
+      expect (statuses[at], letters) is (200, 2) | (409, 0)
+    }
+
+    expect game.bring_on(2).int_at("dinners.size") == 0
+  })
+}
+
+// Each run has a different fault: a crash, a power loss, a full disk or a failed sync.
+test "whatever fails, an accepted plan is kept and a night is whole or absent" with scenarios {
+  set_time_limit(2m)
+  with_server(() => {
+    (game, ann, _) = rivals()
+    (planned, passed) = simulate(() => (game.plan(ann, 1, with_her_aunt), game.bring_on(1)))
+
+    has_passed = ann.get(game.path).int_at("tonight") == 2
+    expect has_passed or passed.end is not :status(201)
+    expect ann.get("{game.path}/nights/1").status() == if has_passed { 200 } else { 404 }
+    expect game.bring_on(1).status() == if has_passed { 409 } else { 201 }
+    if planned.end is :status(200) {
+      expect ann.get("{game.path}/nights/1").int_at("letters.size") == 2
+    }
+  })
+}
+
+test "a rival can't tell that a host has made a plan" with scenarios {
+  set_time_limit(5m)
+  two_worlds.run(with_server, worlds => {
+    (game, ann, bo) = rivals()
+    _ = worlds.secretly(
+      owner: ann,
+      outsiders: [bo, anonymous()],
+      () => game.plan(ann, 1, with_her_aunt),
+    )
   })
 }
 
@@ -80,6 +203,11 @@ fn set_up_customer(name: Str) -> Customer {
   (owner, spare) = (sign_up(name), log_in(name))
   game = announce(owner)
   host = game.new_host("{name}_host")
+  game.begin()
+  expect game.plan(host, 1, with_her_aunt).status() == 200
+  expect game.bring_on(1).status() == 201
+  expect host.get("{game.path}/nights/1").status() == 200
+  expect game.confide(host, 2).status() == 200
   Customer { people: [owner, host], leavers: [(spare, spare.new_request("POST", "/logout", ""))] }
 }
 

@@ -2,7 +2,7 @@
 import server/private_rows { Private }
 import server/saved_state { Tx }
 import server/store
-import ./season { Season }
+import ./season { Night, Season }
 
 // A member's part in one season. A host's holds the name that they play under.
 pub type Role = narrator | host(Text)
@@ -11,7 +11,8 @@ pub type Role = narrator | host(Text)
 pub type State {
   pub seasons: store.Table<Text, Private<Season>> = store.Table(),
   pub codes: store.Table<Text, Private<Text>> = store.Table(),  // what a host needs to join each
-  pub roles: store.Table<(Text, Text), Role> = store.Table(),   // by member and season
+  pub nights: store.Table<(Text, Int), Private<Night>> = store.Table(),  // by season and number
+  pub roles: store.Table<(Text, Text), Role> = store.Table(),  // by member and season
 }
 
 pub State is store.Tables
@@ -22,7 +23,7 @@ const max_seasons_each = 50
 
 // The library calls this as the member who was removed.
 pub fn State.remove_member(edit self, edit tx: Tx, _member_id: Str) {
-  State { seasons: _, codes: _, roles: _ } = self  // A new table won't compile until it's listed.
+  State { seasons: _, codes: _, nights: _, roles: _ } = self  // A new table has to be listed.
   _ = @roles.remove_range(:under(tx.user_id))
 }
 
@@ -30,10 +31,11 @@ pub State is saved_state.Stored {
   keeps_members = true
 
   fn rules(before: State, after: State, edit tx: Tx) {
-    State { seasons, codes, roles } = after  // A new table won't compile until it's listed here.
+    State { seasons, codes, nights, roles } = after  // A new table has to be listed.
 
     own_rows = seasons.all_changes(before.seasons, (id, _, row) => row is none or row?.owner == id)
       and codes.all_changes(before.codes, (id, _, row) => row is none or row?.owner == id)
+      and nights.all_changes(before.nights, ((id, _), _, row) => row is none or row?.owner == id)
     tx.guard_rule("a season's rows belong to it", own_rows)
 
     own_roles = roles.all_changes(before.roles, ((member, _), old_role, new_role) => {
@@ -41,6 +43,9 @@ pub State is saved_state.Stored {
     })
 
     tx.guard_rule("a member takes or gives up only their own role, and never swaps it", own_roles)
+
+    is_history_kept = nights.all_old_rows(before.nights, _ => false)
+    tx.guard_rule("a night that has passed is never changed", is_history_kept)
 
     within_quota = roles.count_under(tx.user_id) <= max_seasons_each
     tx.guard_rule(

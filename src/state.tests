@@ -2,10 +2,10 @@
 // would notice if a rule were weakened or removed.
 import random
 
-fn is_allowed(make_edit: fn(edit State)) -> Bool {
-  var after = State {}, tx = saved_state.fake_tx("nell", Moment.epoch())
+fn is_allowed(before: State = State {}, make_edit: fn(edit State)) -> Bool {
+  var after = copy before, tx = saved_state.fake_tx("nell", Moment.epoch())
   make_edit(edit after)
-  saved_state.run_rules(State {}, after, edit tx)
+  saved_state.run_rules(before, after, edit tx)
   tx.broken_rule is none
 }
 
@@ -19,6 +19,18 @@ test "a season's rows belong to it" {
 test "a member takes only their own role" {
   expect is_allowed(state => state.roles.put(("nell", "spring"), :narrator))
   expect not is_allowed(state => state.roles.put(("ann", "spring"), :narrator))
+}
+
+test "a narrator can't turn host" {
+  var before = State {}
+  before.roles.put(("nell", "spring"), :narrator)
+  expect not is_allowed(before, state => state.roles.put(("nell", "spring"), :host("Duke")))
+}
+
+test "a night that has passed is never changed" {
+  var before = State {}
+  before.nights.put(("spring", 1), Private("spring", Night { parties: [], letters: [] }))
+  expect not is_allowed(before, state => state.nights.remove(("spring", 1)))
 }
 
 test "a member plays in at most 50 seasons" {

@@ -1,8 +1,13 @@
 // What players are sent. These are types of their own, so that a field that's added to a season
 // isn't shown to anyone by accident. access.stet decides who gets which.
 import json { Json }
-import ./season { Season }
-import ./town { Temperament }
+import ./aims { Aim, Prospect }
+import ./dinners { Confidence }
+import ./evening { Party }
+import ./gossip { Tale }
+import ./letters { Letter }
+import ./season { Host, Season }
+import ./town { Temperament, Town }
 
 pub type Stage = gathering | playing | over
 pub data GuestView { name: Text, temperament: Temperament, description: Text }
@@ -37,4 +42,48 @@ pub fn overview(id: Str, season: Season) -> Overview {
       GuestView { name, temperament: guest.temperament, description: guest.description }
     }),
   }
+}
+
+pub data AimView { brief: Text, condition: Text, prospect: Prospect }
+pub data HeardStory { id: Int, about: Text, text: Text, sway: Int, heard_from: Text? }
+pub data Plan is Json { seats: List<Text>, confide: Confidence? = none }
+
+// What only one host may know.
+pub data Desk is Json { host: Text, aim: AimView?, stories: List<HeardStory>, dinner: Plan? }
+
+pub fn desk(town: Town, host: Host) -> Desk {
+  // A host is shown only the stories that have reached them.
+  claim every shown in result.stories {
+    any story in town.stories {
+      story.is_known_to(host.name) and story.tale.text == shown.text
+    }
+  }
+
+  var stories = List<HeardStory>()
+  for id, story in town.stories {
+    if not story.is_known_to(host.name) { continue }
+    Tale { about, text, sway } = story.tale
+    stories.push(HeardStory { id, about, text, sway, heard_from: story.source_for(host.name) })
+  }
+
+  Desk {
+    host: host.name,
+    aim: host.aim.map(aim => aim_view(town, aim)),
+    stories,
+    dinner: host.dinner.map(dinner => Plan { seats: dinner.seats, confide: dinner.confidence }),
+  }
+}
+
+fn aim_view(town: Town, aim: Aim) -> AimView {
+  AimView { brief: aim.brief, condition: aim.goal.condition(), prospect: aim.goal.prospect(town) }
+}
+
+pub data TableView { host: Text, guests: List<Text> }
+
+// The whole town knows who dined where, but not who else was asked, or what was said.
+pub data Morning is Json { night: Int, dinners: List<TableView>, letters: List<Letter> }
+
+pub fn morning(night: Int, parties: [Party], take letters: List<Letter>) -> Morning {
+  tables = parties.map(party => TableView { host: party.dinner.host, guests: party.guests })
+  Morning { night, dinners: tables, letters }
 }

@@ -1,0 +1,28 @@
+// The narrator's routes.
+import random
+import server/http { Created, Reply, Request, Response, SignedIn }
+import server/verbs { Verbs }
+import ./access
+import ./state { database }
+
+pub fn add_routes(edit router: http.Router<Text>) {
+  router.write("POST /seasons/:id/begin", begin)
+  router.write("POST /seasons/:id/nights/:night", bring_on_night)
+}
+
+fn begin(caller: SignedIn<Text>, request: Request, id: Str) -> Response {
+  database.write(request, caller, (state, tx) => {
+    player = access.player(state, tx.user_id, id)
+    var rng = random.new(Random.below(Int.max_value()))
+    player.narrate(edit state, season => season.begin(tx.now, edit rng))
+    http.json_of(200, player.overview(state))
+  })
+}
+
+fn bring_on_night(caller: SignedIn<Text>, request: Request, id: Str, night: Int) -> Response {
+  database.write(request, caller, (state, tx) => {
+    player = access.player(state, tx.user_id, id)
+    player.bring_on_night(edit state, night, tx.now)
+    Created(player.morning(state, night)).respond()
+  })
+}
