@@ -122,3 +122,11 @@ fn pass_night(edit state: State, reader: Reader, night: Int, now: Moment) {
   record = change(edit state, reader, season => season.pass_night(night, now))
   state.nights.insert((reader.owner, night), Private(reader.owner, record))
 }
+
+// The clock's way in. It acts only on a season whose night is due, and shows nothing to anyone.
+pub fn let_night_fall(edit state: State, edit tx: Tx, id: Str) {
+  reader = private_rows.read_as(id)
+  season = load(state, reader)
+  if not season.is_night_due(tx.now) { fail error.other("night isn't due yet") }
+  pass_night(edit state, reader, season.nights_past + 1, tx.now)
+}

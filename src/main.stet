@@ -6,6 +6,7 @@ import system
 import server/auth
 import server/config
 import server/http
+import server/jobs
 import server/members
 import server/private_rows
 import server/saved_state
@@ -16,8 +17,14 @@ import ./lobby
 import ./narrating
 import ./state { database }
 
-// A season's rows are opened only for its players, and for someone who brings its code.
-claim never uses private_rows.read_as except [access.player, access.join_as_host]
+// A season's rows are opened only for its players, for someone who brings its code, for the clock,
+// and to check the rules.
+claim never uses private_rows.read_as except [
+  access.player,
+  access.join_as_host,
+  access.let_night_fall,
+  state.State.rules,
+]
 
 fn add_routes(edit router: http.Router<Text>) {
   accounts.add_routes(edit router)
@@ -25,6 +32,9 @@ fn add_routes(edit router: http.Router<Text>) {
   hosting.add_routes(edit router)
   narrating.add_routes(edit router)
   router.health("/healthz", () => true)
+  router.background(() => {
+    jobs.when_due(database, saved => saved.seasons.times(it => it.nightfall), access.let_night_fall)
+  })
 }
 
 fn sign_in(request: http.SignInRequest) -> auth.SignIn<Text> {

@@ -3,7 +3,7 @@ import json
 import tasks
 import server/access_test { Customer }
 import server/request_search
-import server/scenarios { Reply, TestClient, anonymous, as_user, day, wait }
+import server/scenarios { Reply, TestClient, anonymous, as_user, day, kill, start, wait }
 import server/two_worlds
 import ./dinners { Confidence }
 import ./views { Plan }
@@ -158,6 +158,44 @@ test "a plan that races the night is either held or refused, and the night happe
     }
 
     expect game.bring_on(2).int_at("dinners.size") == 0
+  })
+}
+
+test "night falls each day by itself, until the season is over" with scenarios {
+  with_server(() => {
+    (game, ann, _) = rivals()
+    expect game.plan(ann, 1, with_her_aunt).status() == 200
+    wait(day - 1m)
+    expect ann.get(game.path).int_at("tonight") == 1
+    wait(2m)
+    expect ann.get("{game.path}/nights/1").int_at("letters.size") == 2
+    wait(day * 4)
+    expect ann.get(game.path).text_at("stage") == "over"
+    expect ann.get("{game.path}/nights/3").status() == 200
+    expect ann.get("{game.path}/nights/4").status() == 404
+  })
+}
+
+test "a long outage costs one night, and the hosts then get a whole day" with scenarios {
+  with_server(() => {
+    (game, ann, _) = rivals()
+    kill()
+    wait(day * 5)
+    start([])
+    wait(day - 1m)
+    expect ann.get(game.path).int_at("tonight") == 2
+    wait(2m)
+    expect ann.get(game.path).int_at("tonight") == 3
+  })
+}
+
+test "a night that's brought on early doesn't fall again at its old hour" with scenarios {
+  with_server(() => {
+    (game, ann, _) = rivals()
+    wait(23h)
+    expect game.bring_on(1).status() == 201
+    wait(23h)
+    expect ann.get(game.path).int_at("tonight") == 2
   })
 }
 

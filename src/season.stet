@@ -66,6 +66,8 @@ pub fn Season.nightfall(self) -> Moment? {
   if @phase is :playing(nightfall) { nightfall } else { none }
 }
 
+pub fn Season.is_night_due(self, now: Moment) -> Bool { @nightfall() is some(due) and due <= now }
+
 fn Season.position_of(self, host: Str) -> Size {
   @hosts.find_where(each => each.name == host) else panic("a player's host is in their season")
 }

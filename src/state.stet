@@ -7,9 +7,17 @@ import ./season { Night, Season }
 // A member's part in one season. A host's holds the name that they play under.
 pub type Role = narrator | host(Text)
 
+pub data SeasonIndexes { nightfall: store.Due }
+
+pub SeasonIndexes is store.Indexes<Text, Private<Season>> {
+  fn add_keys(edit self, _id: Text, stored: Private<Season>) {
+    @nightfall.add(stored.read_for_index(@nightfall).nightfall())
+  }
+}
+
 // A season's rows are owned by its id, and not by a member, since all of its players share them.
 pub type State {
-  pub seasons: store.Table<Text, Private<Season>> = store.Table(),
+  pub seasons: store.Table<Text, Private<Season>, store.InMemory, SeasonIndexes> = store.Table(),
   pub codes: store.Table<Text, Private<Text>> = store.Table(),  // what a host needs to join each
   pub nights: store.Table<(Text, Int), Private<Night>> = store.Table(),  // by season and number
   pub roles: store.Table<(Text, Text), Role> = store.Table(),  // by member and season
@@ -43,6 +51,14 @@ pub State is saved_state.Stored {
     })
 
     tx.guard_rule("a member takes or gives up only their own role, and never swaps it", own_roles)
+
+    only_players = seasons.all_old_rows(before.seasons, stored => {
+      before.roles.has((tx.user_id, stored.owner))
+        or roles.has((tx.user_id, stored.owner))
+        or stored.read(private_rows.read_as(stored.owner))?.is_night_due(tx.now) == true
+    })
+
+    tx.guard_rule("until its night is due, only its players change a season", only_players)
 
     is_history_kept = nights.all_old_rows(before.nights, _ => false)
     tx.guard_rule("a night that has passed is never changed", is_history_kept)

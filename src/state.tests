@@ -16,6 +16,20 @@ test "a season's rows belong to it" {
   expect not is_allowed(state => state.seasons.put("spring", Private("autumn", spring)))
 }
 
+test "until its night is due, only its players change a season" {
+  (is_player, began_ago) = (each(false, true), each(59m, 60m))
+  var rng = random.new(1), spring = Season("Spring", nights: 2, day_minutes: 60, edit rng)
+  spring.add_host("Duke")
+  spring.begin(Moment.epoch() - began_ago, edit rng)
+
+  var before = State {}
+  before.seasons.put("spring", Private("spring", spring))
+  if is_player { before.roles.put(("nell", "spring"), :narrator) }
+  _ = spring.pass_night(1, Moment.epoch())
+  expect is_allowed(before, state => state.seasons.put("spring", Private("spring", spring)))
+    == (is_player or began_ago == 60m)
+}
+
 test "a member takes only their own role" {
   expect is_allowed(state => state.roles.put(("nell", "spring"), :narrator))
   expect not is_allowed(state => state.roles.put(("ann", "spring"), :narrator))
