@@ -129,6 +129,28 @@ test "a host may change or cancel a plan until night falls" with scenarios {
   })
 }
 
+const captain = `{"name":"Captain Rook","description":"Back from the sea.",`
+  + `"thinks":{"Mr Wisp":-50,"Miss Dove":20},"thought_of":{"Mr Wisp":-10,"Miss Dove":70}}`
+
+const wig = `{"about":"Mr Wisp","text":"The curls come off.","sway":-20,"witness":"Captain Rook"}`
+
+test "the narrator's newcomer brings a story to one host's table" with scenarios {
+  with_server(() => {
+    (game, ann, bo) = rivals()
+    for (route, body) in [("guests", captain), ("stories", wig)] {
+      expect ann.post("{game.path}/{route}", body).status() == 403
+      expect game.narrator.post("{game.path}/{route}", body).status() == 201
+    }
+
+    expect not ann.get("{game.path}/desk").contains("curls")
+    expect game.plan(ann, 1, ["Captain Rook"]).status() == 200 and game.bring_on(1).status() == 201
+    desk = ann.get("{game.path}/desk")
+    expect desk.text_at("stories.3.text") == "The curls come off."
+    expect desk.text_at("stories.3.heard_from") == "Captain Rook"
+    expect not bo.get("{game.path}/desk").contains("curls")
+  })
+}
+
 test "hosts don't narrate, and the narrator doesn't host" with scenarios {
   with_server(() => {
     (game, ann, _) = rivals()
@@ -245,6 +267,8 @@ fn set_up_customer(name: Str) -> Customer {
   expect game.plan(host, 1, with_her_aunt).status() == 200
   expect game.bring_on(1).status() == 201
   expect host.get("{game.path}/nights/1").status() == 200
+  expect owner.post("{game.path}/guests", captain).status() == 201
+  expect owner.post("{game.path}/stories", wig).status() == 201
   expect game.confide(host, 2).status() == 200
   Customer { people: [owner, host], leavers: [(spare, spare.new_request("POST", "/logout", ""))] }
 }

@@ -3,11 +3,14 @@ import random
 import server/http { Created, Reply, Request, Response, SignedIn }
 import server/verbs { Verbs }
 import ./access
+import ./season { NewStory, Newcomer }
 import ./state { database }
 
 pub fn add_routes(edit router: http.Router<Text>) {
   router.write("POST /seasons/:id/begin", begin)
   router.write("POST /seasons/:id/nights/:night", bring_on_night)
+  router.write("POST /seasons/:id/guests", introduce)
+  router.write("POST /seasons/:id/stories", start_story)
 }
 
 fn begin(caller: SignedIn<Text>, request: Request, id: Str) -> Response {
@@ -24,5 +27,20 @@ fn bring_on_night(caller: SignedIn<Text>, request: Request, id: Str, night: Int)
     player = access.player(state, tx.user_id, id)
     player.bring_on_night(edit state, night, tx.now)
     Created(player.morning(state, night)).respond()
+  })
+}
+
+fn introduce(caller: SignedIn<Text>, request: Request, id: Str, newcomer: Newcomer) -> Response {
+  database.write(request, caller, (state, tx) => {
+    player = access.player(state, tx.user_id, id)
+    player.narrate(edit state, season => season.introduce(newcomer))
+    Created(player.overview(state)).respond()
+  })
+}
+
+fn start_story(caller: SignedIn<Text>, request: Request, id: Str, story: NewStory) -> Response {
+  database.write(request, caller, (state, tx) => {
+    access.player(state, tx.user_id, id).narrate(edit state, season => season.start_story(story))
+    Created(story).respond()
   })
 }

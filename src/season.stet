@@ -1,5 +1,8 @@
 // One game, from its announcement to its last night.
+part novelties
+
 import error
+import json { Json }
 import random { Rng }
 import unicode
 import server/store
@@ -7,8 +10,10 @@ import ./aims { Aim }
 import ./cast
 import ./dinners { Dinner }
 import ./evening { Party }
+import ./gossip { Sway, Tale }
 import ./letters { Letter }
-import ./town { Town, remembers }
+import ./opinions { Opinion }
+import ./town { Guest, Temperament, Town, remembers }
 
 pub const max_hosts = 6
 pub const max_seats = 8
@@ -86,14 +91,19 @@ fn Season.check_gathering(self) {
   if @phase is not :gathering { fail error.conflict("The season has begun.", code: "begun") }
 }
 
+fn Season.check_not_over(self) {
+  if @phase is :over { fail error.conflict("The season is over.", code: "over") }
+}
+
 // A request names the night that it means, so one that comes late or twice can't act on the next.
 fn Season.check_is_tonight(self, night: Int) {
-  match @phase {
-    :gathering => fail error.conflict("The season hasn't begun.", code: "not_begun")
-    :over => fail error.conflict("The season is over.", code: "over")
-    :playing(_) => if night != @nights_past + 1 {
-      fail error.conflict("That isn't the coming night.", code: "not_tonight")
-    }
+  @check_not_over()
+  if @phase is :gathering {
+    fail error.conflict("The season hasn't begun.", code: "not_begun")
+  }
+
+  if night != @nights_past + 1 {
+    fail error.conflict("That isn't the coming night.", code: "not_tonight")
   }
 }
 
@@ -144,14 +154,14 @@ pub fn Season.plan(edit self, night: Int, take dinner: Dinner) {
   @hosts[at].dinner = dinner
 }
 
+fn check_is_guest(town: Town, name: Str) {
+  error.check(town.guests.has(name), "No guest has that name.", code: "unknown_guest")
+}
+
 fn check_dinner(town: Town, dinner: Dinner) {
   seats = dinner.seats
   error.check(1 <= seats.size <= max_seats, "A table seats 1 to 8 guests.", code: "table_size")
-  error.check(
-    seats.all(guest => town.guests.has(guest)),
-    "No guest has that name.",
-    code: "unknown_guest",
-  )
+  for guest in seats { check_is_guest(town, guest) }
   error.check(Set.of(seats).size == seats.size, "A guest takes one chair.", code: "seated_twice")
 
   confidence = dinner.confidence else return

@@ -1,0 +1,55 @@
+// What the narrator may add to the town between nights: new characters, and new stories.
+part of season
+
+pub const max_guests = 40
+pub const max_stories = 300
+
+pub type Prose = Text
+  where it.size <= 500 and is_one_line(it),
+    "must be one line of 1 to 500 bytes, with no space at either end"
+
+// `thinks` is the newcomer's opinion of others, and `thought_of` is other guests' opinion of them.
+pub data Newcomer is Json {
+  name: Name,
+  description: Prose,
+  temperament: Temperament = :amiable,
+  thinks: Map<Text, Opinion> = Map(),
+  thought_of: Map<Text, Opinion> = Map(),
+}
+
+pub data NewStory is Json { about: Text, text: Prose, sway: Sway, witness: Text }
+
+pub fn Season.introduce(edit self, newcomer: Newcomer) {
+  Newcomer { name, description, temperament, thinks, thought_of } = newcomer
+  @check_not_over()
+  @check_name_is_free(name)
+  if @town.guests.size >= max_guests { fail error.conflict("The town is full.", code: "full") }
+  for subject, _ in thinks { @check_is_talked_of(subject) }
+  for holder, _ in thought_of { check_is_guest(@town, holder) }
+
+  @town.guests[name] = Guest { description, temperament }
+  for subject, opinion in thinks { @town.opinions.shift(name, subject, opinion) }
+  for holder, opinion in thought_of { @town.opinions.shift(holder, name, opinion) }
+}
+
+pub fn Season.start_story(edit self, story: NewStory) {
+  NewStory { about, text, sway, witness } = story
+  @check_not_over()
+  @check_is_talked_of(about)
+  check_is_guest(@town, witness)
+  error.check(witness != about, "Nobody spreads a story about themselves.", code: "own_story")
+  if @town.stories.size >= max_stories {
+    fail error.conflict("The town has stories enough.", code: "full")
+  }
+
+  if @town.start_story(Tale { about, text, sway }, witness) is none {
+    fail error.conflict("That story is already going around.", code: "old_story")
+  }
+}
+
+// Hosts aren't settled until the season begins, so until then the town has no view of them.
+fn Season.check_is_talked_of(self, person: Str) {
+  is_host = @phase is not :gathering and @hosts.any(host => host.name == person)
+  is_known = is_host or @town.guests.has(person)
+  error.check(is_known, "The town knows nobody of that name.", code: "unknown_person")
+}
