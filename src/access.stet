@@ -6,7 +6,7 @@ import server/saved_state { Tx }
 import ./dinners { Dinner }
 import ./season { Name, Season }
 import ./state { Role, State }
-import ./views { Desk, Morning, Overview, Plan }
+import ./views { Chronicle, Desk, Morning, Overview, Plan }
 
 // A player in one season. The fields are private, so that handlers can't read its rows themselves.
 pub check Player { reader: Reader, role: Role }
@@ -100,6 +100,15 @@ pub fn Player.morning(self, state: State, night: Int) -> Morning {
   record = stored.read(@reader) else panic("a season's rows belong to it")
   letters = record.letters.filter(letter => @role is :narrator or @role == :host(letter.host))
   views.morning(night, record.parties, letters)
+}
+
+pub fn Player.chronicle(self, state: State) -> Chronicle {
+  // A host is shown nothing of it until the season is over.
+  claim if succeeds { @role is :narrator or load(state, @reader).phase is :over }
+
+  season = load(state, @reader)
+  if season.phase is not :over { @check_narrator() }
+  views.chronicle(season)
 }
 
 fn Player.check_narrator(self) {

@@ -53,7 +53,7 @@ test "a host joins with the narrator's code, and nobody has two parts" with scen
     expect ann.get(game.path).status() == 404
 
     expect game.join(ann, "Lady Ann").status() == 201
-    expect ann.get(game.path).text_at("hosts.0.name") == "Lady Ann"
+    expect ann.get(game.path).text_at("hosts.0") == "Lady Ann"
     expect ann.get("/seasons").text_at("seasons.0.host") == "Lady Ann"
     expect game.narrator.get("/seasons").contains(game.code)
     expect not ann.get("/seasons").contains(game.code)
@@ -195,6 +195,26 @@ test "night falls each day by itself, until the season is over" with scenarios {
     expect ann.get(game.path).text_at("stage") == "over"
     expect ann.get("{game.path}/nights/3").status() == 200
     expect ann.get("{game.path}/nights/4").status() == 404
+  })
+}
+
+test "a host's aim is kept from rivals until the last night has passed" with scenarios {
+  with_server(() => {
+    (game, ann, bo) = rivals()
+    aim = ann.get("{game.path}/desk").text_at("aim.condition")
+    expect game.narrator.get("{game.path}/chronicle").contains(aim)
+    for night in 1..=3 {
+      expect bo.get("{game.path}/chronicle").status() == 403
+      for page in ["", "/desk", "/nights/1"] {
+        expect not bo.get("{game.path}{page}").contains(aim)
+      }
+
+      expect not bo.get(game.path).contains("winners")
+      expect game.bring_on(night).status() == 201
+    }
+
+    expect bo.get("{game.path}/chronicle").text_at("hosts.0.aim.condition") == aim
+    expect bo.get(game.path).json_at("winners") == "[]"
   })
 }
 

@@ -5,12 +5,14 @@ import server/verbs { Verbs }
 import ./access
 import ./season { NewStory, Newcomer }
 import ./state { database }
+import ./views { Chronicle }
 
 pub fn add_routes(edit router: http.Router<Text>) {
   router.write("POST /seasons/:id/begin", begin)
   router.write("POST /seasons/:id/nights/:night", bring_on_night)
   router.write("POST /seasons/:id/guests", introduce)
   router.write("POST /seasons/:id/stories", start_story)
+  router.read("GET /seasons/:id/chronicle", show_chronicle)
 }
 
 fn begin(caller: SignedIn<Text>, request: Request, id: Str) -> Response {
@@ -43,4 +45,8 @@ fn start_story(caller: SignedIn<Text>, request: Request, id: Str, story: NewStor
     access.player(state, tx.user_id, id).narrate(edit state, season => season.start_story(story))
     Created(story).respond()
   })
+}
+
+fn show_chronicle(caller: SignedIn<Text>, request: Request, id: Str) -> Chronicle {
+  database.read(request, state => access.player(state, caller.id, id).chronicle(state))
 }

@@ -79,6 +79,12 @@ fn Season.position_of(self, host: Str) -> Size {
 
 pub fn Season.host(self, name: Str) -> read Host { @hosts[@position_of(name)] }
 
+// The hosts whose aims were met after the last night, or none until then.
+pub fn Season.winners(self) -> List<Text>? {
+  if @phase is not :over { return none }
+  @hosts.filter(host => host.aim?.goal.prospect(@town) == :met).map(host => host.name)
+}
+
 // Guests and hosts share one set of names, since a story or an opinion may be about either.
 fn Season.check_name_is_free(self, name: Str) {
   names = @town.guests.keys() + @hosts.map(host => host.name)

@@ -4,14 +4,14 @@ import json { Json }
 import ./aims { Aim, Prospect }
 import ./dinners { Confidence }
 import ./evening { Party }
-import ./gossip { Tale }
+import ./gossip { Tale, Telling }
 import ./letters { Letter }
+import ./opinions { Opinion }
 import ./season { Host, Season }
 import ./town { Temperament, Town }
 
 pub type Stage = gathering | playing | over
 pub data GuestView { name: Text, temperament: Temperament, description: Text }
-pub data HostView { name: Text }
 
 // What every player in a season may know.
 pub data Overview is Json {
@@ -21,7 +21,8 @@ pub data Overview is Json {
   nights: Int,
   tonight: Int?,
   nightfall: Moment?,
-  hosts: List<HostView>,
+  hosts: List<Text>,
+  winners: List<Text>?,
   guests: List<GuestView>,
 }
 
@@ -37,7 +38,8 @@ pub fn overview(id: Str, season: Season) -> Overview {
     nights: season.nights,
     tonight: if season.phase is :playing(_) { season.nights_past + 1 } else { none },
     nightfall: season.nightfall(),
-    hosts: season.hosts.map(host => HostView { name: host.name }),
+    hosts: season.hosts.map(host => host.name),
+    winners: season.winners(),
     guests: season.town.guests.map((name, guest) => {
       GuestView { name, temperament: guest.temperament, description: guest.description }
     }),
@@ -86,4 +88,37 @@ pub data Morning is Json { night: Int, dinners: List<TableView>, letters: List<L
 pub fn morning(night: Int, parties: [Party], take letters: List<Letter>) -> Morning {
   tables = parties.map(party => TableView { host: party.dinner.host, guests: party.guests })
   Morning { night, dinners: tables, letters }
+}
+
+pub data Outcome { host: Text, aim: AimView? }
+
+pub data Trail {
+  id: Int,
+  about: Text,
+  text: Text,
+  sway: Int,
+  witness: Text,
+  tellings: List<Telling>,
+}
+
+// Every secret of a season: the aims, what each guest thinks, and who told whom.
+pub data Chronicle is Json {
+  hosts: List<Outcome>,
+  opinions: Map<Text, Map<Text, Opinion>>,
+  stories: List<Trail>,
+}
+
+pub fn chronicle(season: Season) -> Chronicle {
+  town = season.town
+  Chronicle {
+    hosts: season.hosts.map(host => {
+      Outcome { host: host.name, aim: host.aim.map(aim => aim_view(town, aim)) }
+    }),
+    opinions: town.opinions.held_by,
+    stories: List.filled_by(town.stories.size, id => {
+      story = town.stories[id]
+      Tale { about, text, sway } = story.tale
+      Trail { id, about, text, sway, witness: story.witness, tellings: story.tellings }
+    }),
+  }
 }
