@@ -68,6 +68,24 @@ pub fn join_as_host(edit state: State, tx: Tx, id: Str, code: Str, name: Name) {
   state.roles.insert((tx.user_id, id), :host(name))
 }
 
+// A season that has begun goes on by the clock for whoever is left. One that hasn't needs its
+// narrator, and is called off without them.
+pub fn leave(edit state: State, tx: Tx, id: Str) {
+  leaver = player(state, tx.user_id, id)
+  state.roles.remove((tx.user_id, id))
+  is_called_off = leaver.role is :narrator and load(state, leaver.reader).phase is :gathering
+  if is_called_off or state.roles.count_by(it => it.season, id) == 0 {
+    state.remove_season(id)
+  } else if leaver.role is :host(name) {
+    change(edit state, leaver.reader, season => season.withdraw(name))
+  }
+}
+
+// The library calls this as a member who has closed their account.
+pub fn leave_every_season(edit state: State, edit tx: Tx, _member: Str) {
+  for (_, id) in state.roles.all().under(tx.user_id).keys() { leave(edit state, tx, id) }
+}
+
 fn Player.as_host(self) -> Text {
   @host_name() else fail error.forbidden("Only a host may do that.", code: "hosts_only")
 }

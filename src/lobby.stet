@@ -15,6 +15,7 @@ pub fn add_routes(edit router: http.Router<Text>) {
   router.read("GET /seasons", list)
   router.read("GET /seasons/:id", show)
   router.write("POST /seasons/:id/hosts", join)
+  router.write("DELETE /seasons/:id/me", leave)
 }
 
 // The caller's part in a season. A narrator's has `code`, and a host's has `host`.
@@ -58,5 +59,12 @@ fn join(caller: SignedIn<Text>, request: Request, id: Str, new: NewHost) -> Resp
   database.write(request, caller, (state, tx) => {
     access.join_as_host(edit state, tx, id, new.code, new.name)
     Created(part_in(state, tx.user_id, id)).respond()
+  })
+}
+
+fn leave(caller: SignedIn<Text>, request: Request, id: Str) -> Response {
+  database.write(request, caller, (state, tx) => {
+    access.leave(edit state, tx, id)
+    http.empty(204)
   })
 }

@@ -270,6 +270,40 @@ test "a rival can't tell that a host has made a plan" with scenarios {
   })
 }
 
+test "a host who leaves early frees their name, and a narrator who does calls it off"
+    with scenarios {
+  with_server(() => {
+    game = announce(sign_up("nell"))
+    (ann, bo) = (game.new_host("ann"), sign_up("bo"))
+    expect ann.delete("{game.path}/me").status() == 204 and ann.get(game.path).status() == 404
+    expect game.join(bo, "Lady ann").status() == 201
+
+    expect game.narrator.delete("{game.path}/me").status() == 204
+    expect bo.get("/seasons").int_at("seasons.size") == 0 and game.join(ann, "Duke").status() == 404
+  })
+}
+
+test "a season goes on for whoever is left" with scenarios {
+  closes_account = each(false, true)
+  with_server(() => {
+    (game, ann, bo) = rivals()
+    for host in [ann, bo] { expect game.plan(host, 1, with_her_aunt).status() == 200 }
+    for leaver in [ann, game.narrator] {
+      expect leaver.delete(if closes_account { "/me" } else { "{game.path}/me" }).status() == 204
+    }
+
+    wait(day + 1m)
+    morning = bo.get("{game.path}/nights/1")
+    expect morning.int_at("dinners.size") == 1 and morning.int_at("dinners.0.guests.size") == 2
+
+    // The code finds the season for as long as it's stored.
+    latecomer = sign_up("cy")
+    expect game.join(latecomer, "Duke").status() == 409
+    expect bo.delete("{game.path}/me").status() == 204
+    expect game.join(latecomer, "Duke").status() == 404
+  })
+}
+
 test "an old session needs the password to delete the account" with scenarios {
   with_server(() => {
     ann = sign_up("ann")
@@ -282,7 +316,7 @@ test "an old session needs the password to delete the account" with scenarios {
 fn set_up_customer(name: Str) -> Customer {
   (owner, spare) = (sign_up(name), log_in(name))
   game = announce(owner)
-  host = game.new_host("{name}_host")
+  (host, leaver) = (game.new_host("{name}_host"), game.new_host("{name}_leaver"))
   game.begin()
   expect game.plan(host, 1, with_her_aunt).status() == 200
   expect game.bring_on(1).status() == 201
@@ -290,7 +324,13 @@ fn set_up_customer(name: Str) -> Customer {
   expect owner.post("{game.path}/guests", captain).status() == 201
   expect owner.post("{game.path}/stories", wig).status() == 201
   expect game.confide(host, 2).status() == 200
-  Customer { people: [owner, host], leavers: [(spare, spare.new_request("POST", "/logout", ""))] }
+  Customer {
+    people: [owner, host],
+    leavers: [
+      (spare, spare.new_request("POST", "/logout", "")),
+      (leaver, leaver.new_request("DELETE", "{game.path}/me", "")),
+    ],
+  }
 }
 
 test "each route keeps one season's players from another's" with scenarios {

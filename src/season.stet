@@ -123,6 +123,12 @@ pub fn Season.add_host(edit self, take name: Name) {
   @hosts.push(Host { name })
 }
 
+// Once the season has begun, stories and opinions name the host, so they stay in the town's memory.
+pub fn Season.withdraw(edit self, host: Str) {
+  at = @position_of(host)
+  if @phase is :gathering { _ = @hosts.remove(at) } else { @hosts[at].dinner = none }
+}
+
 // Deals each host an aim, a scandal of their own and some gossip, and starts the clock.
 pub fn Season.begin(edit self, now: Moment, edit rng: Rng) {
   @check_gathering()

@@ -7,6 +7,12 @@ import ./season { Night, Season }
 // A member's part in one season. A host's holds the name that they play under.
 pub type Role = narrator | host(Text)
 
+pub data RoleIndexes { season: store.Index<Text> }
+
+pub RoleIndexes is store.Indexes<(Text, Text), Role> {
+  fn add_keys(edit self, key: (Text, Text), _role: Role) { @season.add(key.1) }
+}
+
 pub data SeasonIndexes { nightfall: store.Due }
 
 pub SeasonIndexes is store.Indexes<Text, Private<Season>> {
@@ -16,11 +22,12 @@ pub SeasonIndexes is store.Indexes<Text, Private<Season>> {
 }
 
 // A season's rows are owned by its id, and not by a member, since all of its players share them.
+// A night's key is its season and its number, and a role's is its member and its season.
 pub type State {
   pub seasons: store.Table<Text, Private<Season>, store.InMemory, SeasonIndexes> = store.Table(),
   pub codes: store.Table<Text, Private<Text>> = store.Table(),  // what a host needs to join each
-  pub nights: store.Table<(Text, Int), Private<Night>> = store.Table(),  // by season and number
-  pub roles: store.Table<(Text, Text), Role> = store.Table(),  // by member and season
+  pub nights: store.Table<(Text, Int), Private<Night>> = store.Table(),
+  pub roles: store.Table<(Text, Text), Role, store.InMemory, RoleIndexes> = store.Table(),
 }
 
 pub State is store.Tables
@@ -29,10 +36,12 @@ pub const database = saved_state.Database<State>.new()
 
 const max_seasons_each = 50
 
-// The library calls this as the member who was removed.
-pub fn State.remove_member(edit self, edit tx: Tx, _member_id: Str) {
+pub fn State.remove_season(edit self, id: Str) {
   State { seasons: _, codes: _, nights: _, roles: _ } = self  // A new table has to be listed.
-  _ = @roles.remove_range(:under(tx.user_id))
+  @seasons.remove(id)
+  @codes.remove(id)
+  _ = @nights.remove_range(:under(id))
+  for key in @roles.all_with_key(it => it.season, id).keys() { @roles.remove(key) }
 }
 
 pub State is saved_state.Stored {
@@ -46,7 +55,8 @@ pub State is saved_state.Stored {
       and nights.all_changes(before.nights, ((id, _), _, row) => row is none or row?.owner == id)
     tx.guard_rule("a season's rows belong to it", own_rows)
 
-    own_roles = roles.all_changes(before.roles, ((member, _), old_role, new_role) => {
+    own_roles = roles.all_changes(before.roles, ((member, id), old_role, new_role) => {
+      if not seasons.has(id) { return new_role is none }
       member == tx.user_id and (old_role is none or new_role is none)
     })
 
@@ -60,8 +70,8 @@ pub State is saved_state.Stored {
 
     tx.guard_rule("until its night is due, only its players change a season", only_players)
 
-    is_history_kept = nights.all_old_rows(before.nights, _ => false)
-    tx.guard_rule("a night that has passed is never changed", is_history_kept)
+    is_history_kept = nights.all_old_rows(before.nights, night => not seasons.has(night.owner))
+    tx.guard_rule("a night that has passed is kept as long as its season", is_history_kept)
 
     within_quota = roles.count_under(tx.user_id) <= max_seasons_each
     tx.guard_rule(

@@ -9,6 +9,13 @@ fn is_allowed(before: State = State {}, make_edit: fn(edit State)) -> Bool {
   tx.broken_rule is none
 }
 
+fn with_seasons(ids: [Text]) -> State {
+  var state = State {}, rng = random.new(1)
+  spring = Season("Spring", nights: 2, day_minutes: 60, edit rng)
+  for id in ids { state.seasons.put(id, Private(id, spring)) }
+  state
+}
+
 test "a season's rows belong to it" {
   var rng = random.new(1)
   spring = Season("Spring", nights: 2, day_minutes: 60, edit rng)
@@ -30,25 +37,38 @@ test "until its night is due, only its players change a season" {
     == (is_player or began_ago == 60m)
 }
 
-test "a member takes only their own role" {
-  expect is_allowed(state => state.roles.put(("nell", "spring"), :narrator))
-  expect not is_allowed(state => state.roles.put(("ann", "spring"), :narrator))
+test "a member takes only their own role, and only in a season that exists" {
+  before = with_seasons(["spring"])
+  expect is_allowed(before, state => state.roles.put(("nell", "spring"), :narrator))
+  expect not is_allowed(before, state => state.roles.put(("ann", "spring"), :narrator))
+  expect not is_allowed(before, state => state.roles.put(("nell", "autumn"), :narrator))
 }
 
 test "a narrator can't turn host" {
-  var before = State {}
+  var before = with_seasons(["spring"])
   before.roles.put(("nell", "spring"), :narrator)
   expect not is_allowed(before, state => state.roles.put(("nell", "spring"), :host("Duke")))
 }
 
-test "a night that has passed is never changed" {
-  var before = State {}
+test "a past night and another's role go only with their season, which leaves nothing behind" {
+  var before = with_seasons(["spring"])
+  before.codes.put("spring", Private("spring", "sesame"))
   before.nights.put(("spring", 1), Private("spring", Night { parties: [], letters: [] }))
+  before.roles.put(("nell", "spring"), :narrator)
+  before.roles.put(("ann", "spring"), :host("Duke"))
   expect not is_allowed(before, state => state.nights.remove(("spring", 1)))
+  expect not is_allowed(before, state => state.roles.remove(("ann", "spring")))
+  expect is_allowed(before, state => state.remove_season("spring"))
+
+  before.remove_season("spring")
+  expect before.seasons.size() + before.codes.size() + before.nights.size() + before.roles.size()
+    == 0
 }
 
 test "a member plays in at most 50 seasons" {
-  count = each(50, 51)
-  expect is_allowed(state => for i in 0..count { state.roles.put(("nell", "{i}"), :narrator) })
-    == (count == 50)
+  ids = List.filled_by(each(50, 51), number => "{number}")
+  expect is_allowed(
+    with_seasons(ids),
+    state => for id in ids { state.roles.put(("nell", id), :narrator) },
+  ) == (ids.size == 50)
 }
