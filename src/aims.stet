@@ -32,7 +32,7 @@ pub fn Goal.shortfall(self, town: Town) -> Int {
   match self {
     :reconcile(a, b) => gap_between(town.opinions, a, b, opinion => friendship - opinion)
     :betroth(a, b) => gap_between(town.opinions, a, b, opinion => devotion - opinion)
-    :estrange(a, b) => gap_between(town.opinions, a, b, opinion => opinion)
+    :estrange(a, b) => gap_between(town.opinions, a, b, opinion => opinion - friendship + 1)
     :launch(subject) => gap_in_town(town, subject, opinion => friendship - opinion)
     :topple(subject) => gap_in_town(town, subject, opinion => opinion - enmity)
   }
@@ -57,7 +57,7 @@ pub fn Goal.condition(self) -> Text {
   match self {
     :reconcile(a, b) => "{a} and {b} each count the other a friend."
     :betroth(a, b) => "{a} and {b} are devoted to each other."
-    :estrange(a, b) => "{a} and {b} have no liking left for each other."
+    :estrange(a, b) => "Neither {a} nor {b} counts the other a friend."
     :launch(subject) => "At least {quorum} guests count {subject} a friend."
     :topple(subject) => "At least {quorum} guests count {subject} an enemy."
   }

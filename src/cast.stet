@@ -30,29 +30,30 @@ const people: List<(Text, Temperament, Text)> = [
   (brass, :credulous, "Made a fortune in soap, for which only the Canon has forgiven him."),
   (dove, :discreet, "A governess who reads to Aunt Lavinia, and is often unwell near the Doctor."),
   (wisp, :talkative, "A poet, fed by the Canon and admired by Madame Sorrel."),
-  (plum, :credulous, "Thinks the best of everyone, and of a second helping."),
+  (plum, :credulous, "Thinks the best of everyone, and goes to seances only to disapprove."),
   (sorrel, :talkative, "Hears from the dead, who seem to get their news from Mrs Tattersall."),
 ]
 
 // What each pair think of each other, give or take a whim.
 const ties: List<(Text, Text, Int)> = [
   (augusta, barnaby, -40),
-  (blunt, wisp, -40),
+  (blunt, wisp, -36),
   (orme, brass, -45),
   (quill, sorrel, -40),
   (augusta, lavinia, 55),
   (barnaby, lavinia, 55),
   (augusta, orme, 38),
   (barnaby, quill, 38),
-  (blunt, quill, 36),
+  (blunt, quill, 48),
   (blunt, plum, 50),
   (wisp, plum, 50),
   (wisp, sorrel, 40),
-  (orme, tattersall, 36),
+  (orme, tattersall, 50),
   (tattersall, sorrel, 38),
   (brass, plum, 38),
   (dove, lavinia, 40),
   (dove, quill, 5),
+  (sorrel, plum, 20),
 ]
 
 const whim = 5
@@ -71,8 +72,8 @@ const whispers: List<(Text, Text, Sway, Text)> = [
   (quill, barnaby, 20, "has never once sent a bill to a widow"),
   (quill, sorrel, -20, "does an impression of the Colonel, with the limp"),
   (orme, augusta, 15, "sat up three nights with her coachman's measles"),
-  (orme, brass, -30, "bought her ancestors at an auction, frames and all"),
-  (orme, wisp, -25, "keeps a book in which the whole town is marked out of ten"),
+  (orme, brass, -15, "bought her ancestors at an auction, frames and all"),
+  (orme, wisp, -12, "keeps a book in which the whole town is marked out of ten"),
   (tattersall, plum, 15, "once kept a secret for eleven years, though it nearly killed her"),
   (tattersall, barnaby, -35, "writes the Gazette's column of scandal, at a penny a friend"),
   (tattersall, augusta, -25, "steams open Lady Orme's letters, and corrects the spelling"),

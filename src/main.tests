@@ -316,7 +316,7 @@ test "an old session needs the password to delete the account" with scenarios {
 fn set_up_customer(name: Str) -> Customer {
   (owner, spare) = (sign_up(name), log_in(name))
   game = announce(owner)
-  (host, leaver) = (game.new_host("{name}_host"), game.new_host("{name}_leaver"))
+  (leaver, host) = (game.new_host("{name}_leaver"), game.new_host("{name}_host"))
   game.begin()
   expect game.plan(host, 1, with_her_aunt).status() == 200
   expect game.bring_on(1).status() == 201
@@ -325,7 +325,7 @@ fn set_up_customer(name: Str) -> Customer {
   expect owner.post("{game.path}/stories", wig).status() == 201
   expect game.confide(host, 2).status() == 200
   Customer {
-    people: [owner, host],
+    people: [owner, host, leaver],
     leavers: [
       (spare, spare.new_request("POST", "/logout", "")),
       (leaver, leaver.new_request("DELETE", "{game.path}/me", "")),
@@ -335,7 +335,12 @@ fn set_up_customer(name: Str) -> Customer {
 
 test "each route keeps one season's players from another's" with scenarios {
   set_time_limit(5m)
-  access_test.run(with_server, set_up_customer, [:shared_input("POST /seasons/:id/hosts", "code")])
+  access_test.run(with_server, set_up_customer, [
+    :shared_input("POST /seasons/:id/hosts", "code"),
+    :shared_input("POST /seasons/:id/stories", "about"),  // Every season has the same cast.
+    // Each numbers its own from 0.
+    :shared_input("PUT /seasons/:id/nights/:night/dinner", "story"),
+  ])
 }
 
 // This sends thousands of generated requests, and fails if one breaks a rule in state.stet, causes
