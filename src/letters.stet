@@ -96,7 +96,9 @@ fn on_neighbor(opinions: Opinions, encounter: Encounter, guest: Str, turn: Int) 
   match encounter.rapport {
     :pleasant => feeling
     :truce(friend) => "{feeling} We were civil for the sake of {friend}, and it did us good."
-    :quarrel => "{feeling} We had words, and I shall of course replace the gravy boat."
+    :quarrel if opinions.detests(guest, neighbor) =>
+      "{feeling} We had words, and I shall of course replace the gravy boat."
+    :quarrel => "I can't think what I have done to {neighbor}, to deserve the gravy boat."
   }
 }
 

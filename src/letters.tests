@@ -34,6 +34,13 @@ test "every invitation is answered, and regrets give away their reason" {
   expect not post[2].text.contains("promised") and post[2].text.contains("don't think of you")
 }
 
+test "the letters after a quarrel show who began it" {
+  town = town_with([("Ann", "Bo", -40), ("Ann", "Duke", 20), ("Bo", "Ann", 15)])
+  post = post_after(town, [Dinner { host: "Duke", seats: ["Ann", "Bo"] }])
+  expect post[0].text.contains("enemy in Bo") and post[0].text.contains("We had words")
+  expect post[1].text.contains("I can't think what I have done to Ann")
+}
+
 test "a host is warned of talk about themselves" {
   var town = town_with([])
   _ = add_story(edit town, about: "Flo", sway: -40, witness: "Ann")
