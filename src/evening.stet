@@ -44,6 +44,15 @@ pub fn pass_night(edit town: Town, offered: [Dinner]) -> List<Party> {
     }
   }
 
+  // Nobody stays at home who was offered tolerable company.
+  claim every dinner in offered {
+    every guest in dinner.seats {
+      if dinners.is_tempting(old town.opinions, guest, dinner) {
+        any party in result { party.guests.has(guest) }
+      }
+    }
+  }
+
   tables = dinners.attendance(town.opinions, offered)
   var parties = List<Party>()
   for at, dinner in offered {
