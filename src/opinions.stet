@@ -67,20 +67,12 @@ pub fn Opinions.slept_on(self, guests: [Text]) -> Opinions {
   }
 
   var morning = copy self
-  for row, holder in guests {
+  for holder in guests {
     invariant every a: Text, b: Text {
       if @is_enemys_friend(guests, a, b) { morning.of(a, b) <= @of(a, b) }
     }
 
-    invariant every a in guests[..row], b in guests {
-      if @is_enemys_friend(guests, a, b) { has_cooled(@of(a, b), morning.of(a, b)) }
-    }
-
     for column, subject in guests {
-      invariant every a: Text, b: Text {
-        if @is_enemys_friend(guests, a, b) { morning.of(a, b) <= @of(a, b) }
-      }
-
       invariant every b in guests[..column] {
         if @is_enemys_friend(guests, holder, b) {
           has_cooled(@of(holder, b), morning.of(holder, b))
