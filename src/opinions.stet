@@ -37,6 +37,27 @@ pub spec fn Opinions.is_enemys_friend(self, guests: [Text], holder: Str, subject
     and any third in guests { @of(holder, third) <= -30 and @of(subject, third) >= 30 }
 }
 
+// What `holder` should think of `subject` after a night's sleep, by step 6 in README.md. It has its
+// own numbers, so that a slip in the constants doesn't change it too.
+pub spec fn Opinions.by_morning(self, guests: [Text], holder: Str, subject: Str) -> Int {
+  opinion = Int(@of(holder, subject))
+  if holder == subject or not guests.has(holder) or not guests.has(subject) { return opinion }
+  (opinion + @due_drift(guests, holder, subject)).clamp(-100, 100)
+}
+
+spec fn Opinions.due_drift(self, guests: [Text], holder: Str, subject: Str) -> Int {
+  match guests.count(third => @of(holder, third) <= -30 and @of(subject, third) >= 30) {
+    0 => if any third in guests { @of(holder, third) >= 30 and @of(subject, third) >= 30 } {
+      1
+    } else {
+      0
+    }
+    1 => -2
+    2 => -4
+    else => -6
+  }
+}
+
 const chill_per_enemy = 2
 const worst_chill = 6
 
@@ -44,6 +65,7 @@ const worst_chill = 6
 // No number of friends in common makes up for one enemy.
 fn Opinions.drift(self, guests: [Text], holder: Str, subject: Str) -> Int {
   claim (result < 0) == @is_enemys_friend(guests, holder, subject)
+  claim result == if holder == subject { 0 } else { @due_drift(guests, holder, subject) }
 
   if holder == subject { return 0 }
 
@@ -57,6 +79,9 @@ pub spec fn has_cooled(before: Int, after: Int) -> Bool { after < before or afte
 // The town's opinions after a night's sleep. Everyone goes by the evening's friendships, so the
 // order of the guests doesn't matter.
 pub fn Opinions.slept_on(self, guests: [Text]) -> Opinions {
+  proved require every i in 0..guests.size, j in 0..i { guests[i] != guests[j] }
+  claim every a: Text, b: Text { result.of(a, b) == @by_morning(guests, a, b) }
+
   // Friends of enemies grow cooler, and nobody else does.
   claim every a in guests, b in guests {
     if @is_enemys_friend(guests, a, b) { has_cooled(@of(a, b), result.of(a, b)) }
@@ -67,16 +92,19 @@ pub fn Opinions.slept_on(self, guests: [Text]) -> Opinions {
   }
 
   var morning = copy self
-  for holder in guests {
+  for row, holder in guests {
     invariant every a: Text, b: Text {
-      if @is_enemys_friend(guests, a, b) { morning.of(a, b) <= @of(a, b) }
+      morning.of(a, b) == if guests[..row].has(a) { @by_morning(guests, a, b) } else { @of(a, b) }
     }
 
     for column, subject in guests {
-      invariant every b in guests[..column] {
-        if @is_enemys_friend(guests, holder, b) {
-          has_cooled(@of(holder, b), morning.of(holder, b))
-        }
+      invariant every a: Text, b: Text {
+        morning.of(a, b)
+          == if guests[..row].has(a) or (a == holder and guests[..column].has(b)) {
+            @by_morning(guests, a, b)
+          } else {
+            @of(a, b)
+          }
       }
 
       points = @drift(guests, holder, subject)

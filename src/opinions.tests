@@ -24,6 +24,18 @@ test "mere dislike, or mere acquaintance, cools nobody" {
   expect evening.slept_on(guests) == evening
 }
 
+test "each enemy cools a friend of theirs by 2, and the cooling stops at 6" {
+  (count, opinion) = each((1, -2), (2, -4), (3, -6), (4, -6), (38, -6))
+  enemies = List.filled_by(count, number => "Enemy {number}")
+  var evening = Opinions {}
+  for enemy in enemies {
+    evening.shift("Ann", enemy, -30)
+    evening.shift("Bo", enemy, 30)
+  }
+
+  expect evening.slept_on(guests + enemies).of("Ann", "Bo") == opinion
+}
+
 type Place = Int where 0 <= it < 4
 
 test "the order of the guests doesn't matter" (held: [(Place, Place, Opinion)]) {
