@@ -16,8 +16,8 @@ test "an aim about two people needs both of them" {
 test "a reputation takes four guests, however strongly three feel" {
   (goal, sign) = each((Goal.launch("Flo"), 1), (Goal.topple("Flo"), -1))
   var town = town_with([("Di", "Flo", 29 * sign)])
-  for guest in ["Ann", "Bo", "Cy"] { town.opinions.shift(guest, "Flo", 100 * sign) }
+  for guest in ["Ann", "Bo", "Cy"] { town.shift_opinion(guest, "Flo", 100 * sign) }
   expect goal.prospect(town) == :near
-  town.opinions.shift("Di", "Flo", sign)
+  town.shift_opinion("Di", "Flo", sign)
   expect goal.prospect(town) == :met
 }

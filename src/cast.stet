@@ -133,14 +133,14 @@ pub fn little_prattling(edit rng: Rng) -> Town {
     town.guests[name] = Guest { description, temperament }
     for (other, _, _) in people {
       if other != name {
-        town.opinions.shift(name, other, rng.below(2 * whim + 1) - whim)
+        town.shift_opinion(name, other, rng.below(2 * whim + 1) - whim)
       }
     }
   }
 
   for (a, b, opinion) in ties {
-    town.opinions.shift(a, b, opinion)
-    town.opinions.shift(b, a, opinion)
+    town.shift_opinion(a, b, opinion)
+    town.shift_opinion(b, a, opinion)
   }
 
   for (about, witness, sway, deed) in whispers {

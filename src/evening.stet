@@ -2,7 +2,7 @@
 import ./dinners { Dinner }
 import ./gossip { Tale }
 import ./opinions { Opinions }
-import ./town { Town }
+import ./town { Town, has_slept }
 
 pub data Remark { story: Size, teller: Text, listener: Text }
 
@@ -53,6 +53,23 @@ pub fn pass_night(edit town: Town, offered: [Dinner]) -> List<Party> {
     }
   }
 
+  // After the last dinner, the whole town sleeps on it.
+  claim has_slept(at_bedtime(old town, offered), town)
+
+  parties = hold_dinners(edit town, offered)
+  town.sleep()
+  parties
+}
+
+// The town as the dinners leave it. This is here for claims, which can't call a function that
+// edits.
+pub fn at_bedtime(town: Town, offered: [Dinner]) -> Town {
+  var dined = copy town
+  _ = hold_dinners(edit dined, offered)
+  dined
+}
+
+fn hold_dinners(edit town: Town, offered: [Dinner]) -> List<Party> {
   tables = dinners.attendance(town.opinions, offered)
   var parties = List<Party>()
   for at, dinner in offered {
@@ -63,7 +80,6 @@ pub fn pass_night(edit town: Town, offered: [Dinner]) -> List<Party> {
     parties.push(dine(edit town, dinner, tables[at]))
   }
 
-  town.opinions = town.opinions.slept_on(town.guests.keys())
   parties
 }
 
@@ -73,8 +89,8 @@ fn dine(edit town: Town, dinner: Dinner, guests: [Text]) -> Party {
   encounters = meet(town.opinions, guests)
   confidence_was_news = confide(edit town, dinner, guests)
   remarks = converse(edit town, dinner, guests)
-  for guest in guests { town.opinions.shift(guest, dinner.host, hospitality) }
-  for encounter in encounters { take_to_heart(edit town.opinions, encounter, dinner.host) }
+  for guest in guests { town.shift_opinion(guest, dinner.host, hospitality) }
+  for encounter in encounters { take_to_heart(edit town, encounter, dinner.host) }
   if encounters.first_where(encounter => encounter.rapport is :quarrel) is some(quarrel) {
     overhear(edit town, quarrel, dinner.host)
   }
@@ -98,7 +114,7 @@ fn confide(edit town: Town, dinner: Dinner, guests: [Text]) -> Bool {
   if not guests.has(confidence.guest) { return false }
 
   is_news = town.tell(confidence.story, dinner.host, confidence.guest)
-  if is_news { town.opinions.shift(confidence.guest, dinner.host, flattery) }
+  if is_news { town.shift_opinion(confidence.guest, dinner.host, flattery) }
   is_news
 }
 
@@ -165,13 +181,13 @@ fn rapport(opinions: Opinions, first: Str, second: Str, guests: [Text]) -> Rappo
   :truce(friend else return :quarrel)
 }
 
-fn take_to_heart(edit opinions: Opinions, encounter: Encounter, host: Str) {
+fn take_to_heart(edit town: Town, encounter: Encounter, host: Str) {
   for (guest, neighbor) in [
     (encounter.first, encounter.second),
     (encounter.second, encounter.first),
   ] {
-    opinions.shift(guest, neighbor, warmth(encounter.rapport))
-    if encounter.rapport is :quarrel { opinions.shift(guest, host, embarrassment) }
+    town.shift_opinion(guest, neighbor, warmth(encounter.rapport))
+    if encounter.rapport is :quarrel { town.shift_opinion(guest, host, embarrassment) }
   }
 }
 

@@ -117,7 +117,7 @@ test "a story goes only to a neighbor of someone who came knowing it" (
 ) {
   var town = town_with([]), offered = List<Dinner>()
   for (holder, subject, points) in held {
-    town.opinions.shift(names[holder], names[subject], points)
+    town.shift_opinion(names[holder], names[subject], points)
   }
 
   for (about, sway, witness) in tales {

@@ -28,8 +28,8 @@ pub fn Season.introduce(edit self, newcomer: Newcomer) {
   for holder, _ in thought_of { check_is_guest(@town, holder) }
 
   @town.guests[name] = Guest { description, temperament }
-  for subject, opinion in thinks { @town.opinions.shift(name, subject, opinion) }
-  for holder, opinion in thought_of { @town.opinions.shift(holder, name, opinion) }
+  for subject, opinion in thinks { @town.shift_opinion(name, subject, opinion) }
+  for holder, opinion in thought_of { @town.shift_opinion(holder, name, opinion) }
 }
 
 pub fn Season.start_story(edit self, story: NewStory) {

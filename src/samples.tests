@@ -8,7 +8,7 @@ pub const names: List<Text> = ["Ann", "Bo", "Cy", "Di", "Ed", "Flo"]
 pub fn town_with(held: [(Str, Str, Int)]) -> Town {
   var town = Town()
   for name in names { set_temperament(edit town, name, :amiable) }
-  for (holder, subject, points) in held { town.opinions.shift(holder, subject, points) }
+  for (holder, subject, points) in held { town.shift_opinion(holder, subject, points) }
   town
 }
 

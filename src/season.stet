@@ -13,7 +13,7 @@ import ./evening { Party }
 import ./gossip { Sway, Tale }
 import ./letters { Letter }
 import ./opinions { Opinion }
-import ./town { Guest, Temperament, Town, remembers }
+import ./town { Guest, Temperament, Town, has_slept, remembers }
 
 pub const max_hosts = 6
 pub const max_seats = 8
@@ -203,6 +203,11 @@ pub fn Season.pass_night(edit self, night: Int, now: Moment) -> Night {
   claim succeeds == (old @phase is :playing(_) and night == old @nights_past + 1)
   claim if succeeds { @nights_past == night } else { identical(self, old self) }
   claim if succeeds { (@phase is :over) == (night >= @nights) }
+
+  // After the last dinner the whole town sleeps on it, including any newcomers.
+  claim if succeeds {
+    has_slept(evening.at_bedtime(old @town, (old self).dinners_by_precedence()), @town)
+  }
 
   @check_is_tonight(night)
   last_evening = copy @town.opinions

@@ -135,6 +135,23 @@ test "a newcomer arrives with feelings, and acts on them that night" {
   }
 }
 
+test "the last newcomer to a full town cools overnight, and is cooled toward" {
+  var season = begun(["Duke"])
+  for number in 13..=39 {
+    season.introduce(Newcomer { name: "Guest {number}", description: "Nobody much." })
+  }
+
+  // Canon Plum is a friend of Mr Wisp, and Lady Orme is an enemy of Mr Brass.
+  season.introduce(Newcomer {
+    ..captain,
+    thinks: Map.of_pairs([("Mr Wisp", -50), ("Mr Brass", 50)]),
+  })
+
+  _ = season.pass_night(1, noon)
+  expect season.town.opinions.of("Captain Rook", "Canon Plum") == -2
+  expect season.town.opinions.of("Lady Orme", "Captain Rook") == -2
+}
+
 test "a newcomer needs a free name, real acquaintances and room" {
   var season = begun(["Duke"])
   stranger: Map<Text, Opinion> = Map.of_pairs([(each("Nobody", "Captain Rook"), 5)])

@@ -19,7 +19,7 @@ pub data Guest { description: Text, temperament: Temperament }
 // A story's id is its position in `stories`.
 pub type Town {
   pub guests: Map<Text, Guest> = Map(),
-  pub opinions: Opinions = Opinions {},
+  pub readonly opinions: Opinions = Opinions {},
   pub readonly stories: List<Story> = [],
 }
   // Nobody ever forgets a story, so it can't be news to them again.
@@ -39,6 +39,34 @@ pub fn Town.new() -> Town { Town {} }
 
 pub fn Town.temperament_of(self, guest: Str) -> Temperament {
   @guests.get(guest)?.temperament else panic("only a guest has a temperament")
+}
+
+// Moves an opinion for a reason other than a story, such as a first impression or a quarrel.
+pub fn Town.shift_opinion(edit self, holder: Str, subject: Str, points: Int) {
+  claim identical(@guests, old @guests) and identical(@stories, old @stories)
+  claim every a: Text, b: Text {
+    @opinions.of(a, b)
+      == ((old @opinions).of(a, b) + if a == holder and b == subject { points } else { 0 }).clamp(
+        coldest, warmest,
+      )
+  }
+
+  @opinions.shift(holder, subject, points)
+}
+
+pub fn Town.sleep(edit self) {
+  claim has_slept(old self, self)
+
+  @opinions = @opinions.slept_on(@guests.keys())
+}
+
+// Every guest in town has slept on it, once, and nothing else has happened.
+pub spec fn has_slept(bedtime: Town, morning: Town) -> Bool {
+  identical(morning.guests, bedtime.guests)
+    and identical(morning.stories, bedtime.stories)
+    and every a: Text, b: Text {
+      morning.opinions.of(a, b) == bedtime.opinions.by_morning(bedtime.guests.keys(), a, b)
+    }
 }
 
 // Returns the new story's id, or none if the same words are already said of the same person. A
