@@ -2,7 +2,7 @@
 import ./dinners { Dinner }
 import ./gossip { Tale }
 import ./opinions { Opinions }
-import ./town { Town, has_slept }
+import ./town { Town, has_slept, moved_by_news, moved_only_by_news, remembers }
 
 pub data Remark { story: Size, teller: Text, listener: Text }
 
@@ -30,6 +30,55 @@ table warmth(rapport: Rapport) -> Int {
   :quarrel  => -10
 }
 
+// The claims' own account of steps 3 and 5 in README.md, with its own numbers. An encounter acts on
+// each neighbor's opinion of the other, so this is 1 for those, and 0 for any other.
+spec fn Encounter.ties(self, holder: Str, subject: Str) -> Int {
+  (if holder == @first and subject == @second { 1 } else { 0 })
+    + (if holder == @second and subject == @first { 1 } else { 0 })
+}
+
+spec fn Encounter.gain(self, holder: Str, subject: Str) -> Int {
+  match @rapport {
+    :pleasant => 8 * @ties(holder, subject)
+    :truce(_) => 16 * @ties(holder, subject)
+    :quarrel => 0
+  }
+}
+
+spec fn Encounter.loss(self, host: Str, holder: Str, subject: Str) -> Int {
+  if @rapport is not :quarrel { return 0 }
+  10 * @ties(holder, subject)
+    + (if holder == @first and subject == host { 8 } else { 0 })
+    + (if holder == @second and subject == host { 8 } else { 0 })
+}
+
+// What a dinner adds to an opinion, apart from its stories.
+spec fn Party.gain(self, holder: Str, subject: Str) -> Int {
+  is_flattered = @confidence_was_news and @dinner.confidence?.guest == holder
+  thanks = 3 * @guests.count(guest => guest == holder) + if is_flattered { 5 } else { 0 }
+  @encounters.sum(encounter => encounter.gain(holder, subject))
+    + if subject == @dinner.host { thanks } else { 0 }
+}
+
+spec fn Party.loss(self, holder: Str, subject: Str) -> Int {
+  @encounters.sum(encounter => encounter.loss(@dinner.host, holder, subject))
+}
+
+// No opinion has moved further than news and these dinners account for. A story that its hearer
+// already knew accounts for nothing, and one that they heard twice counts once.
+pub spec fn accounts_for(parties: [Party], before: Town, after: Town) -> Bool {
+  every a: Text, b: Text {
+    moved_by_news(
+      before,
+      after,
+      a,
+      b,
+      loss: parties.sum(party => party.loss(a, b)),
+      gain: parties.sum(party => party.gain(a, b)),
+    )
+  }
+}
+
 // Returns a party for each dinner, in the same order.
 pub fn pass_night(edit town: Town, offered: [Dinner]) -> List<Party> {
   // No guest is at two dinners.
@@ -53,6 +102,9 @@ pub fn pass_night(edit town: Town, offered: [Dinner]) -> List<Party> {
     }
   }
 
+  claim remembers(old town.stories, town.stories)
+  claim accounts_for(result, old town, at_bedtime(old town, offered))
+
   // After the last dinner, the whole town sleeps on it.
   claim has_slept(at_bedtime(old town, offered), town)
 
@@ -70,9 +122,13 @@ pub fn at_bedtime(town: Town, offered: [Dinner]) -> Town {
 }
 
 fn hold_dinners(edit town: Town, offered: [Dinner]) -> List<Party> {
+  claim remembers(old town.stories, town.stories)
+  claim accounts_for(result, old town, town)
+
   tables = dinners.attendance(town.opinions, offered)
   var parties = List<Party>()
   for at, dinner in offered {
+    invariant accounts_for(parties, old town, town)
     invariant parties.size == at and every done, party in parties {
       party.guests == tables[done] and party.dinner == offered[done]
     }
@@ -85,17 +141,49 @@ fn hold_dinners(edit town: Town, offered: [Dinner]) -> List<Party> {
 
 fn dine(edit town: Town, dinner: Dinner, guests: [Text]) -> Party {
   claim result.guests == guests and result.dinner == dinner
+  claim remembers(old town.stories, town.stories)
+  claim every a: Text, b: Text {
+    moved_by_news(old town, town, a, b, result.loss(a, b), result.gain(a, b))
+  }
 
   encounters = meet(town.opinions, guests)
   confidence_was_news = confide(edit town, dinner, guests)
   remarks = converse(edit town, dinner, guests)
-  for guest in guests { town.shift_opinion(guest, dinner.host, hospitality) }
-  for encounter in encounters { take_to_heart(edit town, encounter, dinner.host) }
+  thank_host(edit town, dinner.host, guests)
+  spec thanked = town
+  for at, encounter in encounters {
+    invariant identical(town.stories, thanked.stories)
+    invariant every a: Text, b: Text {
+      loss = encounters[..at].sum(each => each.loss(dinner.host, a, b))
+      gain = encounters[..at].sum(each => each.gain(a, b))
+      moved_by_news(thanked, town, a, b, loss, gain)
+    }
+
+    take_to_heart(edit town, encounter, dinner.host)
+  }
+
   if encounters.first_where(encounter => encounter.rapport is :quarrel) is some(quarrel) {
     overhear(edit town, quarrel, dinner.host)
   }
 
   Party { dinner, guests, confidence_was_news, remarks, encounters }
+}
+
+fn thank_host(edit town: Town, host: Str, guests: [Text]) {
+  claim identical(town.stories, old town.stories)
+  claim every a: Text, b: Text {
+    gain = if b == host { 3 * guests.count(guest => guest == a) } else { 0 }
+    moved_by_news(old town, town, a, b, loss: 0, gain)
+  }
+
+  for at, guest in guests {
+    invariant every a: Text, b: Text {
+      gain = if b == host { 3 * guests[..at].count(each => each == a) } else { 0 }
+      moved_by_news(old town, town, a, b, loss: 0, gain)
+    }
+
+    town.shift_opinion(guest, host, hospitality)
+  }
 }
 
 // Each pair who sit side by side. The table is round, with the host between the last guest and the
@@ -110,6 +198,12 @@ fn neighbors(host: Str, guests: [Text]) -> List<(Text, Text)> {
 
 // Returns whether the host told their guest anything new.
 fn confide(edit town: Town, dinner: Dinner, guests: [Text]) -> Bool {
+  claim remembers(old town.stories, town.stories)
+  claim every a: Text, b: Text {
+    gain = if result and dinner.confidence?.guest == a and b == dinner.host { 5 } else { 0 }
+    moved_by_news(old town, town, a, b, loss: 0, gain)
+  }
+
   confidence = dinner.confidence else return false
   if not guests.has(confidence.guest) { return false }
 
@@ -121,6 +215,9 @@ fn confide(edit town: Town, dinner: Dinner, guests: [Text]) -> Bool {
 // Returns the remarks that were news. Everyone settles what to say before anyone speaks, so a story
 // moves only one seat in a night, in both directions alike.
 fn converse(edit town: Town, dinner: Dinner, guests: [Text]) -> List<Remark> {
+  claim remembers(old town.stories, town.stories)
+  claim moved_only_by_news(old town, town)
+
   var said = List<Remark>(), news = List<Remark>()
   for (first, second) in neighbors(dinner.host, guests) {
     for (teller, listener) in [(first, second), (second, first)] {
@@ -182,6 +279,11 @@ fn rapport(opinions: Opinions, first: Str, second: Str, guests: [Text]) -> Rappo
 }
 
 fn take_to_heart(edit town: Town, encounter: Encounter, host: Str) {
+  claim identical(town.stories, old town.stories)
+  claim every a: Text, b: Text {
+    moved_by_news(old town, town, a, b, encounter.loss(host, a, b), encounter.gain(a, b))
+  }
+
   for (guest, neighbor) in [
     (encounter.first, encounter.second),
     (encounter.second, encounter.first),
@@ -201,6 +303,9 @@ const insults: List<Text> = [
 
 // A quarrel costs its host some goodwill, but leaves them with a story of their own.
 fn overhear(edit town: Town, quarrel: Encounter, host: Str) {
+  claim remembers(old town.stories, town.stories)
+  claim moved_only_by_news(old town, town)
+
   Encounter { first, second, .. } = quarrel
   is_first_angrier = town.opinions.of(first, second) <= town.opinions.of(second, first)
   (speaker, victim) = if is_first_angrier { (first, second) } else { (second, first) }

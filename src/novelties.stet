@@ -20,6 +20,13 @@ pub data Newcomer is Json {
 pub data NewStory is Json { about: Text, text: Prose, sway: Sway, witness: Text }
 
 pub fn Season.introduce(edit self, newcomer: Newcomer) {
+  // An arrival doesn't change what the others think of each other.
+  claim every a: Text, b: Text {
+    a == newcomer.name
+      or b == newcomer.name
+      or @town.opinions.of(a, b) == (old @town.opinions).of(a, b)
+  }
+
   Newcomer { name, description, temperament, thinks, thought_of } = newcomer
   @check_not_over()
   @check_name_is_free(name)

@@ -13,7 +13,7 @@ import ./evening { Party }
 import ./gossip { Sway, Tale }
 import ./letters { Letter }
 import ./opinions { Opinion }
-import ./town { Guest, Temperament, Town, has_slept, remembers }
+import ./town { Guest, Temperament, Town, has_slept, moved_only_by_news, remembers }
 
 pub const max_hosts = 6
 pub const max_seats = 8
@@ -55,6 +55,8 @@ pub type Season {
 }
   // Nothing that happens in a season makes anyone forget a story.
   claim every method { remembers(old @town.stories, @town.stories) }
+  // Apart from a night or a newcomer, only news moves an opinion.
+  claim every method except [pass_night, introduce] { moved_only_by_news(old @town, @town) }
 
 pub Season is store.Row
 
@@ -204,9 +206,10 @@ pub fn Season.pass_night(edit self, night: Int, now: Moment) -> Night {
   claim if succeeds { @nights_past == night } else { identical(self, old self) }
   claim if succeeds { (@phase is :over) == (night >= @nights) }
 
-  // After the last dinner the whole town sleeps on it, including any newcomers.
+  // Opinions move by news and by the dinners. Then the whole town sleeps on it, newcomers included.
   claim if succeeds {
-    has_slept(evening.at_bedtime(old @town, (old self).dinners_by_precedence()), @town)
+    bedtime = evening.at_bedtime(old @town, (old self).dinners_by_precedence())
+    evening.accounts_for(result.parties, old @town, bedtime) and has_slept(bedtime, @town)
   }
 
   @check_is_tonight(night)

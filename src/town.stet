@@ -35,6 +35,42 @@ pub spec fn remembers(before: [Story], after: [Story]) -> Bool {
   }
 }
 
+// What a story has done to an opinion, if its holder is a guest who knows it.
+spec fn effect(guests: Map<Text, Guest>, story: Story, holder: Str, subject: Str) -> Int {
+  guest = guests.get(holder) else return 0
+  if story.tale.about != subject or not story.is_known_to(holder) { return 0 }
+  story.tale.sway * guest.temperament.belief / 100
+}
+
+// These two count each story once, however often it has been told.
+spec fn Town.praise_heard(self, holder: Str, subject: Str) -> Int {
+  @stories.sum(story => max(effect(@guests, story, holder, subject), 0))
+}
+
+spec fn Town.scandal_heard(self, holder: Str, subject: Str) -> Int {
+  @stories.sum(story => max(-effect(@guests, story, holder, subject), 0))
+}
+
+// An opinion has moved no further than the stories that are new to its holder would take it, apart
+// from a `loss` and a `gain` that have other causes.
+pub spec fn moved_by_news(
+  before: Town,
+  after: Town,
+  holder: Str,
+  subject: Str,
+  loss: Int,
+  gain: Int,
+) -> Bool {
+  praise = after.praise_heard(holder, subject) - before.praise_heard(holder, subject)
+  scandal = after.scandal_heard(holder, subject) - before.scandal_heard(holder, subject)
+  change = after.opinions.of(holder, subject) - before.opinions.of(holder, subject)
+  change <= praise + gain and -change <= scandal + loss
+}
+
+pub spec fn moved_only_by_news(before: Town, after: Town) -> Bool {
+  every a: Text, b: Text { moved_by_news(before, after, a, b, loss: 0, gain: 0) }
+}
+
 pub fn Town.new() -> Town { Town {} }
 
 pub fn Town.temperament_of(self, guest: Str) -> Temperament {
@@ -72,6 +108,14 @@ pub spec fn has_slept(bedtime: Town, morning: Town) -> Bool {
 // Returns the new story's id, or none if the same words are already said of the same person. A
 // second copy would sway those who had heard the first.
 pub fn Town.start_story(edit self, take tale: Tale, witness: Str) -> Size? {
+  claim (result is none) == any story in old @stories {
+    story.tale.about == tale.about
+      and unicode.name_key(story.tale.text) == unicode.name_key(tale.text)
+  }
+
+  claim if result is none { identical(self, old self) } else { identical(@opinions, old @opinions) }
+  claim moved_only_by_news(old self, self)
+
   words = unicode.name_key(tale.text)
   is_old = @stories.any(story => {
     story.tale.about == tale.about and unicode.name_key(story.tale.text) == words
@@ -88,6 +132,14 @@ pub fn Town.tell(edit self, id: Size, teller: Str, listener: Str) -> Bool {
   spec story = old @stories[id]
   claim result == (story.is_known_to(teller) and not story.is_known_to(listener))
   claim if result { @stories[id].is_known_to(listener) } else { identical(self, old self) }
+
+  // News sways its listener in full, and no further.
+  claim moved_only_by_news(old self, self)
+  claim if result {
+    before = (old @opinions).of(listener, story.tale.about)
+    sway = effect(@guests, @stories[id], listener, story.tale.about)
+    @opinions.of(listener, story.tale.about) == (before + sway).clamp(-100, 100)
+  }
 
   // It changes nothing but what the listener thinks of its subject.
   claim every a: Text, b: Text {
