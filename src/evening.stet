@@ -2,7 +2,9 @@
 import ./dinners { Dinner }
 import ./gossip { Tale }
 import ./opinions { Opinions }
-import ./town { Town, has_slept, moved_by_news, moved_only_by_news, remembers }
+import ./town {
+  Town, has_slept, is_left_alone, knows, moved_by_news, moved_only_by_news, remembers,
+}
 
 pub data Remark { story: Size, teller: Text, listener: Text }
 
@@ -79,6 +81,24 @@ pub spec fn accounts_for(parties: [Party], before: Town, after: Town) -> Bool {
   }
 }
 
+spec fn Party.is_honest(self, before: Town) -> Bool {
+  are_of_neighbors(@encounters, @guests)
+    and if @confidence_was_news {
+      @dinner.confidence is some(confidence)
+        and not knows(before, confidence.guest, confidence.story)
+    }
+}
+
+spec fn are_of_neighbors(encounters: [Encounter], guests: [Text]) -> Bool {
+  encounters.size == max(guests.size - 1, 0) and every at, encounter in encounters {
+    encounter.first == guests[at] and encounter.second == guests[at + 1]
+  }
+}
+
+spec fn is_at(host: Str, guests: [Text], person: Str) -> Bool {
+  person == host or guests.has(person)
+}
+
 // Returns a party for each dinner, in the same order.
 pub fn pass_night(edit town: Town, offered: [Dinner]) -> List<Party> {
   // No guest is at two dinners.
@@ -105,6 +125,16 @@ pub fn pass_night(edit town: Town, offered: [Dinner]) -> List<Party> {
   claim remembers(old town.stories, town.stories)
   claim accounts_for(result, old town, at_bedtime(old town, offered))
 
+  // That account can't be padded: only neighbors meet, and an old story doesn't flatter.
+  claim every party in result { party.is_honest(old town) }
+
+  // Someone who is at no table hears nothing, and goes to bed of the same mind.
+  claim every person: Text {
+    if every party in result { not is_at(party.dinner.host, party.guests, person) } {
+      is_left_alone(person, old town, at_bedtime(old town, offered))
+    }
+  }
+
   // After the last dinner, the whole town sleeps on it.
   claim has_slept(at_bedtime(old town, offered), town)
 
@@ -124,6 +154,12 @@ pub fn at_bedtime(town: Town, offered: [Dinner]) -> Town {
 fn hold_dinners(edit town: Town, offered: [Dinner]) -> List<Party> {
   claim remembers(old town.stories, town.stories)
   claim accounts_for(result, old town, town)
+  claim every party in result { party.is_honest(old town) }
+  claim every person: Text {
+    if every party in result { not is_at(party.dinner.host, party.guests, person) } {
+      is_left_alone(person, old town, town)
+    }
+  }
 
   tables = dinners.attendance(town.opinions, offered)
   var parties = List<Party>()
@@ -146,6 +182,11 @@ fn dine(edit town: Town, dinner: Dinner, guests: [Text]) -> Party {
     moved_by_news(old town, town, a, b, result.loss(a, b), result.gain(a, b))
   }
 
+  claim result.is_honest(old town)
+  claim every person: Text {
+    is_at(dinner.host, guests, person) or is_left_alone(person, old town, town)
+  }
+
   encounters = meet(town.opinions, guests)
   confidence_was_news = confide(edit town, dinner, guests)
   remarks = converse(edit town, dinner, guests)
@@ -159,6 +200,9 @@ fn dine(edit town: Town, dinner: Dinner, guests: [Text]) -> Party {
       moved_by_news(thanked, town, a, b, loss, gain)
     }
 
+    invariant every person: Text { guests.has(person) or is_left_alone(person, thanked, town) }
+
+    prove guests.has(encounter.first) and guests.has(encounter.second)
     take_to_heart(edit town, encounter, dinner.host)
   }
 
@@ -176,6 +220,8 @@ fn thank_host(edit town: Town, host: Str, guests: [Text]) {
     moved_by_news(old town, town, a, b, loss: 0, gain)
   }
 
+  claim every person: Text { guests.has(person) or is_left_alone(person, old town, town) }
+
   for at, guest in guests {
     invariant every a: Text, b: Text {
       gain = if b == host { 3 * guests[..at].count(each => each == a) } else { 0 }
@@ -189,6 +235,8 @@ fn thank_host(edit town: Town, host: Str, guests: [Text]) {
 // Each pair who sit side by side. The table is round, with the host between the last guest and the
 // first, and the chairs of those who declined are taken away.
 fn neighbors(host: Str, guests: [Text]) -> List<(Text, Text)> {
+  claim every pair in result { is_at(host, guests, pair.0) and is_at(host, guests, pair.1) }
+
   var pairs = List<(Text, Text)>()
   if guests.size > 0 { pairs.push((host, guests[0])) }
   for at in 1..guests.size { pairs.push((guests[at - 1], guests[at])) }
@@ -217,6 +265,9 @@ fn confide(edit town: Town, dinner: Dinner, guests: [Text]) -> Bool {
 fn converse(edit town: Town, dinner: Dinner, guests: [Text]) -> List<Remark> {
   claim remembers(old town.stories, town.stories)
   claim moved_only_by_news(old town, town)
+  claim every person: Text {
+    is_at(dinner.host, guests, person) or is_left_alone(person, old town, town)
+  }
 
   var said = List<Remark>(), news = List<Remark>()
   for (first, second) in neighbors(dinner.host, guests) {
@@ -228,7 +279,12 @@ fn converse(edit town: Town, dinner: Dinner, guests: [Text]) -> List<Remark> {
     }
   }
 
+  prove every remark in said { is_at(dinner.host, guests, remark.listener) }
   for remark in said {
+    invariant every person: Text {
+      is_at(dinner.host, guests, person) or is_left_alone(person, old town, town)
+    }
+
     if town.tell(remark.story, remark.teller, remark.listener) { news.push(remark) }
   }
 
@@ -258,6 +314,8 @@ fn would_repeat(town: Town, tale: Tale, teller: Str, listener: Str) -> Bool {
 }
 
 fn meet(opinions: Opinions, guests: [Text]) -> List<Encounter> {
+  claim are_of_neighbors(result, guests)
+
   var encounters = List<Encounter>()
   for at in 1..guests.size {
     (first, second) = (guests[at - 1], guests[at])
@@ -282,6 +340,10 @@ fn take_to_heart(edit town: Town, encounter: Encounter, host: Str) {
   claim identical(town.stories, old town.stories)
   claim every a: Text, b: Text {
     moved_by_news(old town, town, a, b, encounter.loss(host, a, b), encounter.gain(a, b))
+  }
+
+  claim every person: Text {
+    person == encounter.first or person == encounter.second or is_left_alone(person, old town, town)
   }
 
   for (guest, neighbor) in [

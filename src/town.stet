@@ -35,6 +35,17 @@ pub spec fn remembers(before: [Story], after: [Story]) -> Bool {
   }
 }
 
+pub spec fn knows(town: Town, person: Str, id: Int) -> Bool {
+  town.stories.get(id) is some(story) and story.is_known_to(person)
+}
+
+pub spec fn is_left_alone(person: Str, before: Town, after: Town) -> Bool {
+  (every id: Size { knows(after, person, id) == knows(before, person, id) })
+    and every subject: Text {
+      after.opinions.of(person, subject) == before.opinions.of(person, subject)
+    }
+}
+
 // What a story has done to an opinion, if its holder is a guest who knows it.
 spec fn effect(guests: Map<Text, Guest>, story: Story, holder: Str, subject: Str) -> Int {
   guest = guests.get(holder) else return 0
@@ -115,6 +126,7 @@ pub fn Town.start_story(edit self, take tale: Tale, witness: Str) -> Size? {
 
   claim if result is none { identical(self, old self) } else { identical(@opinions, old @opinions) }
   claim moved_only_by_news(old self, self)
+  claim every person: Text { person == witness or is_left_alone(person, old self, self) }
 
   words = unicode.name_key(tale.text)
   is_old = @stories.any(story => {
@@ -140,6 +152,8 @@ pub fn Town.tell(edit self, id: Size, teller: Str, listener: Str) -> Bool {
     sway = effect(@guests, @stories[id], listener, story.tale.about)
     @opinions.of(listener, story.tale.about) == (before + sway).clamp(-100, 100)
   }
+
+  claim every person: Text { person == listener or is_left_alone(person, old self, self) }
 
   // It changes nothing but what the listener thinks of its subject.
   claim every a: Text, b: Text {
