@@ -8,12 +8,12 @@ import unicode
 import server/store
 import ./aims { Aim }
 import ./cast
-import ./dinners { Dinner }
+import ./dinners { Confidence, Dinner }
 import ./evening { Party }
 import ./gossip { Sway, Tale }
 import ./letters { Letter }
 import ./opinions { Opinion }
-import ./town { Guest, Temperament, Town, has_slept, moved_only_by_news, remembers }
+import ./town { Guest, Temperament, Town, has_slept, knows, moved_only_by_news, remembers }
 
 pub const max_hosts = 6
 pub const max_seats = 8
@@ -81,6 +81,17 @@ fn Season.position_of(self, host: Str) -> Size {
 
 pub fn Season.host(self, name: Str) -> read Host { @hosts[@position_of(name)] }
 
+pub spec fn Season.plan_of(self, name: Str) -> Dinner? {
+  at = try @hosts.find_where(host => host.name == name)
+  @hosts[at].dinner
+}
+
+pub spec fn keeps_plans(before: Season, after: Season, except: Str) -> Bool {
+  every name: Text {
+    name == except or after.plan_of(name) == before.plan_of(name)
+  }
+}
+
 // The hosts whose aims were met after the last night, or none until then.
 pub fn Season.winners(self) -> List<Text>? {
   if @phase is not :over { return none }
@@ -127,6 +138,8 @@ pub fn Season.add_host(edit self, take name: Name) {
 
 // Once the season has begun, stories and opinions name the host, so they stay in the town's memory.
 pub fn Season.withdraw(edit self, host: Str) {
+  claim keeps_plans(old self, self, except: host)
+
   at = @position_of(host)
   if @phase is :gathering { _ = @hosts.remove(at) } else { @hosts[at].dinner = none }
 }
@@ -162,10 +175,31 @@ fn pay_opening_calls(edit town: Town, host: Str, aim: Aim, edit rng: Rng) {
 
 // Replaces any plan that the host had for that night.
 pub fn Season.plan(edit self, night: Int, take dinner: Dinner) {
+  // A plan is accepted if and only if it's a proper one for tonight, and is then kept as it was
+  // given.
+  claim succeeds
+    == (old @phase is :playing(_)
+      and night == old @nights_past + 1
+      and is_proper(old @town, dinner))
+  claim if succeeds { @plan_of(dinner.host) == dinner } else { identical(self, old self) }
+  claim keeps_plans(old self, self, except: dinner.host)
+
   @check_is_tonight(night)
   check_dinner(@town, dinner)
   at = @position_of(dinner.host)
   @hosts[at].dinner = dinner
+}
+
+spec fn is_proper(town: Town, dinner: Dinner) -> Bool {
+  seats = dinner.seats
+  can_be_laid = 1 <= seats.size <= 8
+    and every at, guest in seats { town.guests.has(guest) and not seats[..at].has(guest) }
+
+  Confidence { story, guest } = dinner.confidence else return can_be_laid
+  can_be_laid
+    and seats.has(guest)
+    and knows(town, dinner.host, story)
+    and town.stories[story].tale.about != guest
 }
 
 fn check_is_guest(town: Town, name: Str) {
@@ -173,6 +207,8 @@ fn check_is_guest(town: Town, name: Str) {
 }
 
 fn check_dinner(town: Town, dinner: Dinner) {
+  claim succeeds == is_proper(town, dinner)
+
   seats = dinner.seats
   error.check(1 <= seats.size <= max_seats, "A table seats 1 to 8 guests.", code: "table_size")
   for guest in seats { check_is_guest(town, guest) }
@@ -194,9 +230,38 @@ fn check_dinner(town: Town, dinner: Dinner) {
 }
 
 pub fn Season.cancel(edit self, night: Int, host: Str) {
+  claim succeeds == (old @phase is :playing(_) and night == old @nights_past + 1)
+  claim if succeeds { @plan_of(host) is none } else { identical(self, old self) }
+  claim keeps_plans(old self, self, except: host)
+
   @check_is_tonight(night)
   at = @position_of(host)
   @hosts[at].dinner = none
+}
+
+spec fn Season.plans(self) -> [Dinner] { @hosts.filter_map(host => host.dinner) }
+
+// Rules 1 and 2, in terms of the plans and opinions that the season had as night fell.
+pub spec fn Night.follows_from(self, season: Season) -> Bool {
+  (plans, opinions) = (season.plans(), season.town.opinions)
+  each_plan_is_held_once = is_permutation(@parties.map(party => party.dinner), plans)
+  nobody_dines_twice = every here in 0..@parties.size, there in 0..@parties.size {
+    here == there or every guest in @parties[here].guests { not @parties[there].guests.has(guest) }
+  }
+
+  each_chose_best = every party in @parties {
+    every guest in party.guests { dinners.is_best(opinions, guest, party.dinner, plans) }
+  }
+
+  nobody_tempted_stays_home = every plan in plans {
+    every guest in plan.seats {
+      if dinners.is_tempting(opinions, guest, plan) {
+        any party in @parties { party.guests.has(guest) }
+      }
+    }
+  }
+
+  each_plan_is_held_once and nobody_dines_twice and each_chose_best and nobody_tempted_stays_home
 }
 
 // The next day is counted from now, so that hosts get a whole one even after an outage.
@@ -205,6 +270,11 @@ pub fn Season.pass_night(edit self, night: Int, now: Moment) -> Night {
   claim succeeds == (old @phase is :playing(_) and night == old @nights_past + 1)
   claim if succeeds { @nights_past == night } else { identical(self, old self) }
   claim if succeeds { (@phase is :over) == (night >= @nights) }
+
+  // It holds the dinners that were planned, and uses the plans up.
+  claim if succeeds {
+    result.follows_from(old self) and every host in @hosts { host.dinner is none }
+  }
 
   // Opinions move by news and by the dinners. Then the whole town sleeps on it, newcomers included.
   claim if succeeds {
@@ -223,10 +293,9 @@ pub fn Season.pass_night(edit self, night: Int, now: Moment) -> Night {
 
 // A guest who is torn takes the first invitation, so the hosts take turns to be first.
 fn Season.dinners_by_precedence(self) -> List<Dinner> {
-  var offered = List<Dinner>()
-  for turn in 0..@hosts.size {
-    if @hosts[(@nights_past + turn) % @hosts.size].dinner is some(dinner) { offered.push(dinner) }
-  }
+  claim is_permutation(result, @plans())
 
-  offered
+  if @hosts.is_empty() { return [] }
+  first = @nights_past.floor_mod(@hosts.size)
+  @hosts[first..].filter_map(host => host.dinner) + @hosts[..first].filter_map(host => host.dinner)
 }

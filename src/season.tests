@@ -1,5 +1,3 @@
-import ./dinners { Confidence }
-
 const noon = Moment.epoch()
 
 fn gathered(hosts: [Str], seed: Int = 1) -> Season {
@@ -110,6 +108,17 @@ test "the hosts take turns to win a tie" {
   for host in ["Duke", "Earl"] { season.plan(night, Dinner { host, seats: ["Mr Wisp"] }) }
   attended = season.pass_night(night, noon).parties.filter(party => not party.guests.is_empty())
   expect attended.size == 1 and attended[0].dinner.host == winner
+}
+
+test "precedence goes around the hosts and starts again, past any who give no dinner" {
+  var rng = random.new(1), season = Season("Spring", nights: 5, day_minutes: 60, edit rng)
+  for host in ["A", "B", "C", "D"] { season.add_host(host) }
+  season.begin(noon, edit rng)
+  for at, order in ["A C D", "C D A", "C D A", "D A C", "A C D"] {
+    for host in ["D", "C", "A"] { season.plan(at + 1, Dinner { host, seats: ["Mr Wisp"] }) }
+    expect season.pass_night(at + 1, noon).parties.map(party => party.dinner.host).join(" ")
+      == order
+  }
 }
 
 const captain = Newcomer {
