@@ -83,7 +83,22 @@ pub fn leave(edit state: State, tx: Tx, id: Str) {
 
 // The library calls this as a member who has closed their account.
 pub fn leave_every_season(edit state: State, edit tx: Tx, _member: Str) {
-  for (_, id) in state.roles.all().under(tx.user_id).keys() { leave(edit state, tx, id) }
+  for (_, id) in state.roles.all().under(tx.user_id).keys() {
+    // Only the member's own seasons change.
+    invariant every other: Text {
+      (old state).roles.has((tx.user_id, other))
+        or identical(state.seasons.row(other), (old state).seasons.row(other))
+    }
+
+    // Roles are only removed, and another's goes only with its season.
+    invariant every member: Text, other: Text {
+      role = state.roles.row((member, other))
+      identical(role, (old state).roles.row((member, other)))
+        or (role is none and (member == tx.user_id or not state.seasons.has(other)))
+    }
+
+    leave(edit state, tx, id)
+  }
 }
 
 fn Player.as_host(self) -> Text {

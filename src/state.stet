@@ -44,6 +44,10 @@ pub fn State.remove_season(edit self, id: Str) {
   for key in @roles.all_with_key(it => it.season, id).keys() { @roles.remove(key) }
 }
 
+fn opened<T>(stored: Private<T>) -> read T {
+  stored.read(private_rows.read_as(stored.owner)) else panic("a row's owner can read it")
+}
+
 pub State is saved_state.Stored {
   keeps_members = true
 
@@ -53,25 +57,36 @@ pub State is saved_state.Stored {
     own_rows = seasons.all_changes(before.seasons, (id, _, row) => row is none or row?.owner == id)
       and codes.all_changes(before.codes, (id, _, row) => row is none or row?.owner == id)
       and nights.all_changes(before.nights, ((id, _), _, row) => row is none or row?.owner == id)
-    tx.guard_rule("a season's rows belong to it", own_rows)
+    kept_own_rows = tx.keeps_rule("a season's rows belong to it", own_rows)
+    proved require kept_own_rows
 
     own_roles = roles.all_changes(before.roles, ((member, id), old_role, new_role) => {
       if not seasons.has(id) { return new_role is none }
       member == tx.user_id and (old_role is none or new_role is none)
     })
 
-    tx.guard_rule("a member takes or gives up only their own role, and never swaps it", own_roles)
+    kept_own_roles =
+      tx.keeps_rule("a member takes or gives up only their own role, and never swaps it", own_roles)
+    proved require kept_own_roles
 
-    only_players = seasons.all_old_rows(before.seasons, stored => {
-      before.roles.has((tx.user_id, stored.owner))
-        or roles.has((tx.user_id, stored.owner))
-        or stored.read(private_rows.read_as(stored.owner))?.is_night_due(tx.now) == true
+    only_players = seasons.all_changes(before.seasons, (id, old_row, _) => {
+      stored = old_row else return true
+      before.roles.has((tx.user_id, id))
+        or roles.has((tx.user_id, id))
+        or opened(stored).is_night_due(tx.now)
     })
 
-    tx.guard_rule("until its night is due, only its players change a season", only_players)
+    kept_only_players =
+      tx.keeps_rule("until its night is due, only its players change a season", only_players)
+    proved require kept_only_players
 
-    is_history_kept = nights.all_old_rows(before.nights, night => not seasons.has(night.owner))
-    tx.guard_rule("a night that has passed is kept as long as its season", is_history_kept)
+    is_history_kept = nights.all_changes(
+      before.nights,
+      ((id, _), old_night, _) => old_night is none or not seasons.has(id),
+    )
+    kept_history =
+      tx.keeps_rule("a night that has passed is kept as long as its season", is_history_kept)
+    proved require kept_history
 
     within_quota = roles.count_under(tx.user_id) <= max_seasons_each
     tx.guard_rule(
