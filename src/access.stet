@@ -71,6 +71,8 @@ pub fn join_as_host(edit state: State, tx: Tx, id: Str, code: Str, name: Name) {
 // A season that has begun goes on by the clock for whoever is left. One that hasn't needs its
 // narrator, and is called off without them.
 pub fn leave(edit state: State, tx: Tx, id: Str) {
+  claim has_only_left(tx.user_id, old state, state)
+
   leaver = player(state, tx.user_id, id)
   state.roles.remove((tx.user_id, id))
   is_called_off = leaver.role is :narrator and load(state, leaver.reader).phase is :gathering
@@ -83,22 +85,33 @@ pub fn leave(edit state: State, tx: Tx, id: Str) {
 
 // The library calls this as a member who has closed their account.
 pub fn leave_every_season(edit state: State, edit tx: Tx, _member: Str) {
-  for (_, id) in state.roles.all().under(tx.user_id).keys() {
-    // Only the member's own seasons change.
-    invariant every other: Text {
-      (old state).roles.has((tx.user_id, other))
-        or identical(state.seasons.row(other), (old state).seasons.row(other))
-    }
+  claim has_only_left(tx.user_id, old state, state)
 
-    // Roles are only removed, and another's goes only with its season.
-    invariant every member: Text, other: Text {
-      role = state.roles.row((member, other))
-      identical(role, (old state).roles.row((member, other)))
-        or (role is none and (member == tx.user_id or not state.seasons.has(other)))
-    }
+  for (_, id) in state.roles.all().under(tx.user_id).keys() {
+    invariant has_only_left(tx.user_id, old state, state)
 
     leave(edit state, tx, id)
   }
+}
+
+// All that a member's leaving may do, however many seasons they leave.
+pub spec fn has_only_left(leaver: Str, before: State, after: State) -> Bool {
+  only_their_seasons = every id: Text {
+    before.roles.has((leaver, id)) or identical(after.seasons.row(id), before.seasons.row(id))
+  }
+
+  only_their_roles = every key: (Text, Text) {
+    identical(after.roles.row(key), before.roles.row(key))
+      or (after.roles.row(key) is none and (key.0 == leaver or not after.seasons.has(key.1)))
+  }
+
+  play_goes_on = every id: Text {
+    if after.season(id) is some(now) {
+      before.season(id) is some(was) and now.nights_past == was.nights_past
+    }
+  }
+
+  only_their_seasons and only_their_roles and play_goes_on
 }
 
 fn Player.as_host(self) -> Text {

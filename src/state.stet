@@ -48,6 +48,25 @@ fn opened<T>(stored: Private<T>) -> read T {
   stored.read(private_rows.read_as(stored.owner)) else panic("a row's owner can read it")
 }
 
+fn State.nights_past(self, id: Str) -> Int { opened(@seasons.get(id) else return 0).nights_past }
+
+fn passes_night(before: State, after: State, id: Str, night: Int) -> Bool {
+  before.nights_past(id) + 1 == night
+    and after.nights_past(id) == night
+    and after.nights.has((id, night))
+}
+
+pub spec fn State.season(self, id: Str) -> Season? { opened(try @seasons.row(id)) }
+pub spec fn State.night(self, key: (Text, Int)) -> Night? { opened(try @nights.row(key)) }
+
+spec fn new_nights_follow_plans(before: State, after: State) -> Bool {
+  every key: (Text, Int) {
+    if after.night(key) is some(night) and before.night(key) is none {
+      before.season(key.0) is some(season) and night.follows_from(season)
+    }
+  }
+}
+
 pub State is saved_state.Stored {
   keeps_members = true
 
@@ -87,6 +106,21 @@ pub State is saved_state.Stored {
     kept_history =
       tx.keeps_rule("a night that has passed is kept as long as its season", is_history_kept)
     proved require kept_history
+
+    // A season moves on only by recording its next night, and a night is recorded only that way.
+    in_step = seasons.all_changes(before.seasons, (id, _, row) => {
+      past = before.nights_past(id)
+      row is none or after.nights_past(id) == past or passes_night(before, after, id, past + 1)
+    })
+      and nights.all_changes(before.nights, ((id, night), _, row) => {
+        row is none or passes_night(before, after, id, night)
+      })
+
+    kept_in_step = tx.keeps_rule("each night passes once, in its turn, and is recorded", in_step)
+    proved require kept_in_step
+
+    // Rules 1 and 2 hold of each night that's recorded. This is only proved, and never runs.
+    proved require tx.skips_proof or new_nights_follow_plans(before, after)
 
     within_quota = roles.count_under(tx.user_id) <= max_seasons_each
     tx.guard_rule(

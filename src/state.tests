@@ -32,9 +32,44 @@ test "until its night is due, only its players change a season" {
   var before = State {}
   before.seasons.put("spring", Private("spring", spring))
   if is_player { before.roles.put(("nell", "spring"), :narrator) }
-  _ = spring.pass_night(1, Moment.epoch())
-  expect is_allowed(before, state => state.seasons.put("spring", Private("spring", spring)))
-    == (is_player or began_ago == 60m)
+  night = spring.pass_night(1, Moment.epoch())
+  expect is_allowed(before, state => {
+    state.save(spring)
+    state.record(1, night)
+  }) == (is_player or began_ago == 60m)
+}
+
+fn State.save(edit self, spring: Season) { @seasons.put("spring", Private("spring", spring)) }
+
+fn State.record(edit self, number: Int, night: Night) {
+  @nights.put(("spring", number), Private("spring", night))
+}
+
+// A season that has just begun, and a state that holds it. Nell is the Duke, and Ann is the Earl.
+fn in_play() -> (Season, State) {
+  var rng = random.new(1), spring = Season("Spring", nights: 2, day_minutes: 60, edit rng)
+  var state = State {}
+  for (member, host) in [("nell", "Duke"), ("ann", "Earl")] {
+    spring.add_host(host)
+    state.roles.put((member, "spring"), :host(host))
+  }
+
+  spring.begin(Moment.epoch(), edit rng)
+  state.save(spring)
+  (spring, state)
+}
+
+test "a season moves on by one night, and only together with its record" {
+  (passed, recorded) = (each(0..3), each("", "1", "2", "1 2"))
+  (begun, before) = in_play()
+  var spring = begun
+  for night in 1..=passed { _ = spring.pass_night(night, Moment.epoch()) }
+  expect is_allowed(before, state => {
+    state.save(spring)
+    for night in 1..=2 {
+      if recorded.contains("{night}") { state.record(night, Night { parties: [], letters: [] }) }
+    }
+  }) == ((passed, recorded) is (0, "") | (1, "1"))
 }
 
 test "a member takes only their own role, and only in a season that exists" {
