@@ -5,7 +5,7 @@ import server/private_rows { Private, Reader }
 import server/saved_state { Tx }
 import ./dinners { Dinner }
 import ./season { Name, Season }
-import ./state { Role, State }
+import ./state { Role, State, spares_others_plans }
 import ./views { Chronicle, Desk, Morning, Overview, Plan }
 
 // A player in one season. The fields are private, so that handlers can't read its rows themselves.
@@ -107,7 +107,9 @@ pub spec fn has_only_left(leaver: Str, before: State, after: State) -> Bool {
 
   play_goes_on = every id: Text {
     if after.season(id) is some(now) {
-      before.season(id) is some(was) and now.nights_past == was.nights_past
+      before.season(id) is some(was)
+        and now.nights_past == was.nights_past
+        and spares_others_plans(before.roles.row((leaver, id)), was, now)
     }
   }
 
@@ -127,6 +129,13 @@ pub fn Player.desk(self, state: State) -> Desk {
 }
 
 pub fn Player.plan_dinner(self, edit state: State, night: Int, plan: Plan) {
+  // What's saved is the plan that was sent, as the sender's.
+  claim if succeeds {
+    @role is :host(name)
+      and state.season(@reader.owner) is some(season)
+      and season.plan_of(name) == Dinner { host: name, seats: plan.seats, confidence: plan.confide }
+  }
+
   dinner = Dinner { host: @as_host(), seats: plan.seats, confidence: plan.confide }
   change(edit state, @reader, season => season.plan(night, dinner))
 }

@@ -56,6 +56,14 @@ fn passes_night(before: State, after: State, id: Str, night: Int) -> Bool {
     and after.nights.has((id, night))
 }
 
+pub fn spares_others_plans(role: Role?, was: Season, now: Season) -> Bool {
+  was.hosts.all(host => {
+    host.dinner is none
+      or (role is some(:host(name)) and name == host.name)
+      or now.hosts.any(same => same.name == host.name and same.dinner == host.dinner)
+  })
+}
+
 pub spec fn State.season(self, id: Str) -> Season? { opened(try @seasons.row(id)) }
 pub spec fn State.night(self, key: (Text, Int)) -> Night? { opened(try @nights.row(key)) }
 
@@ -121,6 +129,16 @@ pub State is saved_state.Stored {
 
     // Rules 1 and 2 hold of each night that's recorded. This is only proved, and never runs.
     proved require tx.skips_proof or new_nights_follow_plans(before, after)
+
+    plans_stand = seasons.all_changes(before.seasons, (id, old_row, new_row) => {
+      was = opened(old_row else return true)
+      now = opened(new_row else return true)
+      role = before.roles.get((tx.user_id, id))
+      now.nights_past != was.nights_past or spares_others_plans(role, was, now)
+    })
+
+    kept_plans = tx.keeps_rule("until night falls, only its host changes a plan", plans_stand)
+    proved require kept_plans
 
     within_quota = roles.count_under(tx.user_id) <= max_seasons_each
     tx.guard_rule(

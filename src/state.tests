@@ -1,6 +1,7 @@
 // These tests break each rule in `State.rules` on purpose. The routes never do, so nothing else
 // would notice if a rule were weakened or removed.
 import random
+import ./dinners { Dinner }
 
 fn is_allowed(before: State = State {}, make_edit: fn(edit State)) -> Bool {
   var after = copy before, tx = saved_state.fake_tx("nell", Moment.epoch())
@@ -70,6 +71,22 @@ test "a season moves on by one night, and only together with its record" {
       if recorded.contains("{night}") { state.record(night, Night { parties: [], letters: [] }) }
     }
   }) == ((passed, recorded) is (0, "") | (1, "1"))
+}
+
+test "until night falls, only its host changes or cancels a plan" {
+  (host, cancels) = (each("Duke", "Earl"), each(false, true))
+  (begun, stored) = in_play()
+  var spring = begun, before = stored
+  spring.plan(1, Dinner { host, seats: ["Mr Wisp"] })
+  before.save(spring)
+
+  if cancels {
+    spring.cancel(1, host)
+  } else {
+    spring.plan(1, Dinner { host, seats: ["Miss Dove"] })
+  }
+
+  expect is_allowed(before, state => state.save(spring)) == (host == "Duke")
 }
 
 test "a member takes only their own role, and only in a season that exists" {
