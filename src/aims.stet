@@ -19,7 +19,23 @@ const quorum = 4
 
 pub type Prospect = met | near | distant
 
+// Each aim's `condition`, as its host reads it.
+pub spec fn Goal.is_met(self, town: Town) -> Bool {
+  (opinions, guests) = (town.opinions, town.guests.keys())
+  match self {
+    :reconcile(a, b) => opinions.of(a, b) >= 30 and opinions.of(b, a) >= 30
+    :betroth(a, b) => opinions.of(a, b) >= 60 and opinions.of(b, a) >= 60
+    :estrange(a, b) => opinions.of(a, b) < 30 and opinions.of(b, a) < 30
+    :launch(subject) =>
+      guests.count(guest => guest != subject and opinions.of(guest, subject) >= 30) >= 4
+    :topple(subject) =>
+      guests.count(guest => guest != subject and opinions.of(guest, subject) <= -30) >= 4
+  }
+}
+
 pub fn Goal.prospect(self, town: Town) -> Prospect {
+  claim (result is :met) == @is_met(town)
+
   match @shortfall(town) {
     0 => :met
     1..=25 => :near
@@ -42,14 +58,26 @@ fn gap_between(opinions: Opinions, a: Str, b: Str, gap: fn(Int) -> Int) -> Int {
   max(gap(opinions.of(a, b)), 0) + max(gap(opinions.of(b, a)), 0)
 }
 
-// Counts only the guests who are nearest to being won over.
 fn gap_in_town(town: Town, subject: Str, gap: fn(Int) -> Int) -> Int {
   others = town.guests.keys().filter(guest => guest != subject)
-  others
-    .map(guest => max(gap(town.opinions.of(guest, subject)), 0))
-    .sorted()
-    .first_items(quorum)
-    .sum()
+  gap_to_quorum(others.map(guest => max(gap(town.opinions.of(guest, subject)), 0)))
+}
+
+// Counts only the guests who are nearest to being won over. If the town has too few, each that it
+// lacks counts as a stranger would.
+fn gap_to_quorum(gaps: [Int]) -> Int {
+  proved require every gap in gaps { gap >= 0 }
+  claim (result == 0) == (gaps.count(gap => gap == 0) >= 4)
+
+  nearest = gaps.sorted()
+  prove nearest.count(gap => gap == 0) == gaps.count(gap => gap == 0)
+  prove if nearest.size >= 4 {
+    nearest.count(gap => gap == 0)
+      == nearest[..3].count(gap => gap == 0) + nearest[3..].count(gap => gap == 0)
+  }
+
+  prove if nearest.size >= 4 { (nearest[3] == 0) == (nearest.count(gap => gap == 0) >= 4) }
+  nearest.first_items(quorum).sum() + friendship * max(quorum - gaps.size, 0)
 }
 
 // What has to be true after the last night.

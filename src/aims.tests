@@ -1,4 +1,4 @@
-import ./samples { town_with }
+import ./samples { set_temperament, town_with }
 
 fn between(goal: Goal, ann: Int, bo: Int) -> Prospect {
   goal.prospect(town_with([("Ann", "Bo", ann), ("Bo", "Ann", bo)]))
@@ -20,4 +20,14 @@ test "a reputation takes four guests, however strongly three feel" {
   expect goal.prospect(town) == :near
   town.shift_opinion("Di", "Flo", sign)
   expect goal.prospect(town) == :met
+}
+
+test "three guests don't make a reputation, even if they're the whole town" {
+  var town = Town()
+  for guest in ["Ann", "Bo", "Cy"] {
+    set_temperament(edit town, guest, :amiable)
+    town.shift_opinion(guest, "Flo", 100)
+  }
+
+  expect Goal.launch("Flo").prospect(town) == :distant
 }

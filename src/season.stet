@@ -94,6 +94,13 @@ pub spec fn keeps_plans(before: Season, after: Season, except: Str) -> Bool {
 
 // The hosts whose aims were met after the last night, or none until then.
 pub fn Season.winners(self) -> List<Text>? {
+  claim (result is not none) == (@phase is :over)
+  claim if result is some(names) {
+    names == @hosts
+      .filter(host => host.aim is some(aim) and aim.goal.is_met(@town))
+      .map(host => host.name)
+  }
+
   if @phase is not :over { return none }
   @hosts.filter(host => host.aim?.goal.prospect(@town) == :met).map(host => host.name)
 }

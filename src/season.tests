@@ -1,3 +1,6 @@
+import ./aims { Goal }
+import ./samples { town_with }
+
 const noon = Moment.epoch()
 
 fn gathered(hosts: [Str], seed: Int = 1) -> Season {
@@ -119,6 +122,23 @@ test "precedence goes around the hosts and starts again, past any who give no di
     expect season.pass_night(at + 1, noon).parties.map(party => party.dinner.host).join(" ")
       == order
   }
+}
+
+test "every host whose aim is met wins, and one who is a point short doesn't" {
+  var season = begun(["Duke", "Earl", "Count", "Baron"])
+  season.town =
+    town_with([("Ann", "Bo", 30), ("Bo", "Ann", 30), ("Cy", "Di", 30), ("Di", "Cy", 29)])
+  goals = [
+    Goal.reconcile("Ann", "Bo"),
+    :reconcile("Cy", "Di"),
+    :launch("Ed"),
+    :estrange("Ed", "Flo"),
+  ]
+  for at, goal in goals { season.hosts[at].aim = Aim { goal, brief: "A whim." } }
+  _ = season.pass_night(1, noon)
+  expect season.winners() is none
+  _ = season.pass_night(2, noon)
+  expect season.winners()?.join(" ") == "Duke Baron"
 }
 
 const captain = Newcomer {
