@@ -4,7 +4,7 @@ import sha256
 import server/private_rows { Private, Reader }
 import server/saved_state { Tx }
 import ./dinners { Dinner }
-import ./season { Name, Season }
+import ./season { Name, Night, Season }
 import ./state { Role, State, spares_others_plans }
 import ./views { Chronicle, Desk, Morning, Overview, Plan }
 
@@ -123,6 +123,13 @@ fn Player.as_host(self) -> Text {
 pub fn Player.desk(self, state: State) -> Desk {
   claim if succeeds { @role == :host(result.host) }
 
+  // A host always gets their desk, as the season now stands.
+  claim if @role is :host(name) {
+    succeeds
+      and state.season(@reader.owner) is some(season)
+      and result == views.desk(season.town, season.host(name))
+  }
+
   name = @as_host()
   season = load(state, @reader)
   views.desk(season.town, season.host(name))
@@ -149,6 +156,18 @@ pub fn Player.morning(self, state: State, night: Int) -> Morning {
   // A host reads only their own letters.
   claim if succeeds and @role is :host(name) {
     every letter in result.letters { letter.host == name }
+  }
+
+  // Each recorded night is shown, with its tables as they were, and all of the player's letters.
+  spec recorded = state.night((@reader.owner, night))
+  claim succeeds == (recorded is not none)
+  claim if succeeds and recorded is some(Night { parties, letters }) {
+    result.dinners.map(shown => (shown.host, shown.guests))
+        == parties.map(party => (party.dinner.host, party.guests))
+      and result.letters == match @role {
+        :narrator => letters
+        :host(name) => letters.filter(letter => letter.host == name)
+      }
   }
 
   stored = error.found(state.nights.get((@reader.owner, night)))

@@ -8,6 +8,14 @@ import ./town { Temperament, Town }
 pub type Kind = thanks | regrets
 pub data Letter { host: Text, guest: Text, kind: Kind, text: Text }
 
+// There's one letter for each invitation, and it's of thanks if and only if the guest came.
+pub spec fn answers_each_invitation(post: [Letter], parties: [Party]) -> Bool {
+  post.map(letter => (letter.host, letter.guest, letter.kind is :thanks))
+    == parties.flat_map(party => {
+      party.dinner.seats.map(guest => (party.dinner.host, guest, party.guests.has(guest)))
+    })
+}
+
 // One letter for each invitation. Thanks go by how the town feels now, and regrets by how it felt
 // when it chose, which is `last_evening`.
 pub fn morning_post(
@@ -16,6 +24,8 @@ pub fn morning_post(
   parties: [Party],
   night: Int,
 ) -> List<Letter> {
+  claim answers_each_invitation(result, parties)
+
   var post = List<Letter>()
   for party in parties {
     host = party.dinner.host

@@ -283,6 +283,10 @@ pub fn Season.pass_night(edit self, night: Int, now: Moment) -> Night {
     result.follows_from(old self) and every host in @hosts { host.dinner is none }
   }
 
+  claim if succeeds {
+    letters.answers_each_invitation(result.letters, result.parties)
+  }
+
   // Opinions move by news and by the dinners. Then the whole town sleeps on it, newcomers included.
   claim if succeeds {
     bedtime = evening.at_bedtime(old @town, (old self).dinners_by_precedence())

@@ -2,6 +2,7 @@
 import server/private_rows { Private }
 import server/saved_state { Tx }
 import server/store
+import ./letters
 import ./season { Night, Season }
 
 // A member's part in one season. A host's holds the name that they play under.
@@ -70,7 +71,9 @@ pub spec fn State.night(self, key: (Text, Int)) -> Night? { opened(try @nights.r
 spec fn new_nights_follow_plans(before: State, after: State) -> Bool {
   every key: (Text, Int) {
     if after.night(key) is some(night) and before.night(key) is none {
-      before.season(key.0) is some(season) and night.follows_from(season)
+      before.season(key.0) is some(season)
+        and night.follows_from(season)
+        and letters.answers_each_invitation(night.letters, night.parties)
     }
   }
 }
@@ -127,7 +130,8 @@ pub State is saved_state.Stored {
     kept_in_step = tx.keeps_rule("each night passes once, in its turn, and is recorded", in_step)
     proved require kept_in_step
 
-    // Rules 1 and 2 hold of each night that's recorded. This is only proved, and never runs.
+    // A night is recorded only if it keeps rules 1 and 2, and answers each invitation. This one is
+    // only proved, and never runs.
     proved require tx.skips_proof or new_nights_follow_plans(before, after)
 
     plans_stand = seasons.all_changes(before.seasons, (id, old_row, new_row) => {

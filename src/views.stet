@@ -8,7 +8,7 @@ import ./gossip { Tale, Telling }
 import ./letters { Letter }
 import ./opinions { Opinion }
 import ./season { Host, Season }
-import ./town { Temperament, Town }
+import ./town { Temperament, Town, knows }
 
 pub type Stage = gathering | playing | over
 pub data GuestView { name: Text, temperament: Temperament, description: Text }
@@ -61,6 +61,12 @@ pub fn desk(town: Town, host: Host) -> Desk {
     }
   }
 
+  // They're shown all of those, once each, and their own aim and plan.
+  claim lists_all_heard(result.stories, town, host.name)
+  claim result.host == host.name and result.aim == host.aim.map(aim => aim_view(town, aim))
+  claim result.dinner?.seats == host.dinner?.seats
+  claim result.dinner?.confide == host.dinner?.confidence
+
   var stories = List<HeardStory>()
   for id, story in town.stories {
     if not story.is_known_to(host.name) { continue }
@@ -73,6 +79,16 @@ pub fn desk(town: Town, host: Host) -> Desk {
     aim: host.aim.map(aim => aim_view(town, aim)),
     stories,
     dinner: host.dinner.map(dinner => Plan { seats: dinner.seats, confide: dinner.confidence }),
+  }
+}
+
+spec fn lists_all_heard(listed: [HeardStory], town: Town, host: Str) -> Bool {
+  heard = range_list(0, town.stories.size).filter(id => knows(town, host, id))
+  listed.map(shown => shown.id) == heard and every shown in listed {
+    town.stories.get(shown.id) is some(story)
+      and (shown.about, shown.text) == (story.tale.about, story.tale.text)
+      and shown.sway == story.tale.sway
+      and shown.heard_from == story.source_for(host)
   }
 }
 
