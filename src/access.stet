@@ -136,6 +136,11 @@ pub fn Player.desk(self, state: State) -> Desk {
 }
 
 pub fn Player.plan_dinner(self, edit state: State, night: Int, plan: Plan) {
+  claim succeeds
+    == (@role is :host(name)
+      and (old state).season(@reader.owner) is some(season)
+      and season.takes(night, Dinner { host: name, seats: plan.seats, confidence: plan.confide }))
+
   // What's saved is the plan that was sent, as the sender's.
   claim if succeeds {
     @role is :host(name)

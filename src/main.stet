@@ -15,6 +15,7 @@ import ./accounts
 import ./hosting
 import ./lobby
 import ./narrating
+import ./privacy
 import ./state { database }
 
 // A season's rows are opened only for its players, for someone who brings its code, for the clock,

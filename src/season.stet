@@ -182,12 +182,8 @@ fn pay_opening_calls(edit town: Town, host: Str, aim: Aim, edit rng: Rng) {
 
 // Replaces any plan that the host had for that night.
 pub fn Season.plan(edit self, night: Int, take dinner: Dinner) {
-  // A plan is accepted if and only if it's a proper one for tonight, and is then kept as it was
-  // given.
-  claim succeeds
-    == (old @phase is :playing(_)
-      and night == old @nights_past + 1
-      and is_proper(old @town, dinner))
+  // Every proper plan for tonight is accepted, and is kept as it was given. No other is.
+  claim succeeds == (old self).takes(night, dinner)
   claim if succeeds { @plan_of(dinner.host) == dinner } else { identical(self, old self) }
   claim keeps_plans(old self, self, except: dinner.host)
 
@@ -195,6 +191,10 @@ pub fn Season.plan(edit self, night: Int, take dinner: Dinner) {
   check_dinner(@town, dinner)
   at = @position_of(dinner.host)
   @hosts[at].dinner = dinner
+}
+
+pub spec fn Season.takes(self, night: Int, dinner: Dinner) -> Bool {
+  @phase is :playing(_) and night == @nights_past + 1 and is_proper(@town, dinner)
 }
 
 spec fn is_proper(town: Town, dinner: Dinner) -> Bool {

@@ -82,7 +82,7 @@ pub fn desk(town: Town, host: Host) -> Desk {
   }
 }
 
-spec fn lists_all_heard(listed: [HeardStory], town: Town, host: Str) -> Bool {
+pub spec fn lists_all_heard(listed: [HeardStory], town: Town, host: Str) -> Bool {
   heard = range_list(0, town.stories.size).filter(id => knows(town, host, id))
   listed.map(shown => shown.id) == heard and every shown in listed {
     town.stories.get(shown.id) is some(story)
