@@ -1,12 +1,14 @@
 // These tests run the real server on a simulated network, disk and clock.
 import json
+import random
 import tasks
 import server/access_test { Customer }
 import server/request_search
 import server/scenarios { Reply, TestClient, anonymous, as_user, day, kill, start, wait }
 import server/two_worlds
 import ./dinners { Confidence }
-import ./views { Plan }
+import ./season { NewStory, Season }
+import ./views { Desk, Plan }
 
 fn with_server(scenario: fn()) { scenarios.run(main, scenario) }
 
@@ -267,6 +269,107 @@ test "a rival can't tell that a host has made a plan" with scenarios {
       outsiders: [bo, anonymous()],
       () => game.plan(ann, 1, with_her_aunt),
     )
+  })
+}
+
+// Ann's stories sway nobody, since the town's opinions are meant to show in everyone's post.
+test "once the night has passed, a rival can't tell what a host confided, or who declined"
+    with scenarios {
+  set_time_limit(5m)
+  confides_in_both = each(false, true)
+  two_worlds.run(with_server, worlds => {
+    (game, ann, bo) = rivals()
+    (first, second) = game.learn_two_trifles(ann)
+    expect game.plan(bo, 2, ["Colonel Blunt", "Doctor Quill", "Aunt Lavinia"]).status() == 200
+
+    // Mr Brass stays at home, and Aunt Lavinia sends Bo her regrets.
+    seats = with_her_aunt + ["Miss Prism"]
+    one = Plan { seats, confide: Confidence { story: first, guest: "Aunt Lavinia" } }
+    other = Plan {
+      seats: seats + ["Mr Brass"],
+      confide: if confides_in_both {
+        Confidence { story: second, guest: "Augusta Finch" }
+      } else {
+        none
+      },
+    }
+
+    path = "{game.path}/nights/2/dinner"
+    _ = worlds.secretly_either(
+      owner: ann,
+      outsiders: [bo],
+      () => ann.put(path, json.encode(one)),
+      () => ann.put(path, json.encode(other)),
+    )
+
+    expect game.bring_on(2).json_at("dinners.1.guests") == json.encode(seats)
+    expect bo.get("{game.path}/nights/2").text_at("letters.2.text").contains("promised to Lady ann")
+  })
+}
+
+// Spends the first night on having a newcomer tell the host two stories, and returns their ids.
+fn Game.learn_two_trifles(self, host: TestClient) -> (Size, Size) {
+  prism = `{"name":"Miss Prism","description":"New.","temperament":"talkative",`
+    + `"thought_of":{"Mr Brass":-25}}`
+  expect @narrator.post("{@path}/guests", prism).status() == 201
+  for about in ["Mr Wisp", "Canon Plum"] {
+    story = NewStory { about, text: "He takes sugar.", sway: 0, witness: "Miss Prism" }
+    expect @narrator.post("{@path}/stories", json.encode(story)).status() == 201
+  }
+
+  expect @plan(host, 1, ["Miss Prism"]).status() == 200 and @bring_on(1).status() == 201
+  desk = host.get("{@path}/desk")
+  (Size(desk.int_at("stories.3.id")), Size(desk.int_at("stories.4.id")))
+}
+
+// Two seeds that deal the second host the same aim and stories, and the first host different aims.
+fn seeds_for_two_aims() -> (Int, Int) {
+  var deals = List<List<Desk>>()
+  for seed in 0..1_000 {
+    desks = desks_dealt_by(seed)
+    earlier = deals.find_where(others => others[0].aim != desks[0].aim and others[1] == desks[1])
+    if earlier is some(other_seed) { return (other_seed, seed) }
+    deals.push(desks)
+  }
+
+  panic("a host's own desk gives away their rival's aim")
+}
+
+fn desks_dealt_by(seed: Int) -> List<Desk> {
+  var whims = random.new(0), deal = random.new(seed)
+  var spring = Season("Spring", nights: 3, day_minutes: 60, edit whims)
+  for host in ["Lady ann", "Lady bo"] { spring.add_host(host) }
+  spring.begin(Moment.epoch(), edit deal)
+  spring.hosts.map(host => views.desk(spring.town, host))
+}
+
+fn Game.begin_with_seed(self, seed: Int) -> Reply {
+  Random.below.answer_next(seed)
+  @narrator.post("{@path}/begin", "")
+}
+
+test "a rival can't tell which aim a host was dealt, on any day of the season" with scenarios {
+  set_time_limit(5m)
+  (one, other) = seeds_for_two_aims()
+  two_worlds.run(with_server, worlds => {
+    game = announce(sign_up("nell"))
+    (ann, bo) = (game.new_host("ann"), game.new_host("bo"))
+    _ = worlds.secretly_either(
+      owner: ann,
+      outsiders: [bo],
+      () => game.begin_with_seed(one),
+      () => game.begin_with_seed(other),
+    )
+
+    // The seed also decides who knows the hosts' scandals, so Bo dines with someone who came later.
+    expect game.narrator.post("{game.path}/guests", captain).status() == 201
+    for night in 1..=2 {
+      for page in ["", "/desk", "/chronicle"] { _ = bo.get("{game.path}{page}") }
+      expect game.plan(ann, night, with_her_aunt).status() == 200
+      expect game.plan(bo, night, ["Captain Rook", "Aunt Lavinia"]).status() == 200
+      expect game.bring_on(night).status() == 201
+      expect bo.get("{game.path}/nights/{night}").int_at("letters.size") == 2
+    }
   })
 }
 
