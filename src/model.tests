@@ -1,0 +1,191 @@
+// A slow, plain night, written from "How a night goes" in README.md and from NOTES.md. It calls
+// none of the game's rules, and has its own numbers.
+import random { Rng }
+import ./dinners { Confidence, Dinner }
+import ./evening
+import ./samples { add_story, names, set_temperament, town_with }
+import ./town { Temperament, Town }
+
+data Rumor { about: Text, sway: Int, knowers: List<Text> }
+
+data Model {
+  temperaments: Map<Text, Temperament> = Map(),
+  opinions: Map<(Text, Text), Int> = Map(),
+  rumors: List<Rumor> = [],
+  insults: Set<(Text, Text, Int)> = Set(),
+}
+
+fn Model.of(self, holder: Text, subject: Text) -> Int { @opinions.get((holder, subject)) else 0 }
+
+fn Model.add(edit self, holder: Text, subject: Text, points: Int) {
+  opinion = (@of(holder, subject) + points).clamp(-100, 100)
+  @opinions[(holder, subject)] = opinion
+}
+
+// Returns who sat at each table.
+fn Model.pass_night(edit self, offered: [Dinner]) -> List<List<Text>> {
+  tables =
+    offered.map(dinner => dinner.seats.filter(guest => @host_of(guest, offered) == dinner.host))
+  for at, dinner in offered { @dine(dinner, tables[at]) }
+
+  bedtime = copy self
+  for a in names {
+    for b in names.filter(other => other != a) {
+      friends = names.filter(third => bedtime.of(b, third) >= 30)
+      enemies = friends.count(third => bedtime.of(a, third) <= -30)
+      @add(a, b, -2 * min(enemies, 3))
+      if enemies == 0 and friends.any(third => bedtime.of(a, third) >= 30) { @add(a, b, 1) }
+    }
+  }
+
+  tables
+}
+
+fn Model.host_of(self, guest: Text, offered: [Dinner]) -> Text? {
+  var best: Text? = none, to_beat = -1
+  for Dinner { host, seats, .. } in offered.filter(dinner => dinner.seats.has(guest)) {
+    total = (seats + [host, host]).sum(person => @of(guest, person))
+    if total > to_beat { (best, to_beat) = (host, total) }
+  }
+
+  best
+}
+
+fn Model.dine(edit self, dinner: Dinner, guests: List<Text>) {
+  (host, arriving) = (dinner.host, copy self)
+  if dinner.confidence is some(Confidence { story, guest }) and guests.has(guest) {
+    if @hear(story, guest) { @add(guest, host, 5) }
+  }
+
+  // The order only matters to an opinion that reaches the end of the scale.
+  circle: List<Text> = [host] + guests + [host]
+  seated = copy self
+  for seat in 1..=guests.size {
+    for listener in [circle[seat - 1], circle[seat + 1]] {
+      for id in seated.talk(circle[seat], listener, dinner.confidence) { _ = @hear(id, listener) }
+    }
+  }
+
+  for guest in guests { @add(guest, host, 3) }
+
+  var quarrels = List<(Text, Text)>()
+  for seat in 1..guests.size {
+    (a, b) = (guests[seat - 1], guests[seat])
+    is_tense = min(arriving.of(a, b), arriving.of(b, a)) <= -30
+    has_peacemaker = guests.any(third => min(arriving.of(a, third), arriving.of(b, third)) >= 30)
+    points = if not is_tense { 8 } else if has_peacemaker { 16 } else { -10 }
+    @add(a, b, points)
+    @add(b, a, points)
+    if points < 0 {
+      for guest in [a, b] { @add(guest, host, -8) }
+      quarrels.push(if @of(a, b) <= @of(b, a) { (a, b) } else { (b, a) })
+    }
+  }
+
+  // The five insults take turns, and a repeat is no new story.
+  if quarrels.first() is some((angrier, victim))
+      and @insults.add((angrier, victim, @rumors.size % 5)) {
+    @rumors.push(Rumor { about: angrier, sway: -15, knowers: [host] })
+  }
+}
+
+fn Model.talk(self, teller: Text, listener: Text, confidence: Confidence?) -> List<Size> {
+  (temperament, ids) = (@temperaments[teller], List.filled_by(@rumors.size, id => Size(id)))
+  fit = ids.filter(id => {
+    Rumor { about, sway, knowers } = @rumors[id]
+    is_willing = if sway < 0 {
+      @of(teller, about) < 30 and temperament is not :discreet
+    } else {
+      @of(teller, about) > -30
+    }
+
+    is_willing
+      and about != teller
+      and about != listener
+      and knowers.has(teller)
+      and not knowers.has(listener)
+  })
+
+  ranked = fit.sorted_by(
+    id => (confidence == Confidence { story: id, guest: teller }, @rumors[id].sway.abs(), id)
+  )
+  ranked.last_items(if temperament is :talkative { 2 } else { 1 }).reversed()
+}
+
+fn Model.hear(edit self, id: Size, listener: Text) -> Bool {
+  Rumor { about, sway, knowers } = @rumors[id]
+  if knowers.has(listener) { return false }
+
+  @rumors[id].knowers.push(listener)
+  felt = match @temperaments.get(listener) {
+    none => 0
+    some(:credulous) => sway * 3 / 2
+    some(:skeptical) => sway / 2
+    else => sway
+  }
+
+  @add(listener, about, felt)
+  true
+}
+
+const hosts: List<Text> = ["Duke", "Earl", "Count"]
+const people: List<Text> = names + hosts
+
+// These lie at the ends of the scale, and on each side of friendship and enmity.
+const feelings: List<Int> = [-100, -30, -29, 0, 0, 0, 29, 30, 100]
+
+fn any_of<T: Copy>(choices: [T], edit rng: Rng) -> T { choices[rng.below(choices.size)] }
+
+fn any_town(edit rng: Rng) -> (Town, Model) {
+  var town = town_with([]), model = Model {}
+  for guest in names {
+    temperament = any_of(Temperament.all, edit rng)
+    set_temperament(edit town, guest, temperament)
+    model.temperaments[guest] = temperament
+    for subject in people.filter(other => other != guest) {
+      points = any_of(feelings, edit rng)
+      town.shift_opinion(guest, subject, points)
+      model.add(guest, subject, points)
+    }
+  }
+
+  for witness in people + people {
+    (about, sway) = (any_of(people, edit rng), 5 * rng.below(17) - 40)
+    _ = add_story(edit town, about, sway, witness)
+    model.rumors.push(Rumor { about, sway, knowers: [witness] })
+  }
+
+  (town, model)
+}
+
+fn any_dinner(model: Model, host: Text, edit rng: Rng) -> Dinner {
+  size = 1 + rng.below(names.size)
+  seats = rng.sample(names, size)
+  guest = any_of(seats, edit rng)
+  usable = List
+    .filled_by(model.rumors.size, id => id)
+    .filter(id => model.rumors[id].knowers.has(host) and model.rumors[id].about != guest)
+  Dinner { host, seats, confidence: rng.choice(usable).map(story => Confidence { story, guest }) }
+}
+
+test "night after night, the town agrees with the plain model" (seed: Int) {
+  var rng = random.new(seed)
+  var (town, model) = any_town(edit rng)
+  for _ in 0..5 {
+    offered = hosts.map(host => any_dinner(model, host, edit rng))
+    tables = evening.pass_night(edit town, offered).map(party => party.guests)
+    expect tables == model.pass_night(offered)
+    expect town.stories.map(story => (story.tale.about, Int(story.tale.sway)))
+      == model.rumors.map(rumor => (rumor.about, rumor.sway))
+
+    for person in people {
+      for subject in people {
+        expect town.opinions.of(person, subject) == model.of(person, subject)
+      }
+
+      for id, rumor in model.rumors {
+        expect town.stories[id].is_known_to(person) == rumor.knowers.has(person)
+      }
+    }
+  }
+}
