@@ -323,24 +323,31 @@ fn Game.learn_two_trifles(self, host: TestClient) -> (Size, Size) {
 }
 
 // Two seeds that deal the second host the same aim and stories, and the first host different aims.
-fn seeds_for_two_aims() -> (Int, Int) {
-  var deals = List<List<Desk>>()
+// A seed also decides who knows each host's scandal, so neither gives one to any of the `diners`.
+fn seeds_for_two_aims(diners: [Text]) -> (Int, Int) {
+  var deals = List<(Int, List<Desk>)>()
   for seed in 0..1_000 {
-    desks = desks_dealt_by(seed)
-    earlier = deals.find_where(others => others[0].aim != desks[0].aim and others[1] == desks[1])
-    if earlier is some(other_seed) { return (other_seed, seed) }
-    deals.push(desks)
+    spring = dealt_by(seed)
+    scandals = spring.town.stories.filter(story => not spring.town.guests.has(story.tale.about))
+    if scandals.any(story => diners.has(story.witness)) { continue }
+
+    desks = spring.hosts.map(host => views.desk(spring.town, host))
+    for (earlier, others) in deals {
+      if others[0].aim != desks[0].aim and others[1] == desks[1] { return (earlier, seed) }
+    }
+
+    deals.push((seed, desks))
   }
 
   panic("a host's own desk gives away their rival's aim")
 }
 
-fn desks_dealt_by(seed: Int) -> List<Desk> {
+fn dealt_by(seed: Int) -> Season {
   var whims = random.new(0), deal = random.new(seed)
   var spring = Season("Spring", nights: 3, day_minutes: 60, edit whims)
   for host in ["Lady ann", "Lady bo"] { spring.add_host(host) }
   spring.begin(Moment.epoch(), edit deal)
-  spring.hosts.map(host => views.desk(spring.town, host))
+  spring
 }
 
 fn Game.begin_with_seed(self, seed: Int) -> Reply {
@@ -350,7 +357,7 @@ fn Game.begin_with_seed(self, seed: Int) -> Reply {
 
 test "a rival can't tell which aim a host was dealt, on any day of the season" with scenarios {
   set_time_limit(5m)
-  (one, other) = seeds_for_two_aims()
+  (one, other) = seeds_for_two_aims(diners: with_her_aunt + ["Miss Dove"])
   two_worlds.run(with_server, worlds => {
     game = announce(sign_up("nell"))
     (ann, bo) = (game.new_host("ann"), game.new_host("bo"))
@@ -361,12 +368,10 @@ test "a rival can't tell which aim a host was dealt, on any day of the season" w
       () => game.begin_with_seed(other),
     )
 
-    // The seed also decides who knows the hosts' scandals, so Bo dines with someone who came later.
-    expect game.narrator.post("{game.path}/guests", captain).status() == 201
     for night in 1..=2 {
       for page in ["", "/desk", "/chronicle"] { _ = bo.get("{game.path}{page}") }
       expect game.plan(ann, night, with_her_aunt).status() == 200
-      expect game.plan(bo, night, ["Captain Rook", "Aunt Lavinia"]).status() == 200
+      expect game.plan(bo, night, ["Miss Dove", "Aunt Lavinia"]).status() == 200
       expect game.bring_on(night).status() == 201
       expect bo.get("{game.path}/nights/{night}").int_at("letters.size") == 2
     }
