@@ -8,6 +8,7 @@ test "an aim about two people needs both of them" {
   expect between(:reconcile("Ann", "Bo"), 30, 30) == :met
   expect between(:reconcile("Ann", "Bo"), 100, 29) == :near
   expect between(:betroth("Ann", "Bo"), 60, 60) == :met
+  expect between(:betroth("Ann", "Bo"), 35, 100) == :near
   expect between(:betroth("Ann", "Bo"), 34, 100) == :distant
   expect between(:estrange("Ann", "Bo"), 29, 29) == :met
   expect between(:estrange("Ann", "Bo"), 30, -100) == :near

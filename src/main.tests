@@ -7,7 +7,8 @@ import server/request_search
 import server/scenarios { Reply, TestClient, anonymous, as_user, day, kill, start, wait }
 import server/two_worlds
 import ./dinners { Confidence }
-import ./season { NewStory, Season }
+import ./opinions { Opinion }
+import ./season { NewStory, Newcomer, Season }
 import ./views { Desk, Plan }
 
 fn with_server(scenario: fn()) { scenarios.run(main, scenario) }
@@ -374,6 +375,56 @@ test "a rival can't tell which aim a host was dealt, on any day of the season" w
       expect game.plan(bo, night, ["Miss Dove", "Aunt Lavinia"]).status() == 200
       expect game.bring_on(night).status() == 201
       expect bo.get("{game.path}/nights/{night}").int_at("letters.size") == 2
+    }
+  })
+}
+
+test "a host sees their prospect improve, and wins only if it's met" with scenarios {
+  (fourth, prospect) = each((30, "met"), (29, "near"))
+  var seed = 0
+  while dealt_by(seed).hosts[0].aim?.goal is not some(:launch(_)) { seed += 1 }
+  with_server(() => {
+    game = announce(sign_up("nell"), nights: 1)
+    (ann, bo) = (game.new_host("ann"), game.new_host("bo"))
+    expect game.begin_with_seed(seed).status() == 200
+    expect ann.get("{game.path}/desk").text_at("aim.prospect") == "distant"
+
+    // Mr Brass needs four friends, and starts with only the Canon.
+    for at, opinion in [30, 30, fourth] {
+      thinks: Map<Text, Opinion> = Map.of_pairs([("Mr Brass", opinion)])
+      admirer = Newcomer { name: "Admirer {at}", description: "Fond of soap.", thinks }
+      expect game.narrator.post("{game.path}/guests", json.encode(admirer)).status() == 201
+    }
+
+    expect ann.get("{game.path}/desk").text_at("aim.prospect") == prospect
+    expect game.bring_on(1).status() == 201
+    expect bo.get(game.path).json_at("winners")
+      == if prospect == "met" { `["Lady ann"]` } else { "[]" }
+  })
+}
+
+test "a confidence reaches its guest, and sways them on the first night only" with scenarios {
+  with_server(() => {
+    (game, ann, _) = rivals()
+    desk = ann.get("{game.path}/desk")
+    (id, subject) = (desk.int_at("stories.0.id"), desk.text_at("stories.0.about"))
+    stranger = `{"name":"Miss Prism","description":"Knows nobody."}`
+    expect game.narrator.post("{game.path}/guests", stranger).status() == 201
+
+    plan = Plan {
+      seats: ["Miss Prism"],
+      confide: Confidence { story: Size(id), guest: "Miss Prism" },
+    }
+
+    for night in 1..=2 {
+      expect ann.put("{game.path}/nights/{night}/dinner", json.encode(plan)).status() == 200
+      expect game.bring_on(night).status() == 201
+      chronicle = game.narrator.get("{game.path}/chronicle")
+      expect chronicle.int_at("stories.{id}.tellings.size") == 2
+      expect chronicle.json_at("stories.{id}.tellings.1")
+        == `{"teller":"Lady ann","listener":"Miss Prism"}`
+      expect chronicle.int_at("opinions.Miss Prism.{subject}") == desk.int_at("stories.0.sway")
+      expect chronicle.int_at("opinions.Miss Prism.Lady ann") == 5 + 3 * night
     }
   })
 }

@@ -38,6 +38,24 @@ test "each host is dealt an aim of their own, and is told a story that helps it"
   }
 }
 
+test "one guest starts out knowing a scandal about each host" (seed: Int) {
+  season = begun(["A", "B", "C", "D", "E", "F"], seed)
+  for host in season.hosts {
+    scandals = season.town.stories.filter(story => story.tale.about == host.name)
+    expect scandals.size == 1 and scandals[0].tale.sway < 0
+    expect season.town.guests.has(scandals[0].witness) and scandals[0].tellings.is_empty()
+  }
+}
+
+test "regrets go by how the guest felt as they chose, and not by the morning" {
+  var season = begun(["Duke"])
+  season.town = town_with([("Ann", "Bo", -9), ("Ann", "Cy", -30), ("Bo", "Cy", 30)])
+  season.plan(1, Dinner { host: "Duke", seats: ["Ann", "Bo"] })
+  letter = season.pass_night(1, noon).letters[0]
+  expect season.town.opinions.of("Ann", "Bo") == -11
+  expect letter.kind is :regrets and not letter.text.contains("Bo")
+}
+
 test "a plan is refused if its table can't be laid" {
   var season = begun(["Duke"])
   everyone = season.town.guests.keys()
