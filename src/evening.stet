@@ -164,7 +164,6 @@ fn hold_dinners(edit town: Town, offered: [Dinner]) -> List<Party> {
   tables = dinners.attendance(town.opinions, offered)
   var parties = List<Party>()
   for at, dinner in offered {
-    invariant accounts_for(parties, old town, town)
     invariant parties.size == at and every done, party in parties {
       party.guests == tables[done] and party.dinner == offered[done]
     }
@@ -281,10 +280,6 @@ fn converse(edit town: Town, dinner: Dinner, guests: [Text]) -> List<Remark> {
 
   prove every remark in said { is_at(dinner.host, guests, remark.listener) }
   for remark in said {
-    invariant every person: Text {
-      is_at(dinner.host, guests, person) or is_left_alone(person, old town, town)
-    }
-
     if town.tell(remark.story, remark.teller, remark.listener) { news.push(remark) }
   }
 

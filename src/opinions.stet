@@ -93,6 +93,7 @@ pub fn Opinions.slept_on(self, guests: [Text]) -> Opinions {
 
   var morning = copy self
   for row, holder in guests {
+    // Earlier guests have their morning's opinions, and the rest still have the evening's.
     invariant every a: Text, b: Text {
       morning.of(a, b) == if guests[..row].has(a) { @by_morning(guests, a, b) } else { @of(a, b) }
     }

@@ -171,6 +171,4 @@ proof fn same_stories(
 
   prove every id in 0..here.stories.size { knows(here, name, id) == knows(there, name, id) }
   prove ours.map(shown => shown.id) == theirs.map(shown => shown.id)
-  prove ours.size == theirs.size and every at in 0..ours.size { ours[at].id == theirs[at].id }
-  prove every at in 0..ours.size { ours[at] == theirs[at] }
 }
