@@ -49,7 +49,10 @@ fn opened<T>(stored: Private<T>) -> read T {
   stored.read(private_rows.read_as(stored.owner)) else panic("a row's owner can read it")
 }
 
-fn State.nights_past(self, id: Str) -> Int { opened(@seasons.get(id) else return 0).nights_past }
+// This runs on every change, and `get` would copy the whole season.
+fn State.nights_past(self, id: Str) -> Int {
+  @seasons.read(id, stored => opened(stored).nights_past) else 0
+}
 
 fn passes_night(before: State, after: State, id: Str, night: Int) -> Bool {
   before.nights_past(id) + 1 == night
