@@ -4,6 +4,7 @@
 - May a host make gossip up? The spec says that a story comes only through someone who knows it, so here a host confides only what they have been told. New stories come from the narrator, and from what happens at dinner.
 - How long is a night? Here the narrator sets the length of a day, 24 hours unless they say otherwise, and may also bring a night on early.
 - Who wins? Here it's every host whose aim is met after the last night, so there may be several winners, or none.
+- How much may a rival infer? Rule 6 hides what a host planned and confided, but not its effects. Everyone sees who dined where, letters and prospects hint at opinions that a rival has moved, and a story's `id` shows how many came before it.
 
 ## Rules that must always hold
 1. No guest is at two dinners on one night, or at one that they weren't invited to.

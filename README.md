@@ -63,14 +63,34 @@ Bodies are JSON. `POST /join` and `POST /login` take a `name` and a `password`, 
 
 ## What's proved, and what's tested
 
-Proved:
-- No guest is at two of a night's dinners. Each is at one that they were invited to, and had no invitation whose company they liked better as the evening began. Nobody stays at home who had one totaling 0 or more.
-- Everyone who has told a story was its witness, or had been told it earlier.
-- Telling a story to someone who knows it changes nothing, and no step of a season makes anyone forget one. That the same words can't be started as a second story is only tested.
-- When the town sleeps on it, each guest cools toward every friend of an enemy, unless already at -100, and toward nobody else. That each night ends with this step is only tested.
-- A season passes only its coming night, and is over after the last.
-- A host's morning has no letter to another host, their desk lists only stories that they've heard, and they get the chronicle only once the season is over.
+The numbers are those of the rules in NOTES.md. The proofs cover calls that don't panic, and take the store's library on trust.
 
-Checked on every change to the data: a past night is kept unchanged as long as its season, only players change a season whose night isn't due, and nobody swaps roles.
+**Who dines where (1 and 2).** It's proved, for every route and the clock, that a night which is recorded holds each saved plan once, and no other dinner. No guest is at two. Each is at one that they were invited to, and had no invitation whose company they liked better as the evening began. Nobody stays at home who had one totaling 0 or more. The morning shows those same tables. Ties, and who sits by whom, are only tested.
 
-Only tested: who sits by whom and what they choose to tell, the amounts in steps 3 to 6, the letters' words, judging the aims, and that each aim can be won. So is all else about the server: that no route gives away a rival's plan or aim or another season's data, the clock, leaving, simultaneous requests, and surviving crashes and disk faults.
+**How stories spread (3).** It's proved that everyone who has told a story was its witness or had been told it earlier, and that someone who is at no table hears nothing that night. That guests tell only their neighbors, and what they choose to tell, is only tested.
+
+**What moves an opinion (4).** It's proved that:
+- Telling a story to someone who knows it changes nothing, and confiding it doesn't flatter them. No step of a season makes anyone forget one, and the same words about the same person can't be started as a second story.
+- A night's dinners move an opinion no further than the stories that are new to its holder, each counted once, plus the amounts in steps 3 and 5.
+- Between nights, an opinion moves only by news, or as a newcomer arrives who holds it or is its subject.
+
+The dinners' proof gives a limit. The exact result is only tested, as are what each temperament believes and whether neighbors quarrel.
+
+**Overnight (5).** It's proved that each night of a season ends with step 6, once, for every guest including newcomers, and by exactly the amounts given there. So each guest cools toward every friend of an enemy, unless already at -100, and toward nobody else.
+
+**Secrets (6).** It's proved, in src/privacy.stet, that what a host gets for the overview, the desk, a morning, the chronicle or a plan doesn't depend on:
+- A rival's letters, or what a night's record says they confided or who declined them.
+- Until the season is over, a rival's aim or plan, what others have told each other, or a story that the host hasn't heard.
+
+That includes refusals. It compares saved seasons with the same opinions, tables, number of stories and letters to that host, so it doesn't say what a deal or a night lets slip into those. That's only tested, by playing one season in two worlds that differ in a rival's plan, aim or confidence. So are the other routes, and that each handler passes on the real caller and request.
+
+It's also proved that a host's desk has their plan and exactly the stories they've heard, that each invitation gets one letter, which thanks the host if and only if the guest came, and that a host's morning has all of their letters and no others. The letters' words are only tested.
+
+**Nights and plans (7).** It's proved that every proper plan for tonight is accepted and saved as given, and that a season is over after its last night. These are proved for every route and the clock, and are checked on every change too:
+- A season moves on one night at a time, and only together with that night's record, which is kept unchanged as long as the season.
+- Until night falls or the season is deleted, only its host changes a plan.
+- Only players change a season whose night isn't due, and nobody swaps roles.
+
+**Winning.** It's proved that there are no winners until the season is over, and that they're then exactly the hosts whose aims are met. Whether an unmet aim is `near` or `distant`, and that each aim can be won, are only tested.
+
+The limit of 50 seasons for each member is only checked, on every change. Whole nights are tested against a plain model of steps 1 to 6. All else about the server is only tested: keeping one season's data from another's players, the clock, leaving and when a season is deleted, simultaneous requests, and surviving crashes and disk faults.
