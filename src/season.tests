@@ -199,6 +199,17 @@ test "the last newcomer to a full town cools overnight, and is cooled toward" {
   expect season.town.opinions.of("Lady Orme", "Captain Rook") == -2
 }
 
+test "a guest cools toward the friend of a host who is their enemy" {
+  var season = begun(["Duke"])
+  for (name, opinion) in [("Mr Sour", -50), ("Miss Sweet", 50)] {
+    thinks: Map<Text, Opinion> = Map.of_pairs([("Duke", opinion)])
+    season.introduce(Newcomer { name, description: "Knew the Duke at school.", thinks })
+  }
+
+  _ = season.pass_night(1, noon)
+  expect season.town.opinions.of("Mr Sour", "Miss Sweet") == -2
+}
+
 test "a newcomer needs a free name, real acquaintances and room" {
   var season = begun(["Duke"])
   stranger: Map<Text, Opinion> = Map.of_pairs([(each("Nobody", "Captain Rook"), 5)])
