@@ -31,7 +31,7 @@ fn Model.pass_night(edit self, offered: [Dinner]) -> List<List<Text>> {
   bedtime = copy self
   for a in names {
     for b in names.filter(other => other != a) {
-      friends = names.filter(third => bedtime.of(b, third) >= 30)
+      friends = people.filter(third => bedtime.of(b, third) >= 30)
       enemies = friends.count(third => bedtime.of(a, third) <= -30)
       @add(a, b, -2 * min(enemies, 3))
       if enemies == 0 and friends.any(third => bedtime.of(a, third) >= 30) { @add(a, b, 1) }

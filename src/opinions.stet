@@ -32,9 +32,9 @@ pub fn Opinions.shift(edit self, holder: Str, subject: Str, points: Int) {
   @held_by.get_or_insert(holder, Map())[subject] = opinion
 }
 
-pub spec fn Opinions.is_enemys_friend(self, guests: [Text], holder: Str, subject: Str) -> Bool {
-  holder != subject
-    and any third in guests { @of(holder, third) <= -30 and @of(subject, third) >= 30 }
+// The enemy may be anyone at all, a host as well as a guest.
+pub spec fn Opinions.is_enemys_friend(self, holder: Str, subject: Str) -> Bool {
+  holder != subject and any third: Text { @of(holder, third) <= -30 and @of(subject, third) >= 30 }
 }
 
 // What `holder` should think of `subject` after a night's sleep, by step 6 in README.md. It has its
@@ -42,12 +42,13 @@ pub spec fn Opinions.is_enemys_friend(self, guests: [Text], holder: Str, subject
 pub spec fn Opinions.by_morning(self, guests: [Text], holder: Str, subject: Str) -> Int {
   opinion = Int(@of(holder, subject))
   if holder == subject or not guests.has(holder) or not guests.has(subject) { return opinion }
-  (opinion + @due_drift(guests, holder, subject)).clamp(-100, 100)
+  (opinion + @due_drift(holder, subject)).clamp(-100, 100)
 }
 
-spec fn Opinions.due_drift(self, guests: [Text], holder: Str, subject: Str) -> Int {
-  match guests.count(third => @of(holder, third) <= -30 and @of(subject, third) >= 30) {
-    0 => if any third in guests { @of(holder, third) >= 30 and @of(subject, third) >= 30 } {
+spec fn Opinions.due_drift(self, holder: Str, subject: Str) -> Int {
+  held = @held_by.get(holder) else return 0
+  match held.count((third, opinion) => opinion <= -30 and @of(subject, third) >= 30) {
+    0 => if any third: Text { @of(holder, third) >= 30 and @of(subject, third) >= 30 } {
       1
     } else {
       0
@@ -64,8 +65,8 @@ const worst_chill = 6
 // How far one guest's opinion of another moves in a night, for the friends that the other keeps.
 // No number of friends in common makes up for one enemy.
 fn Opinions.drift(self, guests: [Text], holder: Str, subject: Str) -> Int {
-  claim (result < 0) == @is_enemys_friend(guests, holder, subject)
-  claim result == if holder == subject { 0 } else { @due_drift(guests, holder, subject) }
+  claim (result < 0) == @is_enemys_friend(holder, subject)
+  claim result == if holder == subject { 0 } else { @due_drift(holder, subject) }
 
   if holder == subject { return 0 }
 
@@ -84,12 +85,10 @@ pub fn Opinions.slept_on(self, guests: [Text]) -> Opinions {
 
   // Friends of enemies grow cooler, and nobody else does.
   claim every a in guests, b in guests {
-    if @is_enemys_friend(guests, a, b) { has_cooled(@of(a, b), result.of(a, b)) }
+    if @is_enemys_friend(a, b) { has_cooled(@of(a, b), result.of(a, b)) }
   }
 
-  claim every a: Text, b: Text {
-    @is_enemys_friend(guests, a, b) or result.of(a, b) >= @of(a, b)
-  }
+  claim every a: Text, b: Text { @is_enemys_friend(a, b) or result.of(a, b) >= @of(a, b) }
 
   var morning = copy self
   for row, holder in guests {
