@@ -37,7 +37,7 @@ Each guest has an opinion of every guest and host, from -100 to 100. At 30 they 
 3. **The host confides** a story that they've heard. If it's news, that guest likes the host better (+5).
 4. **Guests gossip.** Each tells each neighbor, the host included, one story that the neighbor hasn't heard: the host's confidence first, and otherwise their most striking. What's heard at the table is passed on from the next night. Nobody harms a friend, praises an enemy, or talks about themselves or the listener. A story moves a guest's opinion of its subject by its `sway`, the first time that they hear it.
 5. **Neighbors warm to each other** (+8), and everyone to the host (+3). But if either neighbor counts the other an enemy, they quarrel (-10 each, and -8 toward the host), and the host overhears a new story. A friend of both, anywhere at the table, turns the quarrel into a truce (+16).
-6. **The whole town sleeps on it.** A guest cools toward anyone who counts one of their enemies a friend (-2 for each, to -6), and otherwise warms to anyone who shares a friend (+1).
+6. **The whole town sleeps on it.** A guest cools toward anyone who counts one of their enemies a friend (-2 for each, to -6), and otherwise warms to anyone who shares a friend (+1). That enemy or friend may be a host.
 
 A `talkative` guest tells two stories, a `discreet` one repeats no scandal, a `credulous` one is swayed half as much again, a `skeptical` one half as much, and an `amiable` one is ordinary. Every host whose aim is met after the last night wins.
 
@@ -76,7 +76,7 @@ The numbers are those of the rules in NOTES.md. The proofs cover calls that don'
 
 The dinners' proof gives a limit. The exact result is only tested, as are what each temperament believes and whether neighbors quarrel.
 
-**Overnight (5).** It's proved that each night of a season ends with step 6, once, for every guest including newcomers, and by exactly the amounts given there. So each guest cools toward every friend of an enemy, unless already at -100, and toward nobody else.
+**Overnight (5).** It's proved that each night of a season ends with step 6, once, for every guest including newcomers, and by exactly the amounts given there. So each guest cools toward every guest who counts an enemy of theirs a friend, unless already at -100, and toward nobody else.
 
 **Secrets (6).** It's proved, in src/privacy.stet, that what a host gets for the overview, the desk, a morning, the chronicle or a plan doesn't depend on:
 - A rival's letters, or what a night's record says they confided or who declined them.

@@ -52,6 +52,11 @@ pub fn morning_post(
 // `turn` differs from seat to seat and from night to night, to vary the wording.
 fn pick(turn: Int, choices: [Text]) -> Text { choices[turn % choices.size] }
 
+// What a letter to this party's host calls someone.
+fn named(party: Party, person: Str) -> Text {
+  if person == party.dinner.host { "you" } else { person }
+}
+
 fn thanks(town: Town, party: Party, guest: Str, turn: Int) -> Text {
   var lines: List<Text> = [
     "Dear {party.dinner.host},",
@@ -153,7 +158,7 @@ fn on_talk(town: Town, party: Party, guest: Str, turn: Int) -> Text? {
   heard = party.remarks.filter(remark => remark.listener == guest)
   remark = try heard.min_by(each => town.stories[each.story].tale.about != party.dinner.host)
   tale = town.stories[remark.story].tale
-  subject = if tale.about == party.dinner.host { "you" } else { tale.about }
+  subject = named(party, tale.about)
   reaction = if tale.sway < 0 {
     pick(turn, ["that I couldn't put on paper", "that quite put me off the trifle"])
   } else {
@@ -166,11 +171,13 @@ fn on_talk(town: Town, party: Party, guest: Str, turn: Int) -> Text? {
 // What a guest might let slip about the town at large.
 fn postscripts(town: Town, party: Party, guest: Str) -> List<Text> {
   others = town.guests.keys().filter(other => other != guest)
-  enemies = others.filter(other => town.opinions.detests(guest, other))
+  enemies = town.opinions.enemies_of(guest)
   var asides = List<Text>()
   for other in others {
     if enemies.first_where(enemy => town.opinions.likes(other, enemy)) is some(enemy) {
-      asides.push("I find myself cooling toward {other}, who is so thick with {enemy}.")
+      asides.push(
+        "I find myself cooling toward {other}, who is so thick with {named(party, enemy)}."
+      )
     } else if town.opinions.likes(guest, other) and not party.dinner.seats.has(other) {
       asides.push("Do ask my friend {other} another time.")
     }

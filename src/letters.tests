@@ -49,6 +49,13 @@ test "a host is warned of talk about themselves" {
   expect post[1].text.contains("Cy told me something about you")
 }
 
+test "a postscript owns to cooling toward the friend of a hated host" {
+  (host, called) = each(("Earl", "Earl"), ("Duke", "you"))
+  town = town_with([("Ann", host, -35), ("Bo", host, 30), ("Ann", "Cy", 70)])
+  post = post_after(town, [Dinner { host: "Duke", seats: ["Ann", "Cy"] }])
+  expect post[0].text.ends_with("cooling toward Bo, who is so thick with {called}.")
+}
+
 test "a letter's words for a feeling can be relied on" (opinion: Opinion) {
   for line in feelings("Bo", opinion) {
     expect line.contains("devoted") == (opinion >= 60)

@@ -22,6 +22,11 @@ pub fn Opinions.likes(self, holder: Str, subject: Str) -> Bool {
 
 pub fn Opinions.detests(self, holder: Str, subject: Str) -> Bool { @of(holder, subject) <= enmity }
 
+pub fn Opinions.enemies_of(self, holder: Str) -> List<Text> {
+  held = @held_by.get(holder) else return []
+  held.keys().filter(subject => @detests(holder, subject))
+}
+
 pub fn Opinions.shift(edit self, holder: Str, subject: Str, points: Int) {
   claim @of(holder, subject) == ((old self).of(holder, subject) + points).clamp(coldest, warmest)
   claim every a: Text, b: Text {
@@ -64,15 +69,16 @@ const worst_chill = 6
 
 // How far one guest's opinion of another moves in a night, for the friends that the other keeps.
 // No number of friends in common makes up for one enemy.
-fn Opinions.drift(self, guests: [Text], holder: Str, subject: Str) -> Int {
+fn Opinions.drift(self, holder: Str, subject: Str) -> Int {
   claim (result < 0) == @is_enemys_friend(holder, subject)
   claim result == if holder == subject { 0 } else { @due_drift(holder, subject) }
 
   if holder == subject { return 0 }
 
-  enemies = guests.count(third => @detests(holder, third) and @likes(subject, third))
+  held = @held_by.get(holder) else return 0
+  enemies = held.count((third, opinion) => opinion <= enmity and @likes(subject, third))
   if enemies > 0 { return -min(enemies * chill_per_enemy, worst_chill) }
-  if guests.any(third => @likes(holder, third) and @likes(subject, third)) { 1 } else { 0 }
+  if held.any((third, opinion) => opinion >= friendship and @likes(subject, third)) { 1 } else { 0 }
 }
 
 pub spec fn has_cooled(before: Int, after: Int) -> Bool { after < before or after == coldest }
@@ -107,7 +113,7 @@ pub fn Opinions.slept_on(self, guests: [Text]) -> Opinions {
           }
       }
 
-      points = @drift(guests, holder, subject)
+      points = @drift(holder, subject)
       if points != 0 { morning.shift(holder, subject, points) }
     }
   }
