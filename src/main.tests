@@ -64,6 +64,15 @@ test "a host joins with the narrator's code, and nobody has two parts" with scen
   })
 }
 
+test "a host can't take a name that looks just like a rival's, or like none" with scenarios {
+  with_server(() => {
+    (game, bo) = (announce(sign_up("nell")), sign_up("bo"))
+    _ = game.new_host("ann")
+    expect game.join(bo, "Lady ann\u{200b}").status() == 409
+    expect game.join(bo, "\u{200b}").status() == 400
+  })
+}
+
 test "when two members ask for one name at once, one gets it" with scenarios {
   with_server(() => {
     (game, hopefuls) = (announce(sign_up("nell")), [sign_up("ann"), sign_up("bo")])
@@ -426,6 +435,23 @@ test "a confidence reaches its guest, and sways them on the first night only" wi
       expect chronicle.int_at("opinions.Miss Prism.{subject}") == desk.int_at("stories.0.sway")
       expect chronicle.int_at("opinions.Miss Prism.Lady ann") == 5 + 3 * night
     }
+  })
+}
+
+test "a story that the narrator types again without its period doesn't sway twice" with scenarios {
+  with_server(() => {
+    (game, ann, _) = rivals()
+    stranger = `{"name":"Miss Prism","description":"Knows nobody."}`
+    expect game.narrator.post("{game.path}/guests", stranger).status() == 201
+    statuses = ["He snores.", "He snores"].map(text => {
+      story = NewStory { about: "Mr Brass", text, sway: -40, witness: "Mr Wisp" }
+      game.narrator.post("{game.path}/stories", json.encode(story)).status()
+    })
+
+    expect game.plan(ann, 1, ["Mr Wisp", "Miss Prism"]).status() == 200
+    expect game.bring_on(1).status() == 201
+    expect game.narrator.get("{game.path}/chronicle").int_at("opinions.Miss Prism.Mr Brass") == -40
+    expect statuses == [201, 409]
   })
 }
 
