@@ -3,7 +3,7 @@
 import random { Rng }
 import ./dinners { Confidence, Dinner }
 import ./evening
-import ./samples { add_story, names, set_temperament, town_with }
+import ./samples { add_story, any_of, names, set_temperament, town_with }
 import ./town { Temperament, Town }
 
 data Rumor { about: Text, sway: Int, knowers: List<Text> }
@@ -133,8 +133,6 @@ const people: List<Text> = names + hosts
 
 // These lie at the ends of the scale, and on each side of friendship and enmity.
 const feelings: List<Int> = [-100, -30, -29, 0, 0, 0, 29, 30, 100]
-
-fn any_of<T: Copy>(choices: [T], edit rng: Rng) -> T { choices[rng.below(choices.size)] }
 
 fn any_town(edit rng: Rng) -> (Town, Model) {
   var town = town_with([]), model = Model {}

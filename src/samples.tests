@@ -1,4 +1,5 @@
 // Small towns for the tests of other modules.
+import random { Rng }
 import ./gossip { Sway, Tale }
 import ./town { Guest, Temperament, Town }
 
@@ -20,3 +21,5 @@ pub fn add_story(edit town: Town, about: Str, sway: Sway, witness: Str) -> Size 
   tale = Tale { about, text: "Story number {town.stories.size}.", sway }
   town.start_story(tale, witness) else panic("the story is new")
 }
+
+pub fn any_of<T: Copy>(choices: [T], edit rng: Rng) -> T { choices[rng.below(choices.size)] }

@@ -1,5 +1,5 @@
 import ./aims { Goal }
-import ./samples { town_with }
+import ./samples { any_of, town_with }
 
 const noon = Moment.epoch()
 
@@ -67,14 +67,7 @@ test "a plan is refused if its table can't be laid" {
   ]
 
   for (seats, code) in tables {
-    refusal = {
-      season.plan(1, Dinner { host: "Duke", seats })
-      ""
-    } catch e {
-      copy e.code
-    }
-
-    expect refusal == code
+    expect refusal_of(() => season.plan(1, Dinner { host: "Duke", seats })) == code
   }
 
   season.plan(1, Dinner { host: "Duke", seats: everyone[..8] })
@@ -245,4 +238,57 @@ test "the narrator's story starts with its witness alone, and only once" {
   expect started.witness == "Mr Wisp" and started.tellings.is_empty()
   again = NewStory { ..story, witness: "Miss Dove" }
   expect season.start_story(again) fails error.Error { code: "old_story", .. }
+}
+
+// Some of these differ only by an accent, or by where a word ends.
+const vocabulary: List<Text> = ["no", "where", "nowhere", "café", "cafe", "1", "11", "🦢", "🦆"]
+const gaps: List<Text> = [" ", "  ", "\u{a0}", ", ", "-", " — ", "'", "’", ". "]
+const flourishes: List<Text> = ["", "", ".", "!", "…", "\"", "\u{200b}"]
+const invisibles: List<Text> = ["", "", "", "", "", "\u{ad}", "\u{200d}", "\u{3164}"]
+
+fn any_words(edit rng: Rng) -> List<Text> {
+  count = 1 + rng.below(2)
+  List.filled_by(count, _ => any_of(vocabulary, edit rng))
+}
+
+// One of the ways that someone might type or paste these words.
+fn typed(words: [Text], edit rng: Rng) -> Text {
+  var text = any_of(flourishes, edit rng)
+  for at, word in words {
+    if at > 0 { text.add(any_of(gaps, edit rng)) }
+    spelling = any_of([word, unicode.upper(word), unicode.nfd(word)], edit rng)
+    for place, letter in spelling.char_list() {
+      text.push_char(letter)
+      if place % 3 == 0 { text.add(any_of(invisibles, edit rng)) }
+    }
+  }
+
+  text + any_of(flourishes, edit rng)
+}
+
+fn refusal_of(action: fn() fails error.Error) -> Text? {
+  action() catch e { return e.code }
+  none
+}
+
+test "two stories, or two names, are the same if and only if their words are" (seed: Int) {
+  var rng = random.new(seed), season = gathered([])
+  words = any_words(edit rng)
+  others = each(words, any_words(edit rng), [words.join("")])
+  (first, second) = (typed(words, edit rng), typed(others, edit rng))
+
+  story = NewStory { about: "Mr Brass", text: first, sway: -40, witness: "Mr Wisp" }
+  season.start_story(story)
+  expect refusal_of(() => season.start_story(NewStory { ..story, text: second }))
+    == if words == others { "old_story" } else { none }
+
+  season.add_host(first)
+  is_host = each(false, true)
+  expect refusal_of(() => {
+    if is_host {
+      season.add_host(second)
+    } else {
+      season.introduce(Newcomer { ..captain, name: second })
+    }
+  }) == if words == others { "name_taken" } else { none }
 }
