@@ -20,14 +20,14 @@
 - A guest who likes two invitations equally takes that of the host with precedence. The first host to join has it on the first night, and it passes to the next each night.
 - A guest judges an invitation by everyone who's asked, not knowing who will come.
 - A story doesn't sway its witness, or a host.
-- Two stories are the same if they have the same subject and words, whatever the case. A rewording by the narrator is a new story.
+- Two stories are the same if they have the same subject and words, whatever the case, spacing, punctuation or invisible characters. A rewording by the narrator is a new story.
 - A story can't be confided to its own subject. One that's meant for a guest who stays away isn't told.
 - Only the first quarrel at a table makes a story.
 - As the season begins, each host gets a different aim and hears three stories, helpful ones first. One guest learns a scandal about each host.
 - A season needs at least one host. The narrator can't also host it.
 - A plan is for one night. A host who makes none gives no dinner.
 - Each day is counted from the night before it, so an outage costs at most one night, and a night that's brought on early is followed by a whole day.
-- No two people in a town have names that differ only in case. A request has to spell a name exactly.
+- A name needs at least one word, and is refused if someone in town has the same words for theirs. A request has to spell a name exactly.
 - The narrator may add characters and stories until the season is over, but can name a host in them only once it has begun.
 - A town holds 40 guests, and the narrator can add stories until it has 300. A member plays in at most 50 seasons, finished ones included, until they leave one.
 - A host who leaves before the season begins frees their place. One who leaves later loses tonight's plan and can't return, but stays in the town's talk and in the results.

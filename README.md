@@ -70,7 +70,7 @@ The numbers are those of the rules in NOTES.md. The proofs cover calls that don'
 **How stories spread (3).** It's proved that everyone who has told a story was its witness or had been told it earlier, and that someone who is at no table hears nothing that night. That guests tell only their neighbors, and what they choose to tell, is only tested.
 
 **What moves an opinion (4).** It's proved that:
-- Telling a story to someone who knows it changes nothing, and confiding it doesn't flatter them. No step of a season makes anyone forget one, and the same words about the same person can't be started as a second story.
+- Telling a story to someone who knows it changes nothing, and confiding it doesn't flatter them. No step of a season makes anyone forget one, and the same words about the same person can't be started as a second story. Which texts have the same words is only tested.
 - A night's dinners move an opinion no further than the stories that are new to its holder, each counted once, plus the amounts in steps 3 and 5.
 - Between nights, an opinion moves only by news, or as a newcomer arrives who holds it or is its subject.
 

@@ -14,6 +14,7 @@ import ./gossip { Sway, Tale }
 import ./letters { Letter }
 import ./opinions { Opinion }
 import ./town { Guest, Temperament, Town, has_slept, knows, moved_only_by_news, remembers }
+import ./wording { words_of }
 
 pub const max_hosts = 6
 pub const max_seats = 8
@@ -24,8 +25,8 @@ pub type Title = Text
     "must be one line of 1 to 200 bytes, with no space at either end"
 
 pub type Name = Text
-  where it.size <= 60 and is_one_line(it),
-    "must be one line of 1 to 60 bytes, with no space at either end"
+  where it.size <= 60 and is_one_line(it) and not words_of(it).is_empty(),
+    "must be one line of 1 to 60 bytes, with a word in it and no space at either end"
 
 pub type NightCount = Int where 1 <= it <= 30
 pub type DayMinutes = Int where 1 <= it <= 10_080
@@ -108,7 +109,7 @@ pub fn Season.winners(self) -> List<Text>? {
 // Guests and hosts share one set of names, since a story or an opinion may be about either.
 fn Season.check_name_is_free(self, name: Str) {
   names = @town.guests.keys() + @hosts.map(host => host.name)
-  if names.any(taken => unicode.name_key(taken) == unicode.name_key(name)) {
+  if names.any(taken => words_of(taken) == words_of(name)) {
     fail error.conflict("Someone in town already has that name.", code: "name_taken")
   }
 }

@@ -1,8 +1,8 @@
 // The guests, what they think, and what they've heard.
-import unicode
 import server/store
 import ./gossip { Story, Tale }
 import ./opinions { Opinions, coldest, warmest }
+import ./wording { words_of }
 
 // `chatter` is how many stories a guest tells each neighbor at dinner, and `belief` is the
 // percentage of a story's sway that they feel.
@@ -120,17 +120,16 @@ pub spec fn has_slept(bedtime: Town, morning: Town) -> Bool {
 // second copy would sway those who had heard the first.
 pub fn Town.start_story(edit self, take tale: Tale, witness: Str) -> Size? {
   claim (result is none) == any story in old @stories {
-    story.tale.about == tale.about
-      and unicode.name_key(story.tale.text) == unicode.name_key(tale.text)
+    story.tale.about == tale.about and words_of(story.tale.text) == words_of(tale.text)
   }
 
   claim if result is none { identical(self, old self) } else { identical(@opinions, old @opinions) }
   claim moved_only_by_news(old self, self)
   claim every person: Text { person == witness or is_left_alone(person, old self, self) }
 
-  words = unicode.name_key(tale.text)
+  words = words_of(tale.text)
   is_old = @stories.any(story => {
-    story.tale.about == tale.about and unicode.name_key(story.tale.text) == words
+    story.tale.about == tale.about and words_of(story.tale.text) == words
   })
 
   if is_old { return none }
