@@ -96,6 +96,18 @@ test "enemies side by side quarrel, and the host overhears" {
   expect town.stories[0].tale.about == "Bo" and who_knows(town, 0) == "Duke"
 }
 
+test "a pair's second quarrel gives its own host a story" {
+  var town =
+    town_with([("Bo", "Ann", -40), ("Bo", "Duke", 50), ("Bo", "Earl", 50), ("Ann", "Duke", 50)])
+  _ = pass_night(edit town, [Dinner { ..dinner_for("Ann Bo"), host: "Earl" }])
+  for _ in 0..4 {
+    _ = add_story(edit town, about: "Flo", sway: 5, witness: "Ed")
+  }
+
+  expect pass_night(edit town, [dinner_for("Ann Bo")])[0].encounters[0].rapport is :quarrel
+  expect town.stories.count(story => story.witness == "Duke") == 1
+}
+
 test "a friend of both keeps the peace" {
   var town = town_with([("Bo", "Ann", -40), ("Bo", "Cy", 40), ("Ann", "Cy", 30)])
   expect pass_night(edit town, [dinner_for("Ann Bo Cy")])[0].encounters[0].rapport == :truce("Cy")
