@@ -108,6 +108,22 @@ test "a pair's second quarrel gives its own host a story" {
   expect town.stories.count(story => story.witness == "Duke") == 1
 }
 
+type StoryCount = Int where 0 <= it <= 10
+
+test "a feud's first five quarrels are news, whatever else the town talks of" (
+  others: [StoryCount; 7],
+) {
+  var town = town_with([("Bo", "Ann", -40), ("Bo", "Duke", 100), ("Ann", "Duke", 100)])
+  for past, count in others {
+    for _ in 0..count {
+      _ = add_story(edit town, about: "Bo", sway: 5, witness: "Ed")
+    }
+
+    expect pass_night(edit town, [dinner_for("Ann Bo")])[0].encounters[0].rapport is :quarrel
+    expect town.stories.count(story => story.witness == "Duke") == min(past + 1, 5)
+  }
+}
+
 test "a friend of both keeps the peace" {
   var town = town_with([("Bo", "Ann", -40), ("Bo", "Cy", 40), ("Ann", "Cy", 30)])
   expect pass_night(edit town, [dinner_for("Ann Bo Cy")])[0].encounters[0].rapport == :truce("Cy")

@@ -12,7 +12,7 @@ data Model {
   temperaments: Map<Text, Temperament> = Map(),
   opinions: Map<(Text, Text), Int> = Map(),
   rumors: List<Rumor> = [],
-  insults: Set<(Text, Text, Int)> = Set(),
+  insults: List<(Text, Text)> = [],
 }
 
 fn Model.of(self, holder: Text, subject: Text) -> Int { @opinions.get((holder, subject)) else 0 }
@@ -82,9 +82,10 @@ fn Model.dine(edit self, dinner: Dinner, guests: List<Text>) {
     }
   }
 
-  // The five insults take turns, and a repeat is no new story.
+  // It's news the first five times that one guest insults another.
   if quarrels.first() is some((angrier, victim))
-      and @insults.add((angrier, victim, @rumors.size % 5)) {
+      and @insults.count(earlier => earlier == (angrier, victim)) < 5 {
+    @insults.push((angrier, victim))
     @rumors.push(Rumor { about: angrier, sway: -15, knowers: [host] })
   }
 }
