@@ -362,13 +362,16 @@ const insults: List<Text> = [
 fn overhear(edit town: Town, quarrel: Encounter, host: Str) {
   claim remembers(old town.stories, town.stories)
   claim moved_only_by_news(old town, town)
+  claim every person: Text { person == host or is_left_alone(person, old town, town) }
 
   Encounter { first, second, .. } = quarrel
   is_first_angrier = town.opinions.of(first, second) <= town.opinions.of(second, first)
   (speaker, victim) = if is_first_angrier { (first, second) } else { (second, first) }
-  insult = insults[town.stories.size % insults.size]
-  text = "{speaker} was heard at dinner to call {victim} {insult}."
 
-  // An insult that has been used before makes no new story.
-  _ = town.start_story(Tale { about: speaker, text, sway: -15 }, host)
+  // An insult that has been used before would make no new story, so the speaker finds another.
+  for attempt in 0..insults.size {
+    insult = insults[(town.stories.size + attempt) % insults.size]
+    text = "{speaker} was heard at dinner to call {victim} {insult}."
+    if town.start_story(Tale { about: speaker, text, sway: -15 }, host) is not none { return }
+  }
 }
