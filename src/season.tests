@@ -38,6 +38,16 @@ test "each host is dealt an aim of their own, and is told a story that helps it"
   }
 }
 
+test "a discreet guest brings no scandal on their opening calls" {
+  var rng = random.new(1), season = gathered(["A", "B", "C", "D", "E", "F"])
+  for about in season.town.guests.keys().filter(guest => guest != "Aunt Lavinia") {
+    season.start_story(NewStory { about, text: "Cheats.", sway: -40, witness: "Aunt Lavinia" })
+  }
+
+  season.begin(noon, edit rng)
+  expect season.town.stories.all(story => story.tale.text != "Cheats." or story.tellings.is_empty())
+}
+
 test "one guest starts out knowing a scandal about each host" (seed: Int) {
   season = begun(["A", "B", "C", "D", "E", "F"], seed)
   for host in season.hosts {
