@@ -48,6 +48,31 @@ test "a discreet guest brings no scandal on their opening calls" {
   expect season.town.stories.all(story => story.tale.text != "Cheats." or story.tellings.is_empty())
 }
 
+// The plain model holds the talk at dinner to the same manners.
+test "whatever the narrator has added, hosts first hear three stories that guests would repeat" (
+  seed: Int,
+) {
+  var rng = random.new(seed), season = gathered(["A", "B", "C", "D", "E", "F"], seed)
+  for number in 0..60 {
+    pair = rng.sample(season.town.guests.keys(), 2)
+    sway = rng.below(81) - 40
+    season.start_story(NewStory { about: pair[0], text: "Story {number}", sway, witness: pair[1] })
+  }
+
+  season.begin(noon, edit rng)
+  for host in season.hosts {
+    expect season.town.stories.count(story => story.is_known_to(host.name)) == 3
+  }
+
+  for story in season.town.stories {
+    for telling in story.tellings {
+      opinion = season.town.opinions.of(telling.teller, story.tale.about)
+      is_discreet = season.town.temperament_of(telling.teller) is :discreet
+      expect if story.tale.sway < 0 { opinion < 30 and not is_discreet } else { opinion > -30 }
+    }
+  }
+}
+
 test "one guest starts out knowing a scandal about each host" (seed: Int) {
   season = begun(["A", "B", "C", "D", "E", "F"], seed)
   for host in season.hosts {
