@@ -292,20 +292,13 @@ fn choose_stories(town: Town, dinner: Dinner, teller: Str, listener: Str) -> Lis
   var fit = List<Size>()
   for id, story in town.stories {
     is_news = story.is_known_to(teller) and not story.is_known_to(listener)
-    if is_news and would_repeat(town, story.tale, teller, listener) { fit.push(id) }
+    if is_news and town.would_repeat(story.tale, teller, listener) { fit.push(id) }
   }
 
   confided = if dinner.confidence?.guest == teller { dinner.confidence?.story } else { none }
   fit.sort_by(id => (confided != id, -town.stories[id].tale.sway.abs(), -id))
   fit.truncate(town.temperament_of(teller).chatter)
   fit
-}
-
-// Nobody gossips about themselves or to a person's face, harms a friend, or praises an enemy.
-fn would_repeat(town: Town, tale: Tale, teller: Str, listener: Str) -> Bool {
-  if tale.about == teller or tale.about == listener { return false }
-  if tale.sway >= 0 { return not town.opinions.detests(teller, tale.about) }
-  town.temperament_of(teller).repeats_scandal and not town.opinions.likes(teller, tale.about)
 }
 
 fn meet(opinions: Opinions, guests: [Text]) -> List<Encounter> {

@@ -176,6 +176,7 @@ pub fn Season.begin(edit self, now: Moment, edit rng: Rng) {
 // first, so that luck doesn't leave anyone without a way to win.
 fn pay_opening_calls(edit town: Town, host: Str, aim: Aim, edit rng: Rng) {
   var ids = List.filled_by(town.stories.size, id => id)
+  ids.retain(id => town.would_repeat(town.stories[id].tale, town.stories[id].witness, host))
   rng.shuffle(edit ids)
   ids.sort_by(id => not aim.goal.is_helped_by(town.stories[id].tale))
   for id in ids.first_items(opening_stories) { _ = town.tell(id, town.stories[id].witness, host) }

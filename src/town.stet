@@ -88,6 +88,13 @@ pub fn Town.temperament_of(self, guest: Str) -> Temperament {
   @guests.get(guest)?.temperament else panic("only a guest has a temperament")
 }
 
+// Nobody gossips about themselves or to a person's face, harms a friend, or praises an enemy.
+pub fn Town.would_repeat(self, tale: Tale, teller: Str, listener: Str) -> Bool {
+  if tale.about == teller or tale.about == listener { return false }
+  if tale.sway >= 0 { return not @opinions.detests(teller, tale.about) }
+  @temperament_of(teller).repeats_scandal and not @opinions.likes(teller, tale.about)
+}
+
 // Moves an opinion for a reason other than a story, such as a first impression or a quarrel.
 pub fn Town.shift_opinion(edit self, holder: Str, subject: Str, points: Int) {
   claim identical(@guests, old @guests) and identical(@stories, old @stories)
