@@ -147,6 +147,9 @@ pub fn Season.add_host(edit self, take name: Name) {
 // Once the season has begun, stories and opinions name the host, so they stay in the town's memory.
 pub fn Season.withdraw(edit self, host: Str) {
   claim keeps_plans(old self, self, except: host)
+  claim every other in @hosts { other.name == host or (old @hosts).has(other) }
+  claim every other in old @hosts { other.name == host or @hosts.has(other) }
+  claim @phase is :gathering or @plan_of(host) is none
 
   at = @position_of(host)
   if @phase is :gathering { _ = @hosts.remove(at) } else { @hosts[at].dinner = none }

@@ -60,11 +60,16 @@ fn passes_night(before: State, after: State, id: Str, night: Int) -> Bool {
     and after.nights.has((id, night))
 }
 
+// Nobody else's plan has been lost, changed or made for them.
 pub fn spares_others_plans(role: Role?, was: Season, now: Season) -> Bool {
-  was.hosts.all(host => {
+  has_others_plans(role, was, now) and has_others_plans(role, now, was)
+}
+
+fn has_others_plans(role: Role?, source: Season, target: Season) -> Bool {
+  source.hosts.all(host => {
     host.dinner is none
       or (role is some(:host(name)) and name == host.name)
-      or now.hosts.any(same => same.name == host.name and same.dinner == host.dinner)
+      or target.hosts.any(same => same.name == host.name and same.dinner == host.dinner)
   })
 }
 

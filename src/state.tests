@@ -89,6 +89,14 @@ test "until night falls, only its host changes or cancels a plan" {
   expect is_allowed(before, state => state.save(spring)) == (host == "Duke")
 }
 
+test "nobody makes a plan for another host who has none" {
+  host = each("Duke", "Earl")
+  (begun, before) = in_play()
+  var spring = begun
+  spring.plan(1, Dinner { host, seats: ["Mr Wisp"] })
+  expect is_allowed(before, state => state.save(spring)) == (host == "Duke")
+}
+
 test "a member takes only their own role, and only in a season that exists" {
   before = with_seasons(["spring"])
   expect is_allowed(before, state => state.roles.put(("nell", "spring"), :narrator))
