@@ -5,7 +5,7 @@ import server/private_rows { Private, Reader }
 import server/saved_state { Tx }
 import ./dinners { Dinner }
 import ./season { Name, Night, Season }
-import ./state { Role, State, spares_others_plans }
+import ./state { Role, State, spares_others_plans, stands_still }
 import ./views { Chronicle, Desk, Morning, Overview, Plan }
 
 // A player in one season. The fields are private, so that handlers can't read its rows themselves.
@@ -108,7 +108,7 @@ pub spec fn has_only_left(leaver: Str, before: State, after: State) -> Bool {
   play_goes_on = every id: Text {
     if after.season(id) is some(now) {
       before.season(id) is some(was)
-        and now.nights_past == was.nights_past
+        and stands_still(was, now)
         and spares_others_plans(before.roles.row((leaver, id)), was, now)
     }
   }

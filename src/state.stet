@@ -86,6 +86,21 @@ spec fn new_nights_follow_plans(before: State, after: State) -> Bool {
   }
 }
 
+// The season hasn't begun or passed a night, and its town has no new guest, story or opinion.
+pub spec fn stands_still(was: Season, now: Season) -> Bool {
+  identical(now.town, was.town) and now.phase == was.phase and now.nights_past == was.nights_past
+}
+
+spec fn only_narrator_narrates(before: State, after: State, member: Str, time: Moment) -> Bool {
+  every id: Text {
+    if before.season(id) is some(was) and after.season(id) is some(now) {
+      before.roles.row((member, id)) is some(:narrator)
+        or was.is_night_due(time)
+        or stands_still(was, now)
+    }
+  }
+}
+
 pub State is saved_state.Stored {
   keeps_members = true
 
@@ -141,6 +156,9 @@ pub State is saved_state.Stored {
     // A night is recorded only if it keeps rules 1 and 2, and answers each invitation. This one is
     // only proved, and never runs.
     proved require tx.skips_proof or new_nights_follow_plans(before, after)
+
+    // Until its night is due, only its narrator moves a season on. This never runs either.
+    proved require tx.skips_proof or only_narrator_narrates(before, after, tx.user_id, tx.now)
 
     plans_stand = seasons.all_changes(before.seasons, (id, old_row, new_row) => {
       was = opened(old_row else return true)
