@@ -91,8 +91,8 @@ It's also proved that a host's desk has their plan and exactly the stories they'
 - Until night falls or the season is deleted, only its host changes a plan.
 - Only players change a season whose night isn't due, and nobody swaps roles.
 
-**The narrator's powers.** It's proved, for every route, that only the narrator begins a season, and that until a night is due nobody else can bring it on, or change the town's guests, stories or opinions.
+**The narrator's powers.** It's proved, for every route, that only the narrator begins a season, and that until a night is due nobody else can bring it on, or change the town's guests, stories or opinions. It's also proved that leaving a season ends the leaver's part in it, and doesn't delete it while it has another player, unless the narrator leaves before it begins.
 
 **Winning.** It's proved that there are no winners until the season is over, and that they're then exactly the hosts whose aims are met. Whether an unmet aim is `near` or `distant`, and that each aim can be won, are only tested.
 
-The limit of 50 seasons for each member is only checked, on every change. Whole nights are tested against a plain model of steps 1 to 6. All else about the server is only tested: keeping one season's data from another's players, the clock, leaving and when a season is deleted, simultaneous requests, and surviving crashes and disk faults.
+The limit of 50 seasons for each member is only checked, on every change. Whole nights are tested against a plain model of steps 1 to 6. All else about the server is only tested: keeping one season's data from another's players, the clock, closing an account, deleting a season with its last player, simultaneous requests, and surviving crashes and disk faults.

@@ -47,6 +47,8 @@ pub fn Player.host_name(self) -> Text? {
 
 // Only the narrator is shown the code, since it's theirs to hand out.
 pub fn Player.code(self, state: State) -> Text? {
+  claim result is none or @role is :narrator
+
   if @role is not :narrator { return none }
   stored = state.codes.get(@reader.owner) else panic("a season has a code")
   stored.read(@reader)
@@ -72,6 +74,18 @@ pub fn join_as_host(edit state: State, tx: Tx, id: Str, code: Str, name: Name) {
 // narrator, and is called off without them.
 pub fn leave(edit state: State, tx: Tx, id: Str) {
   claim has_only_left(tx.user_id, old state, state)
+  claim if succeeds { not state.roles.has((tx.user_id, id)) }
+
+  // Only a narrator who hasn't begun a season takes it away from its other players.
+  claim every other: Text {
+    if other != tx.user_id
+        and (old state).roles.has((other, id))
+        and (old state).season(id) is some(season) {
+      state.seasons.has(id)
+        or (season.phase is :gathering
+          and (old state).roles.row((tx.user_id, id)) is some(:narrator))
+    }
+  }
 
   leaver = player(state, tx.user_id, id)
   state.roles.remove((tx.user_id, id))

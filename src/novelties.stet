@@ -20,6 +20,15 @@ pub data Newcomer is Json {
 pub data NewStory is Json { about: Text, text: Prose, sway: Sway, witness: Text }
 
 pub fn Season.introduce(edit self, newcomer: Newcomer) {
+  // The newcomer really is new, so an arrival can't rewrite someone who is already in town.
+  claim if succeeds {
+    @town.guests.has(newcomer.name)
+      and not (old @town.guests).has(newcomer.name)
+      and every host in @hosts { host.name != newcomer.name }
+  } else {
+    identical(self, old self)
+  }
+
   // An arrival doesn't change what the others think of each other.
   claim every a: Text, b: Text {
     a == newcomer.name

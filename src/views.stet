@@ -27,6 +27,8 @@ pub data Overview is Json {
 }
 
 pub fn overview(id: Str, season: Season) -> Overview {
+  claim result.winners == season.winners()
+
   Overview {
     id,
     title: season.title,
