@@ -4,7 +4,10 @@
 - May a host make gossip up? The spec says that a story comes only through someone who knows it, so here a host confides only what they have been told. New stories come from the narrator, and from what happens at dinner.
 - How long is a night? Here the narrator sets the length of a day, 24 hours unless they say otherwise, and may also bring a night on early.
 - Who wins? Here it's every host whose aim is met after the last night, so there may be several winners, or none.
-- How much may a rival infer? Rule 6 hides what a host planned and confided, but not its effects. Everyone sees who dined where, letters and prospects hint at opinions that a rival has moved, and a story's `id` shows how many came before it.
+- How much may a rival infer? Rule 6 hides what a host planned and confided, but not its effects. Everyone sees who dined where, letters and prospects hint at opinions that a rival has moved, and a guest may repeat a confidence at a rival's table. A story's `id` shows how many came before it, and so can give away that a rival's table had a quarrel. Numbering each host's stories separately would hide that.
+- May anyone sign up? Here they may, and a member's 50 seasons can take about 150 MB of memory. Once memory is full, nobody's plan is accepted, though nights still fall. A public server would need invitations, or a smaller quota.
+- May a host keep the peace? Here only a guest turns a quarrel into a truce, even if both neighbors count the host a friend. Counting the host would make reconciling easier.
+- Should every host's scandal be able to spread? Here any guest may be its witness, so about one host in six draws a discreet one, who never tells. The deal could pass over those guests.
 
 ## Rules that must always hold
 1. No guest is at two dinners on one night, or at one that they weren't invited to.
@@ -27,7 +30,7 @@
 - A season needs at least one host. The narrator can't also host it.
 - A plan is for one night. A host who makes none gives no dinner.
 - Each day is counted from the night before it, so an outage costs at most one night, and a night that's brought on early is followed by a whole day.
-- A name needs at least one word, and is refused if someone in town has the same words for theirs. A request has to spell a name exactly.
+- A name needs at least one word, and is refused if someone in town has the same words for theirs. Letters that only look alike, such as a Latin and a Cyrillic M, count as different. A request has to spell a name exactly.
 - The narrator may add characters and stories until the season is over, but can name a host in them only once it has begun.
 - A town holds 40 guests, and the narrator can add stories until it has 300. A member plays in at most 50 seasons, finished ones included, until they leave one.
 - A host who leaves before the season begins frees their place. One who leaves later loses tonight's plan and can't return, but stays in the town's talk and in the results.

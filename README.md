@@ -36,7 +36,7 @@ Each guest has an opinion of every guest and host, from -100 to 100. At 30 they 
 2. **They sit down,** in the order of `seats`, around a table with the host between the last and the first. Empty chairs are taken away, which can make unplanned neighbors.
 3. **The host confides** a story that they've heard. If it's news, that guest likes the host better (+5).
 4. **Guests gossip.** Each tells each neighbor, the host included, one story that the neighbor hasn't heard: the host's confidence first, and otherwise their most striking. What's heard at the table is passed on from the next night. Nobody harms a friend, praises an enemy, or talks about themselves or the listener. A story moves a guest's opinion of its subject by its `sway`, the first time that they hear it.
-5. **Neighbors warm to each other** (+8), and everyone to the host (+3). But if either neighbor counts the other an enemy, they quarrel (-10 each, and -8 toward the host), and the host overhears a new story. A friend of both, anywhere at the table, turns the quarrel into a truce (+16).
+5. **Neighbors warm to each other** (+8), and everyone to the host (+3). But if either neighbor counts the other an enemy, they quarrel (-10 each, and -8 toward the host), and the host overhears a new story. A guest whom both count a friend, anywhere at the table, turns the quarrel into a truce (+16).
 6. **The whole town sleeps on it.** A guest cools toward anyone who counts one of their enemies a friend (-2 for each, to -6), and otherwise warms to anyone who shares a friend (+1). That enemy or friend may be a host.
 
 A `talkative` guest tells two stories, a `discreet` one repeats no scandal, a `credulous` one is swayed half as much again, a `skeptical` one half as much, and an `amiable` one is ordinary. Every host whose aim is met after the last night wins.
@@ -88,7 +88,7 @@ It's also proved that a host's desk has their plan and exactly the stories they'
 
 **Nights and plans (7).** It's proved that every proper plan for tonight is accepted and saved as given, and that a season is over after its last night. These are proved for every route and the clock, and are checked on every change too:
 - A season moves on one night at a time, and only together with that night's record, which is kept unchanged as long as the season.
-- Until night falls or the season is deleted, only its host changes a plan.
+- Until night falls or the season is deleted, only its host makes, changes or cancels a plan.
 - Only players change a season whose night isn't due, and nobody swaps roles.
 
 **The narrator's powers.** It's proved, for every route, that only the narrator begins a season, and that until a night is due nobody else can bring it on, or change the town's guests, stories or opinions. It's also proved that leaving a season ends the leaver's part in it, and doesn't delete it while it has another player, unless the narrator leaves before it begins.
