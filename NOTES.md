@@ -1,12 +1,7 @@
 # Notes
 
 ## Open questions
-- May a host make gossip up? The spec says that a story comes only through someone who knows it, so here a host confides only what they have been told. New stories come from the narrator, and from what happens at dinner.
-- How long is a night? Here the narrator sets the length of a day, 24 hours unless they say otherwise, and may also bring a night on early.
-- Who wins? Here it's every host whose aim is met after the last night, so there may be several winners, or none.
-- How much may a rival infer? Rule 6 hides what a host planned and confided, but not its effects. Everyone sees who dined where, letters and prospects hint at opinions that a rival has moved, and a guest may repeat a confidence at a rival's table. A story's `id` shows how many came before it, and so can give away that a rival's table had a quarrel. Numbering each host's stories separately would hide that.
 - May anyone sign up? Here they may, and a member's 50 seasons can take about 150 MB of memory. Once memory is full, nobody's plan is accepted, though nights still fall. A public server would need invitations, or a smaller quota.
-- May a host keep the peace? Here only a guest turns a quarrel into a truce, even if both neighbors count the host a friend. Counting the host would make reconciling easier.
 - Should every host's scandal be able to spread? Here any guest may be its witness, so about one host in six draws a discreet one, who never tells. The deal could pass over those guests.
 
 ## Rules that must always hold
@@ -19,6 +14,7 @@
 7. Each night happens once, whole or not at all, and a plan that was accepted isn't lost.
 
 ## Other rules
+- Rule 6 hides what a host planned and confided, but not its effects. What a rival infers from the tables, from letters and prospects, from a confidence that a guest repeats, or from a story's `id` is part of the game.
 - The cooling in rule 5 comes after dinner, so an evening side by side, or a kind story, can outweigh it.
 - A guest who likes two invitations equally takes that of the host with precedence. The first host to join has it on the first night, and it passes to the next each night.
 - A guest judges an invitation by everyone who's asked, not knowing who will come.
