@@ -1,8 +1,10 @@
 // Plays the largest season that the limits allow on the built server, and then kills the server, to
 // see that the season is really on the disk. PROGRAM is its path, and URL is where it will listen.
 import exec
+import io
 import json { Json }
 import settings
+import system
 import unix
 import web
 
@@ -24,6 +26,19 @@ fn start() -> exec.Child {
   :started(server) = exec.start(program, options) else panic("the server didn't start")
   if Exec.stream(server, :output)?.next() is none { panic("the server didn't start") }
   server
+}
+
+// A sign-up code that's too short, even an empty one, stops the server before it makes its folder.
+fn refuse_short_code(code: system.Setting) {
+  program = settings.program("PROGRAM") else panic("PROGRAM isn't set")
+  options = exec.Start {
+    settings: [exec.EnvVar { name: "SIGN_UP_CODE", value: code }],
+    overrides: exec.any_environment(),
+  }
+
+  ended = exec.run(program, options, timeout: 30s)
+  if ended.status is not :exited(2) { panic("the server took a short sign-up code") }
+  if io.exists("data") { panic("the server opened its data") }
 }
 
 fn sign_up(name: Str) -> web.Client {
@@ -91,6 +106,9 @@ fn play_night(narrator: web.Client, hosts: [web.Client], id: Str, names: [Text],
 }
 
 fn main() {
+  refuse_short_code("eleven-char")
+  refuse_short_code("")
+
   var server = start()
   narrator = sign_up("nell")
   Announced { id, code } = narrator.post_json<Announced>("/seasons", `{"title":"Long","nights":30}`)
