@@ -1,7 +1,6 @@
 # Notes
 
 ## Open questions
-- May anyone sign up? Here they may, and a member's 50 seasons can take about 150 MB of memory. Once memory is full, nobody's plan is accepted, though nights still fall. A public server would need invitations, or a smaller quota.
 - Should every host's scandal be able to spread? Here any guest may be its witness, so about one host in six draws a discreet one, who never tells. The deal could pass over those guests.
 
 ## Rules that must always hold
@@ -12,6 +11,7 @@
 5. Overnight, a guest grows cooler toward the friends of their enemies.
 6. My rivals can't read my plans or my letters, nor my aim until the season is over.
 7. Each night happens once, whole or not at all, and a plan that was accepted isn't lost.
+8. While a sign-up code is set, nobody gets an account without it.
 
 ## Other rules
 - Rule 6 hides what a host planned and confided, but not its effects. What a rival infers from the tables, from letters and prospects, from a confidence that a guest repeats, or from a story's `id` is part of the game.

@@ -7,3 +7,7 @@ limits src/main.stet
   // `including` lets an operator link a subfolder to another disk, which they name in MORE_DATA.
   may edit ($DATA or data) including $MORE_DATA
   nobody may use saved_state.Tx.skip_proof
+  // These would make an account without asking for the sign-up code.
+  nobody may use members.sign_up, members.sign_up_and_log_in, members.sign_up_as_guest
+  nobody may use members.sign_up_with_identity, members.add_account, server/password_reset
+  nobody may use members.add_admin_from_env, members.add_admin_from_env_with

@@ -1,5 +1,6 @@
 // Who may see and do what. Handlers reach a season only through these functions.
 import error
+import settings
 import sha256
 import server/private_rows { Private, Reader }
 import server/saved_state { Tx }
@@ -7,6 +8,9 @@ import ./dinners { Dinner }
 import ./season { Name, Night, Season }
 import ./state { Role, State, spares_others_plans, stands_still }
 import ./views { Chronicle, Desk, Morning, Overview, Plan }
+
+// Who may have an account: anyone, or only those who bring the operator's code.
+pub type SignUp = open | by_code(settings.Secret)
 
 // A player in one season. The fields are private, so that handlers can't read its rows themselves.
 pub check Player { reader: Reader, role: Role }

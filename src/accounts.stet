@@ -1,9 +1,10 @@
 // Signing up, logging in and leaving.
+import settings
 import server/account
 import server/http { Anyone, NoLimit, Request, Response, SignedIn }
 import server/members
 import server/verbs { Verbs }
-import ./access
+import ./access { SignUp }
 import ./state { database }
 
 pub fn add_routes(edit router: http.Router<Text>) {
@@ -21,6 +22,20 @@ pub fn add_routes(edit router: http.Router<Text>) {
 
 // server/members limits these two itself.
 fn join(_: Anyone<NoLimit>, request: Request) -> Response {
+  // While a code is set, a request gets as far as signing up only if it has exactly that text.
+  claim before members.sign_up_by_name(joining, _) {
+    any settings.Given<SignUp>.get() returned sign_up {
+      if sign_up is :by_code(code) {
+        any account.text_if_sent(asked, field) returned sent {
+          identical(asked, joining)
+            and field == "sign_up_code"
+            and sent is some(text)
+            and text == code.expose()
+        }
+      }
+    }
+  }
+
   members.sign_up_by_name(request, database)
 }
 

@@ -27,6 +27,9 @@ claim never uses private_rows.read_as except [
   state.State.rules,
 ]
 
+// No other route makes an account. package.stet rules out the library's other ways to make one.
+claim never uses members.sign_up_by_name except [accounts.join]
+
 fn add_routes(edit router: http.Router<Text>) {
   accounts.add_routes(edit router)
   lobby.add_routes(edit router)
