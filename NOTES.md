@@ -14,6 +14,7 @@
 8. While a sign-up code is set, nobody gets an account without it.
 
 ## Other rules
+- The sign-up code is checked before the name and the password, so while one is set, a body that can't be read gets 403 too. Its 12 characters are counted as Unicode code points, spaces included.
 - Rule 6 hides what a host planned and confided, but not its effects. What a rival infers from the tables, from letters and prospects, from a confidence that a guest repeats, or from a story's `id` is part of the game.
 - The cooling in rule 5 comes after dinner, so an evening side by side, or a kind story, can outweigh it.
 - A guest who likes two invitations equally takes that of the host with precedence. The first host to join has it on the first night, and it passes to the next each night.

@@ -9,7 +9,11 @@ A comedy of manners, played over HTTP. Up to six rival hosts in Little Prattling
     stet build
     tmp/main
 
-It listens on `HOST` and `PORT` (127.0.0.1 and 8080), and keeps its data in the folder `DATA` (data). Behind a public name, list that in `HOSTS`. Here is a first night, in another shell:
+It listens on `HOST` and `PORT` (127.0.0.1 and 8080), and keeps its data in the folder `DATA` (data). Behind a public name, list that in `HOSTS`.
+
+**A public server should set `SIGN_UP_CODE`,** or else anyone who can reach it may sign up. Choose a text that's hard to guess, and give it to the people you ask. It needs at least 12 characters, and the server won't start with a shorter or an empty one. Only signing up needs it, so you can change it without shutting any member out. The members you let in can still fill the server's memory, at about 150 MB for 50 of the largest seasons, which is one member's quota. Nobody's plan is then accepted, though nights still fall.
+
+Here is a first night, in another shell, on a server with no code:
 
 ```sh
 api() { token=$1 route=$2; shift 2; curl -s -w '\n' "127.0.0.1:8080$route" -H "Authorization: Bearer $token" "$@"; }
@@ -43,7 +47,7 @@ A `talkative` guest tells two stories, a `discreet` one repeats no scandal, a `c
 
 ## Routes
 
-Bodies are JSON. `POST /join` and `POST /login` take a `name` and a `password`, and return the bearer token that the others need. `POST /logout` ends a session, `DELETE /me` closes an account, and `GET /healthz` is open to all. A refusal has an `error` code and a `message`.
+Bodies are JSON. `POST /join` and `POST /login` take a `name` and a `password`, and return the bearer token that the others need. If `SIGN_UP_CODE` is set, `POST /join` also takes a `sign_up_code`, which has to be exactly that text, or it gets 403 `bad_sign_up_code`. That isn't the code that a host joins a season with. `POST /logout` ends a session, `DELETE /me` closes an account, and `GET /healthz` is open to all. A refusal has an `error` code and a `message`.
 
 | Route | Who | What it does |
 |-|-|-|
@@ -94,5 +98,7 @@ It's also proved that a host's desk has their plan and exactly the stories they'
 **The narrator's powers.** It's proved, for every route, that only the narrator begins a season, and that until a night is due nobody else can bring it on, or change the town's guests, stories or opinions. It's also proved that leaving a season ends the leaver's part in it, and doesn't delete it while it has another player, unless the narrator leaves before it begins.
 
 **Winning.** It's proved that there are no winners until the season is over, and that they're then exactly the hosts whose aims are met. Whether an unmet aim is `near` or `distant`, and that each aim can be won, are only tested.
+
+**Signing up (8).** It's proved that the server takes `SIGN_UP_CODE` exactly as it's given and refuses one of under 12 characters, and that while it's set, `POST /join` signs up only a request that has that very text. No other route signs anyone up, and package.stet forbids the library's other ways to make an account. That the right code does get someone in, what a refusal says, that a short code leaves the data unopened, and that the code stays out of answers, the log and the data are only tested.
 
 The limit of 50 seasons for each member is only checked, on every change. Whole nights are tested against a plain model of steps 1 to 6. All else about the server is only tested: keeping one season's data from another's players, the clock, closing an account, deleting a season with its last player, simultaneous requests, and surviving crashes and disk faults.

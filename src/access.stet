@@ -12,6 +12,11 @@ import ./views { Chronicle, Desk, Morning, Overview, Plan }
 // Who may have an account: anyone, or only those who bring the operator's code.
 pub type SignUp = open | by_code(settings.Secret)
 
+pub fn SignUp.admits(self, sent: Str?) -> Bool {
+  :by_code(code) = self else return true
+  sent is some(text) and sha256.constant_time_eq(text, code.expose())
+}
+
 // A player in one season. The fields are private, so that handlers can't read its rows themselves.
 pub check Player { reader: Reader, role: Role }
 

@@ -1,4 +1,5 @@
 // Signing up, logging in and leaving.
+import error
 import settings
 import server/account
 import server/http { Anyone, NoLimit, Request, Response, SignedIn }
@@ -20,7 +21,28 @@ pub fn add_routes(edit router: http.Router<Text>) {
   members.on_removed(edit router, database, access.leave_every_season)
 }
 
-// server/members limits these two itself.
+const shortest_code = 12
+
+// `settings.secret` would take an empty code for no code, and so let everyone in.
+pub fn read_sign_up() -> SignUp {
+  claim last Env.get(name) returned setting and name == "SIGN_UP_CODE" and match setting {
+    none => succeeds and result is :open
+    some(given) => if given.char_count() < 12 {
+      fails
+    } else {
+      succeeds and result is :by_code(code) and code.expose() == given
+    }
+  }
+
+  code = Env.get("SIGN_UP_CODE") else return :open
+  if code.char_count() < shortest_code {
+    fail settings.invalid("SIGN_UP_CODE", "has to be at least {shortest_code} characters")
+  }
+
+  :by_code(settings.Secret.of(code))
+}
+
+// server/members limits these two itself, though it never sees a try with the wrong code.
 fn join(_: Anyone<NoLimit>, request: Request) -> Response {
   // While a code is set, a request gets as far as signing up only if it has exactly that text.
   claim before members.sign_up_by_name(joining, _) {
@@ -34,6 +56,16 @@ fn join(_: Anyone<NoLimit>, request: Request) -> Response {
         }
       }
     }
+  }
+
+  // This comes first, so that a stranger can't learn which names are taken. A code that can't be
+  // read as text is as good as none.
+  code = account.text_if_sent(request, "sign_up_code") catch error.Error { status: 400, .. } {
+    none
+  }
+
+  if not settings.Given<SignUp>.get().admits(code) {
+    fail error.forbidden("You need this server's code to sign up.", code: "bad_sign_up_code")
   }
 
   members.sign_up_by_name(request, database)

@@ -30,6 +30,11 @@ claim never uses private_rows.read_as except [
 // No other route makes an account. package.stet rules out the library's other ways to make one.
 claim never uses members.sign_up_by_name except [accounts.join]
 
+// That route goes by the operator's setting, and by nothing else.
+claim before settings.give<access.SignUp>(given) {
+  last accounts.read_sign_up returned setting and identical(given, setting)
+}
+
 fn add_routes(edit router: http.Router<Text>) {
   accounts.add_routes(edit router)
   lobby.add_routes(edit router)
@@ -45,7 +50,8 @@ fn sign_in(request: http.SignInRequest) -> auth.SignIn<Text> {
   members.identify_caller(request, database.members())
 }
 
-// HOSTS lists the names that the server answers to, and DATA is the folder for its data.
+// HOSTS lists the names that the server answers to, DATA is the folder for its data, and
+// SIGN_UP_CODE, if it's set, is what a newcomer needs to get an account.
 fn main() {
   system.private_file_modes()  // so that this machine's other users can't read what it saves
   host = settings.host("HOST") else "127.0.0.1"
@@ -58,7 +64,8 @@ fn main() {
 
   // Check the settings first, since opening the data may upgrade it, and that can't be undone.
   http_config.validate(host)
-  with saved_state.Store = database.open() {
+  sign_up = accounts.read_sign_up()
+  with settings.Given = settings.give(sign_up), saved_state.Store = database.open() {
     // Up to four cores serve requests. They share what's provided above, and each has its own
     // copy of anything that's created inside this call.
     cores.each(config.core_count(port), _ => {

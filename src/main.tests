@@ -134,6 +134,38 @@ test "any number sign up with the code, which opens no season and is kept nowher
   })
 }
 
+test "only the very text is the code, in JSON or in a form" with scenarios {
+  with_code(" 123456789012 é ", () => {
+    for sent in [
+      `"123456789012 é"`,
+      `" 123456789012 e\u0301 "`,
+      `" 123456789012 é \u0000"`,
+      `[" 123456789012 é "]`,
+      "123456789012",
+      "true",
+      "null",
+    ] {
+      body = `{"name":"cat","password":"cat password","sign_up_code":` + sent + "}"
+      expect is_turned_away(anonymous().post("/join", body))
+    }
+
+    for body in ["", "\{"] { expect is_turned_away(anonymous().post("/join", body)) }
+    expect not can_log_in("cat") and is_welcomed(try_sign_up("cat", " 123456789012 é "))
+
+    form = "name=dot&password=dot+password&sign_up_code=+123456789012+%C3%A9"
+    expect is_turned_away(anonymous().post("/join", form, :form))
+    expect is_welcomed(anonymous().post("/join", form + "+", :form))
+  })
+}
+
+test "when several ask for one name at once, it goes to one who has the code" with scenarios {
+  with_code(sign_up_code, () => {
+    codes: List<Text> = ["a lucky guess", sign_up_code, sign_up_code]
+    statuses = simulate(only: [], () => tasks.map(codes, code => try_sign_up("cat", code).status()))
+    expect statuses[0] == 403 and statuses[1..].sorted() == [200, 409]
+  })
+}
+
 test "a new sign-up code replaces the old one, and members stay" with scenarios {
   with_code(sign_up_code, () => {
     expect is_welcomed(try_sign_up("cat", sign_up_code))
