@@ -11,7 +11,8 @@ import server/scenarios {
 import server/two_worlds
 import ./dinners { Confidence }
 import ./opinions { Opinion }
-import ./season { NewStory, Newcomer, Season }
+import ./season { Name, NewStory, Newcomer, Season }
+import ./town { Temperament }
 import ./views { Desk, Plan }
 
 fn with_server(scenario: fn()) { scenarios.run(main, scenario) }
@@ -590,6 +591,79 @@ test "a story that the narrator types again without its period doesn't sway twic
     expect game.narrator.get("{game.path}/chronicle").int_at("opinions.Miss Prism.Mr Brass") == -40
     expect statuses == [201, 409]
   })
+}
+
+// The witness of each host's scandal, in 100 seasons of six hosts. `before` and `after` are what
+// the narrator does on either side of beginning each.
+fn witnesses_of_scandals(before: fn(Game), after: fn(Game)) -> List<Text> {
+  nell = sign_up("nell")
+  members = List.filled_by(6, at => sign_up("host{at}"))
+  var witnesses = List<Text>()
+  for _ in 0..100 {
+    game = announce(nell)
+    for member in members {
+      expect game.join(member, "Lady {member.name}").status() == 201
+    }
+
+    before(game)
+    game.begin()
+
+    chronicle = json.parse(nell.get("{game.path}/chronicle").body)
+    for member in members {
+      scandals = chronicle.at("stories")
+        .items()
+        .filter(story => story.at("about").text() == "Lady {member.name}")
+      expect scandals.size == 1
+      witnesses.push(scandals[0].at("witness").text())
+    }
+
+    after(game)
+    for member in members + [nell] { expect member.delete("{game.path}/me").status() == 204 }
+  }
+
+  witnesses
+}
+
+test "a host's scandal may go to any guest but the two discreet ones" with scenarios {
+  set_time_limit(5m)
+  with_server(() => {
+    witnesses = Set.of(witnesses_of_scandals(_ => {}, _ => {}))
+    expect not witnesses.has("Aunt Lavinia") and not witnesses.has("Miss Dove")
+    expect witnesses.size == 10
+  })
+}
+
+test "a host's scandal passes over discreet newcomers, though the narrator's needn't"
+    with scenarios {
+  set_time_limit(5m)
+  with_server(() => {
+    witnesses = witnesses_of_scandals(
+      before: game => {
+        for number in 1..=27 { game.introduce("Discreet {number}", :discreet) }
+        game.introduce("Miss Prism", :talkative)
+      },
+      after: game => {
+        story = NewStory {
+          about: "Lady host0",
+          text: "She snores.",
+          sway: -20,
+          witness: "Miss Dove",
+        }
+
+        expect game.narrator.post("{game.path}/stories", json.encode(story)).status() == 201
+      },
+    )
+
+    expect not witnesses.any(
+      name => name is "Aunt Lavinia" | "Miss Dove" or name.starts_with("Discreet")
+    )
+    expect witnesses.has("Miss Prism")
+  })
+}
+
+fn Game.introduce(self, name: Name, temperament: Temperament) {
+  newcomer = Newcomer { name, description: "New.", temperament }
+  expect @narrator.post("{@path}/guests", json.encode(newcomer)).status() == 201
 }
 
 test "a host who leaves early frees their name, and a narrator who does calls it off"
