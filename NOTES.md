@@ -1,7 +1,7 @@
 # Notes
 
 ## Open questions
-- Should every host's scandal be able to spread? Here any guest may be its witness, so about one host in six draws a discreet one, who never tells. The deal could pass over those guests.
+None.
 
 ## Rules that must always hold
 1. No guest is at two dinners on one night, or at one that they weren't invited to.
@@ -12,6 +12,7 @@
 6. My rivals can't read my plans or my letters, nor my aim until the season is over.
 7. Each night happens once, whole or not at all, and a plan that was accepted isn't lost.
 8. While a sign-up code is set, nobody gets an account without it.
+9. As a season begins, every host's scandal is known to a guest who would repeat it.
 
 ## Other rules
 - The sign-up code is checked before the name and the password, so while one is set, a body that can't be read gets 403 too. Its 12 characters are counted as Unicode code points, spaces included.

@@ -10,7 +10,7 @@ import ./aims { Aim }
 import ./cast
 import ./dinners { Confidence, Dinner }
 import ./evening { Party }
-import ./gossip { Sway, Tale }
+import ./gossip { Story, Sway, Tale }
 import ./letters { Letter }
 import ./opinions { Opinion }
 import ./town { Guest, Temperament, Town, has_slept, knows, moved_only_by_news, remembers }
@@ -157,6 +157,13 @@ pub fn Season.withdraw(edit self, host: Str) {
 
 // Deals each host an aim, a scandal of their own and some gossip, and starts the clock.
 pub fn Season.begin(edit self, now: Moment, edit rng: Rng) {
+  // No host is safe by luck.
+  claim if succeeds {
+    every host in @hosts {
+      any story in @town.stories { is_threat(@town, story, host.name) }
+    }
+  }
+
   @check_gathering()
   if @hosts.is_empty() {
     fail error.conflict("A season needs a host.", code: "no_hosts")
@@ -173,6 +180,16 @@ pub fn Season.begin(edit self, now: Moment, edit rng: Rng) {
   }
 
   @phase = :playing(now + 1m * @day_minutes)
+}
+
+// A scandal about the host, whose witness is a guest who is neither discreet nor the host's friend.
+spec fn is_threat(town: Town, story: Story, host: Str) -> Bool {
+  story.tale.about == host
+    and story.tale.sway < 0
+    and story.witness != host
+    and town.guests.get(story.witness) is some(guest)
+    and guest.temperament is not :discreet
+    and town.opinions.of(story.witness, host) < 30
 }
 
 // Even a host's first stories are told to them, by their witnesses. Those that help the aim come

@@ -82,6 +82,27 @@ test "one guest starts out knowing a scandal about each host" (seed: Int) {
   }
 }
 
+// A guest may have three other stories to get through first.
+test "whoever is in town, a rival who dines with its witness hears a host's scandal" (
+  seed: Int,
+  newcomers: List<Temperament>,
+) {
+  var rng = random.new(seed), season = Season("Spring", nights: 4, day_minutes: 60, edit rng)
+  for host in ["Duke", "Earl"] { season.add_host(host) }
+  for at, temperament in newcomers.first_items(28) {
+    season.introduce(Newcomer { name: "Guest {at}", description: "Nobody much.", temperament })
+  }
+
+  season.begin(noon, edit rng)
+  id = season.town.stories.find_where(story => story.tale.about == "Duke") else panic("he has one")
+  for night in 1..=4 {
+    season.plan(night, Dinner { host: "Earl", seats: [season.town.stories[id].witness] })
+    _ = season.pass_night(night, noon)
+  }
+
+  expect season.town.stories[id].is_known_to("Earl")
+}
+
 test "regrets go by how the guest felt as they chose, and not by the morning" {
   var season = begun(["Duke"])
   season.town = town_with([("Ann", "Bo", -9), ("Ann", "Cy", -30), ("Bo", "Cy", 30)])
