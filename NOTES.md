@@ -24,7 +24,8 @@ None.
 - Two stories are the same if they have the same subject and words, whatever the case, spacing, punctuation or invisible characters. A rewording by the narrator is a new story.
 - A story can't be confided to its own subject. One that's meant for a guest who stays away isn't told.
 - Only the first quarrel at a table makes a story. Once a guest has insulted another five times, doing it again is no longer news.
-- As the season begins, each host gets a different aim and hears three stories, helpful ones first, from witnesses who would repeat them at dinner. One guest learns a scandal about each host.
+- As the season begins, each host gets a different aim and hears three stories, helpful ones first, from witnesses who would repeat them at dinner.
+- Each host's one scandal has one witness, drawn from all the guests who would repeat it, newcomers included. That guest may later grow fond of the host, and keep it quiet. The narrator's own stories may have any guest as their witness, even a discreet one.
 - A season needs at least one host. The narrator can't also host it.
 - A plan is for one night. A host who makes none gives no dinner.
 - Each day is counted from the night before it, so an outage costs at most one night, and a night that's brought on early is followed by a whole day.

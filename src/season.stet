@@ -174,12 +174,25 @@ pub fn Season.begin(edit self, now: Moment, edit rng: Rng) {
     @hosts[at].aim = aim
   }
 
-  for scandal in cast.draw_scandals(edit rng, @hosts.map(host => host.name)) {
-    witness = rng.choice(@town.guests.keys()) else panic("the town has guests")
-    _ = @town.start_story(scandal, witness) else panic("nothing is said of a host yet")
-  }
-
+  start_scandals(edit @town, @hosts.map(host => host.name), edit rng)
   @phase = :playing(now + 1m * @day_minutes)
+}
+
+// Each host's scandal goes to any one of the guests who would spread it.
+fn start_scandals(edit town: Town, hosts: [Text], edit rng: Rng) {
+  claim remembers(old town.stories, town.stories) and moved_only_by_news(old town, town)
+  spec first = old town.stories.size
+  claim town.stories.size == first + hosts.size
+  claim every at, host in hosts { is_threat(town, town.stories[first + at], host) }
+
+  for done, scandal in cast.draw_scandals(edit rng, hosts) {
+    invariant town.stories.size == first + done
+    invariant every at in 0..done { is_threat(town, town.stories[first + at], hosts[at]) }
+
+    gossips = town.guests.keys().filter(guest => town.would_spread(scandal, guest))
+    witness = rng.choice(gossips) else panic("the town has gossips, and no host has friends yet")
+    _ = town.start_story(scandal, witness) else panic("nothing is said of a host yet")
+  }
 }
 
 // A scandal about the host, whose witness is a guest who is neither discreet nor the host's friend.

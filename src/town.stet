@@ -88,9 +88,14 @@ pub fn Town.temperament_of(self, guest: Str) -> Temperament {
   @guests.get(guest)?.temperament else panic("only a guest has a temperament")
 }
 
-// Nobody gossips about themselves or to a person's face, harms a friend, or praises an enemy.
+// Nobody gossips to a person's face.
 pub fn Town.would_repeat(self, tale: Tale, teller: Str, listener: Str) -> Bool {
-  if tale.about == teller or tale.about == listener { return false }
+  tale.about != listener and @would_spread(tale, teller)
+}
+
+// Nobody gossips about themselves, harms a friend, or praises an enemy.
+pub fn Town.would_spread(self, tale: Tale, teller: Str) -> Bool {
+  if tale.about == teller { return false }
   if tale.sway >= 0 { return not @opinions.detests(teller, tale.about) }
   @temperament_of(teller).repeats_scandal and not @opinions.likes(teller, tale.about)
 }
