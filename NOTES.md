@@ -1,7 +1,7 @@
 # Notes
 
 ## Open questions
-None.
+- Should wrong sign-up codes be limited? Here each gets 403, however many there are, and one client can try about 14,000 a second. That's no danger to a random code, but could find a common phrase. A limit would answer 429 instead, and hold up anyone invited who shares the guesser's address.
 
 ## Rules that must always hold
 1. No guest is at two dinners on one night, or at one that they weren't invited to.
