@@ -1,7 +1,7 @@
 # Notes
 
 ## Open questions
-- Should wrong sign-up codes be limited? Here each gets 403, however many there are, and one client can try about 14,000 a second. That's no danger to a random code, but could find a common phrase. A limit would answer 429 instead, and hold up anyone invited who shares the guesser's address.
+- Should a host be able to denounce a slander about themselves? Here they never can: it takes a story that they've heard, and nobody gossips to a person's face. So in a season of two hosts, a slander of the rival can't be exposed. Letting them would mean that a story reaches its own subject, or that an unheard one may be named.
 
 ## Rules that must always hold
 1. No guest is at two dinners on one night, or at one that they weren't invited to.
@@ -13,16 +13,24 @@
 7. Each night happens once, whole or not at all, and a plan that was accepted isn't lost.
 8. While a sign-up code is set, nobody gets an account without it.
 9. As a season begins, every host's scandal is known to a guest who would repeat it.
+10. Exposing a slander gives each guest back what it took from them, once, and never more.
+11. Until it's exposed or the season is over, my rivals can't read that a story is invented, or that I began it, not even in whether a plan is accepted.
+12. No host starts more slanders than their allowance.
 
 ## Other rules
-- The sign-up code is checked before the name and the password, so while one is set, a body that can't be read gets 403 too. Its 12 characters are counted as Unicode code points, spaces included.
-- Rule 6 hides what a host planned and confided, but not its effects. What a rival infers from the tables, from letters and prospects, from a confidence that a guest repeats, or from a story's `id` is part of the game.
+- The sign-up code is checked before the name and the password, so while one is set, a body that can't be read gets 403 too. Its 12 characters are counted as Unicode code points, spaces included. Wrong codes aren't limited.
+- Rules 6 and 11 hide what a host planned, confided and invented, but not its effects. What a rival infers from the tables, from letters and prospects, from a confidence that a guest repeats, from a story's `id` or `sway`, or from their own slander going unspent is part of the game. A denunciation is secret until it's judged, and public from then on.
 - The cooling in rule 5 comes after dinner, so an evening side by side, or a kind story, can outweigh it.
 - A guest who likes two invitations equally takes that of the host with precedence. The first host to join has it on the first night, and it passes to the next each night.
 - A guest judges an invitation by everyone who's asked, not knowing who will come.
 - A story doesn't sway its witness, or a host.
 - Two stories are the same if they have the same subject and words, whatever the case, spacing, punctuation or invisible characters. A rewording by the narrator is a new story.
 - A story can't be confided to its own subject. One that's meant for a guest who stays away isn't told.
+- A plan for tonight with several faults gets a 400 before any 409. So a story that the host hasn't heard gets `unknown_story` even if it's exposed.
+- A slander that matches a story isn't told even if the host has heard that story. One that's exposed stays spent, and stays on the desks that had it.
+- A host may denounce their own slander, naming a rival. It isn't upheld, and uses up their judgment on it.
+- A guest was duped if they heard the slander, even if it took nothing from them. They remark on it only in a thank-you letter for the night of its exposure.
+- A guest cools by 10 for each exposed slander that they had heard, however many hosts denounced it.
 - Only the first quarrel at a table makes a story. Once a guest has insulted another five times, doing it again is no longer news.
 - As the season begins, each host gets a different aim and hears three stories, helpful ones first, from witnesses who would repeat them at dinner.
 - Each host's one scandal has one witness, drawn from all the guests who would repeat it, newcomers included. That guest may later grow fond of the host, and keep it quiet. The narrator's own stories may have any guest as their witness, even a discreet one.
@@ -31,6 +39,6 @@
 - Each day is counted from the night before it, so an outage costs at most one night, and a night that's brought on early is followed by a whole day.
 - A name needs at least one word, and is refused if someone in town has the same words for theirs. Letters that only look alike, such as a Latin and a Cyrillic M, count as different. A request has to spell a name exactly.
 - The narrator may add characters and stories until the season is over, but can name a host in them only once it has begun.
-- A town holds 40 guests, and the narrator can add stories until it has 300. A member plays in at most 50 seasons, finished ones included, until they leave one.
-- A host who leaves before the season begins frees their place. One who leaves later loses tonight's plan and can't return, but stays in the town's talk and in the results.
+- A town holds 40 guests, and the narrator can add stories until it has 300. Slanders and quarrels count toward those, but aren't stopped by them. A member plays in at most 50 seasons, finished ones included, until they leave one.
+- A host who leaves before the season begins frees their place. One who leaves later loses tonight's plan and can't return, but stays in the town's talk and in the results, and can still be slandered or denounced.
 - If the narrator leaves before the season begins, it's deleted. Later it goes on by the clock, and is deleted when its last player leaves. Closing an account leaves every season.
