@@ -11,7 +11,7 @@ A comedy of manners, played over HTTP. Up to six rival hosts in Little Prattling
 
 It listens on `HOST` and `PORT` (127.0.0.1 and 8080), and keeps its data in the folder `DATA` (data). Behind a public name, list that in `HOSTS`.
 
-**A public server should set `SIGN_UP_CODE`,** or else anyone who can reach it may sign up. Choose a text that's hard to guess, and give it to the people you ask. It needs at least 12 characters, and the server won't start with a shorter or an empty one. Only signing up needs it, so you can change it without shutting any member out. The members you let in can still fill the server's memory, at about 150 MB for 50 of the largest seasons, which is one member's quota. Nobody's plan is then accepted, though nights still fall.
+**A public server should set `SIGN_UP_CODE`,** or else anyone who can reach it may sign up. Use a random code, such as `openssl rand -hex 16` prints, and give it to the people you ask. Wrong guesses aren't limited, so a common phrase could be found. It needs at least 12 characters, and the server won't start with a shorter or an empty one. Only signing up needs it, so you can change it without shutting any member out. The members you let in can still fill the server's memory, at about 150 MB for 50 of the largest seasons, which is one member's quota. Nobody's plan is then accepted, though nights still fall.
 
 Here is a first night, in another shell, on a server with no code:
 
