@@ -4,10 +4,6 @@ part of season
 pub const max_guests = 40
 pub const max_stories = 300
 
-pub type Prose = Text
-  where it.size <= 500 and is_one_line(it),
-    "must be one line of 1 to 500 bytes, with no space at either end"
-
 // `thinks` is the newcomer's opinion of others, and `thought_of` is other guests' opinion of them.
 pub data Newcomer is Json {
   name: Name,

@@ -14,7 +14,7 @@ import ./gossip { Story, Sway, Tale }
 import ./letters { Letter }
 import ./opinions { Opinion }
 import ./town { Guest, Temperament, Town, has_slept, knows, moved_only_by_news, remembers }
-import ./wording { words_of }
+import ./wording { Prose, is_one_line, words_of }
 
 pub const max_hosts = 6
 pub const max_seats = 8
@@ -30,12 +30,6 @@ pub type Name = Text
 
 pub type NightCount = Int where 1 <= it <= 30
 pub type DayMinutes = Int where 1 <= it <= 10_080
-
-fn is_one_line(text: Str) -> Bool {
-  not text.is_empty()
-    and unicode.trim(text) == text
-    and not text.chars.any(letter => letter.is_unsafe_to_print() or letter is '\n' | '\t')
-}
 
 // A host has no aim until the season begins. `dinner` is their plan for the coming night.
 pub data Host { name: Text, aim: Aim? = none, dinner: Dinner? = none }

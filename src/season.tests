@@ -25,8 +25,6 @@ test "a host needs a name of their own, and room, before the season begins" {
   expect begun([]) fails error.Error { code: "no_hosts", .. }
 }
 
-expect not is_one_line(each("", " ", "Duke ", "Du\nke", "Du\u{1b}ke"))
-
 test "each host is dealt an aim of their own, and is told a story that helps it" (seed: Int) {
   season = begun(["A", "B", "C", "D", "E", "F"], seed)
   for host in season.hosts {

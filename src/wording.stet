@@ -1,4 +1,4 @@
-// When two things that people have typed, such as stories or names, count as the same.
+// What people may type, and when two things, such as stories or names, count as the same.
 import unicode
 
 // Two texts have the same words if they differ only in case, spacing, punctuation or characters
@@ -21,3 +21,13 @@ fn is_between_words(letter: Char) -> Bool {
 }
 
 expect words_of("“He  SNORES!”") == ["he", "snores"]
+
+pub fn is_one_line(text: Str) -> Bool {
+  not text.is_empty()
+    and unicode.trim(text) == text
+    and not text.chars.any(letter => letter.is_unsafe_to_print() or letter is '\n' | '\t')
+}
+
+pub type Prose = Text
+  where it.size <= 500 and is_one_line(it),
+    "must be one line of 1 to 500 bytes, with no space at either end"
