@@ -4,7 +4,6 @@ import settings
 import sha256
 import server/private_rows { Private, Reader }
 import server/saved_state { Tx }
-import ./dinners { Dinner }
 import ./season { Name, Night, Season }
 import ./state { Role, State, spares_others_plans, stands_still }
 import ./views { Chronicle, Desk, Morning, Overview, Plan }
@@ -150,28 +149,28 @@ pub fn Player.desk(self, state: State) -> Desk {
   claim if @role is :host(name) {
     succeeds
       and state.season(@reader.owner) is some(season)
-      and result == views.desk(season.town, season.host(name))
+      and result == views.desk(season, season.host(name))
   }
 
   name = @as_host()
   season = load(state, @reader)
-  views.desk(season.town, season.host(name))
+  views.desk(season, season.host(name))
 }
 
 pub fn Player.plan_dinner(self, edit state: State, night: Int, plan: Plan) {
   claim succeeds
     == (@role is :host(name)
       and (old state).season(@reader.owner) is some(season)
-      and season.takes(night, Dinner { host: name, seats: plan.seats, confidence: plan.confide }))
+      and season.takes(night, plan.dinner_of(name)))
 
   // What's saved is the plan that was sent, as the sender's.
   claim if succeeds {
     @role is :host(name)
       and state.season(@reader.owner) is some(season)
-      and season.plan_of(name) == Dinner { host: name, seats: plan.seats, confidence: plan.confide }
+      and season.plan_of(name) == plan.dinner_of(name)
   }
 
-  dinner = Dinner { host: @as_host(), seats: plan.seats, confidence: plan.confide }
+  dinner = plan.dinner_of(@as_host())
   change(edit state, @reader, season => season.plan(night, dinner))
 }
 

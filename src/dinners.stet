@@ -1,11 +1,20 @@
 // What a host plans for a night, and who accepts.
 import ./opinions { Opinions }
+import ./wording { Prose }
 
 // A story that the host tells one guest before dinner, if that guest comes.
 pub data Confidence { story: Size, guest: Text }
 
+// A slander that the host makes up and confides, if that guest comes and the town hasn't heard it.
+pub data Invention { about: Text, text: Prose, guest: Text }
+
 // `seats` is everyone who's invited, in order around the table from the host's right hand.
-pub data Dinner { host: Text, seats: List<Text>, confidence: Confidence? = none }
+pub data Dinner {
+  host: Text,
+  seats: List<Text>,
+  confidence: Confidence? = none,
+  invention: Invention? = none,
+}
 
 // What a guest thinks of the company on an invitation. The host counts double.
 pub spec fn company(opinions: Opinions, guest: Str, dinner: Dinner) -> Int {

@@ -1,5 +1,5 @@
 // One night in the town: the guests choose their dinners, talk to their neighbors, and sleep on it.
-import ./dinners { Dinner }
+import ./dinners { Confidence, Dinner, Invention }
 import ./gossip { Tale }
 import ./opinions { Opinions }
 import ./town {
@@ -19,7 +19,12 @@ pub data Party {
   confidence_was_news: Bool,
   remarks: List<Remark>,
   encounters: List<Encounter>,
+  slander: Confidence? = none,  // The story that the dinner's invention became, if it became one.
 }
+
+pub fn Party.confidence(self) -> Confidence? { @slander else @dinner.confidence }
+
+const slander_sway = -25
 
 // What each of these does to a guest's opinion of their host.
 const hospitality = 3
@@ -56,7 +61,7 @@ spec fn Encounter.loss(self, host: Str, holder: Str, subject: Str) -> Int {
 
 // What a dinner adds to an opinion, apart from its stories.
 spec fn Party.gain(self, holder: Str, subject: Str) -> Int {
-  is_flattered = @confidence_was_news and @dinner.confidence?.guest == holder
+  is_flattered = @confidence_was_news and @confidence()?.guest == holder
   thanks = 3 * @guests.count(guest => guest == holder) + if is_flattered { 5 } else { 0 }
   @encounters.sum(encounter => encounter.gain(holder, subject))
     + if subject == @dinner.host { thanks } else { 0 }
@@ -84,8 +89,7 @@ pub spec fn accounts_for(parties: [Party], before: Town, after: Town) -> Bool {
 spec fn Party.is_honest(self, before: Town) -> Bool {
   are_of_neighbors(@encounters, @guests)
     and if @confidence_was_news {
-      @dinner.confidence is some(confidence)
-        and not knows(before, confidence.guest, confidence.story)
+      @confidence() is some(confidence) and not knows(before, confidence.guest, confidence.story)
     }
 }
 
@@ -187,8 +191,10 @@ fn dine(edit town: Town, dinner: Dinner, guests: [Text]) -> Party {
   }
 
   encounters = meet(town.opinions, guests)
-  confidence_was_news = confide(edit town, dinner, guests)
-  remarks = converse(edit town, dinner, guests)
+  slander = invent(edit town, dinner, guests)
+  confidence = slander else dinner.confidence
+  confidence_was_news = confide(edit town, dinner.host, confidence, guests)
+  remarks = converse(edit town, dinner.host, confidence, guests)
   thank_host(edit town, dinner.host, guests)
   spec thanked = town
   for at, encounter in encounters {
@@ -209,7 +215,7 @@ fn dine(edit town: Town, dinner: Dinner, guests: [Text]) -> Party {
     overhear(edit town, quarrel, dinner.host)
   }
 
-  Party { dinner, guests, confidence_was_news, remarks, encounters }
+  Party { dinner, guests, confidence_was_news, remarks, encounters, slander }
 }
 
 fn thank_host(edit town: Town, host: Str, guests: [Text]) {
@@ -243,42 +249,52 @@ fn neighbors(host: Str, guests: [Text]) -> List<(Text, Text)> {
   pairs
 }
 
+// Starts the host's slander, and returns it for them to confide. Dinners are held in order of
+// precedence, so that decides between two hosts who have the same idea.
+fn invent(edit town: Town, dinner: Dinner, guests: [Text]) -> Confidence? {
+  Invention { about, text, guest } = try dinner.invention
+  if not guests.has(guest) { return none }
+
+  tale = Tale { about, text, sway: slander_sway }
+  Confidence { story: try town.start_story(tale, dinner.host, is_invented: true), guest }
+}
+
 // Returns whether the host told their guest anything new.
-fn confide(edit town: Town, dinner: Dinner, guests: [Text]) -> Bool {
+fn confide(edit town: Town, host: Str, confidence: Confidence?, guests: [Text]) -> Bool {
   claim remembers(old town.stories, town.stories)
   claim every a: Text, b: Text {
-    gain = if result and dinner.confidence?.guest == a and b == dinner.host { 5 } else { 0 }
+    gain = if result and confidence?.guest == a and b == host { 5 } else { 0 }
     moved_by_news(old town, town, a, b, loss: 0, gain)
   }
 
-  confidence = dinner.confidence else return false
-  if not guests.has(confidence.guest) { return false }
+  Confidence { story, guest } = confidence else return false
+  if not guests.has(guest) { return false }
 
-  is_news = town.tell(confidence.story, dinner.host, confidence.guest)
-  if is_news { town.shift_opinion(confidence.guest, dinner.host, flattery) }
+  is_news = town.tell(story, host, guest)
+  if is_news { town.shift_opinion(guest, host, flattery) }
   is_news
 }
 
 // Returns the remarks that were news. Everyone settles what to say before anyone speaks, so a story
 // moves only one seat in a night, in both directions alike.
-fn converse(edit town: Town, dinner: Dinner, guests: [Text]) -> List<Remark> {
+fn converse(edit town: Town, host: Str, confidence: Confidence?, guests: [Text]) -> List<Remark> {
   claim remembers(old town.stories, town.stories)
   claim moved_only_by_news(old town, town)
   claim every person: Text {
-    is_at(dinner.host, guests, person) or is_left_alone(person, old town, town)
+    is_at(host, guests, person) or is_left_alone(person, old town, town)
   }
 
   var said = List<Remark>(), news = List<Remark>()
-  for (first, second) in neighbors(dinner.host, guests) {
+  for (first, second) in neighbors(host, guests) {
     for (teller, listener) in [(first, second), (second, first)] {
-      if teller == dinner.host { continue }
-      for story in choose_stories(town, dinner, teller, listener) {
+      if teller == host { continue }
+      for story in choose_stories(town, confidence, teller, listener) {
         said.push(Remark { story, teller, listener })
       }
     }
   }
 
-  prove every remark in said { is_at(dinner.host, guests, remark.listener) }
+  prove every remark in said { is_at(host, guests, remark.listener) }
   for remark in said {
     if town.tell(remark.story, remark.teller, remark.listener) { news.push(remark) }
   }
@@ -288,14 +304,14 @@ fn converse(edit town: Town, dinner: Dinner, guests: [Text]) -> List<Remark> {
 
 // A guest leads with what the host has just confided, and then the most striking story that their
 // neighbor hasn't heard. A tie goes to the newer.
-fn choose_stories(town: Town, dinner: Dinner, teller: Str, listener: Str) -> List<Size> {
+fn choose_stories(town: Town, confidence: Confidence?, teller: Str, listener: Str) -> List<Size> {
   var fit = List<Size>()
   for id, story in town.stories {
     is_news = story.is_known_to(teller) and not story.is_known_to(listener)
     if is_news and town.would_repeat(story.tale, teller, listener) { fit.push(id) }
   }
 
-  confided = if dinner.confidence?.guest == teller { dinner.confidence?.story } else { none }
+  confided = if confidence?.guest == teller { confidence?.story } else { none }
   fit.sort_by(id => (confided != id, -town.stories[id].tale.sway.abs(), -id))
   fit.truncate(town.temperament_of(teller).chatter)
   fit

@@ -11,6 +11,7 @@ pub type Story {
   pub readonly tale: Tale,
   pub readonly witness: Text,  // The one person who knows it without being told.
   pub readonly tellings: List<Telling>,
+  pub readonly is_invented: Bool = false,  // A slander's witness is the host who invented it.
 }
   // Everyone who told it was its witness, or had been told it earlier.
   // allow(slow-guard): a story has at most one telling for each person in town.
@@ -21,11 +22,13 @@ pub type Story {
 
 pub Story is store.Row
 
-pub fn Story.new(take tale: Tale, witness: Str) -> Story {
+pub fn Story.new(take tale: Tale, witness: Str, is_invented: Bool) -> Story {
   claim every person: Text { result.is_known_to(person) == (person == witness) }
 
-  Story { tale, witness, tellings: [] }
+  Story { tale, witness, tellings: [], is_invented }
 }
+
+pub fn Story.is_invented_by(self, host: Str) -> Bool { @is_invented and @witness == host }
 
 pub fn Story.is_known_to(self, person: Str) -> Bool {
   person == @witness or @tellings.any(telling => telling.listener == person)
@@ -44,7 +47,7 @@ pub fn Story.pass(edit self, teller: Str, listener: Str) -> Bool {
   }
 
   claim result or identical(self, old self)
-  claim @tale == old @tale and @witness == old @witness
+  claim @tale == old @tale and @witness == old @witness and @is_invented == old @is_invented
 
   if not @is_known_to(teller) or @is_known_to(listener) { return false }
   @tellings.push(Telling { teller, listener })

@@ -135,7 +135,7 @@ fn feelings(name: Str, opinion: Int) -> List<Text> {
 }
 
 fn on_confidence(town: Town, party: Party, guest: Str) -> Text? {
-  confidence = try party.dinner.confidence
+  confidence = try party.confidence()
   if confidence.guest != guest { return none }
 
   subject = town.stories[confidence.story].tale.about

@@ -9,7 +9,7 @@ import server/scenarios {
   count_writes_containing, day, kill, run_command, send_sigterm, start, wait,
 }
 import server/two_worlds
-import ./dinners { Confidence }
+import ./dinners { Confidence, Invention }
 import ./opinions { Opinion }
 import ./season { Name, NewStory, Newcomer, Season }
 import ./town { Temperament }
@@ -479,7 +479,7 @@ fn seeds_for_two_aims(diners: [Text]) -> (Int, Int) {
     scandals = spring.town.stories.filter(story => not spring.town.guests.has(story.tale.about))
     if scandals.any(story => diners.has(story.witness)) { continue }
 
-    desks = spring.hosts.map(host => views.desk(spring.town, host))
+    desks = spring.hosts.map(host => views.desk(spring, host))
     for (earlier, others) in deals {
       if others[0].aim != desks[0].aim and others[1] == desks[1] { return (earlier, seed) }
     }
@@ -719,6 +719,8 @@ fn set_up_customer(name: Str) -> Customer {
   expect host.get("{game.path}/nights/1").status() == 200
   expect owner.post("{game.path}/guests", captain).status() == 201
   expect owner.post("{game.path}/stories", wig).status() == 201
+  slander = inventing(["Mr Wisp"], guest: "Mr Wisp", about: "Mr Brass", text: "He hums.")
+  expect game.send(host, 2, slander).status() == 200
   expect game.confide(host, 2).status() == 200
   Customer {
     people: [owner, host, leaver],
@@ -743,4 +745,150 @@ test "each route keeps one season's players from another's" with scenarios {
 // a panic or gets a 500.
 test "no sequence of requests breaks a rule" (seed: request_search.Seed) with scenarios {
   request_search.run(with_server, seed, set_up_customer)
+}
+
+// A season that has begun, with three hosts, and six newcomers who know nobody else in town.
+data Salon { game: Game, ann: TestClient, bea: TestClient, cat: TestClient }
+
+const elm = "Miss Elm"
+const ash = "Mr Ash"
+const birch = "Mr Birch"
+const cole = "Mr Cole"
+const dale = "Mr Dale"
+const fenn = "Mr Fenn"
+const whist = "Miss Elm cheats at whist."
+
+// The town has 27 stories of its own and one about each host, so this is the next one's id.
+const first_slander = 30
+
+fn salon(nights: Int = 7) -> Salon {
+  game = announce(sign_up("nell"), nights)
+  (ann, bea, cat) = (sign_up("ann"), sign_up("bea"), sign_up("cat"))
+  for (member, name) in [(ann, "Ann"), (bea, "Bea"), (cat, "Cat")] {
+    expect game.join(member, name).status() == 201
+  }
+
+  game.begin()
+  for name in [elm, ash, fenn] { game.introduce(name, :amiable) }
+  game.introduce(birch, :credulous)
+  game.introduce(cole, :skeptical)
+  sour = Newcomer { name: dale, description: "New.", thinks: Map.of_pairs([(elm, -90)]) }
+  expect game.narrator.post("{game.path}/guests", json.encode(sour)).status() == 201
+  Salon { game, ann, bea, cat }
+}
+
+fn Game.send(self, host: TestClient, night: Int, plan: Plan) -> Reply {
+  host.put("{@path}/nights/{night}/dinner", json.encode(plan))
+}
+
+// Has each plan accepted, and brings the night on. Returns the narrator's morning.
+fn Game.play(self, night: Int, plans: [(TestClient, Plan)]) -> Reply {
+  for (host, plan) in plans { expect @send(host, night, plan).status() == 200 }
+  morning = @bring_on(night)
+  expect morning.status() == 201
+  morning
+}
+
+fn Game.desk(self, host: TestClient) -> Reply { host.get("{@path}/desk") }
+fn Game.chronicle(self) -> Reply { @narrator.get("{@path}/chronicle") }
+
+fn Game.opinions_of(self, subject: Str, holders: [Str]) -> List<Int> {
+  chronicle = json.parse(@chronicle().body)
+  holders.map(holder => chronicle.at("opinions").at(holder).at(subject).opt_int() else 0)
+}
+
+fn Salon.slanders_left(self) -> List<Int> {
+  [@ann, @bea, @cat].map(host => @game.desk(host).int_at("slanders_left"))
+}
+
+fn inventing(seats: [Text], guest: Str, about: Str = elm, text: Str = whist) -> Plan {
+  Plan { seats, invent: Invention { about, text, guest } }
+}
+
+fn refusal(reply: Reply) -> Text { "{reply.status()} {reply.text_at("error")}" }
+
+test "a slander is spent at dinner, and spreads like any other story" with scenarios {
+  with_server(() => {
+    town = salon()
+    Salon { game, ann, .. } = town
+    expect town.slanders_left() == [3, 3, 3]
+
+    plan = inventing([birch, ash, cole], guest: ash)
+    expect game.send(ann, 1, plan).status() == 200
+    expect game.desk(ann).json_at("dinner") == json.encode(plan)
+    expect town.slanders_left() == [3, 3, 3] and not game.chronicle().contains(whist)
+
+    morning = game.play(1, [])
+    expect town.slanders_left() == [2, 3, 3]
+    expect game.chronicle().json_at("stories.{first_slander}")
+      == `{"id":30,"about":"Miss Elm","text":"Miss Elm cheats at whist.","sway":-25,`
+        + `"witness":"Ann","invented":true,"tellings":[{"teller":"Ann","listener":"Mr Ash"},`
+        + `{"teller":"Mr Ash","listener":"Mr Birch"},{"teller":"Mr Ash","listener":"Mr Cole"}]}`
+    expect game.opinions_of(elm, [ash, birch, cole]) == [-25, -37, -12]
+    expect game.opinions_of("Ann", [ash, birch, cole]) == [8, 3, 3]
+    expect morning.text_at("letters.1.text").contains("honored by what you told me of Miss Elm")
+  })
+}
+
+test "of two hosts with one slander, precedence decides, and an absent guest hears none"
+    with scenarios {
+  with_server(() => {
+    town = salon()
+    Salon { game, ann, bea, cat } = town
+    _ = game.play(1, [
+      (cat, inventing([cole], guest: cole, text: "Miss Elm snores.")),
+      (bea, inventing([birch], guest: birch)),
+      (ann, inventing([ash, cole], guest: ash)),
+    ])
+
+    expect game.chronicle().int_at("stories.size") == first_slander + 1
+    expect game.chronicle().text_at("stories.{first_slander}.witness") == "Ann"
+    expect town.slanders_left() == [2, 3, 3] and game.opinions_of(elm, [birch]) == [0]
+    expect not game.desk(bea).contains(whist)
+  })
+}
+
+test "an improper slander is refused, and the earlier plan stands" with scenarios {
+  with_server(() => {
+    Salon { game, ann, .. } = salon()
+    expect game.plan(ann, 1, [ash]).status() == 200
+
+    confide = Confidence { story: Size(game.desk(ann).int_at("stories.0.id")), guest: ash }
+    for (plan, code) in [
+      (Plan { ..inventing([ash], guest: ash), confide }, "one_confidence"),
+      (inventing([ash], guest: birch), "not_invited"),
+      (inventing([ash], guest: ash, about: "Mr Nobody"), "unknown_person"),
+      (inventing([ash], guest: ash, about: ash), "own_story"),
+      (inventing([ash], guest: ash, about: "Ann"), "own_story"),
+    ] {
+      expect refusal(game.send(ann, 1, plan)) == "400 {code}"
+      expect game.desk(ann).json_at("dinner") == `{"seats":["Mr Ash"]}`
+    }
+
+    for text in ["", " Snores.", "Sno\nres.", "x".repeat(501)] {
+      invent = json.object().put("about", elm).put("text", text).put("guest", ash)
+      body = json.object().put("seats", [ash]).object("invent", invent).finish()
+      expect refusal(ann.put("{game.path}/nights/1/dinner", body)) == "400 bad_request"
+      expect game.desk(ann).json_at("dinner") == `{"seats":["Mr Ash"]}`
+    }
+  })
+}
+
+test "a host has a slander for every three nights, rounded up" with scenarios {
+  (nights, allowance) = each((1, 1), (3, 1), (4, 2), (30, 10))
+  with_server(() => { expect salon(nights).slanders_left() == [allowance; 3] })
+}
+
+test "a host who has spent their slanders may still give a dinner" with scenarios {
+  with_server(() => {
+    Salon { game, ann, .. } = salon(nights: 4)
+    for (night, text) in [(1, "Bea snores."), (2, "Bea bites.")] {
+      _ = game.play(night, [(ann, inventing([ash], guest: ash, about: "Bea", text))])
+    }
+
+    expect game.opinions_of("Bea", [ash]) == [-50] and game.opinions_of("Ann", [ash]) == [16]
+    third = inventing([ash], guest: ash, about: "Bea", text: "Bea hums.")
+    expect refusal(game.send(ann, 3, third)) == "409 no_slanders"
+    expect game.plan(ann, 3, [ash]).status() == 200
+  })
 }

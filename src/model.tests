@@ -1,12 +1,12 @@
 // A slow, plain night, written from "How a night goes" in README.md and from NOTES.md. It calls
 // none of the game's rules, and has its own numbers.
 import random { Rng }
-import ./dinners { Confidence, Dinner }
+import ./dinners { Confidence, Dinner, Invention }
 import ./evening
 import ./samples { add_story, any_of, names, set_temperament, town_with }
 import ./town { Temperament, Town }
 
-data Rumor { about: Text, sway: Int, knowers: List<Text> }
+data Rumor { about: Text, sway: Int, knowers: List<Text>, lie: Text? = none }
 
 data Model {
   temperaments: Map<Text, Temperament> = Map(),
@@ -53,7 +53,15 @@ fn Model.host_of(self, guest: Text, offered: [Dinner]) -> Text? {
 
 fn Model.dine(edit self, dinner: Dinner, guests: List<Text>) {
   (host, arriving) = (dinner.host, copy self)
-  if dinner.confidence is some(Confidence { story, guest }) and guests.has(guest) {
+  var confidence = dinner.confidence
+  if dinner.invention is some(Invention { about, text, guest })
+      and guests.has(guest)
+      and not @rumors.any(rumor => rumor.about == about and rumor.lie == text.lower_ascii()) {
+    confidence = Confidence { story: @rumors.size, guest }
+    @rumors.push(Rumor { about, sway: -25, knowers: [host], lie: text.lower_ascii() })
+  }
+
+  if confidence is some(Confidence { story, guest }) and guests.has(guest) {
     if @hear(story, guest) { @add(guest, host, 5) }
   }
 
@@ -62,7 +70,7 @@ fn Model.dine(edit self, dinner: Dinner, guests: List<Text>) {
   seated = copy self
   for seat in 1..=guests.size {
     for listener in [circle[seat - 1], circle[seat + 1]] {
-      for id in seated.talk(circle[seat], listener, dinner.confidence) { _ = @hear(id, listener) }
+      for id in seated.talk(circle[seat], listener, confidence) { _ = @hear(id, listener) }
     }
   }
 
@@ -93,7 +101,7 @@ fn Model.dine(edit self, dinner: Dinner, guests: List<Text>) {
 fn Model.talk(self, teller: Text, listener: Text, confidence: Confidence?) -> List<Size> {
   (temperament, ids) = (@temperaments[teller], List.filled_by(@rumors.size, id => Size(id)))
   fit = ids.filter(id => {
-    Rumor { about, sway, knowers } = @rumors[id]
+    Rumor { about, sway, knowers, .. } = @rumors[id]
     is_willing = if sway < 0 {
       @of(teller, about) < 30 and temperament is not :discreet
     } else {
@@ -114,7 +122,7 @@ fn Model.talk(self, teller: Text, listener: Text, confidence: Confidence?) -> Li
 }
 
 fn Model.hear(edit self, id: Size, listener: Text) -> Bool {
-  Rumor { about, sway, knowers } = @rumors[id]
+  Rumor { about, sway, knowers, .. } = @rumors[id]
   if knowers.has(listener) { return false }
 
   @rumors[id].knowers.push(listener)
@@ -157,10 +165,19 @@ fn any_town(edit rng: Rng) -> (Town, Model) {
   (town, model)
 }
 
+// There are so few that hosts often hit on the same one.
+const lies: List<Text> = ["Snores.", "SNORES.", "Bites."]
+
 fn any_dinner(model: Model, host: Text, edit rng: Rng) -> Dinner {
   size = 1 + rng.below(names.size)
   seats = rng.sample(names, size)
   guest = any_of(seats, edit rng)
+  if rng.below(2) == 0 {
+    about = any_of(people.filter(person => person != guest and person != host), edit rng)
+    text = any_of(lies, edit rng)
+    return Dinner { host, seats, invention: Invention { about, text, guest } }
+  }
+
   usable = List
     .filled_by(model.rumors.size, id => id)
     .filter(id => model.rumors[id].knowers.has(host) and model.rumors[id].about != guest)
@@ -174,8 +191,8 @@ test "night after night, the town agrees with the plain model" (seed: Int) {
     offered = hosts.map(host => any_dinner(model, host, edit rng))
     tables = evening.pass_night(edit town, offered).map(party => party.guests)
     expect tables == model.pass_night(offered)
-    expect town.stories.map(story => (story.tale.about, Int(story.tale.sway)))
-      == model.rumors.map(rumor => (rumor.about, rumor.sway))
+    expect town.stories.map(story => (story.tale.about, Int(story.tale.sway), story.is_invented))
+      == model.rumors.map(rumor => (rumor.about, rumor.sway, rumor.lie is not none))
 
     for person in people {
       for subject in people {

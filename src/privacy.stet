@@ -1,5 +1,5 @@
-// Proves rule 6: what a host is sent doesn't depend on a rival's secrets. Each function makes one
-// request in two worlds that differ only in those, and compares the replies or the refusals.
+// Proves rules 6 and 11: what a host is sent doesn't depend on a rival's secrets. Each function
+// makes one request in two worlds that differ only in those, and compares the replies or refusals.
 // Nothing calls them. Add one for each new thing that a host can ask.
 import ./access { player }
 import ./dinners { Dinner }
@@ -37,10 +37,12 @@ spec fn seasons_look_alike(here: Season, there: Season, name: Str) -> Bool {
 }
 
 // Others may have told each other anything, and a story that the host hasn't heard may say
-// anything. Opinions have to agree, since the host's own prospect is meant to hint at them.
+// anything. Any story may be a rival's slander, even one that the host has heard. Opinions have to
+// agree, since the host's own prospect is meant to hint at them.
 spec fn towns_look_alike(here: Town, there: Town, name: Str) -> Bool {
   identical(here.guests, there.guests)
     and identical(here.opinions, there.opinions)
+    and here.slanders_by(name) == there.slanders_by(name)
     and here.stories.size == there.stories.size
     and every id, story in here.stories {
       other = there.stories[id]

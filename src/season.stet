@@ -8,7 +8,7 @@ import unicode
 import server/store
 import ./aims { Aim }
 import ./cast
-import ./dinners { Confidence, Dinner }
+import ./dinners { Confidence, Dinner, Invention }
 import ./evening { Party }
 import ./gossip { Story, Sway, Tale }
 import ./letters { Letter }
@@ -19,6 +19,7 @@ import ./wording { Prose, is_one_line, words_of }
 pub const max_hosts = 6
 pub const max_seats = 8
 const opening_stories = 3
+const nights_per_slander = 3
 
 pub type Title = Text
   where it.size <= 200 and is_one_line(it),
@@ -75,6 +76,11 @@ fn Season.position_of(self, host: Str) -> Size {
 }
 
 pub fn Season.host(self, name: Str) -> read Host { @hosts[@position_of(name)] }
+
+// A slander is spent by becoming a story, so a plan that comes to nothing spends nothing.
+pub fn Season.slanders_left(self, host: Str) -> Int {
+  Int(@nights).ceil_div(nights_per_slander) - @town.slanders_by(host)
+}
 
 pub spec fn Season.plan_of(self, name: Str) -> Dinner? {
   at = try @hosts.find_where(host => host.name == name)
@@ -217,52 +223,100 @@ pub fn Season.plan(edit self, night: Int, take dinner: Dinner) {
   claim keeps_plans(old self, self, except: dinner.host)
 
   @check_is_tonight(night)
-  check_dinner(@town, dinner)
+  @check_dinner(dinner)
+  @check_is_still_possible(dinner)
   at = @position_of(dinner.host)
   @hosts[at].dinner = dinner
 }
 
 pub spec fn Season.takes(self, night: Int, dinner: Dinner) -> Bool {
-  @phase is :playing(_) and night == @nights_past + 1 and is_proper(@town, dinner)
+  @phase is :playing(_)
+    and night == @nights_past + 1
+    and @is_proper(dinner)
+    and @is_still_possible(dinner)
 }
 
-spec fn is_proper(town: Town, dinner: Dinner) -> Bool {
+spec fn Season.is_proper(self, dinner: Dinner) -> Bool {
   seats = dinner.seats
   can_be_laid = 1 <= seats.size <= 8
-    and every at, guest in seats { town.guests.has(guest) and not seats[..at].has(guest) }
+    and every at, guest in seats { @town.guests.has(guest) and not seats[..at].has(guest) }
 
-  Confidence { story, guest } = dinner.confidence else return can_be_laid
-  can_be_laid
-    and seats.has(guest)
-    and knows(town, dinner.host, story)
-    and town.stories[story].tale.about != guest
+  can_confide = if dinner.confidence is some(Confidence { story, guest }) {
+    seats.has(guest)
+      and knows(@town, dinner.host, story)
+      and @town.stories[story].tale.about != guest
+  }
+
+  can_invent = if dinner.invention is some(Invention { about, guest, .. }) {
+    dinner.confidence is none
+      and seats.has(guest)
+      and (@town.guests.has(about) or any host in @hosts { host.name == about })
+      and about != guest
+      and about != dinner.host
+  }
+
+  can_be_laid and can_confide and can_invent
+}
+
+// One slander for every three nights, rounded up, in the claims' own numbers.
+spec fn Season.is_still_possible(self, dinner: Dinner) -> Bool {
+  dinner.invention is none or 3 * @town.slanders_by(dinner.host) < @nights
 }
 
 fn check_is_guest(town: Town, name: Str) {
   error.check(town.guests.has(name), "No guest has that name.", code: "unknown_guest")
 }
 
-fn check_dinner(town: Town, dinner: Dinner) {
-  claim succeeds == is_proper(town, dinner)
+fn Season.check_dinner(self, dinner: Dinner) {
+  proved require @phase is not :gathering
+  claim succeeds == @is_proper(dinner)
 
   seats = dinner.seats
   error.check(1 <= seats.size <= max_seats, "A table seats 1 to 8 guests.", code: "table_size")
-  for guest in seats { check_is_guest(town, guest) }
+  for guest in seats { check_is_guest(@town, guest) }
   error.check(Set.of(seats).size == seats.size, "A guest takes one chair.", code: "seated_twice")
-
-  confidence = dinner.confidence else return
   error.check(
-    seats.has(confidence.guest),
-    "Confide in someone you've invited.",
-    code: "not_invited",
+    dinner.confidence is none or dinner.invention is none,
+    "Confide a story or invent one, but not both.",
+    code: "one_confidence",
   )
 
-  // The answer is the same for a story that doesn't exist, so that a host can't fish for them.
-  is_known = town.stories.get(confidence.story) is some(story) and story.is_known_to(dinner.host)
-  error.check(is_known, "You haven't heard that story.", code: "unknown_story")
+  if dinner.confidence is some(Confidence { story, guest }) {
+    check_is_invited(seats, guest)
+    check_has_heard(@town, dinner.host, story)
+    check_is_behind_their_back(@town.stories[story].tale.about, guest)
+  }
 
-  subject = town.stories[confidence.story].tale.about
-  error.check(subject != confidence.guest, "One doesn't say it to their face.", code: "own_story")
+  // Whether the town has that story isn't asked until the night, so that a host can't fish for it.
+  if dinner.invention is some(Invention { about, guest, .. }) {
+    check_is_invited(seats, guest)
+    @check_is_talked_of(about)
+    check_is_behind_their_back(about, guest)
+    error.check(about != dinner.host, "One doesn't slander oneself.", code: "own_story")
+  }
+}
+
+fn check_is_invited(seats: [Text], guest: Str) {
+  error.check(seats.has(guest), "Confide in someone you've invited.", code: "not_invited")
+}
+
+// The answer is the same for a story that doesn't exist, so that a host can't fish for them.
+fn check_has_heard(town: Town, host: Str, id: Size) {
+  is_known = town.stories.get(id) is some(story) and story.is_known_to(host)
+  error.check(is_known, "You haven't heard that story.", code: "unknown_story")
+}
+
+fn check_is_behind_their_back(subject: Str, listener: Str) {
+  error.check(subject != listener, "One doesn't say it to their face.", code: "own_story")
+}
+
+// Earlier nights may have ruled out a plan that's otherwise proper.
+fn Season.check_is_still_possible(self, dinner: Dinner) {
+  claim succeeds == @is_still_possible(dinner)
+
+  if dinner.invention is not none and @slanders_left(dinner.host) <= 0 {
+    fail error.conflict("You have no slanders left.", code: "no_slanders")
+  }
 }
 
 pub fn Season.cancel(edit self, night: Int, host: Str) {

@@ -88,6 +88,10 @@ pub fn Town.temperament_of(self, guest: Str) -> Temperament {
   @guests.get(guest)?.temperament else panic("only a guest has a temperament")
 }
 
+pub fn Town.slanders_by(self, host: Str) -> Size {
+  @stories.count(story => story.is_invented_by(host))
+}
+
 // Nobody gossips to a person's face.
 pub fn Town.would_repeat(self, tale: Tale, teller: Str, listener: Str) -> Bool {
   tale.about != listener and @would_spread(tale, teller)
@@ -130,7 +134,12 @@ pub spec fn has_slept(bedtime: Town, morning: Town) -> Bool {
 
 // Returns the new story's id, or none if the same words are already said of the same person. A
 // second copy would sway those who had heard the first.
-pub fn Town.start_story(edit self, take tale: Tale, witness: Str) -> Size? {
+pub fn Town.start_story(
+  edit self,
+  take tale: Tale,
+  witness: Str,
+  is_invented: Bool = false,
+) -> Size? {
   claim (result is none) == any story in old @stories {
     story.tale.about == tale.about and words_of(story.tale.text) == words_of(tale.text)
   }
@@ -145,7 +154,7 @@ pub fn Town.start_story(edit self, take tale: Tale, witness: Str) -> Size? {
   })
 
   if is_old { return none }
-  @stories.push(Story(tale, witness))
+  @stories.push(Story(tale, witness, is_invented))
   @stories.size - 1
 }
 

@@ -2,7 +2,7 @@
 // isn't shown to anyone by accident. access.stet decides who gets which.
 import json { Json }
 import ./aims { Aim, Prospect }
-import ./dinners { Confidence }
+import ./dinners { Confidence, Dinner, Invention }
 import ./evening { Party }
 import ./gossip { Tale, Telling }
 import ./letters { Letter }
@@ -50,27 +50,42 @@ pub fn overview(id: Str, season: Season) -> Overview {
 
 pub data AimView { brief: Text, condition: Text, prospect: Prospect }
 pub data HeardStory { id: Int, about: Text, text: Text, sway: Int, heard_from: Text? }
-pub data Plan is Json { seats: List<Text>, confide: Confidence? = none }
+pub data Plan is Json { seats: List<Text>, confide: Confidence? = none, invent: Invention? = none }
+
+pub fn Plan.dinner_of(self, host: Str) -> Dinner {
+  claim result.host == host and result.seats == @seats
+  claim result.confidence == @confide and result.invention == @invent
+
+  Dinner { host, seats: @seats, confidence: @confide, invention: @invent }
+}
 
 // What only one host may know.
-pub data Desk is Json { host: Text, aim: AimView?, stories: List<HeardStory>, dinner: Plan? }
+pub data Desk is Json {
+  host: Text,
+  aim: AimView?,
+  stories: List<HeardStory>,
+  slanders_left: Int,
+  dinner: Plan?,
+}
 
-pub fn desk(town: Town, host: Host) -> Desk {
+pub fn desk(season: Season, host: Host) -> Desk {
   // A host is shown only the stories that have reached them.
   claim every shown in result.stories {
-    any story in town.stories {
+    any story in season.town.stories {
       story.is_known_to(host.name) and story.tale.text == shown.text
     }
   }
 
   // They're shown all of those, once each, and their own aim and plan.
-  claim lists_all_heard(result.stories, town, host.name)
-  claim result.host == host.name and result.aim == host.aim.map(aim => aim_view(town, aim))
+  claim lists_all_heard(result.stories, season.town, host.name)
+  claim result.host == host.name and result.aim == host.aim.map(aim => aim_view(season.town, aim))
   claim result.dinner?.seats == host.dinner?.seats
   claim result.dinner?.confide == host.dinner?.confidence
+  claim result.dinner?.invent == host.dinner?.invention
+  claim result.slanders_left == (season.nights + 2) / 3 - season.town.slanders_by(host.name)
 
   var stories = List<HeardStory>()
-  for id, story in town.stories {
+  for id, story in season.town.stories {
     if not story.is_known_to(host.name) { continue }
     Tale { about, text, sway } = story.tale
     stories.push(HeardStory { id, about, text, sway, heard_from: story.source_for(host.name) })
@@ -78,9 +93,12 @@ pub fn desk(town: Town, host: Host) -> Desk {
 
   Desk {
     host: host.name,
-    aim: host.aim.map(aim => aim_view(town, aim)),
+    aim: host.aim.map(aim => aim_view(season.town, aim)),
     stories,
-    dinner: host.dinner.map(dinner => Plan { seats: dinner.seats, confide: dinner.confidence }),
+    slanders_left: season.slanders_left(host.name),
+    dinner: host.dinner.map(dinner => {
+      Plan { seats: dinner.seats, confide: dinner.confidence, invent: dinner.invention }
+    }),
   }
 }
 
@@ -116,6 +134,7 @@ pub data Trail {
   text: Text,
   sway: Int,
   witness: Text,
+  invented: Bool,
   tellings: List<Telling>,
 }
 
@@ -136,7 +155,15 @@ pub fn chronicle(season: Season) -> Chronicle {
     stories: List.filled_by(town.stories.size, id => {
       story = town.stories[id]
       Tale { about, text, sway } = story.tale
-      Trail { id, about, text, sway, witness: story.witness, tellings: story.tellings }
+      Trail {
+        id,
+        about,
+        text,
+        sway,
+        witness: story.witness,
+        invented: story.is_invented,
+        tellings: story.tellings,
+      }
     }),
   }
 }
