@@ -308,7 +308,9 @@ fn choose_stories(town: Town, confidence: Confidence?, teller: Str, listener: St
   var fit = List<Size>()
   for id, story in town.stories {
     is_news = story.is_known_to(teller) and not story.is_known_to(listener)
-    if is_news and town.would_repeat(story.tale, teller, listener) { fit.push(id) }
+    if is_news and not story.is_exposed and town.would_repeat(story.tale, teller, listener) {
+      fit.push(id)
+    }
   }
 
   confided = if confidence?.guest == teller { confidence?.story } else { none }

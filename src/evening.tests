@@ -1,7 +1,7 @@
 import ./dinners { Confidence }
 import ./gossip { Sway }
 import ./opinions { Opinion }
-import ./samples { add_story, names, set_temperament, town_with }
+import ./samples { add_slander, add_story, names, set_temperament, town_with }
 
 fn dinner_for(seats: Str, confidence: Confidence? = none) -> Dinner {
   Dinner { host: "Duke", seats: seats.words().map(name => copy name), confidence }
@@ -79,6 +79,15 @@ test "a guest tells their most striking story, and a talkative one tells two" {
   for sway in [4, -16, 1] { _ = add_story(edit town, about: "Flo", sway, witness: "Ann") }
   _ = pass_night(edit town, [dinner_for("Ann Bo")])
   expect town.opinions.of("Bo", "Flo") == if is_talkative { -12 } else { -16 }
+}
+
+test "a guest passes over an exposed story, and tells their next best" {
+  var town = town_with([])
+  slander = add_slander(edit town, about: "Flo", inventor: "Earl")
+  trifle = add_story(edit town, about: "Flo", sway: 1, witness: "Ann")
+  expect town.tell(slander, "Earl", "Ann") and town.expose(slander)
+  _ = pass_night(edit town, [dinner_for("Ann Bo")])
+  expect who_knows(town, slander) == "Ann" and who_knows(town, trifle) == "Ann Bo Duke"
 }
 
 test "neighbors warm to each other, and those further off don't" {

@@ -12,6 +12,10 @@ pub type Story {
   pub readonly witness: Text,  // The one person who knows it without being told.
   pub readonly tellings: List<Telling>,
   pub readonly is_invented: Bool = false,  // A slander's witness is the host who invented it.
+  pub readonly is_exposed: Bool = false,
+  // What a slander really took from each guest's opinion of its subject. That's less than they
+  // believed, if the opinion reached the end of the scale.
+  taken: Map<Text, Size> = Map(),
 }
   // Everyone who told it was its witness, or had been told it earlier.
   // allow(slow-guard): a story has at most one telling for each person in town.
@@ -39,17 +43,27 @@ pub fn Story.source_for(self, person: Str) -> Text? {
   @tellings.first_where(telling => telling.listener == person)?.teller
 }
 
-// Returns whether the listener learned something.
+pub fn Story.taken_from(self, guest: Str) -> Size { @taken.get(guest) else 0 }
+
+pub fn Story.note_taken(edit self, guest: Str, points: Size) { @taken[guest] = points }
+
+pub fn Story.expose(edit self) { @is_exposed = true }
+
+// Returns whether the listener learned something. Nobody repeats an exposed story.
 pub fn Story.pass(edit self, teller: Str, listener: Str) -> Bool {
-  claim result == ((old self).is_known_to(teller) and not (old self).is_known_to(listener))
+  claim result
+    == ((old self).is_known_to(teller)
+      and not (old self).is_known_to(listener)
+      and not old @is_exposed)
   claim every person: Text {
     @is_known_to(person) == ((old self).is_known_to(person) or (result and person == listener))
   }
 
   claim result or identical(self, old self)
   claim @tale == old @tale and @witness == old @witness and @is_invented == old @is_invented
+  claim @is_exposed == old @is_exposed and identical(@taken, old @taken)
 
-  if not @is_known_to(teller) or @is_known_to(listener) { return false }
+  if not @is_known_to(teller) or @is_known_to(listener) or @is_exposed { return false }
   @tellings.push(Telling { teller, listener })
   true
 }

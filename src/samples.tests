@@ -23,3 +23,8 @@ pub fn add_story(edit town: Town, about: Str, sway: Sway, witness: Str) -> Size 
 }
 
 pub fn any_of<T: Copy>(choices: [T], edit rng: Rng) -> T { choices[rng.below(choices.size)] }
+
+pub fn add_slander(edit town: Town, about: Str, inventor: Str) -> Size {
+  tale = Tale { about, text: "Story number {town.stories.size}.", sway: -25 }
+  town.start_story(tale, inventor, is_invented: true) else panic("the story is new")
+}

@@ -162,7 +162,8 @@ pub fn Town.start_story(
 pub fn Town.tell(edit self, id: Size, teller: Str, listener: Str) -> Bool {
   require id < @stories.size
   spec story = old @stories[id]
-  claim result == (story.is_known_to(teller) and not story.is_known_to(listener))
+  claim result
+    == (story.is_known_to(teller) and not story.is_known_to(listener) and not story.is_exposed)
   claim if result { @stories[id].is_known_to(listener) } else { identical(self, old self) }
 
   // News sways its listener in full, and no further.
@@ -185,9 +186,31 @@ pub fn Town.tell(edit self, id: Size, teller: Str, listener: Str) -> Bool {
   // Hosts are players, and make up their own minds.
   if @guests.get(listener) is some(guest) {
     tale = @stories[id].tale
+    before = @opinions.of(listener, tale.about)
     @opinions.shift(listener, tale.about, tale.sway * guest.temperament.belief / 100)
+    if @stories[id].is_invented {
+      @stories[id].note_taken(listener, before - @opinions.of(listener, tale.about))
+    }
   }
 
+  true
+}
+
+// The guests who have heard a story.
+pub fn Town.hearers_of(self, id: Size) -> List<Text> {
+  @guests.keys().filter(guest => @stories[id].is_known_to(guest))
+}
+
+// Gives each guest back what a slander took. Returns false if that has been done already.
+pub fn Town.expose(edit self, id: Size) -> Bool {
+  require id < @stories.size and @stories[id].is_invented
+
+  if @stories[id].is_exposed { return false }
+  for guest in @hearers_of(id) {
+    @opinions.shift(guest, @stories[id].tale.about, @stories[id].taken_from(guest))
+  }
+
+  @stories[id].expose()
   true
 }
 

@@ -1,4 +1,5 @@
-import ./samples { add_story, set_temperament, town_with }
+import ./opinions { Opinion }
+import ./samples { add_slander, add_story, set_temperament, town_with }
 
 test "a story comes only through someone who knows it" {
   var town = town_with([])
@@ -31,4 +32,33 @@ test "the same story can't be started twice" {
   expect town.start_story(Tale { about: "Flo", text: "She snores.", sway: -5 }, "Ann") == 0
   expect town.start_story(Tale { about: "Flo", text: " she SNORES.", sway: -9 }, "Bo") is none
   expect town.start_story(Tale { about: "Di", text: "She snores.", sway: -5 }, "Bo") == 1
+}
+
+test "exposure undoes a slander once, whatever its hearer thought or believed" (
+  opinion: Opinion,
+  temperament: Temperament,
+) {
+  var town = town_with([("Ann", "Flo", opinion)])
+  set_temperament(edit town, "Ann", temperament)
+  id = add_slander(edit town, about: "Flo", inventor: "Duke")
+  expect town.tell(id, "Duke", "Ann") and town.tell(id, "Ann", "Earl")
+  expect town.expose(id) and not town.expose(id)
+  expect town.opinions.of("Ann", "Flo") == opinion and town.opinions.of("Bo", "Flo") == 0
+  expect not town.opinions.held_by.has("Earl")
+}
+
+test "what's given back is what was taken at the time, up to the end of the scale" {
+  (first, since, last) = each((-90, 50, -40), (-100, 50, -50), (100, 15, 100), (0, -200, -75))
+  var town = town_with([("Ann", "Flo", first)])
+  id = add_slander(edit town, about: "Flo", inventor: "Duke")
+  expect town.tell(id, "Duke", "Ann")
+  town.shift_opinion("Ann", "Flo", since)
+  expect town.expose(id) and town.opinions.of("Ann", "Flo") == last
+}
+
+test "an exposed story can't be told, or started again" {
+  var town = town_with([])
+  id = add_slander(edit town, about: "Flo", inventor: "Duke")
+  expect town.expose(id) and not town.tell(id, "Duke", "Ann")
+  expect town.start_story(town.stories[id].tale, "Earl", is_invented: each(false, true)) is none
 }
