@@ -188,7 +188,7 @@ pub fn Player.morning(self, state: State, night: Int) -> Morning {
   // Each recorded night is shown, with its tables as they were, and all of the player's letters.
   spec recorded = state.night((@reader.owner, night))
   claim succeeds == (recorded is not none)
-  claim if succeeds and recorded is some(Night { parties, letters }) {
+  claim if succeeds and recorded is some(Night { parties, letters, verdicts: _ }) {
     result.dinners.map(shown => (shown.host, shown.guests))
         == parties.map(party => (party.dinner.host, party.guests))
       and result.letters == match @role {

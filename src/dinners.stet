@@ -8,12 +8,16 @@ pub data Confidence { story: Size, guest: Text }
 // A slander that the host makes up and confides, if that guest comes and the town hasn't heard it.
 pub data Invention { about: Text, text: Prose, guest: Text }
 
+// A charge that a rival `host` invented a story. It's judged even if nobody comes to dinner.
+pub data Denunciation { story: Size, host: Text }
+
 // `seats` is everyone who's invited, in order around the table from the host's right hand.
 pub data Dinner {
   host: Text,
   seats: List<Text>,
   confidence: Confidence? = none,
   invention: Invention? = none,
+  denunciation: Denunciation? = none,
 }
 
 // What a guest thinks of the company on an invitation. The host counts double.

@@ -1,10 +1,12 @@
-// One night in the town: the guests choose their dinners, talk to their neighbors, and sleep on it.
+// One night in the town: the guests choose their dinners, talk to their neighbors, hear the
+// verdicts, and sleep on it.
 import ./dinners { Confidence, Dinner, Invention }
 import ./gossip { Tale }
 import ./opinions { Opinions }
 import ./town {
   Town, has_slept, is_left_alone, knows, moved_by_news, moved_only_by_news, remembers,
 }
+import ./verdicts { Verdict, judge }
 
 pub data Remark { story: Size, teller: Text, listener: Text }
 
@@ -103,15 +105,18 @@ spec fn is_at(host: Str, guests: [Text], person: Str) -> Bool {
   person == host or guests.has(person)
 }
 
-// Returns a party for each dinner, in the same order.
-pub fn pass_night(edit town: Town, offered: [Dinner]) -> List<Party> {
+// A party for each dinner, and a verdict for each denunciation, in the order of the dinners.
+pub data Evening { parties: List<Party>, verdicts: List<Verdict> }
+
+pub fn pass_night(edit town: Town, offered: [Dinner]) -> Evening {
   // No guest is at two dinners.
-  claim every here in 0..result.size, there in 0..result.size {
-    here == there or every guest in result[here].guests { not result[there].guests.has(guest) }
+  claim every here in 0..result.parties.size, there in 0..result.parties.size {
+    here == there
+      or every guest in result.parties[here].guests { not result.parties[there].guests.has(guest) }
   }
 
   // Each chose by how they felt as the evening began.
-  claim result.size == offered.size and every at, party in result {
+  claim result.parties.size == offered.size and every at, party in result.parties {
     party.dinner == offered[at] and every guest in party.guests {
       dinners.is_best(old town.opinions, guest, offered[at], offered)
     }
@@ -121,38 +126,46 @@ pub fn pass_night(edit town: Town, offered: [Dinner]) -> List<Party> {
   claim every dinner in offered {
     every guest in dinner.seats {
       if dinners.is_tempting(old town.opinions, guest, dinner) {
-        any party in result { party.guests.has(guest) }
+        any party in result.parties { party.guests.has(guest) }
       }
     }
   }
 
   claim remembers(old town.stories, town.stories)
-  claim accounts_for(result, old town, at_bedtime(old town, offered))
+  claim accounts_for(result.parties, old town, after_dinners(old town, offered))
 
   // That account can't be padded: only neighbors meet, and an old story doesn't flatter.
-  claim every party in result { party.is_honest(old town) }
+  claim every party in result.parties { party.is_honest(old town) }
 
-  // Someone who is at no table hears nothing, and goes to bed of the same mind.
+  // Someone who is at no table hears nothing, and is of the same mind until the verdicts.
   claim every person: Text {
-    if every party in result { not is_at(party.dinner.host, party.guests, person) } {
-      is_left_alone(person, old town, at_bedtime(old town, offered))
+    if every party in result.parties { not is_at(party.dinner.host, party.guests, person) } {
+      is_left_alone(person, old town, after_dinners(old town, offered))
     }
   }
 
-  // After the last dinner, the whole town sleeps on it.
+  // After the last dinner and the verdicts, the whole town sleeps on it.
   claim has_slept(at_bedtime(old town, offered), town)
 
   parties = hold_dinners(edit town, offered)
+  verdicts = judge(edit town, offered)
   town.sleep()
-  parties
+  Evening { parties, verdicts }
 }
 
 // The town as the dinners leave it. This is here for claims, which can't call a function that
 // edits.
-pub fn at_bedtime(town: Town, offered: [Dinner]) -> Town {
+pub fn after_dinners(town: Town, offered: [Dinner]) -> Town {
   var dined = copy town
   _ = hold_dinners(edit dined, offered)
   dined
+}
+
+// Likewise, the town as the verdicts leave it.
+pub fn at_bedtime(town: Town, offered: [Dinner]) -> Town {
+  var judged = after_dinners(town, offered)
+  _ = judge(edit judged, offered)
+  judged
 }
 
 fn hold_dinners(edit town: Town, offered: [Dinner]) -> List<Party> {

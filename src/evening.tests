@@ -1,4 +1,4 @@
-import ./dinners { Confidence }
+import ./dinners { Confidence, Denunciation }
 import ./gossip { Sway }
 import ./opinions { Opinion }
 import ./samples { add_slander, add_story, names, set_temperament, town_with }
@@ -39,12 +39,12 @@ test "a confidence flatters its guest, who passes it on before anything else" {
   juicier = add_story(edit town, about: "Ed", sway: -40, witness: "Bo")
   story = add_story(edit town, about: "Flo", sway: 10, witness: "Duke")
   dinner = dinner_for("Ann Bo Cy Di", Confidence { story, guest: "Bo" })
-  expect pass_night(edit town, [dinner])[0].confidence_was_news
+  expect pass_night(edit town, [dinner]).parties[0].confidence_was_news
   expect who_knows(town, story) == "Ann Bo Cy Duke" and who_knows(town, juicier) == "Bo"
   expect town.opinions.of("Bo", "Duke") == 8 and town.opinions.of("Ann", "Duke") == 3
 
   // Confiding it again neither sways nor flatters.
-  expect not pass_night(edit town, [dinner])[0].confidence_was_news
+  expect not pass_night(edit town, [dinner]).parties[0].confidence_was_news
   expect town.opinions.of("Bo", "Duke") == 11 and town.opinions.of("Bo", "Flo") == 10
 }
 
@@ -113,7 +113,7 @@ test "a pair's second quarrel gives its own host a story" {
     _ = add_story(edit town, about: "Flo", sway: 5, witness: "Ed")
   }
 
-  expect pass_night(edit town, [dinner_for("Ann Bo")])[0].encounters[0].rapport is :quarrel
+  expect pass_night(edit town, [dinner_for("Ann Bo")]).parties[0].encounters[0].rapport is :quarrel
   expect town.stories.count(story => story.witness == "Duke") == 1
 }
 
@@ -128,14 +128,16 @@ test "a feud's first five quarrels are news, whatever else the town talks of" (
       _ = add_story(edit town, about: "Bo", sway: 5, witness: "Ed")
     }
 
-    expect pass_night(edit town, [dinner_for("Ann Bo")])[0].encounters[0].rapport is :quarrel
+    expect pass_night(edit town, [dinner_for("Ann Bo")]).parties[0].encounters[0].rapport
+      is :quarrel
     expect town.stories.count(story => story.witness == "Duke") == min(past + 1, 5)
   }
 }
 
 test "a friend of both keeps the peace" {
   var town = town_with([("Bo", "Ann", -40), ("Bo", "Cy", 40), ("Ann", "Cy", 30)])
-  expect pass_night(edit town, [dinner_for("Ann Bo Cy")])[0].encounters[0].rapport == :truce("Cy")
+  expect pass_night(edit town, [dinner_for("Ann Bo Cy")]).parties[0].encounters[0].rapport
+    == :truce("Cy")
   expect town.opinions.of("Bo", "Ann") == -40 + 16 + 1
 }
 
@@ -143,6 +145,17 @@ test "friends of enemies grow cooler even on a night with no dinners" {
   var town = town_with([("Ann", "Cy", -30), ("Bo", "Cy", 30)])
   _ = pass_night(edit town, [])
   expect town.opinions.of("Ann", "Bo") == -2
+}
+
+// Ann's enmity toward Flo would have cooled her toward Flo's friend Bo.
+test "a denunciation is judged before the town sleeps, even if nobody came" {
+  var town = town_with([("Ann", "Flo", -10), ("Bo", "Flo", 30), ("Cy", "Duke", -50)])
+  story = add_slander(edit town, about: "Flo", inventor: "Earl")
+  expect town.tell(story, "Earl", "Ann") and town.tell(story, "Ann", "Duke")
+  dinner = Dinner { ..dinner_for("Cy"), denunciation: Denunciation { story, host: "Earl" } }
+  night = pass_night(edit town, [dinner])
+  expect night.parties[0].guests.is_empty() and night.verdicts[0].is_upheld
+  expect town.opinions.of("Ann", "Flo") == -10 and town.opinions.of("Ann", "Bo") == 0
 }
 
 type Place = Int where 0 <= it < 6
@@ -166,7 +179,7 @@ test "a story goes only to a neighbor of someone who came knowing it" (
   }
 
   before = copy town
-  parties = pass_night(edit town, offered)
+  parties = pass_night(edit town, offered).parties
   for id, story in before.stories {
     for telling in town.stories[id].tellings {
       expect story.is_known_to(telling.teller)

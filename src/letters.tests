@@ -4,7 +4,7 @@ import ./samples { add_story, town_with }
 
 fn post_after(take town: Town, offered: [Dinner]) -> List<Letter> {
   before = copy town.opinions
-  parties = evening.pass_night(edit town, offered)
+  parties = evening.pass_night(edit town, offered).parties
   morning_post(town, before, parties, night: 1)
 }
 

@@ -1,18 +1,25 @@
 // A slow, plain night, written from "How a night goes" in README.md and from NOTES.md. It calls
 // none of the game's rules, and has its own numbers.
 import random { Rng }
-import ./dinners { Confidence, Dinner, Invention }
+import ./dinners { Confidence, Denunciation, Dinner, Invention }
 import ./evening
 import ./samples { add_story, any_of, names, set_temperament, town_with }
 import ./town { Temperament, Town }
 
-data Rumor { about: Text, sway: Int, knowers: List<Text>, lie: Text? = none }
+data Rumor {
+  about: Text,
+  sway: Int,
+  knowers: List<Text>,
+  lie: Text? = none,
+  is_exposed: Bool = false,
+}
 
 data Model {
   temperaments: Map<Text, Temperament> = Map(),
   opinions: Map<(Text, Text), Int> = Map(),
   rumors: List<Rumor> = [],
   insults: List<(Text, Text)> = [],
+  falls: Map<(Size, Text), Int> = Map(),  // how far each story lowered each listener's opinion
 }
 
 fn Model.of(self, holder: Text, subject: Text) -> Int { @opinions.get((holder, subject)) else 0 }
@@ -27,6 +34,7 @@ fn Model.pass_night(edit self, offered: [Dinner]) -> List<List<Text>> {
   tables =
     offered.map(dinner => dinner.seats.filter(guest => @host_of(guest, offered) == dinner.host))
   for at, dinner in offered { @dine(dinner, tables[at]) }
+  @judge(offered)
 
   bedtime = copy self
   for a in names {
@@ -39,6 +47,34 @@ fn Model.pass_night(edit self, offered: [Dinner]) -> List<List<Text>> {
   }
 
   tables
+}
+
+// An inventor is the first to know their own lie.
+fn Model.is_upheld(self, charge: Denunciation) -> Bool {
+  @rumors[charge.story].lie is not none and @rumors[charge.story].knowers[0] == charge.host
+}
+
+fn Model.judge(edit self, offered: [Dinner]) {
+  charges = offered.filter_map(dinner => dinner.denunciation)
+  exposed = Set.of(charges.filter(charge => @is_upheld(charge)).map(charge => charge.story))
+  for id in exposed {
+    @rumors[id].is_exposed = true
+    for guest in names {
+      @add(guest, @rumors[id].about, @falls.get((id, guest)) else 0)
+    }
+  }
+
+  for guest in names {
+    for dinner in offered {
+      if dinner.denunciation is some(charge) and not @is_upheld(charge) {
+        @add(guest, dinner.host, -5)
+      }
+    }
+
+    for id in exposed {
+      if @rumors[id].knowers.has(guest) { @add(guest, @rumors[id].knowers[0], -10) }
+    }
+  }
 }
 
 fn Model.host_of(self, guest: Text, offered: [Dinner]) -> Text? {
@@ -109,6 +145,7 @@ fn Model.talk(self, teller: Text, listener: Text, confidence: Confidence?) -> Li
     }
 
     is_willing
+      and not @rumors[id].is_exposed
       and about != teller
       and about != listener
       and knowers.has(teller)
@@ -122,7 +159,7 @@ fn Model.talk(self, teller: Text, listener: Text, confidence: Confidence?) -> Li
 }
 
 fn Model.hear(edit self, id: Size, listener: Text) -> Bool {
-  Rumor { about, sway, knowers, .. } = @rumors[id]
+  Rumor { about, sway, knowers, .. } = copy @rumors[id]
   if knowers.has(listener) { return false }
 
   @rumors[id].knowers.push(listener)
@@ -133,7 +170,9 @@ fn Model.hear(edit self, id: Size, listener: Text) -> Bool {
     else => sway
   }
 
+  before = @of(listener, about)
   @add(listener, about, felt)
+  @falls[(id, listener)] = before - @of(listener, about)
   true
 }
 
@@ -172,25 +211,37 @@ fn any_dinner(model: Model, host: Text, edit rng: Rng) -> Dinner {
   size = 1 + rng.below(names.size)
   seats = rng.sample(names, size)
   guest = any_of(seats, edit rng)
+  heard = List
+    .filled_by(model.rumors.size, id => id)
+    .filter(id => model.rumors[id].knowers.has(host) and not model.rumors[id].is_exposed)
+
+  var dinner = Dinner { host, seats }
   if rng.below(2) == 0 {
     about = any_of(people.filter(person => person != guest and person != host), edit rng)
-    text = any_of(lies, edit rng)
-    return Dinner { host, seats, invention: Invention { about, text, guest } }
+    dinner.invention = Invention { about, text: any_of(lies, edit rng), guest }
+  } else {
+    usable = heard.filter(id => model.rumors[id].about != guest)
+    dinner.confidence = rng.choice(usable).map(story => Confidence { story, guest })
   }
 
-  usable = List
-    .filled_by(model.rumors.size, id => id)
-    .filter(id => model.rumors[id].knowers.has(host) and model.rumors[id].about != guest)
-  Dinner { host, seats, confidence: rng.choice(usable).map(story => Confidence { story, guest }) }
+  // A host is shrewd enough to suspect a lie, but not always the liar.
+  suspects = heard.filter(id => model.rumors[id].lie is not none or rng.below(8) == 0)
+  rival = any_of(hosts.filter(other => other != host), edit rng)
+  dinner.denunciation = rng.choice(suspects).map(story => Denunciation { story, host: rival })
+  dinner
 }
 
 test "night after night, the town agrees with the plain model" (seed: Int) {
   var rng = random.new(seed)
   var (town, model) = any_town(edit rng)
-  for _ in 0..5 {
+  for _ in 0..8 {
     offered = hosts.map(host => any_dinner(model, host, edit rng))
-    tables = evening.pass_night(edit town, offered).map(party => party.guests)
-    expect tables == model.pass_night(offered)
+    night = evening.pass_night(edit town, offered)
+    expect night.parties.map(party => party.guests) == model.pass_night(offered)
+    expect night.verdicts.map(verdict => verdict.is_upheld)
+      == offered.filter_map(dinner => dinner.denunciation).map(charge => model.is_upheld(charge))
+    expect town.stories.map(story => story.is_exposed)
+      == model.rumors.map(rumor => rumor.is_exposed)
     expect town.stories.map(story => (story.tale.about, Int(story.tale.sway), story.is_invented))
       == model.rumors.map(rumor => (rumor.about, rumor.sway, rumor.lie is not none))
 

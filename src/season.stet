@@ -9,11 +9,12 @@ import server/store
 import ./aims { Aim }
 import ./cast
 import ./dinners { Confidence, Dinner, Invention }
-import ./evening { Party }
+import ./evening { Evening, Party }
 import ./gossip { Story, Sway, Tale }
 import ./letters { Letter }
 import ./opinions { Opinion }
 import ./town { Guest, Temperament, Town, has_slept, knows, moved_only_by_news, remembers }
+import ./verdicts { Verdict }
 import ./wording { Prose, is_one_line, words_of }
 
 pub const max_hosts = 6
@@ -38,7 +39,7 @@ pub data Host { name: Text, aim: Aim? = none, dinner: Dinner? = none }
 pub type Phase = gathering | playing(nightfall: Moment) | over
 
 // What happened on a night, and the letters that came of it.
-pub data Night { parties: List<Party>, letters: List<Letter> }
+pub data Night { parties: List<Party>, letters: List<Letter>, verdicts: List<Verdict> = [] }
 
 pub type Season {
   pub readonly title: Title,
@@ -372,17 +373,18 @@ pub fn Season.pass_night(edit self, night: Int, now: Moment) -> Night {
 
   // Opinions move by news and by the dinners. Then the whole town sleeps on it, newcomers included.
   claim if succeeds {
+    dined = evening.after_dinners(old @town, (old self).dinners_by_precedence())
     bedtime = evening.at_bedtime(old @town, (old self).dinners_by_precedence())
-    evening.accounts_for(result.parties, old @town, bedtime) and has_slept(bedtime, @town)
+    evening.accounts_for(result.parties, old @town, dined) and has_slept(bedtime, @town)
   }
 
   @check_is_tonight(night)
   last_evening = copy @town.opinions
-  parties = evening.pass_night(edit @town, @dinners_by_precedence())
+  Evening { parties, verdicts } = evening.pass_night(edit @town, @dinners_by_precedence())
   for edit host in @hosts { host.dinner = none }
   @nights_past = night
   @phase = if night >= @nights { :over } else { :playing(now + 1m * @day_minutes) }
-  Night { letters: letters.morning_post(@town, last_evening, parties, night), parties }
+  Night { letters: letters.morning_post(@town, last_evening, parties, night), parties, verdicts }
 }
 
 // A guest who is torn takes the first invitation, so the hosts take turns to be first.

@@ -1,0 +1,1 @@
+expect not is_one_line(each("", " ", "Duke ", "Du\nke", "Du\u{1b}ke"))
