@@ -185,12 +185,15 @@ pub fn Player.morning(self, state: State, night: Int) -> Morning {
     every letter in result.letters { letter.host == name }
   }
 
-  // Each recorded night is shown, with its tables as they were, and all of the player's letters.
+  // Each recorded night is shown, with its tables and verdicts, and all of the player's letters.
   spec recorded = state.night((@reader.owner, night))
   claim succeeds == (recorded is not none)
-  claim if succeeds and recorded is some(Night { parties, letters, verdicts: _ }) {
+  claim if succeeds and recorded is some(Night { parties, letters, verdicts }) {
     result.dinners.map(shown => (shown.host, shown.guests))
         == parties.map(party => (party.dinner.host, party.guests))
+      and result.denunciations.map(
+        shown => (shown.by, shown.host, shown.story, shown.about, shown.upheld)
+      ) == verdicts.map(each => (each.by, each.host, Int(each.story), each.about, each.is_upheld))
       and result.letters == match @role {
         :narrator => letters
         :host(name) => letters.filter(letter => letter.host == name)
@@ -200,7 +203,7 @@ pub fn Player.morning(self, state: State, night: Int) -> Morning {
   stored = error.found(state.nights.get((@reader.owner, night)))
   record = stored.read(@reader) else panic("a season's rows belong to it")
   letters = record.letters.filter(letter => @role is :narrator or @role == :host(letter.host))
-  views.morning(night, record.parties, letters)
+  views.morning(night, record, letters)
 }
 
 pub fn Player.chronicle(self, state: State) -> Chronicle {

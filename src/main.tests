@@ -9,7 +9,7 @@ import server/scenarios {
   count_writes_containing, day, kill, run_command, send_sigterm, start, wait,
 }
 import server/two_worlds
-import ./dinners { Confidence, Invention }
+import ./dinners { Confidence, Denunciation, Invention }
 import ./opinions { Opinion }
 import ./season { Name, NewStory, Newcomer, Season }
 import ./town { Temperament }
@@ -721,6 +721,9 @@ fn set_up_customer(name: Str) -> Customer {
   expect owner.post("{game.path}/stories", wig).status() == 201
   slander = inventing(["Mr Wisp"], guest: "Mr Wisp", about: "Mr Brass", text: "He hums.")
   expect game.send(host, 2, slander).status() == 200
+  heard = Size(game.desk(host).int_at("stories.0.id"))
+  charge = denouncing(["Mr Wisp"], host: "Lady {name}_leaver", story: heard)
+  expect game.send(host, 2, charge).status() == 200
   expect game.confide(host, 2).status() == 200
   Customer {
     people: [owner, host, leaver],
@@ -822,10 +825,12 @@ test "a slander is spent at dinner, and spreads like any other story" with scena
     expect town.slanders_left() == [2, 3, 3]
     expect game.chronicle().json_at("stories.{first_slander}")
       == `{"id":30,"about":"Miss Elm","text":"Miss Elm cheats at whist.","sway":-25,`
-        + `"witness":"Ann","invented":true,"tellings":[{"teller":"Ann","listener":"Mr Ash"},`
+        + `"witness":"Ann","invented":true,"exposed":false,`
+        + `"tellings":[{"teller":"Ann","listener":"Mr Ash"},`
         + `{"teller":"Mr Ash","listener":"Mr Birch"},{"teller":"Mr Ash","listener":"Mr Cole"}]}`
     expect game.opinions_of(elm, [ash, birch, cole]) == [-25, -37, -12]
     expect game.opinions_of("Ann", [ash, birch, cole]) == [8, 3, 3]
+    expect morning.json_at("denunciations") == "[]"
     expect morning.text_at("letters.1.text").contains("honored by what you told me of Miss Elm")
   })
 }
@@ -890,5 +895,163 @@ test "a host who has spent their slanders may still give a dinner" with scenario
     third = inventing([ash], guest: ash, about: "Bea", text: "Bea hums.")
     expect refusal(game.send(ann, 3, third)) == "409 no_slanders"
     expect game.plan(ann, 3, [ash]).status() == 200
+  })
+}
+
+fn seating(seats: [Text]) -> Plan { Plan { seats } }
+
+fn denouncing(seats: [Text], host: Str, story: Size = first_slander) -> Plan {
+  Plan { seats, denounce: Denunciation { story, host } }
+}
+
+// What every player's morning lists, which has to be the same for all of them.
+fn Salon.denunciations(self, night: Int) -> Text {
+  mornings =
+    [@game.narrator, @ann, @bea, @cat].map(player => player.get("{@game.path}/nights/{night}"))
+  listed = mornings[0].json_at("denunciations")
+  expect mornings.all(morning => morning.json_at("denunciations") == listed)
+  expect not mornings.any(morning => morning.contains("cheats at whist"))
+  listed
+}
+
+fn verdict(by: Str, host: Str, upheld: Bool) -> Text {
+  `{"by":"` + by + `","host":"` + host + `","story":30,"about":"Miss Elm","upheld":` + "{upheld}}"
+}
+
+// The first slander, as a host's desk shows it.
+fn Game.slander_on_desk(self, host: TestClient) -> Text? {
+  desk = json.parse(@desk(host).body)
+  desk.at("stories").items().first_where(story => story.at("id").int() == first_slander)?.json()
+}
+
+fn as_heard(teller: Str?, exposed: Bool) -> Text {
+  source = if teller is some(name) { `"heard_from":"` + name + `",` } else { "" }
+  `{"id":30,"about":"Miss Elm","text":"Miss Elm cheats at whist.","sway":-25,`
+    + source
+    + `"exposed":`
+    + "{exposed}}"
+}
+
+// Ann's slander reaches both rivals, and Bea then names the wrong one.
+fn Salon.play_three_nights(self) {
+  Salon { game, ann, bea, cat } = self
+  _ = game.play(1, [(ann, inventing([birch, ash, cole], guest: ash))])
+  _ = game.play(2, [(bea, seating([ash])), (cat, seating([birch]))])
+  _ = game.play(3, [(bea, denouncing([ash], host: "Cat"))])
+}
+
+test "a false accusation costs the accuser, and uses up their judgment" with scenarios {
+  with_server(() => {
+    town = salon()
+    Salon { game, bea, cat, .. } = town
+    town.play_three_nights()
+    expect game.slander_on_desk(bea) == as_heard(ash, exposed: false)
+    expect game.slander_on_desk(cat) == as_heard(birch, exposed: false)
+    expect town.denunciations(3) == "[{verdict(by: "Bea", host: "Cat", upheld: false)}]"
+    expect game.opinions_of("Bea", [ash, birch, cole, dale, fenn]) == [1, -5, -5, -5, -5]
+    expect game.opinions_of(elm, [ash]) == [-25]
+    expect refusal(game.send(bea, 4, denouncing([ash], host: "Ann"))) == "409 tried_already"
+  })
+}
+
+test "an exposed slander is undone, and is never told again" with scenarios {
+  with_server(() => {
+    town = salon()
+    Salon { game, ann, bea, cat } = town
+    town.play_three_nights()
+    plan = denouncing([birch, dale], host: "Ann")
+    expect game.send(cat, 4, plan).status() == 200
+    kill()
+    start([])
+    expect game.desk(cat).json_at("dinner") == json.encode(plan)
+
+    _ = game.play(4, [])
+    expect town.denunciations(4) == "[{verdict(by: "Cat", host: "Ann", upheld: true)}]"
+    expect game.opinions_of(elm, [ash, birch, cole, dale]) == [0, 0, 0, -90]
+    expect game.opinions_of("Ann", [ash, birch, cole, dale, fenn]) == [-2, -7, -7, -10, 0]
+    expect game.slander_on_desk(ann) == as_heard(none, exposed: true)
+    expect game.slander_on_desk(bea) == as_heard(ash, exposed: true)
+    expect game.slander_on_desk(cat) == as_heard(birch, exposed: true)
+    expect game.chronicle().json_at("stories.{first_slander}.exposed") == "true"
+    expect town.slanders_left() == [2, 3, 3]
+
+    confiding = Plan { seats: [fenn], confide: Confidence { story: first_slander, guest: fenn } }
+    for refused in [confiding, denouncing([fenn], host: "Ann")] {
+      expect refusal(game.send(bea, 5, refused)) == "409 exposed"
+    }
+
+    again = inventing([fenn], guest: fenn, text: "miss elm CHEATS at whist")
+    expect game.play(5, [(ann, again)]).json_at("dinners.0.guests") == json.encode([fenn])
+    expect game.chronicle().int_at("stories.size") == first_slander + 1
+    expect game.opinions_of(elm, [fenn]) == [0] and game.opinions_of("Ann", [fenn]) == [3]
+    expect town.slanders_left() == [2, 3, 3]
+
+    morning = game.play(6, [(cat, seating([ash, fenn]))])
+    expect morning.json_at("dinners.0.guests") == json.encode([ash, fenn])
+    expect not game.chronicle().json_at("stories.{first_slander}.tellings").contains(fenn)
+    expect game.opinions_of(elm, [ash, fenn]) == [0, 0]
+  })
+}
+
+test "two hosts who denounce a slander at once are both upheld, and it's exposed once"
+    with scenarios {
+  with_server(() => {
+    town = salon()
+    Salon { game, ann, bea, cat } = town
+    _ = game.play(1, [
+      (ann, inventing([ash, cole], guest: ash)),
+      (bea, inventing([birch], guest: birch)),
+      (cat, inventing([cole], guest: cole, text: "Miss Elm snores.")),
+    ])
+
+    _ = game.play(2, [(bea, seating([ash])), (cat, seating([cole]))])
+    plans = [(bea, denouncing([ash], host: "Ann")), (cat, denouncing([cole], host: "Ann"))]
+    statuses = simulate(
+      only: [],
+      () => tasks.map(plans, ((host, plan)) => game.send(host, 3, plan).status()),
+    )
+    expect statuses == [200, 200]
+
+    _ = game.play(3, [])
+    verdicts = ["Cat", "Bea"].map(by => verdict(by, host: "Ann", upheld: true))
+    expect town.denunciations(3) == "[{verdicts.join(",")}]"
+    expect game.opinions_of(elm, [ash, cole]) == [0, 0]
+    expect game.opinions_of("Ann", [ash, cole]) == [-2, -7]
+  })
+}
+
+test "a host denounces only a story that they've heard, and only a rival" with scenarios {
+  with_server(() => {
+    Salon { game, ann, .. } = salon()
+    expect game.plan(ann, 1, [ash]).status() == 200
+
+    // The last story so far is Cat's scandal, which only its witness knows.
+    story = Size(game.desk(ann).int_at("stories.0.id"))
+    replies = [("Bea", first_slander - 1), ("Bea", 999), ("Ann", story), (ash, story)].map(
+      ((host, id)) => {
+        reply = game.send(ann, 1, denouncing([birch], host, story: id))
+        expect game.desk(ann).json_at("dinner") == `{"seats":["Mr Ash"]}`
+        reply
+      }
+    )
+
+    expect refusal(replies[0]) == "400 unknown_story" and replies[1].body == replies[0].body
+    expect replies[2..].all(reply => refusal(reply) == "400 not_a_rival")
+
+    morning = game.play(1, [(ann, denouncing([ash], host: "Bea", story))])
+    expect morning.json_at("denunciations.0.upheld") == "false"
+    expect game.opinions_of("Ann", [fenn]) == [-5]
+  })
+}
+
+test "a host who has left can be found out, though not by one who hasn't heard" with scenarios {
+  with_server(() => {
+    Salon { game, ann, bea, cat } = salon()
+    _ = game.play(1, [(ann, inventing([ash], guest: ash))])
+    expect ann.delete("{game.path}/me").status() == 204
+    _ = game.play(2, [(bea, seating([ash]))])
+    morning = game.play(3, [(bea, denouncing([ash], host: "Ann"))])
+    expect morning.json_at("denunciations.0") == verdict(by: "Bea", host: "Ann", upheld: true)
+    expect refusal(game.send(cat, 4, denouncing([ash], host: "Ann"))) == "400 unknown_story"
   })
 }

@@ -48,15 +48,19 @@ spec fn towns_look_alike(here: Town, there: Town, name: Str) -> Bool {
       other = there.stories[id]
       other.is_known_to(name) == story.is_known_to(name)
         and if story.is_known_to(name) {
-          other.tale == story.tale and other.source_for(name) == story.source_for(name)
+          other.tale == story.tale
+            and other.source_for(name) == story.source_for(name)
+            and other.is_exposed == story.is_exposed
         }
     }
 }
 
-// Rivals may have had any letters, asked anyone who didn't come, and confided anything.
+// Rivals may have had any letters, asked anyone who didn't come, and confided or invented
+// anything. Verdicts are public.
 spec fn nights_look_alike(here: Night, there: Night, name: Str) -> Bool {
   here.parties.map(party => (party.dinner.host, party.guests))
       == there.parties.map(party => (party.dinner.host, party.guests))
+    and here.verdicts == there.verdicts
     and here.letters.filter(letter => letter.host == name)
       == there.letters.filter(letter => letter.host == name)
 }

@@ -8,12 +8,14 @@ import unicode
 import server/store
 import ./aims { Aim }
 import ./cast
-import ./dinners { Confidence, Dinner, Invention }
+import ./dinners { Confidence, Denunciation, Dinner, Invention }
 import ./evening { Evening, Party }
 import ./gossip { Story, Sway, Tale }
 import ./letters { Letter }
 import ./opinions { Opinion }
-import ./town { Guest, Temperament, Town, has_slept, knows, moved_only_by_news, remembers }
+import ./town {
+  Guest, Temperament, Town, has_slept, is_exposed, knows, moved_only_by_news, remembers,
+}
 import ./verdicts { Verdict }
 import ./wording { Prose, is_one_line, words_of }
 
@@ -33,8 +35,9 @@ pub type Name = Text
 pub type NightCount = Int where 1 <= it <= 30
 pub type DayMinutes = Int where 1 <= it <= 10_080
 
-// A host has no aim until the season begins. `dinner` is their plan for the coming night.
-pub data Host { name: Text, aim: Aim? = none, dinner: Dinner? = none }
+// A host has no aim until the season begins. `dinner` is their plan for the coming night, and
+// `tried` is the stories on which they've had their one judgment.
+pub data Host { name: Text, aim: Aim? = none, dinner: Dinner? = none, tried: List<Size> = [] }
 
 pub type Phase = gathering | playing(nightfall: Moment) | over
 
@@ -256,12 +259,31 @@ spec fn Season.is_proper(self, dinner: Dinner) -> Bool {
       and about != dinner.host
   }
 
-  can_be_laid and can_confide and can_invent
+  can_denounce = if dinner.denunciation is some(Denunciation { story, host }) {
+    knows(@town, dinner.host, story)
+      and host != dinner.host
+      and any rival in @hosts { rival.name == host }
+  }
+
+  can_be_laid and can_confide and can_invent and can_denounce
 }
 
-// One slander for every three nights, rounded up, in the claims' own numbers.
 spec fn Season.is_still_possible(self, dinner: Dinner) -> Bool {
-  dinner.invention is none or 3 * @town.slanders_by(dinner.host) < @nights
+  // One slander for every three nights, rounded up, in the claims' own numbers.
+  can_invent = dinner.invention is none or 3 * @town.slanders_by(dinner.host) < @nights
+  can_confide = if dinner.confidence is some(Confidence { story, .. }) {
+    not is_exposed(@town, story)
+  }
+
+  can_denounce = if dinner.denunciation is some(Denunciation { story, .. }) {
+    not is_exposed(@town, story) and not @has_tried(dinner.host, story)
+  }
+
+  can_invent and can_confide and can_denounce
+}
+
+pub spec fn Season.has_tried(self, name: Str, story: Size) -> Bool {
+  @hosts.find_where(host => host.name == name) is some(at) and @hosts[at].tried.has(story)
 }
 
 fn check_is_guest(town: Town, name: Str) {
@@ -295,6 +317,12 @@ fn Season.check_dinner(self, dinner: Dinner) {
     check_is_behind_their_back(about, guest)
     error.check(about != dinner.host, "One doesn't slander oneself.", code: "own_story")
   }
+
+  if dinner.denunciation is some(Denunciation { story, host }) {
+    check_has_heard(@town, dinner.host, story)
+    is_rival = host != dinner.host and @hosts.any(rival => rival.name == host)
+    error.check(is_rival, "Denounce a rival host.", code: "not_a_rival")
+  }
 }
 
 fn check_is_invited(seats: [Text], guest: Str) {
@@ -317,6 +345,20 @@ fn Season.check_is_still_possible(self, dinner: Dinner) {
 
   if dinner.invention is not none and @slanders_left(dinner.host) <= 0 {
     fail error.conflict("You have no slanders left.", code: "no_slanders")
+  }
+
+  if dinner.confidence is some(confidence) { check_not_exposed(@town, confidence.story) }
+  if dinner.denunciation is some(Denunciation { story, .. }) {
+    check_not_exposed(@town, story)
+    if @host(dinner.host).tried.has(story) {
+      fail error.conflict("You've had your judgment on that story.", code: "tried_already")
+    }
+  }
+}
+
+fn check_not_exposed(town: Town, id: Size) {
+  if town.stories[id].is_exposed {
+    fail error.conflict("That story has been exposed.", code: "exposed")
   }
 }
 
@@ -381,7 +423,11 @@ pub fn Season.pass_night(edit self, night: Int, now: Moment) -> Night {
   @check_is_tonight(night)
   last_evening = copy @town.opinions
   Evening { parties, verdicts } = evening.pass_night(edit @town, @dinners_by_precedence())
-  for edit host in @hosts { host.dinner = none }
+  for edit host in @hosts {
+    if host.dinner?.denunciation is some(denunciation) { host.tried.push(denunciation.story) }
+    host.dinner = none
+  }
+
   @nights_past = night
   @phase = if night >= @nights { :over } else { :playing(now + 1m * @day_minutes) }
   Night { letters: letters.morning_post(@town, last_evening, parties, night), parties, verdicts }

@@ -394,3 +394,17 @@ test "a plan that matches a story is accepted, and tells nothing, even if the ho
   expect not season.town.stories.any(story => story.is_invented or story.is_known_to("Miss Prism"))
   expect season.slanders_left("Duke") == 1
 }
+
+test "a denunciation that's replaced or canceled isn't judged, and can be made again" {
+  var season = begun(["Duke", "Earl"])
+  story =
+    season.town.stories.find_where(each => each.is_known_to("Duke")) else panic("he has three")
+  quiet = Dinner { host: "Duke", seats: ["Mr Wisp"] }
+  dinner = Dinner { ..quiet, denunciation: Denunciation { story, host: "Earl" } }
+  season.plan(1, dinner)
+  if each(false, true) { season.cancel(1, "Duke") } else { season.plan(1, quiet) }
+  expect season.pass_night(1, noon).verdicts.is_empty()
+
+  season.plan(2, dinner)
+  expect season.pass_night(2, noon).verdicts.size == 1
+}

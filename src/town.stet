@@ -39,6 +39,10 @@ pub spec fn knows(town: Town, person: Str, id: Int) -> Bool {
   town.stories.get(id) is some(story) and story.is_known_to(person)
 }
 
+pub spec fn is_exposed(town: Town, id: Int) -> Bool {
+  town.stories.get(id) is some(story) and story.is_exposed
+}
+
 pub spec fn is_left_alone(person: Str, before: Town, after: Town) -> Bool {
   (every id: Size { knows(after, person, id) == knows(before, person, id) })
     and every subject: Text {

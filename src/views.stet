@@ -2,13 +2,13 @@
 // isn't shown to anyone by accident. access.stet decides who gets which.
 import json { Json }
 import ./aims { Aim, Prospect }
-import ./dinners { Confidence, Dinner, Invention }
-import ./evening { Party }
+import ./dinners { Confidence, Denunciation, Dinner, Invention }
 import ./gossip { Tale, Telling }
 import ./letters { Letter }
 import ./opinions { Opinion }
-import ./season { Host, Season }
+import ./season { Host, Night, Season }
 import ./town { Temperament, Town, knows }
+import ./verdicts { Verdict }
 
 pub type Stage = gathering | playing | over
 pub data GuestView { name: Text, temperament: Temperament, description: Text }
@@ -49,14 +49,29 @@ pub fn overview(id: Str, season: Season) -> Overview {
 }
 
 pub data AimView { brief: Text, condition: Text, prospect: Prospect }
-pub data HeardStory { id: Int, about: Text, text: Text, sway: Int, heard_from: Text? }
-pub data Plan is Json { seats: List<Text>, confide: Confidence? = none, invent: Invention? = none }
+
+pub data HeardStory {
+  id: Int,
+  about: Text,
+  text: Text,
+  sway: Int,
+  heard_from: Text?,
+  exposed: Bool,
+}
+
+pub data Plan is Json {
+  seats: List<Text>,
+  confide: Confidence? = none,
+  invent: Invention? = none,
+  denounce: Denunciation? = none,
+}
 
 pub fn Plan.dinner_of(self, host: Str) -> Dinner {
   claim result.host == host and result.seats == @seats
   claim result.confidence == @confide and result.invention == @invent
+  claim result.denunciation == @denounce
 
-  Dinner { host, seats: @seats, confidence: @confide, invention: @invent }
+  Dinner { host, seats: @seats, confidence: @confide, invention: @invent, denunciation: @denounce }
 }
 
 // What only one host may know.
@@ -82,13 +97,15 @@ pub fn desk(season: Season, host: Host) -> Desk {
   claim result.dinner?.seats == host.dinner?.seats
   claim result.dinner?.confide == host.dinner?.confidence
   claim result.dinner?.invent == host.dinner?.invention
+  claim result.dinner?.denounce == host.dinner?.denunciation
   claim result.slanders_left == (season.nights + 2) / 3 - season.town.slanders_by(host.name)
 
   var stories = List<HeardStory>()
   for id, story in season.town.stories {
     if not story.is_known_to(host.name) { continue }
     Tale { about, text, sway } = story.tale
-    stories.push(HeardStory { id, about, text, sway, heard_from: story.source_for(host.name) })
+    heard_from = story.source_for(host.name)
+    stories.push(HeardStory { id, about, text, sway, heard_from, exposed: story.is_exposed })
   }
 
   Desk {
@@ -97,7 +114,12 @@ pub fn desk(season: Season, host: Host) -> Desk {
     stories,
     slanders_left: season.slanders_left(host.name),
     dinner: host.dinner.map(dinner => {
-      Plan { seats: dinner.seats, confide: dinner.confidence, invent: dinner.invention }
+      Plan {
+        seats: dinner.seats,
+        confide: dinner.confidence,
+        invent: dinner.invention,
+        denounce: dinner.denunciation,
+      }
     }),
   }
 }
@@ -109,6 +131,7 @@ pub spec fn lists_all_heard(listed: [HeardStory], town: Town, host: Str) -> Bool
       and (shown.about, shown.text) == (story.tale.about, story.tale.text)
       and shown.sway == story.tale.sway
       and shown.heard_from == story.source_for(host)
+      and shown.exposed == story.is_exposed
   }
 }
 
@@ -118,12 +141,25 @@ fn aim_view(town: Town, aim: Aim) -> AimView {
 
 pub data TableView { host: Text, guests: List<Text> }
 
-// The whole town knows who dined where, but not who else was asked, or what was said.
-pub data Morning is Json { night: Int, dinners: List<TableView>, letters: List<Letter> }
+pub data VerdictView { by: Text, host: Text, story: Int, about: Text, upheld: Bool }
 
-pub fn morning(night: Int, parties: [Party], take letters: List<Letter>) -> Morning {
-  tables = parties.map(party => TableView { host: party.dinner.host, guests: party.guests })
-  Morning { night, dinners: tables, letters }
+// The whole town knows who dined where and who denounced whom, but not who else was asked, or what
+// was said.
+pub data Morning is Json {
+  night: Int,
+  dinners: List<TableView>,
+  denunciations: List<VerdictView>,
+  letters: List<Letter>,
+}
+
+pub fn morning(night: Int, record: Night, take letters: List<Letter>) -> Morning {
+  tables = record.parties.map(party => TableView { host: party.dinner.host, guests: party.guests })
+  Morning { night, dinners: tables, denunciations: record.verdicts.map(verdict_view), letters }
+}
+
+fn verdict_view(verdict: Verdict) -> VerdictView {
+  Verdict { by, host, story, about, is_upheld } = verdict
+  VerdictView { by, host, story, about, upheld: is_upheld }
 }
 
 pub data Outcome { host: Text, aim: AimView? }
@@ -135,6 +171,7 @@ pub data Trail {
   sway: Int,
   witness: Text,
   invented: Bool,
+  exposed: Bool,
   tellings: List<Telling>,
 }
 
@@ -162,6 +199,7 @@ pub fn chronicle(season: Season) -> Chronicle {
         sway,
         witness: story.witness,
         invented: story.is_invented,
+        exposed: story.is_exposed,
         tellings: story.tellings,
       }
     }),
