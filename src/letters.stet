@@ -4,6 +4,7 @@ import ./aims { devotion }
 import ./evening { Encounter, Party }
 import ./opinions { Opinions, enmity, friendship }
 import ./town { Temperament, Town }
+import ./verdicts { Verdict }
 
 pub type Kind = thanks | regrets
 pub data Letter { host: Text, guest: Text, kind: Kind, text: Text }
@@ -22,6 +23,7 @@ pub fn morning_post(
   town: Town,
   last_evening: Opinions,
   parties: [Party],
+  verdicts: [Verdict],
   night: Int,
 ) -> List<Letter> {
   claim answers_each_invitation(result, parties)
@@ -33,7 +35,7 @@ pub fn morning_post(
       turn = night + seat
       post.push(
         if party.guests.has(guest) {
-          Letter { host, guest, kind: :thanks, text: thanks(town, party, guest, turn) }
+          Letter { host, guest, kind: :thanks, text: thanks(town, party, verdicts, guest, turn) }
         } else {
           Letter {
             host,
@@ -57,7 +59,7 @@ fn named(party: Party, person: Str) -> Text {
   if person == party.dinner.host { "you" } else { person }
 }
 
-fn thanks(town: Town, party: Party, guest: Str, turn: Int) -> Text {
+fn thanks(town: Town, party: Party, verdicts: [Verdict], guest: Str, turn: Int) -> Text {
   var lines: List<Text> = [
     "Dear {party.dinner.host},",
     pick(turn, openings(town.temperament_of(guest))),
@@ -70,6 +72,7 @@ fn thanks(town: Town, party: Party, guest: Str, turn: Int) -> Text {
 
   if on_confidence(town, party, guest) is some(line) { lines.push(line) }
   if on_talk(town, party, guest, turn) is some(line) { lines.push(line) }
+  lines.append(on_exposures(town, party, verdicts, guest))
   asides = postscripts(town, party, guest)
   if not asides.is_empty() { lines.push("P.S. {pick(turn, asides)}") }
   lines.join(" ")
@@ -166,6 +169,16 @@ fn on_talk(town: Town, party: Party, guest: Str, turn: Int) -> Text? {
   }
 
   "{remark.teller} told me something about {subject} {reaction}."
+}
+
+// A line for each of tonight's exposed slanders that the guest had heard.
+fn on_exposures(town: Town, party: Party, verdicts: [Verdict], guest: Str) -> List<Text> {
+  upheld = verdicts.filter(verdict => verdict.is_upheld)
+  exposed = Set.of(upheld.map(verdict => verdict.story)).map(id => town.stories[id])
+  exposed.filter(story => story.is_known_to(guest)).map(story => {
+    "I hear that the story about {named(party, story.tale.about)} is exposed as a slander, "
+      + "and that {named(party, story.witness)} made it up. To think that I listened!"
+  })
 }
 
 // What a guest might let slip about the town at large.

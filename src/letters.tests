@@ -1,11 +1,12 @@
-import ./dinners { Confidence, Dinner }
+import ./dinners { Confidence, Denunciation, Dinner }
+import ./evening { Evening }
 import ./opinions { Opinion }
-import ./samples { add_story, town_with }
+import ./samples { add_slander, add_story, town_with }
 
 fn post_after(take town: Town, offered: [Dinner]) -> List<Letter> {
   before = copy town.opinions
-  parties = evening.pass_night(edit town, offered).parties
-  morning_post(town, before, parties, night: 1)
+  Evening { parties, verdicts } = evening.pass_night(edit town, offered)
+  morning_post(town, before, parties, verdicts, night: 1)
 }
 
 test "a thank-you note gives away feelings and talk, but not the story" {
@@ -54,6 +55,26 @@ test "a postscript owns to cooling toward the friend of a hated host" {
   town = town_with([("Ann", host, -35), ("Bo", host, 30), ("Ann", "Cy", 70)])
   post = post_after(town, [Dinner { host: "Duke", seats: ["Ann", "Cy"] }])
   expect post[0].text.ends_with("cooling toward Bo, who is so thick with {called}.")
+}
+
+test "a guest who was duped remarks on the exposure once, and nobody else lets on" {
+  accused = each("Duke", "Baron")
+  var town = town_with([])
+  story = add_slander(edit town, about: "Flo", inventor: "Duke")
+  for listener in ["Ann", "Bo"] { expect town.tell(story, "Duke", listener) }
+  denunciation = Denunciation { story, host: accused }
+  post = post_after(town, [
+    Dinner { host: "Duke", seats: ["Ann"] },
+    Dinner { host: "Earl", seats: ["Bo"], denunciation },
+    Dinner { host: "Count", seats: ["Cy"], denunciation },
+  ])
+
+  is_upheld = accused == "Duke"
+  expect post.map(letter => letter.text.count("exposed"))
+    == if is_upheld { [1, 1, 0] } else { [0, 0, 0] }
+  expect post[0].text.contains("about Flo is exposed as a slander, and that you made") == is_upheld
+  expect post[1].text.contains("Duke") == is_upheld
+  expect post.all(letter => not letter.text.contains("Story number"))
 }
 
 test "a letter's words for a feeling can be relied on" (opinion: Opinion) {

@@ -965,7 +965,8 @@ test "an exposed slander is undone, and is never told again" with scenarios {
     start([])
     expect game.desk(cat).json_at("dinner") == json.encode(plan)
 
-    _ = game.play(4, [])
+    post = game.play(4, [])
+    expect [0, 1].all(at => post.text_at("letters.{at}.text").contains("exposed as a slander"))
     expect town.denunciations(4) == "[{verdict(by: "Cat", host: "Ann", upheld: true)}]"
     expect game.opinions_of(elm, [ash, birch, cole, dale]) == [0, 0, 0, -90]
     expect game.opinions_of("Ann", [ash, birch, cole, dale, fenn]) == [-2, -7, -7, -10, 0]
@@ -988,6 +989,7 @@ test "an exposed slander is undone, and is never told again" with scenarios {
 
     morning = game.play(6, [(cat, seating([ash, fenn]))])
     expect morning.json_at("dinners.0.guests") == json.encode([ash, fenn])
+    expect not morning.contains("exposed")
     expect not game.chronicle().json_at("stories.{first_slander}.tellings").contains(fenn)
     expect game.opinions_of(elm, [ash, fenn]) == [0, 0]
   })

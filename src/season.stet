@@ -430,7 +430,11 @@ pub fn Season.pass_night(edit self, night: Int, now: Moment) -> Night {
 
   @nights_past = night
   @phase = if night >= @nights { :over } else { :playing(now + 1m * @day_minutes) }
-  Night { letters: letters.morning_post(@town, last_evening, parties, night), parties, verdicts }
+  Night {
+    letters: letters.morning_post(@town, last_evening, parties, verdicts, night),
+    parties,
+    verdicts,
+  }
 }
 
 // A guest who is torn takes the first invitation, so the hosts take turns to be first.
