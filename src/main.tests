@@ -764,13 +764,14 @@ const whist = "Miss Elm cheats at whist."
 // The town has 27 stories of its own and one about each host, so this is the next one's id.
 const first_slander = 30
 
-fn salon(nights: Int = 7) -> Salon {
+fn salon(nights: Int = 7, bystander: Str? = none) -> Salon {
   game = announce(sign_up("nell"), nights)
   (ann, bea, cat) = (sign_up("ann"), sign_up("bea"), sign_up("cat"))
   for (member, name) in [(ann, "Ann"), (bea, "Bea"), (cat, "Cat")] {
     expect game.join(member, name).status() == 201
   }
 
+  if bystander is some(name) { expect game.join(sign_up("bystander"), name).status() == 201 }
   game.begin()
   for name in [elm, ash, fenn] { game.introduce(name, :amiable) }
   game.introduce(birch, :credulous)
@@ -1055,5 +1056,43 @@ test "a host who has left can be found out, though not by one who hasn't heard" 
     morning = game.play(3, [(bea, denouncing([ash], host: "Ann"))])
     expect morning.json_at("denunciations.0") == verdict(by: "Bea", host: "Ann", upheld: true)
     expect refusal(game.send(cat, 4, denouncing([ash], host: "Ann"))) == "400 unknown_story"
+  })
+}
+
+// In the second world the story comes from Cat, or from the narrator. Bea hears it, confides it and
+// denounces it, though she names nobody who could have made it up.
+test "a rival can't tell that a story is invented, or by whom" with scenarios {
+  set_time_limit(5m)
+  is_cats = each(false, true)
+  two_worlds.run(with_server, worlds => {
+    Salon { game, ann, bea, cat } = salon(bystander: "Dot")
+    expect game.plan(ann, 1, [ash]).status() == 200 and game.plan(cat, 1, [birch]).status() == 200
+    story = NewStory { about: elm, text: whist, sway: -25, witness: birch }
+    _ = worlds.secretly_either(
+      owner: ann,
+      outsiders: [bea],
+      () => game.send(ann, 1, inventing([ash], guest: ash)),
+      () => if is_cats {
+        game.send(cat, 1, inventing([birch], guest: birch))
+      } else {
+        game.narrator.post("{game.path}/stories", json.encode(story))
+      },
+    )
+
+    expect game.send(bea, 1, inventing([fenn], guest: fenn)).status() == 200
+    _ = game.play(1, [(bea, seating([fenn]))])
+    _ = game.play(2, [(ann, seating([ash, birch]))])
+    _ = game.play(3, [(bea, seating([ash]))])
+    heard = game.desk(bea)
+    expect heard.text_at("stories.3.text") == whist
+
+    id = Size(heard.int_at("stories.3.id"))
+    for host in ["Ann", "Cat"] {
+      expect game.send(bea, 4, denouncing([fenn], host, story: id)).status() == 200
+    }
+
+    confide = Confidence { story: id, guest: fenn }
+    _ = game.play(4, [(bea, Plan { ..denouncing([fenn, ash], host: "Dot", story: id), confide })])
+    expect bea.get("{game.path}/nights/4").json_at("denunciations.0.upheld") == "false"
   })
 }
