@@ -13,11 +13,15 @@ data Joined is Json { token: Text }
 data Announced is Json { id: Text, code: Text }
 data Guest { name: Text }
 data Overview is Json { stage: Text, guests: List<Guest> }
-data Story { id: Int, about: Text }
+data Story { id: Int, about: Text, exposed: Bool }
 data Stories is Json { stories: List<Story> }
+data Desk is Json { stories: List<Story>, slanders_left: Int }
+data Trail { witness: Text, invented: Bool, exposed: Bool }
+data Chronicle is Json { stories: List<Trail> }
 data Table { guests: List<Text> }
 data Letter { text: Text }
-data Morning is Json { dinners: List<Table>, letters: List<Letter> }
+data Verdict { by: Text, story: Int }
+data Morning is Json { dinners: List<Table>, denunciations: List<Verdict>, letters: List<Letter> }
 
 // Starts the server, and waits until it says that it's ready.
 fn start() -> exec.Child {
@@ -82,19 +86,52 @@ fn fill_town(narrator: web.Client, id: Str) -> List<Text> {
   names
 }
 
-// Every table is full, so eight guests have two invitations.
-fn play_night(narrator: web.Client, hosts: [web.Client], id: Str, names: [Text], night: Int) {
+fn host_name(number: Int) -> Text { "Host {number}".pad_start(60, 'x') }
+
+// Every table is full, so eight guests have two invitations, though never the one in the middle.
+// Hosts invent while they can, and confide after that. They peek at the chronicle to see whom to
+// denounce, and risk a false charge only once they need no guest to come and hear a slander.
+fn play_night(
+  narrator: web.Client,
+  hosts: [web.Client],
+  id: Str,
+  names: [Text],
+  night: Int,
+  edit judged: List<Verdict>,
+) {
+  trails = narrator.get_json<Chronicle>("/seasons/{id}/chronicle").stories
   for at, host in hosts {
-    seats = List.filled_by(8, seat => names[((at * 8 + seat) * [1, 3, 7][night % 3] + night) % 40])
-    story =
-      host.get_json<Stories>("/seasons/{id}/desk").stories.last() else panic("a host has gossip")
-    confide = json.object()
-      .put("story", story.id)
-      .put("guest", seats[if story.about == seats[3] { 4 } else { 3 }])
-    plan = json.object().put("seats", seats).object("confide", confide).finish()
+    seats =
+      List.filled_by(8, seat => names[((at * 40 / 6 + seat) * [1, 3, 7][night % 3] + night) % 40])
+    desk = host.get_json<Desk>("/seasons/{id}/desk")
+    current = desk.stories.filter(story => not story.exposed)
+    story = current.last() else panic("a host has gossip")
+    var plan = json.object().put("seats", seats)
+    if desk.slanders_left > 0 {
+      text = "{at} {night}".pad_start(500, 'y')
+      invent = json.object().put("about", seats[0]).put("text", text).put("guest", seats[3])
+      plan = plan.object("invent", invent)
+    } else {
+      guest = seats[if story.about == seats[3] { 4 } else { 3 }]
+      plan = plan.object("confide", json.object().put("story", story.id).put("guest", guest))
+    }
+
+    by = host_name(at)
+    suspect = current.last_where(each => {
+      (trails[each.id].invented or desk.slanders_left == 0)
+        and trails[each.id].witness != by
+        and not judged.has(Verdict { by, story: each.id })
+    })
+
+    if suspect is some(charged) {
+      trail = trails[charged.id]
+      rival = if trail.invented { trail.witness } else { host_name((at + 1) % 6) }
+      plan = plan.object("denounce", json.object().put("story", charged.id).put("host", rival))
+    }
+
     _ = host.request("/seasons/{id}/nights/{night}/dinner", web.Request {
       method: "PUT",
-      body: :json(plan),
+      body: :json(plan.finish()),
     })
   }
 
@@ -103,6 +140,7 @@ fn play_night(narrator: web.Client, hosts: [web.Client], id: Str, names: [Text],
   if diners.is_empty() { panic("nobody dined") }
   if Set.of(diners).size != diners.size { panic("a guest dined twice") }
   if morning.letters.size != 48 { panic("an invitation wasn't answered") }
+  judged.extend(morning.denunciations)
 }
 
 fn main() {
@@ -114,16 +152,20 @@ fn main() {
   Announced { id, code } = narrator.post_json<Announced>("/seasons", `{"title":"Long","nights":30}`)
   hosts = List.filled_by(6, number => sign_up("host{number}"))
   for number, host in hosts {
-    new_host =
-      json.object().put("code", code).put("name", "Host {number}".pad_start(60, 'x')).finish()
+    new_host = json.object().put("code", code).put("name", host_name(number)).finish()
     _ = host.post("/seasons/{id}/hosts", :json(new_host))
   }
 
   _ = narrator.post("/seasons/{id}/begin", :json(`{}`))
   names = fill_town(narrator, id)
-  for night in 1..=30 { play_night(narrator, hosts, id, names, night) }
+  var judged = List<Verdict>()
+  for night in 1..=30 { play_night(narrator, hosts, id, names, night, edit judged) }
   if narrator.get_json<Overview>("/seasons/{id}").stage != "over" { panic("the season didn't end") }
   chronicle = narrator.get("/seasons/{id}/chronicle").body
+  slanders = json.decode<Chronicle>(chronicle).stories.filter(story => story.invented)
+  if slanders.size != 60 { panic("six hosts have ten slanders each") }
+
+  if not slanders.any(story => story.exposed) { panic("no slander was exposed") }
 
   _ = exec.stop(server, :kill, 0s)
   server = start()
