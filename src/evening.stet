@@ -5,8 +5,9 @@ import ./gossip { Tale }
 import ./opinions { Opinions }
 import ./town {
   Town, has_slept, is_left_alone, knows, moved_by_news, moved_only_by_news, remembers,
+  starts_no_slander,
 }
-import ./verdicts { Verdict, judge }
+import ./verdicts { Verdict, answers_each_charge, has_taken_effect, judge }
 
 pub data Remark { story: Size, teller: Text, listener: Text }
 
@@ -101,6 +102,17 @@ spec fn are_of_neighbors(encounters: [Encounter], guests: [Text]) -> Bool {
   }
 }
 
+// A host starts a slander only for a dinner at which they planned to.
+pub spec fn starts_only_planned(offered: [Dinner], before: Town, after: Town) -> Bool {
+  every host: Text {
+    after.slanders_by(host) <= before.slanders_by(host) + inventions_by(offered, host)
+  }
+}
+
+pub spec fn inventions_by(offered: [Dinner], host: Str) -> Int {
+  offered.count(dinner => dinner.host == host and dinner.invention is not none)
+}
+
 spec fn is_at(host: Str, guests: [Text], person: Str) -> Bool {
   person == host or guests.has(person)
 }
@@ -144,8 +156,15 @@ pub fn pass_night(edit town: Town, offered: [Dinner]) -> Evening {
     }
   }
 
-  // After the last dinner and the verdicts, the whole town sleeps on it.
+  // After the last dinner come the verdicts, and then the whole town sleeps on it.
+  claim answers_each_charge(result.verdicts, offered, after_dinners(old town, offered))
+  claim has_taken_effect(
+    result.verdicts,
+    after_dinners(old town, offered),
+    at_bedtime(old town, offered),
+  )
   claim has_slept(at_bedtime(old town, offered), town)
+  claim starts_only_planned(offered, old town, town)
 
   parties = hold_dinners(edit town, offered)
   verdicts = judge(edit town, offered)
@@ -170,6 +189,7 @@ pub fn at_bedtime(town: Town, offered: [Dinner]) -> Town {
 
 fn hold_dinners(edit town: Town, offered: [Dinner]) -> List<Party> {
   claim remembers(old town.stories, town.stories)
+  claim starts_only_planned(offered, old town, town)
   claim accounts_for(result, old town, town)
   claim every party in result { party.is_honest(old town) }
   claim every person: Text {
@@ -185,6 +205,8 @@ fn hold_dinners(edit town: Town, offered: [Dinner]) -> List<Party> {
       party.guests == tables[done] and party.dinner == offered[done]
     }
 
+    invariant starts_only_planned(offered[..at], old town, town)
+
     parties.push(dine(edit town, dinner, tables[at]))
   }
 
@@ -196,6 +218,15 @@ fn dine(edit town: Town, dinner: Dinner, guests: [Text]) -> Party {
   claim remembers(old town.stories, town.stories)
   claim every a: Text, b: Text {
     moved_by_news(old town, town, a, b, result.loss(a, b), result.gain(a, b))
+  }
+
+  claim every host: Text {
+    is_spent = host == dinner.host and result.slander is not none
+    town.slanders_by(host) == (old town).slanders_by(host) + if is_spent { 1 } else { 0 }
+  }
+
+  claim if result.slander is not none {
+    dinner.invention is some(invention) and guests.has(invention.guest)
   }
 
   claim result.is_honest(old town)
@@ -274,7 +305,7 @@ fn invent(edit town: Town, dinner: Dinner, guests: [Text]) -> Confidence? {
 
 // Returns whether the host told their guest anything new.
 fn confide(edit town: Town, host: Str, confidence: Confidence?, guests: [Text]) -> Bool {
-  claim remembers(old town.stories, town.stories)
+  claim remembers(old town.stories, town.stories) and starts_no_slander(old town, town)
   claim every a: Text, b: Text {
     gain = if result and confidence?.guest == a and b == host { 5 } else { 0 }
     moved_by_news(old town, town, a, b, loss: 0, gain)
@@ -291,7 +322,7 @@ fn confide(edit town: Town, host: Str, confidence: Confidence?, guests: [Text]) 
 // Returns the remarks that were news. Everyone settles what to say before anyone speaks, so a story
 // moves only one seat in a night, in both directions alike.
 fn converse(edit town: Town, host: Str, confidence: Confidence?, guests: [Text]) -> List<Remark> {
-  claim remembers(old town.stories, town.stories)
+  claim remembers(old town.stories, town.stories) and starts_no_slander(old town, town)
   claim moved_only_by_news(old town, town)
   claim every person: Text {
     is_at(host, guests, person) or is_left_alone(person, old town, town)
@@ -384,7 +415,7 @@ const insults: List<Text> = [
 
 // A quarrel costs its host some goodwill, but leaves them with a story of their own.
 fn overhear(edit town: Town, quarrel: Encounter, host: Str) {
-  claim remembers(old town.stories, town.stories)
+  claim remembers(old town.stories, town.stories) and starts_no_slander(old town, town)
   claim moved_only_by_news(old town, town)
   claim every person: Text { person == host or is_left_alone(person, old town, town) }
 

@@ -1,5 +1,5 @@
-// A slow, plain night, written from "How a night goes" in README.md and from NOTES.md. It calls
-// none of the game's rules, and has its own numbers.
+// A slow, plain night, written from "How a night goes" and "Slanders" in README.md and from
+// NOTES.md. It calls none of the game's rules, and has its own numbers.
 import random { Rng }
 import ./dinners { Confidence, Denunciation, Dinner, Invention }
 import ./evening

@@ -15,8 +15,9 @@ import ./letters { Letter }
 import ./opinions { Opinion }
 import ./town {
   Guest, Temperament, Town, has_slept, is_exposed, knows, moved_only_by_news, remembers,
+  starts_no_slander,
 }
-import ./verdicts { Verdict }
+import ./verdicts { Verdict, answers_each_charge, has_taken_effect }
 import ./wording { Prose, is_one_line, words_of }
 
 pub const max_hosts = 6
@@ -57,6 +58,24 @@ pub type Season {
   claim every method { remembers(old @town.stories, @town.stories) }
   // Apart from a night or a newcomer, only news moves an opinion.
   claim every method except [pass_night, introduce] { moved_only_by_news(old @town, @town) }
+  // No host starts more slanders than their allowance, even if tonight's plan starts another.
+  claim every host in @hosts {
+    planned = if host.dinner?.invention is none { 0 } else { 1 }
+    @town.slanders_by(host.name) + planned <= (@nights + 2) / 3
+  }
+
+  // A slander is charged to the host who plans it.
+  // allow(slow-guard): a season has at most six hosts.
+  claim every at, host in @hosts {
+    if host.dinner?.invention is not none {
+      host.dinner?.host == host.name and every earlier in @hosts[..at] { earlier.name != host.name }
+    }
+  }
+
+  // A host who joins has started none.
+  claim if @phase is :gathering {
+    every story in @town.stories { not story.is_invented }
+  }
 
 pub Season is store.Row
 
@@ -185,6 +204,7 @@ pub fn Season.begin(edit self, now: Moment, edit rng: Rng) {
 // Each host's scandal goes to any one of the guests who would spread it.
 fn start_scandals(edit town: Town, hosts: [Text], edit rng: Rng) {
   claim remembers(old town.stories, town.stories) and moved_only_by_news(old town, town)
+  claim starts_no_slander(old town, town)
   spec first = old town.stories.size
   claim town.stories.size == first + hosts.size
   claim every at, host in hosts { is_threat(town, town.stories[first + at], host) }
@@ -341,6 +361,7 @@ fn check_is_behind_their_back(subject: Str, listener: Str) {
 
 // Earlier nights may have ruled out a plan that's otherwise proper.
 fn Season.check_is_still_possible(self, dinner: Dinner) {
+  proved require @is_proper(dinner)
   claim succeeds == @is_still_possible(dinner)
 
   if dinner.invention is not none and @slanders_left(dinner.host) <= 0 {
@@ -413,16 +434,38 @@ pub fn Season.pass_night(edit self, night: Int, now: Moment) -> Night {
     letters.answers_each_invitation(result.letters, result.parties)
   }
 
-  // Opinions move by news and by the dinners. Then the whole town sleeps on it, newcomers included.
+  // Each denunciation uses up its host's judgment on that story.
+  claim if succeeds {
+    @hosts.size == (old @hosts).size and every at, was in old @hosts {
+      @hosts[at].name == was.name
+        and @hosts[at].tried == match was.dinner?.denunciation {
+          some(denunciation) => was.tried + [denunciation.story]
+          none => was.tried
+        }
+    }
+  }
+
+  // Opinions move by news and by the dinners, and then by the verdicts. Then the whole town sleeps
+  // on it, newcomers included.
   claim if succeeds {
     dined = evening.after_dinners(old @town, (old self).dinners_by_precedence())
     bedtime = evening.at_bedtime(old @town, (old self).dinners_by_precedence())
-    evening.accounts_for(result.parties, old @town, dined) and has_slept(bedtime, @town)
+    evening.accounts_for(result.parties, old @town, dined)
+      and answers_each_charge(result.verdicts, (old self).dinners_by_precedence(), dined)
+      and has_taken_effect(result.verdicts, dined, bedtime)
+      and has_slept(bedtime, @town)
   }
 
   @check_is_tonight(night)
   last_evening = copy @town.opinions
-  Evening { parties, verdicts } = evening.pass_night(edit @town, @dinners_by_precedence())
+  offered = @dinners_by_precedence()
+  prove every host in @hosts {
+    @town.slanders_by(host.name) + evening.inventions_by(offered, host.name) <= (@nights + 2) / 3
+  } by {
+    plans_fit_allowance(self, offered, host.name)
+  }
+
+  Evening { parties, verdicts } = evening.pass_night(edit @town, offered)
   for edit host in @hosts {
     if host.dinner?.denunciation is some(denunciation) { host.tried.push(denunciation.story) }
     host.dinner = none
@@ -444,4 +487,34 @@ fn Season.dinners_by_precedence(self) -> List<Dinner> {
   if @hosts.is_empty() { return [] }
   first = @nights_past.floor_mod(@hosts.size)
   @hosts[first..].filter_map(host => host.dinner) + @hosts[..first].filter_map(host => host.dinner)
+}
+
+// Only the first host of a name can have planned a slander in it, so that's one at the most.
+proof fn plans_fit_allowance(season: Season, offered: [Dinner], name: Str) {
+  require is_permutation(offered, season.plans())
+  require any host in season.hosts { host.name == name }
+  claim season.town.slanders_by(name) + evening.inventions_by(offered, name)
+    <= (season.nights + 2) / 3
+
+  hosts = season.hosts
+  prove evening.inventions_by(offered, name) == evening.inventions_by(season.plans(), name)
+  inventions_are_hosts(hosts, name)
+  if hosts.find_where(host => host.name == name) is some(at) {
+    prove hosts[..at].count(host => invents_as(host, name)) == 0
+    prove every later in at + 1..hosts.size { not invents_as(hosts[later], name) }
+    prove hosts[at + 1..].count(host => invents_as(host, name)) == 0
+    prove hosts.count(host => invents_as(host, name))
+      == if invents_as(hosts[at], name) { 1 } else { 0 }
+  }
+}
+
+proof fn inventions_are_hosts(hosts: [Host], name: Str) {
+  claim evening.inventions_by(hosts.filter_map(host => host.dinner), name)
+    == hosts.count(host => invents_as(host, name))
+
+  if hosts.size > 0 { inventions_are_hosts(hosts[..hosts.size - 1], name) }
+}
+
+spec fn invents_as(host: Host, name: Str) -> Bool {
+  host.dinner is some(dinner) and dinner.host == name and dinner.invention is not none
 }

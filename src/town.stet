@@ -28,11 +28,25 @@ pub type Town {
 pub Town is store.Row
 
 pub spec fn remembers(before: [Story], after: [Story]) -> Bool {
-  before.size <= after.size and every id, story in before {
-    after[id].tale == story.tale and every person: Text {
-      after[id].is_known_to(person) or not story.is_known_to(person)
+  before.size <= after.size and every id, story in before { is_later(story, after[id]) }
+}
+
+// Nor does a story's origin change, or what it took from someone. Once exposed, it reaches nobody.
+spec fn is_later(was: Story, now: Story) -> Bool {
+  now.tale == was.tale
+    and (now.witness, now.is_invented) == (was.witness, was.is_invented)
+    and (now.is_exposed or not was.is_exposed)
+    and every person: Text {
+      if was.is_known_to(person) {
+        now.is_known_to(person) and now.taken_from(person) == was.taken_from(person)
+      } else {
+        not (was.is_exposed and now.is_known_to(person))
+      }
     }
-  }
+}
+
+pub spec fn starts_no_slander(before: Town, after: Town) -> Bool {
+  every host: Text { after.slanders_by(host) == before.slanders_by(host) }
 }
 
 pub spec fn knows(town: Town, person: Str, id: Int) -> Bool {
@@ -151,6 +165,10 @@ pub fn Town.start_story(
   claim if result is none { identical(self, old self) } else { identical(@opinions, old @opinions) }
   claim moved_only_by_news(old self, self)
   claim every person: Text { person == witness or is_left_alone(person, old self, self) }
+  claim every host: Text {
+    is_spent = is_invented and result is not none and host == witness
+    @slanders_by(host) == (old self).slanders_by(host) + if is_spent { 1 } else { 0 }
+  }
 
   words = words_of(tale.text)
   is_old = @stories.any(story => {
@@ -178,6 +196,13 @@ pub fn Town.tell(edit self, id: Size, teller: Str, listener: Str) -> Bool {
     @opinions.of(listener, story.tale.about) == (before + sway).clamp(-100, 100)
   }
 
+  // What a slander is said to have taken from a guest is how far their opinion really fell.
+  claim if result and story.is_invented and @guests.has(listener) {
+    @stories[id].taken_from(listener)
+      == (old @opinions).of(listener, story.tale.about) - @opinions.of(listener, story.tale.about)
+  }
+
+  claim starts_no_slander(old self, self)
   claim every person: Text { person == listener or is_left_alone(person, old self, self) }
 
   // It changes nothing but what the listener thinks of its subject.
@@ -202,15 +227,71 @@ pub fn Town.tell(edit self, id: Size, teller: Str, listener: Str) -> Bool {
 
 // The guests who have heard a story.
 pub fn Town.hearers_of(self, id: Size) -> List<Text> {
+  require id < @stories.size
+  claim every person: Text {
+    result.count_of(person) == if has_duped(@guests, @stories[id], person) { 1 } else { 0 }
+  }
+
   @guests.keys().filter(guest => @stories[id].is_known_to(guest))
+}
+
+pub spec fn has_duped(guests: Map<Text, Guest>, story: Story, person: Str) -> Bool {
+  guests.has(person) and story.is_known_to(person)
+}
+
+// What all the exposed slanders about `subject` had taken from `holder`, counting each once.
+pub spec fn Town.repaid(self, holder: Str, subject: Str) -> Int {
+  @stories.sum(story => {
+    is_due = story.is_exposed and story.tale.about == subject and has_duped(@guests, story, holder)
+    if is_due { story.taken_from(holder) } else { 0 }
+  })
+}
+
+// How many of a host's exposed slanders `holder` had heard.
+pub spec fn Town.grievances(self, holder: Str, host: Str) -> Int {
+  @stories.count(story => {
+    story.is_exposed and story.witness == host and has_duped(@guests, story, holder)
+  })
+}
+
+// The same people know the same stories, though some of those may have been exposed.
+pub spec fn has_no_news(before: Town, after: Town) -> Bool {
+  identical(after.guests, before.guests)
+    and after.stories.size == before.stories.size
+    and remembers(before.stories, after.stories)
+    and every id, story in before.stories { after.stories[id].tellings == story.tellings }
 }
 
 // Gives each guest back what a slander took. Returns false if that has been done already.
 pub fn Town.expose(edit self, id: Size) -> Bool {
   require id < @stories.size and @stories[id].is_invented
+  spec story = old @stories[id]
+  claim result == not story.is_exposed
+  claim result or identical(self, old self)
+  claim every other: Int {
+    is_exposed(self, other) == (other == id or is_exposed(old self, other))
+  }
+
+  claim has_no_news(old self, self) and starts_no_slander(old self, self)
+  claim every a: Text, b: Text {
+    is_duped = result and has_duped(@guests, story, a)
+    due = if is_duped and b == story.tale.about { story.taken_from(a) } else { 0 }
+    @opinions.of(a, b) == min((old @opinions).of(a, b) + due, 100)
+      and @repaid(a, b) == (old self).repaid(a, b) + due
+      and @grievances(a, b)
+        == (old self).grievances(a, b) + if is_duped and b == story.witness { 1 } else { 0 }
+  }
 
   if @stories[id].is_exposed { return false }
-  for guest in @hearers_of(id) {
+  duped = @hearers_of(id)
+  for at, guest in duped {
+    invariant every a: Text, b: Text {
+      due = if duped[..at].has(a) and b == story.tale.about { story.taken_from(a) } else { 0 }
+      @opinions.of(a, b) == min((old @opinions).of(a, b) + due, 100)
+    }
+
+    prove duped[..at].count_of(guest) + duped[at..].count_of(guest) == duped.count_of(guest)
+    prove not duped[..at].has(guest)
     @opinions.shift(guest, @stories[id].tale.about, @stories[id].taken_from(guest))
   }
 
@@ -234,4 +315,23 @@ pub fn hearing_twice_is_hearing_once(
   spec after_once = town
   _ = town.tell(id, second_teller, listener)
   proof_only(identical(town, after_once))
+}
+
+// Whatever a guest thought before they heard a slander, and however often it's exposed, they end up
+// thinking just that again. This is here for its proof.
+pub fn exposure_undoes_a_slander(
+  take town: Town,
+  id: Size,
+  teller: Str,
+  listener: Str,
+) -> ProofOnly<Bool> {
+  require id < town.stories.size and town.stories[id].is_invented
+  require not town.stories[id].is_known_to(listener)
+  claim result
+
+  spec before = town.opinions
+  _ = town.tell(id, teller, listener)
+  _ = town.expose(id)
+  _ = town.expose(id)
+  proof_only(every b: Text { town.opinions.of(listener, b) == before.of(listener, b) })
 }
