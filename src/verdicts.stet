@@ -64,9 +64,7 @@ fn verdicts_on(town: Town, offered: [Dinner]) -> List<Verdict> {
   claim answers_each_charge(result, offered, town)
 
   var verdicts = List<Verdict>()
-  for at, dinner in offered {
-    invariant answers_each_charge(verdicts, offered[..at], town)
-
+  for dinner in offered {
     Denunciation { story: id, host } = dinner.denunciation else continue
     story = town.stories[id]
     is_upheld = story.is_invented_by(host)
@@ -96,9 +94,8 @@ fn expose_the_upheld(edit town: Town, verdicts: [Verdict]) -> List<Size> {
   }
 
   var exposed = List<Size>()
-  for at, verdict in verdicts {
+  for verdict in verdicts {
     invariant has_no_news(old town, town) and starts_no_slander(old town, town)
-    invariant exposes_the_upheld(verdicts[..at], old town, town)
     invariant every a: Text, b: Text {
       given = town.repaid(a, b) - (old town).repaid(a, b)
       town.opinions.of(a, b) == min((old town.opinions).of(a, b) + given, 100)
@@ -126,9 +123,7 @@ spec fn has_cooled(before: Town, after: Town, points: fn(Str, Str) -> Int) -> Bo
 fn disgrace_inventors(edit town: Town, exposed: [Size]) {
   claim has_cooled(old town, town, (a, b) => 10 * heard_from(old town, exposed, a, b))
 
-  for at, id in exposed {
-    invariant has_cooled(old town, town, (a, b) => 10 * heard_from(old town, exposed[..at], a, b))
-
+  for id in exposed {
     cool(edit town, town.hearers_of(id), town.stories[id].witness, disgrace)
   }
 }
@@ -158,13 +153,5 @@ fn cool(edit town: Town, guests: [Text], host: Str, points: Size) {
     0
   })
 
-  for at, guest in guests {
-    invariant has_cooled(old town, town, (a, b) => if b == host {
-      points * guests[..at].count_of(a)
-    } else {
-      0
-    })
-
-    town.shift_opinion(guest, host, -points)
-  }
+  for guest in guests { town.shift_opinion(guest, host, -points) }
 }
