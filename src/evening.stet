@@ -296,6 +296,22 @@ fn neighbors(host: Str, guests: [Text]) -> List<(Text, Text)> {
 // Starts the host's slander, and returns it for them to confide. Dinners are held in order of
 // precedence, so that decides between two hosts who have the same idea.
 fn invent(edit town: Town, dinner: Dinner, guests: [Text]) -> Confidence? {
+  claim remembers(old town.stories, town.stories) and moved_only_by_news(old town, town)
+  claim every person: Text {
+    person == dinner.host or is_left_alone(person, old town, town)
+  }
+
+  claim if result is some(Confidence { story: id, guest }) {
+    story = town.stories[id]
+    dinner.invention is some(planned)
+      and (guest, id) == (planned.guest, old town.stories.size)
+      and story.tale == Tale { about: planned.about, text: planned.text, sway: -25 }
+      and story.is_invented
+      and story.witness == dinner.host
+  } else {
+    identical(town, old town)
+  }
+
   Invention { about, text, guest } = try dinner.invention
   if not guests.has(guest) { return none }
 
