@@ -1,6 +1,6 @@
 # A Season of Invitations
 
-A comedy of manners, played over HTTP. Up to six rival hosts in Little Prattling each have a secret aim, such as reconciling the Finch cousins. Each day they invite guests, arrange a table and confide one story. Overnight the guests choose a dinner, gossip with their neighbors and change their minds, and in the morning they write:
+A comedy of manners, played over HTTP. Up to six rival hosts in Little Prattling each have a secret aim, such as reconciling the Finch cousins. Each day they invite guests, arrange a table and confide one story, which they may have made up. Overnight the guests choose a dinner, gossip with their neighbors and change their minds, and in the morning they write:
 
 > Dear Lady Ashby, thank you for what was described as veal. Doctor Quill passes the salt agreeably. P.S. I find myself cooling toward Colonel Blunt, who is so thick with Mr Brass.
 
@@ -11,7 +11,7 @@ A comedy of manners, played over HTTP. Up to six rival hosts in Little Prattling
 
 It listens on `HOST` and `PORT` (127.0.0.1 and 8080), and keeps its data in the folder `DATA` (data). Behind a public name, list that in `HOSTS`.
 
-**A public server should set `SIGN_UP_CODE`,** or else anyone who can reach it may sign up. Use a random code, such as `openssl rand -hex 16` prints, and give it to the people you ask. Wrong guesses aren't limited, so a common phrase could be found. It needs at least 12 characters, and the server won't start with a shorter or an empty one. Only signing up needs it, so you can change it without shutting any member out. The members you let in can still fill the server's memory, at about 150 MB for 50 of the largest seasons, which is one member's quota. Nobody's plan is then accepted, though nights still fall.
+**A public server should set `SIGN_UP_CODE`,** or else anyone who can reach it may sign up. Use a random code, such as `openssl rand -hex 16` prints, and give it to the people you ask. Wrong guesses aren't limited, so a common phrase could be found. It needs at least 12 characters, and the server won't start with a shorter or an empty one. Only signing up needs it, so you can change it without shutting any member out. The members you let in can still fill the server's memory, at about 180 MB for 50 of the largest seasons, which is one member's quota. Nobody's plan is then accepted, though nights still fall.
 
 Here is a first night, in another shell, on a server with no code:
 
@@ -38,12 +38,47 @@ Each guest has an opinion of every guest and host, from -100 to 100. At 30 they 
 
 1. **Guests choose.** Each adds up their opinions of everyone on an invitation, with the host counted twice, and takes the best. If every total is below 0, they stay at home.
 2. **They sit down,** in the order of `seats`, around a table with the host between the last and the first. Empty chairs are taken away, which can make unplanned neighbors.
-3. **The host confides** a story that they've heard. If it's news, that guest likes the host better (+5).
+3. **The host confides** a story that they've heard, or a slander that they've invented. If it's news, that guest likes the host better (+5).
 4. **Guests gossip.** Each tells each neighbor, the host included, one story that the neighbor hasn't heard: the host's confidence first, and otherwise their most striking. What's heard at the table is passed on from the next night. Nobody harms a friend, praises an enemy, or talks about themselves or the listener. A story moves a guest's opinion of its subject by its `sway`, the first time that they hear it.
 5. **Neighbors warm to each other** (+8), and everyone to the host (+3). But if either neighbor counts the other an enemy, they quarrel (-10 each, and -8 toward the host), and the host overhears a new story. A guest whom both count a friend, anywhere at the table, turns the quarrel into a truce (+16).
-6. **The whole town sleeps on it.** A guest cools toward anyone who counts one of their enemies a friend (-2 for each, to -6), and otherwise warms to anyone who shares a friend (+1). That enemy or friend may be a host.
+6. **The whole town sleeps on it,** once any denunciations have been judged. A guest cools toward anyone who counts one of their enemies a friend (-2 for each, to -6), and otherwise warms to anyone who shares a friend (+1). That enemy or friend may be a host.
 
 A `talkative` guest tells two stories, a `discreet` one repeats no scandal, a `credulous` one is swayed half as much again, a `skeptical` one half as much, and an `amiable` one is ordinary. Every host whose aim is met after the last night wins.
+
+## Slanders
+
+**A host may lie.** In place of `confide`, a plan may have `"invent": {"about": "Lady Orme", "text": "She cheats at whist.", "guest": "Mr Wisp"}`. The subject is any guest or host but the listener and the inventor, and the text is one line of 1 to 500 bytes, like the narrator's.
+
+- Each host has one slander for every three nights of the season, rounded up. Their desk shows `slanders_left`.
+- If that guest comes, one is spent. It becomes a story of sway -25, with the host as its witness, and is confided and spreads like any other. The town's limit of 300 stories doesn't stop it.
+- If the guest stays away, or the town already has that story, nothing is told or spent. A plan is never refused for matching a story. If two hosts would start the same one on a night, the one with precedence does. That's the first to join on the first night, and passes to the next each night.
+- Until it's exposed or the season is over, nothing tells a rival that the story is invented, or who began it. They have to work that out.
+
+**A host may catch a liar.** Any plan may also have `"denounce": {"story": 31, "host": "Lady Ashby"}`, which names a story on their desk and a rival, even one who has left. It's judged after all the dinners and before the town sleeps, even if nobody came. Each host gets one judgment on each story.
+
+- It's upheld only if that rival invented that story, which is then **exposed**. Each guest who has heard it, tonight included, gets back what it really took from their opinion of its subject: one who could only fall from -90 to -100 gets back 10. Those guests then cool toward the inventor (-10), and any who write thanks for that night remark on it.
+- Otherwise every guest cools toward the accuser (-5).
+- Several hosts may expose a story on one night. All are upheld, and it's exposed once.
+- All of a night's giving back comes before these coolings, and opinions stay within -100 to 100.
+- Nobody repeats an exposed story, and it can't be started again.
+
+Every player's morning lists the `denunciations`, in that night's precedence, each with `by`, `host`, `story`, `about` and `upheld`, and never the text. A story on a desk says whether it's `exposed`, and one in the chronicle also says whether it was `invented`.
+
+A plan that's refused leaves the earlier one standing, and one that's replaced or canceled spends nothing.
+
+| Refusal | Why |
+|-|-|
+| 400 `one_confidence` | It has both `invent` and `confide` |
+| 400 `not_invited` | The listener isn't in `seats` |
+| 400 `unknown_person` | The subject is neither a guest nor a host |
+| 400 `own_story` | The subject is the listener or the inventor |
+| 400 `unknown_story` | The host hasn't heard that story, or there's none |
+| 400 `not_a_rival` | It denounces its own host, or anyone but a host |
+| 409 `no_slanders` | The host has none left |
+| 409 `exposed` | It confides or denounces an exposed story |
+| 409 `tried_already` | The host has had their judgment on that story, and it isn't exposed |
+
+A season from before there were slanders goes on, with a full allowance for each host, and its past mornings list no denunciations. The older server can't read what this one saves, so back the data up first if you may want to go back.
 
 ## Routes
 
@@ -55,15 +90,15 @@ Bodies are JSON. `POST /join` and `POST /login` take a `name` and a `password`, 
 | `GET /seasons` | any member | Lists their seasons |
 | `POST /seasons/:id/hosts` | any member | Joins before it begins, with the `code` and a `name` to play under |
 | `GET /seasons/:id` | player | The guests, the hosts, `tonight`'s number and its `nightfall`, and at the end the `winners` |
-| `GET /seasons/:id/nights/:night` | player | Who dined where, and the host's own letters. The narrator gets everyone's |
+| `GET /seasons/:id/nights/:night` | player | Who dined where, the `denunciations`, and the host's own letters. The narrator gets everyone's |
 | `DELETE /seasons/:id/me` | player | Leaves |
-| `GET /seasons/:id/desk` | host | Their aim and its prospect (`distant`, `near` or `met`), the stories they've heard, and tonight's plan |
-| `PUT /seasons/:id/nights/:night/dinner` | host | Plans tonight: 1 to 8 `seats`, and optionally `"confide": {"story": 4, "guest": "Mr Wisp"}` with a story's `id` from the desk. `DELETE` cancels it |
+| `GET /seasons/:id/desk` | host | Their aim and its prospect (`distant`, `near` or `met`), the stories they've heard, their `slanders_left`, and tonight's plan |
+| `PUT /seasons/:id/nights/:night/dinner` | host | Plans tonight: 1 to 8 `seats`, and optionally `"confide": {"story": 4, "guest": "Mr Wisp"}` with a story's `id` from the desk, or else `invent`. It may also `denounce`. `DELETE` cancels it |
 | `POST /seasons/:id/begin` | narrator | Deals the aims, and starts the clock |
 | `POST /seasons/:id/nights/:night` | narrator | Brings tonight on without waiting for the clock |
 | `POST /seasons/:id/guests` | narrator | Introduces a character: `name`, `description`, and optionally `temperament`, and `thinks` and `thought_of`, which are like `{"Mr Wisp": -50}` |
 | `POST /seasons/:id/stories` | narrator | Starts a story: `about`, `text`, `sway` (-40 to 40) and the guest who is its `witness` |
-| `GET /seasons/:id/chronicle` | narrator, and hosts once it's over | Every aim and opinion, and who told each story to whom |
+| `GET /seasons/:id/chronicle` | narrator, and hosts once it's over | Every aim and opinion, which stories were invented, and who told each to whom |
 
 ## What's proved, and what's tested
 
@@ -82,13 +117,25 @@ The dinners' proof gives a limit. The exact result is only tested, as are what e
 
 **Overnight (5).** It's proved that each night of a season ends with step 6, once, for every guest including newcomers, and by exactly the amounts given there. So each guest cools toward every guest who counts an enemy of theirs a friend, unless already at -100, and toward nobody else.
 
-**Secrets (6).** It's proved, in src/privacy.stet, that what a host gets for the overview, the desk, a morning, the chronicle or a plan doesn't depend on:
-- A rival's letters, or what a night's record says they confided or who declined them.
+**Secrets (6 and 11).** It's proved, in src/privacy.stet, that what a host gets for the overview, the desk, a morning, the chronicle or a plan doesn't depend on:
+- A rival's letters, or what a night's record says they confided or invented, or who declined them.
 - Until the season is over, a rival's aim or plan, what others have told each other, or a story that the host hasn't heard.
+- Until then too, whether a rival invented a story, or who its witness is, even if the host has heard it.
 
-That includes refusals. It compares saved seasons with the same opinions, tables, number of stories and letters to that host, so it doesn't say what a deal or a night lets slip into those. That's only tested, by playing one season in two worlds that differ in a rival's plan, aim or confidence. So are the other routes, and that each handler passes on the real caller and request.
+That includes refusals. It compares saved seasons with the same opinions, tables, verdicts, number of stories and letters to that host, in which the host heard each story from the same person and the same ones of those are exposed. So it doesn't say what a deal or a night lets slip into those. That's only tested, by playing one season in two worlds that differ in a rival's plan, aim, confidence or slander. So are the other routes, and that each handler passes on the real caller and request.
 
 It's also proved that a host's desk has their plan and exactly the stories they've heard, that each invitation gets one letter, which thanks the host if and only if the guest came, and that a host's morning has all of their letters and no others. The letters' words are only tested.
+
+**Denouncing (10).** It's proved that:
+- Each denunciation in a night's plans gets one verdict, which is upheld if and only if that rival invented that story. The morning shows the verdicts that were recorded.
+- What a slander took from a guest is noted as they hear it, is just how far their opinion fell, and never changes.
+- The verdicts expose just the stories that were upheld. Each guest who had heard one gets back what was noted, once, up to 100. The coolings follow, by exactly the amounts above, and the verdicts move no other opinion.
+- An exposed story stays exposed, and reaches nobody new.
+- A judgment is recorded against its host that night, and a plan is refused if it denounces a story on that record, or confides or denounces an exposed one.
+
+That the verdicts' order is that of precedence, which refusal a plan gets, and what the letters say of an exposure are only tested.
+
+**Inventing (12).** It's proved that no host ever has more slanders than their allowance, that their desk shows what's left, and that one starts only at a dinner that planned it and that its guest came to, with the planned subject and text and a sway of -25. That it does start then, that it's confided, and who wins when two hosts have the same one are only tested.
 
 **Nights and plans (7).** It's proved that every proper plan for tonight is accepted and saved as given, and that a season is over after its last night. These are proved for every route and the clock, and are checked on every change too:
 - A season moves on one night at a time, and only together with that night's record, which is kept unchanged as long as the season.
@@ -103,4 +150,4 @@ It's also proved that a host's desk has their plan and exactly the stories they'
 
 **Hosts' scandals (9).** It's proved that as a season begins, each host is the subject of a scandal whose witness is a guest, and is at that moment neither discreet nor their friend. That the town always has such a guest, that any of them may be drawn, that a host has no second scandal, and that the witness does tell it at dinner are only tested.
 
-The limit of 50 seasons for each member is only checked, on every change. Whole nights are tested against a plain model of steps 1 to 6. All else about the server is only tested: keeping one season's data from another's players, the clock, closing an account, deleting a season with its last player, simultaneous requests, and surviving crashes and disk faults.
+The limit of 50 seasons for each member is only checked, on every change. Whole nights are tested against a plain model of steps 1 to 6, slanders and verdicts. All else about the server is only tested: keeping one season's data from another's players, the clock, closing an account, deleting a season with its last player, simultaneous requests, and surviving crashes and disk faults.
