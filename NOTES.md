@@ -1,7 +1,8 @@
 # Notes
 
 ## Open questions
-- Should a host be able to denounce a slander about themselves? Here they never can: it takes a story that they've heard, and nobody gossips to a person's face. So in a season of two hosts, a slander of the rival can't be exposed. Letting them would mean that a story reaches its own subject, or that an unheard one may be named.
+- Should `passed_through` name a rival host during play? The ticket asks for the whole way back, but a host tells a story only by confiding or inventing it, which rules 6 and 11 hide. So here the list stops short of a rival until the season is over. Naming them sooner would mean relaxing those rules.
+- Should it name the inventor of an exposed slander? Here it does, since rule 11's secret ends with exposure, though that also shows which guest they told.
 
 ## Rules that must always hold
 1. No guest is at two dinners on one night, or at one that they weren't invited to.
@@ -16,10 +17,11 @@
 10. Exposing a slander gives each guest back what it took from them, once, and never more.
 11. Until it's exposed or the season is over, my rivals can't read that a story is invented, or that I began it, not even in whether a plan is accepted.
 12. No host starts more slanders than their allowance.
+13. The first person in a story's `passed_through` really told it to me, and each later one really told it to the person listed just before them.
 
 ## Other rules
 - The sign-up code is checked before the name and the password, so while one is set, a body that can't be read gets 403 too. Its 12 characters are counted as Unicode code points, spaces included. Wrong codes aren't limited.
-- Rules 6 and 11 hide what a host planned, confided and invented, but not its effects. What a rival infers from the tables, from letters and prospects, from a confidence that a guest repeats, from a story's `id` or `sway`, or from their own slander going unspent is part of the game. A denunciation is secret until it's judged, and public from then on.
+- Rules 6 and 11 hide what a host planned, confided and invented, but not its effects. What a rival infers from the tables, from letters and prospects, from a confidence that a guest repeats, from a story's `id` or `sway`, from where its `passed_through` ends, or from their own slander going unspent is part of the game. A denunciation is secret until it's judged, and public from then on.
 - The cooling in rule 5 comes after dinner, so an evening side by side, or a kind story, can outweigh it.
 - A guest who likes two invitations equally takes that of the host with precedence. The first host to join has it on the first night, and it passes to the next each night.
 - A guest judges an invitation by everyone who's asked, not knowing who will come.
