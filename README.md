@@ -61,6 +61,7 @@ A `talkative` guest tells two stories, a `discreet` one repeats no scandal, a `c
 - Several hosts may expose a story on one night. All are upheld, and it's exposed once.
 - All of a night's giving back comes before these coolings, and opinions stay within -100 to 100.
 - Nobody repeats an exposed story, and it can't be started again.
+- A host can't denounce a slander about themselves, since they never hear it. So in a season of two hosts, a slander of the rival can't be exposed.
 
 Every player's morning lists the `denunciations`, in that night's precedence, each with `by`, `host`, `story`, `about` and `upheld`, and never the text. A story on a desk says whether it's `exposed`, and one in the chronicle also says whether it was `invented`.
 
