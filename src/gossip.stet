@@ -43,6 +43,17 @@ pub fn Story.source_for(self, person: Str) -> Text? {
   @tellings.first_where(telling => telling.listener == person)?.teller
 }
 
+// Who first told this person, who first told that one, and so on back to the witness.
+pub fn Story.way_to(self, person: Str) -> List<Text> {
+  var way = List<Text>(), source = @source_for(person)
+  while source is some(teller) {
+    way.push(teller)
+    source = @source_for(teller)
+  }
+
+  way
+}
+
 pub fn Story.taken_from(self, guest: Str) -> Size { @taken.get(guest) else 0 }
 
 pub fn Story.note_taken(edit self, guest: Str, points: Size) { @taken[guest] = points }

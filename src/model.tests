@@ -20,6 +20,7 @@ data Model {
   rumors: List<Rumor> = [],
   insults: List<(Text, Text)> = [],
   falls: Map<(Size, Text), Int> = Map(),  // how far each story lowered each listener's opinion
+  ways: Map<(Size, Text), List<Text>> = Map(),  // how each story came to each listener
 }
 
 fn Model.of(self, holder: Text, subject: Text) -> Int { @opinions.get((holder, subject)) else 0 }
@@ -28,6 +29,8 @@ fn Model.add(edit self, holder: Text, subject: Text, points: Int) {
   opinion = (@of(holder, subject) + points).clamp(-100, 100)
   @opinions[(holder, subject)] = opinion
 }
+
+fn Model.way(self, id: Size, person: Text) -> List<Text> { @ways.get((id, person)) else [] }
 
 // Returns who sat at each table.
 fn Model.pass_night(edit self, offered: [Dinner]) -> List<List<Text>> {
@@ -98,7 +101,7 @@ fn Model.dine(edit self, dinner: Dinner, guests: List<Text>) {
   }
 
   if confidence is some(Confidence { story, guest }) and guests.has(guest) {
-    if @hear(story, guest) { @add(guest, host, 5) }
+    if @hear(story, host, guest) { @add(guest, host, 5) }
   }
 
   // The order only matters to an opinion that reaches the end of the scale.
@@ -106,7 +109,9 @@ fn Model.dine(edit self, dinner: Dinner, guests: List<Text>) {
   seated = copy self
   for seat in 1..=guests.size {
     for listener in [circle[seat - 1], circle[seat + 1]] {
-      for id in seated.talk(circle[seat], listener, confidence) { _ = @hear(id, listener) }
+      for id in seated.talk(circle[seat], listener, confidence) {
+        _ = @hear(id, circle[seat], listener)
+      }
     }
   }
 
@@ -158,11 +163,12 @@ fn Model.talk(self, teller: Text, listener: Text, confidence: Confidence?) -> Li
   ranked.last_items(if temperament is :talkative { 2 } else { 1 }).reversed()
 }
 
-fn Model.hear(edit self, id: Size, listener: Text) -> Bool {
+fn Model.hear(edit self, id: Size, teller: Text, listener: Text) -> Bool {
   Rumor { about, sway, knowers, .. } = copy @rumors[id]
   if knowers.has(listener) { return false }
 
   @rumors[id].knowers.push(listener)
+  @ways[(id, listener)] = [teller] + @way(id, teller)
   felt = match @temperaments.get(listener) {
     none => 0
     some(:credulous) => sway * 3 / 2
@@ -252,6 +258,7 @@ test "night after night, the town agrees with the plain model" (seed: Int) {
 
       for id, rumor in model.rumors {
         expect town.stories[id].is_known_to(person) == rumor.knowers.has(person)
+        expect town.stories[id].way_to(person) == model.way(id, person)
       }
     }
   }

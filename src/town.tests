@@ -11,6 +11,15 @@ test "a story comes only through someone who knows it" {
   expect town.stories[id].source_for("Cy") == "Bo" and town.opinions.of("Cy", "Flo") == -20
 }
 
+test "a story's way goes back by first hearings, and leaves out other branches" {
+  var town = town_with([])
+  id = add_story(edit town, about: "Flo", sway: 20, witness: "Ann")
+  expect town.tell(id, "Ann", "Bo") and town.tell(id, "Ann", "Di") and town.tell(id, "Bo", "Cy")
+  expect not town.tell(id, "Di", each("Ann", "Bo", "Cy"))
+  expect town.stories[id].way_to("Cy") == ["Bo", "Ann"]
+  expect town.stories[id].way_to(each("Ann", "Ed")).is_empty()
+}
+
 test "a story sways a listener once, whoever repeats it" {
   var town = town_with([])
   id = add_story(edit town, about: "Flo", sway: -20, witness: "Ann")
