@@ -13,7 +13,7 @@ import ./dinners { Confidence, Denunciation, Invention }
 import ./opinions { Opinion }
 import ./season { Name, NewStory, Newcomer, Season }
 import ./town { Temperament }
-import ./views { Desk, Plan }
+import ./views { Desk, HeardStory, Plan }
 
 fn with_server(scenario: fn()) { scenarios.run(main, scenario) }
 
@@ -925,11 +925,13 @@ fn Game.slander_on_desk(self, host: TestClient) -> Text? {
   desk.at("stories").items().first_where(story => story.at("id").int() == first_slander)?.json()
 }
 
-fn as_heard(teller: Str?, exposed: Bool) -> Text {
-  source = if teller is some(name) { `"heard_from":"` + name + `",` } else { "" }
+fn as_heard(way: [Text], exposed: Bool) -> Text {
+  source = if way.first() is some(name) { `"heard_from":"` + name + `",` } else { "" }
   `{"id":30,"about":"Miss Elm","text":"Miss Elm cheats at whist.","sway":-25,`
     + source
-    + `"exposed":`
+    + `"passed_through":`
+    + json.encode(way)
+    + `,"exposed":`
     + "{exposed}}"
 }
 
@@ -946,8 +948,8 @@ test "a false accusation costs the accuser, and uses up their judgment" with sce
     town = salon()
     Salon { game, bea, cat, .. } = town
     town.play_three_nights()
-    expect game.slander_on_desk(bea) == as_heard(ash, exposed: false)
-    expect game.slander_on_desk(cat) == as_heard(birch, exposed: false)
+    expect game.slander_on_desk(bea) == as_heard([ash], exposed: false)
+    expect game.slander_on_desk(cat) == as_heard([birch, ash], exposed: false)
     expect town.denunciations(3) == "[{verdict(by: "Bea", host: "Cat", upheld: false)}]"
     expect game.opinions_of("Bea", [ash, birch, cole, dale, fenn]) == [1, -5, -5, -5, -5]
     expect game.opinions_of(elm, [ash]) == [-25]
@@ -971,9 +973,9 @@ test "an exposed slander is undone, and is never told again" with scenarios {
     expect town.denunciations(4) == "[{verdict(by: "Cat", host: "Ann", upheld: true)}]"
     expect game.opinions_of(elm, [ash, birch, cole, dale]) == [0, 0, 0, -90]
     expect game.opinions_of("Ann", [ash, birch, cole, dale, fenn]) == [-2, -7, -7, -10, 0]
-    expect game.slander_on_desk(ann) == as_heard(none, exposed: true)
-    expect game.slander_on_desk(bea) == as_heard(ash, exposed: true)
-    expect game.slander_on_desk(cat) == as_heard(birch, exposed: true)
+    expect game.slander_on_desk(ann) == as_heard([], exposed: true)
+    expect game.slander_on_desk(bea) == as_heard([ash, "Ann"], exposed: true)
+    expect game.slander_on_desk(cat) == as_heard([birch, ash, "Ann"], exposed: true)
     expect game.chronicle().json_at("stories.{first_slander}.exposed") == "true"
     expect town.slanders_left() == [2, 3, 3]
 
@@ -1059,21 +1061,21 @@ test "a host who has left can be found out, though not by one who hasn't heard" 
   })
 }
 
-// In the second world the story comes from Cat, or from the narrator. Bea hears it, confides it and
-// denounces it, though she names nobody who could have made it up.
+// In the second world Ash has the story from Cat, or from the narrator. Bea hears it through the
+// same guests, confides it and denounces it, though she names nobody who could have made it up.
 test "a rival can't tell that a story is invented, or by whom" with scenarios {
   set_time_limit(5m)
   is_cats = each(false, true)
   two_worlds.run(with_server, worlds => {
     Salon { game, ann, bea, cat } = salon(bystander: "Dot")
     expect game.plan(ann, 1, [ash]).status() == 200 and game.plan(cat, 1, [birch]).status() == 200
-    story = NewStory { about: elm, text: whist, sway: -25, witness: birch }
+    story = NewStory { about: elm, text: whist, sway: -25, witness: ash }
     _ = worlds.secretly_either(
       owner: ann,
       outsiders: [bea],
       () => game.send(ann, 1, inventing([ash], guest: ash)),
       () => if is_cats {
-        game.send(cat, 1, inventing([birch], guest: birch))
+        game.plan(ann, 1, [ash])
       } else {
         game.narrator.post("{game.path}/stories", json.encode(story))
       },
@@ -1081,8 +1083,10 @@ test "a rival can't tell that a story is invented, or by whom" with scenarios {
 
     expect game.send(bea, 1, inventing([fenn], guest: fenn)).status() == 200
     _ = game.play(1, [(bea, seating([fenn]))])
-    _ = game.play(2, [(ann, seating([ash, birch]))])
-    _ = game.play(3, [(bea, seating([ash]))])
+
+    // This comes to nothing if the town already has the story.
+    _ = game.play(2, [(cat, inventing([ash, birch], guest: ash))])
+    _ = game.play(3, [(bea, seating([birch]))])
     heard = game.desk(bea)
     expect heard.text_at("stories.3.text") == whist
 
@@ -1094,5 +1098,164 @@ test "a rival can't tell that a story is invented, or by whom" with scenarios {
     confide = Confidence { story: id, guest: fenn }
     _ = game.play(4, [(bea, Plan { ..denouncing([fenn, ash], host: "Dot", story: id), confide })])
     expect bea.get("{game.path}/nights/4").json_at("denunciations.0.upheld") == "false"
+  })
+}
+
+const bees = "Miss Elm keeps bees."
+
+// A season of two hosts, with newcomers who know nobody. The first of them knows about the bees.
+fn with_bees(
+  nights: Int = 7,
+  newcomers: [Text] = [ash, birch, cole, dale, fenn],
+) -> (Game, TestClient, TestClient) {
+  (game, ann, bea) = (announce(sign_up("nell"), nights), sign_up("ann"), sign_up("bea"))
+  expect game.join(ann, "Ann").status() == 201 and game.join(bea, "Bea").status() == 201
+  game.begin()
+  game.introduce(elm, :amiable)
+  for name in newcomers { game.introduce(name, :amiable) }
+  story = NewStory { about: elm, text: bees, sway: 20, witness: newcomers[0] }
+  expect game.narrator.post("{game.path}/stories", json.encode(story)).status() == 201
+  (game, ann, bea)
+}
+
+fn Game.heard_by(self, host: TestClient) -> List<HeardStory> {
+  json.decode<Desk>(@desk(host).body).stories
+}
+
+// The story has to be on the host's desk once, and heard from the first person on its way.
+fn Game.way_of(self, text: Str, host: TestClient) -> List<Text> {
+  listed = @heard_by(host).filter(story => story.text == text)
+  expect listed.size == 1 and listed[0].heard_from == listed[0].passed_through.first()
+  listed[0].passed_through
+}
+
+test "an opening story has passed through its witness alone" with scenarios {
+  with_server(() => {
+    (game, ann, _) = with_bees()
+    expect game.heard_by(ann).size == 3
+    for story in game.heard_by(ann) {
+      witness = game.chronicle().text_at("stories.{story.id}.witness")
+      expect story.passed_through == [witness] and story.heard_from == witness
+    }
+  })
+}
+
+test "each host sees the way that a story first came to them, and it stays so" with scenarios {
+  with_server(() => {
+    (game, ann, bea) = with_bees()
+    _ = game.play(1, [(ann, seating([cole, birch, ash, dale]))])
+    _ = game.play(2, [(ann, seating([cole, birch, fenn]))])
+    expect not game.desk(ann).contains(bees)
+    _ = game.play(3, [(ann, seating([cole])), (bea, seating([dale]))])
+    expect game.way_of(bees, ann) == [cole, birch, ash] and game.way_of(bees, bea) == [dale, ash]
+
+    _ = game.play(4, [(ann, seating([ash]))])
+    kill()
+    start([])
+    expect game.way_of(bees, ann) == [cole, birch, ash]
+    for night in 5..=7 { _ = game.play(night, []) }
+    expect ann.get(game.path).text_at("stage") == "over"
+    expect game.way_of(bees, ann) == [cole, birch, ash]
+  })
+}
+
+test "if both neighbors tell a story, its way goes through the first" with scenarios {
+  (first, second) = each((dale, birch), (birch, dale))
+  with_server(() => {
+    (game, ann, _) = with_bees()
+    _ = game.play(1, [(ann, seating([cole, birch, ash, dale]))])
+    _ = game.play(2, [(ann, seating([first, second]))])
+    expect game.way_of(bees, ann) == [first, ash]
+  })
+}
+
+test "an overheard quarrel has passed through nobody" with scenarios {
+  with_server(() => {
+    (game, ann, _) = with_bees()
+    gorse = `{"name":"Mr Gorse","description":"New.","thinks":{"Mr Fenn":-50,"Ann":40}}`
+    expect game.narrator.post("{game.path}/guests", gorse).status() == 201
+    _ = game.play(1, [(ann, seating(["Mr Gorse", fenn]))])
+
+    desk = game.desk(ann)
+    expect desk.text_at("stories.3.about") == "Mr Gorse"
+    expect not desk.json_at("stories.3").contains("heard_from")
+    expect desk.json_at("stories.3.passed_through") == "[]"
+  })
+}
+
+test "a long way is listed whole" with scenarios {
+  with_server(() => {
+    guests = List.filled_by(27, at => "Guest {at + 1}")
+    (game, ann, _) = with_bees(nights: 30, newcomers: guests)
+    for night in 1..=26 {
+      _ = game.play(night, [(ann, seating([elm, guests[night - 1], guests[night]]))])
+    }
+
+    _ = game.play(27, [(ann, seating(["Guest 27"]))])
+    expect game.way_of(bees, ann) == guests.reversed()
+  })
+}
+
+test "a way stops short of a rival who confided or invented, until the season is over"
+    with scenarios {
+  invents = each(false, true)
+  with_server(() => {
+    (game, ann, bea) = with_bees(nights: 4)
+    _ = game.play(1, [(ann, seating([ash]))])
+    confide = Confidence { story: Size(game.desk(ann).int_at("stories.3.id")), guest: birch }
+    (text, plan) = if invents {
+      (whist, inventing([birch, cole], guest: birch))
+    } else {
+      (bees, Plan { seats: [birch, cole], confide })
+    }
+
+    _ = game.play(2, [(ann, plan)])
+    _ = game.play(3, [(bea, seating([cole]))])
+    expect game.way_of(text, bea) == [cole, birch]
+    _ = game.play(4, [])
+    whole: List<Text> = if invents { [cole, birch, "Ann"] } else { [cole, birch, "Ann", ash] }
+    expect game.way_of(text, bea) == whole
+  })
+}
+
+test "exposure names a slander's inventor, but not a rival who passed it on" with scenarios {
+  with_server(() => {
+    Salon { game, ann, bea, cat } = salon(nights: 6)
+    confide = Confidence { story: first_slander, guest: fenn }
+    _ = game.play(1, [(ann, inventing([ash], guest: ash))])
+    _ = game.play(2, [(bea, seating([ash]))])
+    _ = game.play(3, [(bea, Plan { seats: [fenn], confide })])
+    _ = game.play(4, [(cat, seating([fenn]))])
+    _ = game.play(5, [(cat, denouncing([fenn], host: "Ann"))])
+    expect game.way_of(whist, bea) == [ash, "Ann"] and game.way_of(whist, cat) == [fenn]
+    _ = game.play(6, [])
+    expect game.way_of(whist, cat) == [fenn, "Bea", ash, "Ann"]
+    expect game.way_of(whist, ann).is_empty()
+  })
+}
+
+// In the second world Birch has the story from Cat, a night later.
+test "a rival can't tell who confided a story that then reaches them" with scenarios {
+  set_time_limit(5m)
+  two_worlds.run(with_server, worlds => {
+    Salon { game, ann, bea, cat } = salon()
+    story = NewStory { about: elm, text: bees, sway: 20, witness: ash }
+    expect game.narrator.post("{game.path}/stories", json.encode(story)).status() == 201
+    _ = game.play(1, [(ann, seating([ash]))])
+    _ = game.play(2, [(cat, seating([ash]))])
+
+    confide = Confidence { story: Size(game.desk(ann).int_at("stories.3.id")), guest: birch }
+    confiding = Plan { seats: [birch], confide }
+    _ = worlds.secretly_either(
+      owner: ann,
+      outsiders: [bea],
+      () => game.send(ann, 3, confiding),
+      () => game.plan(ann, 3, [birch]),
+    )
+
+    _ = game.play(3, [])
+    _ = game.play(4, [(cat, confiding)])
+    _ = game.play(5, [(bea, seating([birch]))])
+    expect game.way_of(bees, bea) == [birch]
   })
 }

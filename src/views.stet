@@ -3,7 +3,7 @@
 import json { Json }
 import ./aims { Aim, Prospect }
 import ./dinners { Confidence, Denunciation, Dinner, Invention }
-import ./gossip { Tale, Telling }
+import ./gossip { Story, Tale, Telling }
 import ./letters { Letter }
 import ./opinions { Opinion }
 import ./season { Host, Night, Season }
@@ -56,6 +56,7 @@ pub data HeardStory {
   text: Text,
   sway: Int,
   heard_from: Text?,
+  passed_through: List<Text>,
   exposed: Bool,
 }
 
@@ -104,8 +105,15 @@ pub fn desk(season: Season, host: Host) -> Desk {
   for id, story in season.town.stories {
     if not story.is_known_to(host.name) { continue }
     Tale { about, text, sway } = story.tale
-    heard_from = story.source_for(host.name)
-    stories.push(HeardStory { id, about, text, sway, heard_from, exposed: story.is_exposed })
+    stories.push(HeardStory {
+      id,
+      about,
+      text,
+      sway,
+      heard_from: story.source_for(host.name),
+      passed_through: way_shown(season, story, host.name),
+      exposed: story.is_exposed,
+    })
   }
 
   Desk {
@@ -133,6 +141,20 @@ pub spec fn lists_all_heard(listed: [HeardStory], town: Town, host: Str) -> Bool
       and shown.heard_from == story.source_for(host)
       and shown.exposed == story.is_exposed
   }
+}
+
+// Until the season is over, the way stops short of a rival, since naming them would give away what
+// they confided or invented (rules 6 and 11). An exposed slander's inventor is no secret.
+fn way_shown(season: Season, story: Story, host: Str) -> List<Text> {
+  var way = story.way_to(host)
+  if season.phase is :over { return way }
+
+  first_secret = way.find_where(teller => {
+    not season.town.guests.has(teller) and not (story.is_exposed and teller == story.witness)
+  })
+
+  if first_secret is some(at) { way.truncate(at) }
+  way
 }
 
 fn aim_view(town: Town, aim: Aim) -> AimView {
