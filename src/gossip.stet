@@ -40,15 +40,34 @@ pub fn Story.is_known_to(self, person: Str) -> Bool {
 
 // Returns none for the witness, and for someone who hasn't heard it.
 pub fn Story.source_for(self, person: Str) -> Text? {
+  if person == @witness { return none }
   @tellings.first_where(telling => telling.listener == person)?.teller
+}
+
+// How many tellings it had taken for this person to know it.
+spec fn Story.turn_of(self, person: Str) -> Int {
+  if person == @witness { return 0 }
+  1 + (@tellings.find_where(telling => telling.listener == person) else @tellings.size)
 }
 
 // Who first told this person, who first told that one, and so on back to the witness.
 pub fn Story.way_to(self, person: Str) -> List<Text> {
-  var way = List<Text>(), source = @source_for(person)
-  while source is some(teller) {
+  claim terminates
+  claim result.first() == @source_for(person)
+  claim every at, listener in result { result.get(at + 1) == @source_for(listener) }
+  claim not result.has(person)
+
+  var way = List<Text>(), listener: Text = person
+  while @source_for(listener) is some(teller) {
+    decreases @turn_of(listener)
+    invariant listener == (way.last() else person)
+    invariant way.is_empty() or way.first() == @source_for(person)
+    invariant every at in 1..way.size { way[at] == @source_for(way[at - 1]) }
+    invariant @turn_of(listener) <= @turn_of(person) and not way.has(person)
+
+    prove @turn_of(teller) < @turn_of(listener)
     way.push(teller)
-    source = @source_for(teller)
+    listener = teller
   }
 
   way
@@ -68,6 +87,12 @@ pub fn Story.pass(edit self, teller: Str, listener: Str) -> Bool {
       and not old @is_exposed)
   claim every person: Text {
     @is_known_to(person) == ((old self).is_known_to(person) or (result and person == listener))
+  }
+
+  // A person's source is whoever told them first.
+  claim every person: Text {
+    @source_for(person)
+      == if result and person == listener { some(teller) } else { (old self).source_for(person) }
   }
 
   claim result or identical(self, old self)

@@ -6,7 +6,7 @@ import ./dinners { Dinner }
 import ./season { Night, Season }
 import ./state { State }
 import ./town { Town, knows }
-import ./views { HeardStory, Plan, lists_all_heard }
+import ./views { HeardStory, Plan, lists_all_heard, open_teller }
 
 // The member is a host of this season, and the worlds agree on all that they may learn of it.
 // Anything that isn't listed below is a secret, including any field that's added later.
@@ -55,6 +55,16 @@ spec fn towns_look_alike(here: Town, there: Town, name: Str) -> Bool {
     }
 }
 
+// A desk also shows the guests through whom each story came. The farthest of those may have
+// witnessed it, or had it from any rival who hasn't been exposed as its inventor.
+spec fn ways_look_alike(here: Season, there: Season, name: Str) -> Bool {
+  every id, story in here.town.stories {
+    there.town.stories.get(id) is some(other) and every steps: Size {
+      open_teller(there, other, name, steps) == open_teller(here, story, name, steps)
+    }
+  }
+}
+
 // Rivals may have had any letters, asked anyone who didn't come, and confided or invented
 // anything. Verdicts are public.
 spec fn nights_look_alike(here: Night, there: Night, name: Str) -> Bool {
@@ -86,20 +96,25 @@ pub fn desk_keeps_secrets(here: State, there: State, member: Str, id: Str) -> Pr
 
   ours = outcome(() => player(here, member, id).desk(here))
   theirs = outcome(() => player(there, member, id).desk(there))
+  spec are_alike = look_alike(here, there, member, id)
+    and here.roles.row((member, id)) is some(:host(name))
+    and here.season(id) is some(first)
+    and there.season(id) is some(second)
+    and ways_look_alike(first, second, name)
   proof {
-    if look_alike(here, there, member, id)
+    if are_alike
         and ours is :replied(our)
         and theirs is :replied(their)
         and here.season(id) is some(one)
         and there.season(id) is some(other) {
       same_host(one, other, our.host)
-      same_stories(one.town, other.town, our.host, our.stories, their.stories)
+      same_stories(one, other, our.host, our.stories, their.stories)
       prove our.aim == their.aim
       prove our.dinner == their.dinner
     }
   }
 
-  proof_only(if look_alike(here, there, member, id) { identical(ours, theirs) })
+  proof_only(if are_alike { identical(ours, theirs) })
 }
 
 pub fn morning_keeps_secrets(
@@ -165,16 +180,21 @@ proof fn same_host(here: Season, there: Season, name: Str) {
 }
 
 proof fn same_stories(
-  here: Town,
-  there: Town,
+  here: Season,
+  there: Season,
   name: Str,
   ours: [HeardStory],
   theirs: [HeardStory],
 ) {
-  require towns_look_alike(here, there, name)
+  require towns_look_alike(here.town, there.town, name), ways_look_alike(here, there, name)
   require lists_all_heard(ours, here, name), lists_all_heard(theirs, there, name)
   claim ours == theirs
 
-  prove every id in 0..here.stories.size { knows(here, name, id) == knows(there, name, id) }
+  prove every id in 0..here.town.stories.size {
+    knows(here.town, name, id) == knows(there.town, name, id)
+  }
+
   prove ours.map(shown => shown.id) == theirs.map(shown => shown.id)
+  prove every at, shown in ours { shown.passed_through.size == theirs[at].passed_through.size }
+  prove every at, shown in ours { shown.passed_through == theirs[at].passed_through }
 }

@@ -31,14 +31,17 @@ pub spec fn remembers(before: [Story], after: [Story]) -> Bool {
   before.size <= after.size and every id, story in before { is_later(story, after[id]) }
 }
 
-// Nor does a story's origin change, or what it took from someone. Once exposed, it reaches nobody.
+// Nor does a story's origin change, or who told it to someone, or what it took from them. Once
+// exposed, it reaches nobody.
 spec fn is_later(was: Story, now: Story) -> Bool {
   now.tale == was.tale
     and (now.witness, now.is_invented) == (was.witness, was.is_invented)
     and (now.is_exposed or not was.is_exposed)
     and every person: Text {
       if was.is_known_to(person) {
-        now.is_known_to(person) and now.taken_from(person) == was.taken_from(person)
+        now.is_known_to(person)
+          and now.source_for(person) == was.source_for(person)
+          and now.taken_from(person) == was.taken_from(person)
       } else {
         not (was.is_exposed and now.is_known_to(person))
       }

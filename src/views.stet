@@ -92,8 +92,21 @@ pub fn desk(season: Season, host: Host) -> Desk {
     }
   }
 
-  // They're shown all of those, once each, and their own aim and plan.
-  claim lists_all_heard(result.stories, season.town, host.name)
+  // Each person on a story's way really told it to the one before, and the first to the host.
+  claim every shown in result.stories {
+    is_true_way(shown.passed_through, season.town.stories[shown.id], host.name)
+  }
+
+  // During play, no way names a rival, unless they've been exposed as that story's inventor.
+  claim season.phase is :over or every shown in result.stories {
+    story = season.town.stories[shown.id]
+    every name in shown.passed_through {
+      season.town.guests.has(name) or (story.is_exposed and name == story.witness)
+    }
+  }
+
+  // They're shown all that they've heard, once each, and their own aim and plan.
+  claim lists_all_heard(result.stories, season, host.name)
   claim result.host == host.name and result.aim == host.aim.map(aim => aim_view(season.town, aim))
   claim result.dinner?.seats == host.dinner?.seats
   claim result.dinner?.confide == host.dinner?.confidence
@@ -132,29 +145,56 @@ pub fn desk(season: Season, host: Host) -> Desk {
   }
 }
 
-pub spec fn lists_all_heard(listed: [HeardStory], town: Town, host: Str) -> Bool {
+pub spec fn lists_all_heard(listed: [HeardStory], season: Season, host: Str) -> Bool {
+  town = season.town
   heard = range_list(0, town.stories.size).filter(id => knows(town, host, id))
   listed.map(shown => shown.id) == heard and every shown in listed {
     town.stories.get(shown.id) is some(story)
       and (shown.about, shown.text) == (story.tale.about, story.tale.text)
       and shown.sway == story.tale.sway
       and shown.heard_from == story.source_for(host)
+      and is_open_way(shown.passed_through, season, story, host)
       and shown.exposed == story.is_exposed
   }
+}
+
+spec fn is_true_way(way: [Text], story: Story, host: Str) -> Bool {
+  not way.has(host) and every at, teller in way {
+    story.tellings.has(Telling { teller, listener: if at == 0 { host } else { way[at - 1] } })
+  }
+}
+
+spec fn is_open_way(way: [Text], season: Season, story: Story, host: Str) -> Bool {
+  every at in 0..=way.size { way.get(at) == open_teller(season, story, host, at) }
+}
+
+// Who told a story, this many steps behind the host's own source, if the host may know that.
+pub spec fn open_teller(season: Season, story: Story, host: Str, steps: Int) -> Text? {
+  listener = if steps <= 0 { host } else { try open_teller(season, story, host, steps - 1) }
+  teller = try story.source_for(listener)
+  is_open = season.phase is :over
+    or season.town.guests.has(teller)
+    or (story.is_exposed and teller == story.witness)
+  if is_open { teller } else { none }
 }
 
 // Until the season is over, the way stops short of a rival, since naming them would give away what
 // they confided or invented (rules 6 and 11). An exposed slander's inventor is no secret.
 fn way_shown(season: Season, story: Story, host: Str) -> List<Text> {
-  var way = story.way_to(host)
-  if season.phase is :over { return way }
+  claim is_true_way(result, story, host) and is_open_way(result, season, story, host)
 
-  first_secret = way.find_where(teller => {
-    not season.town.guests.has(teller) and not (story.is_exposed and teller == story.witness)
-  })
+  var shown = List<Text>()
+  way = story.way_to(host)
+  for done, teller in way {
+    invariant shown == way[..done]
+    invariant every at in 0..done { open_teller(season, story, host, at) == way[at] }
 
-  if first_secret is some(at) { way.truncate(at) }
-  way
+    is_known = season.town.guests.has(teller) or (story.is_exposed and teller == story.witness)
+    if not is_known and season.phase is not :over { break }
+    shown.push(teller)
+  }
+
+  shown
 }
 
 fn aim_view(town: Town, aim: Aim) -> AimView {
