@@ -65,6 +65,7 @@ pub fn Story.way_to(self, person: Str) -> List<Text> {
     invariant every at in 1..way.size { way[at] == @source_for(way[at - 1]) }
     invariant @turn_of(listener) <= @turn_of(person) and not way.has(person)
 
+    // A teller knew it before their listener did, so the way can't go around in a circle.
     prove @turn_of(teller) < @turn_of(listener)
     way.push(teller)
     listener = teller
