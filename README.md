@@ -45,6 +45,16 @@ Each guest has an opinion of every guest and host, from -100 to 100. At 30 they 
 
 A `talkative` guest tells two stories, a `discreet` one repeats no scandal, a `credulous` one is swayed half as much again, a `skeptical` one half as much, and an `amiable` one is ordinary. Every host whose aim is met after the last night wins.
 
+## How a story came to you
+
+Each story on a desk has `passed_through`, a list of names, nearest first: the person in `heard_from`, then whoever told that person, and so on back. If Mr Ash told Mr Birch, who told Mr Cole, who told you, it's `["Mr Cole", "Mr Birch", "Mr Ash"]`. They all know the story, so confiding it to one of them is a waste. Others may know it too, but only those on its way to you are listed.
+
+- Only a first hearing counts. If both neighbors told you at one dinner, the list begins with the one in `heard_from`.
+- A story that its witness told you, as with the three opening ones, lists that guest alone. One that nobody told you, such as a quarrel that you overheard or your own slander, has an empty list.
+- **Until the season is over, the list stops short of a rival host,** since what they confide or invent is their secret. So the last guest listed may be the story's witness, or may have had it from a rival. The one rival who is named during play is the inventor of a slander that has been exposed. Once the season is over, every list goes back to the story's witness.
+
+Seasons from before there was this field show it too, for the stories already on their desks.
+
 ## Slanders
 
 **A host may lie.** In place of `confide`, a plan may have `"invent": {"about": "Lady Orme", "text": "She cheats at whist.", "guest": "Mr Wisp"}`. The subject is any guest or host but the listener and the inventor, and the text is one line of 1 to 500 bytes, like the narrator's.
@@ -93,7 +103,7 @@ Bodies are JSON. `POST /join` and `POST /login` take a `name` and a `password`, 
 | `GET /seasons/:id` | player | The guests, the hosts, `tonight`'s number and its `nightfall`, and at the end the `winners` |
 | `GET /seasons/:id/nights/:night` | player | Who dined where, the `denunciations`, and the host's own letters. The narrator gets everyone's |
 | `DELETE /seasons/:id/me` | player | Leaves |
-| `GET /seasons/:id/desk` | host | Their aim and its prospect (`distant`, `near` or `met`), the stories they've heard, their `slanders_left`, and tonight's plan |
+| `GET /seasons/:id/desk` | host | Their aim and its prospect (`distant`, `near` or `met`), the stories they've heard and whom each `passed_through`, their `slanders_left`, and tonight's plan |
 | `PUT /seasons/:id/nights/:night/dinner` | host | Plans tonight: 1 to 8 `seats`, and optionally `"confide": {"story": 4, "guest": "Mr Wisp"}` with a story's `id` from the desk, or else `invent`. It may also `denounce`. `DELETE` cancels it |
 | `POST /seasons/:id/begin` | narrator | Deals the aims, and starts the clock |
 | `POST /seasons/:id/nights/:night` | narrator | Brings tonight on without waiting for the clock |
@@ -109,6 +119,8 @@ The numbers are those of the rules in NOTES.md. The proofs cover calls that don'
 
 **How stories spread (3).** It's proved that everyone who has told a story was its witness or had been told it earlier, and that someone who is at no table hears nothing that night. That guests tell only their neighbors, and what they choose to tell, is only tested.
 
+**The way that a story came (13).** It's proved that, by the season's record of who told whom, the first person in `passed_through` told the host, each later one told the one before, and the host isn't listed. The list follows first hearings, which never change, and goes all the way back, except that during play it stops just before anyone who is neither a guest nor that story's exposed inventor. That a dinner records the right teller, and which of two neighbors is first, are only tested.
+
 **What moves an opinion (4).** It's proved that:
 - Telling a story to someone who knows it changes nothing, and confiding it doesn't flatter them. No step of a season makes anyone forget one, and the same words about the same person can't be started as a second story. Which texts have the same words is only tested.
 - A night's dinners move an opinion no further than the stories that are new to its holder, each counted once, plus the amounts in steps 3 and 5.
@@ -120,10 +132,10 @@ The dinners' proof gives a limit. The exact result is only tested, as are what e
 
 **Secrets (6 and 11).** It's proved, in src/privacy.stet, that what a host gets for the overview, the desk, a morning, the chronicle or a plan doesn't depend on:
 - A rival's letters, or what a night's record says they confided or invented, or who declined them.
-- Until the season is over, a rival's aim or plan, what others have told each other, or a story that the host hasn't heard.
-- Until then too, whether a rival invented a story, or who its witness is, even if the host has heard it.
+- Until the season is over, a rival's aim or plan, a story that the host hasn't heard, or what others have told each other, apart from the tellings that `passed_through` shows.
+- Until then too, unless it's exposed, whether a rival invented a story, or whether its witness is the last guest in `passed_through` or someone farther back, even if the host has heard it.
 
-That includes refusals. It compares saved seasons with the same opinions, tables, verdicts, number of stories and letters to that host, in which the host heard each story from the same person and the same ones of those are exposed. So it doesn't say what a deal or a night lets slip into those. That's only tested, by playing one season in two worlds that differ in a rival's plan, aim, confidence or slander. So are the other routes, and that each handler passes on the real caller and request.
+That includes refusals. It compares saved seasons with the same opinions, tables, verdicts, number of stories and letters to that host, in which the host heard each story from the same person and the same ones of those are exposed. For the desk, each story also came through the same guests, back to where its list stops, and from the same exposed inventor if it lists one. So it doesn't say what a deal or a night lets slip into those. That's only tested, by playing one season in two worlds that differ in a rival's plan, aim, confidence or slander. So are the other routes, and that each handler passes on the real caller and request.
 
 It's also proved that a host's desk has their plan and exactly the stories they've heard, that each invitation gets one letter, which thanks the host if and only if the guest came, and that a host's morning has all of their letters and no others. The letters' words are only tested.
 
