@@ -113,54 +113,59 @@ Bodies are JSON. `POST /join` and `POST /login` take a `name` and a `password`, 
 
 ## What's proved, and what's tested
 
-The numbers are those of the rules in NOTES.md. The proofs cover calls that don't panic, and take the store's library on trust.
+The numbers are those of the rules in NOTES.md. The proofs take the store's library on trust, and don't cover a request that crashes, or that's refused because the server's memory or disk is full.
 
 **Who dines where (1 and 2).** It's proved, for every route and the clock, that a night which is recorded holds each saved plan once, and no other dinner. No guest is at two. Each is at one that they were invited to, and had no invitation whose company they liked better as the evening began. Nobody stays at home who had one totaling 0 or more. The morning shows those same tables. Ties, and who sits by whom, are only tested.
 
 **How stories spread (3).** It's proved that everyone who has told a story was its witness or had been told it earlier, and that someone who is at no table hears nothing that night. That guests tell only their neighbors, and what they choose to tell, is only tested.
 
-**The way that a story came (13).** It's proved that, by the season's record of who told whom, the first person in `passed_through` told the host, each later one told the one before, and the host isn't listed. The list follows first hearings, which never change, and goes all the way back, except that during play it stops just before anyone who is neither a guest nor that story's exposed inventor. That a dinner records the right teller, and which of two neighbors is first, are only tested.
+**The way that a story came (13).** It's proved that, by the season's record of who told whom, the first person in `passed_through` told the host, each later one told the one before, and the host isn't listed. The list follows first hearings, which never change, and goes all the way back, except that during play it stops just before a rival, unless they've been exposed as that story's inventor. That a dinner records the right teller, and which of two neighbors is first, are only tested.
 
 **What moves an opinion (4).** It's proved that:
-- Telling a story to someone who knows it changes nothing, and confiding it doesn't flatter them. No step of a season makes anyone forget one, and the same words about the same person can't be started as a second story. Which texts have the same words is only tested.
+- Telling a story to someone who knows it changes nothing, and confiding it doesn't flatter them. No step of a season makes anyone forget one, and the same words about the same person can't be started as a second story. Which texts have the same words is only tested, and punctuation inside a word still gets past it (REVIEWS.md).
 - A night's dinners move an opinion no further than the stories that are new to its holder, each counted once, plus the amounts in steps 3 and 5.
 - Between nights, an opinion moves only by news, or as a newcomer arrives who holds it or is its subject.
 
 The dinners' proof gives a limit. The exact result is only tested, as are what each temperament believes and whether neighbors quarrel.
 
-**Overnight (5).** It's proved that each night of a season ends with step 6, once, for every guest including newcomers, and by exactly the amounts given there. So each guest cools toward every guest who counts an enemy of theirs a friend, unless already at -100, and toward nobody else.
+**Overnight (5).** It's proved that each night of a season ends with step 6, once, for every guest including newcomers, and by exactly the amounts given there. So in that step a guest cools toward each friend of an enemy, unless already at -100, and toward nobody else. The evening's dinner can outweigh it.
 
-**Secrets (6 and 11).** It's proved, in src/privacy.stet, that what a host gets for the overview, the desk, a morning, the chronicle or a plan doesn't depend on:
-- A rival's letters, or what a night's record says they confided or invented, or who declined them.
-- Until the season is over, a rival's aim or plan, a story that the host hasn't heard, or what others have told each other, apart from the tellings that `passed_through` shows.
-- Until then too, unless it's exposed, whether a rival invented a story, or whether its witness is the last guest in `passed_through` or someone farther back, even if the host has heard it.
+**Secrets (6 and 11).** It's proved that the overview, the desk, a morning, the chronicle and the answer to a plan, refusals included, don't show a host:
+- A rival's letters, or who declined them.
+- Until the season is over, a rival's aim, plan or confidences, a story that the host hasn't heard, or who told whom, beyond what `passed_through` lists.
+- Until then too, unless a story is exposed, whether a rival invented it, or whether it began with the last guest in `passed_through`.
 
-That includes refusals. It compares saved seasons with the same opinions, tables, verdicts, number of stories and letters to that host, in which the host heard each story from the same person and the same ones of those are exposed. For the desk, each story also came through the same guests, back to where its list stops, and from the same exposed inventor if it lists one. So it doesn't say what a deal or a night lets slip into those. That's only tested, by playing one season in two worlds that differ in a rival's plan, aim, confidence or slander. So are the other routes, and that each handler passes on the real caller and request.
+It isn't proved that a host can't work these out. The proof, in src/privacy.stet, shows that two saved seasons with different secrets get the same answers, provided that they agree on:
+- Every opinion, table and verdict, and the number of stories.
+- That host's own aim, plan and letters.
+- Each story that the host has heard: its `id`, subject, text and `sway`, the way that it came, and whether it's exposed.
+
+So any of those may give a secret away, and some do. Every slander has a sway of -25 and a later `id` than the town's opening stories, which is usually enough to spot one. That dealing the aims and playing a night let no more slip is only tested, by playing one season twice with a different plan, aim, confidence or slander for a rival. The other routes are only tested too, as is that each route passes on the real caller and request.
 
 It's also proved that a host's desk has their plan and exactly the stories they've heard, that each invitation gets one letter, which thanks the host if and only if the guest came, and that a host's morning has all of their letters and no others. The letters' words are only tested.
 
 **Denouncing (10).** It's proved that:
 - Each denunciation in a night's plans gets one verdict, which is upheld if and only if that rival invented that story. The morning shows the verdicts that were recorded.
 - What a slander took from a guest is noted as they hear it, is just how far their opinion fell, and never changes.
-- The verdicts expose just the stories that were upheld. Each guest who had heard one gets back what was noted, once, up to 100. The coolings follow, by exactly the amounts above, and the verdicts move no other opinion.
+- The verdicts expose just the stories that were upheld. Each guest who had heard one gets back what was noted, once, though no opinion goes above 100. The coolings follow, by exactly the amounts above, and the verdicts move no other opinion.
 - An exposed story stays exposed, and reaches nobody new.
 - A judgment is recorded against its host that night, and a plan is refused if it denounces a story on that record, or confides or denounces an exposed one.
 
-That the verdicts' order is that of precedence, which refusal a plan gets, and what the letters say of an exposure are only tested.
+That a judgment stays on the record, so that a host gets only one, is only tested. So are the order of the verdicts, which refusal a plan gets, and what the letters say of an exposure.
 
 **Inventing (12).** It's proved that no host ever has more slanders than their allowance, that their desk shows what's left, and that one starts only at a dinner that planned it and that its guest came to, with the planned subject and text and a sway of -25. That it does start then, that it's confided, and who wins when two hosts have the same one are only tested.
 
-**Nights and plans (7).** It's proved that every proper plan for tonight is accepted and saved as given, and that a season is over after its last night. These are proved for every route and the clock, and are checked on every change too:
+**Nights and plans (7).** It's proved that a plan for tonight is accepted and saved as given unless it breaks one of the game's rules, and that a season is over after its last night. These are proved for every route and the clock, and are checked on every change too:
 - A season moves on one night at a time, and only together with that night's record, which is kept unchanged as long as the season.
 - Until night falls or the season is deleted, only its host makes, changes or cancels a plan.
 - Only players change a season whose night isn't due, and nobody swaps roles.
 
 **The narrator's powers.** It's proved, for every route, that only the narrator begins a season, and that until a night is due nobody else can bring it on, or change the town's guests, stories or opinions. It's also proved that leaving a season ends the leaver's part in it, and doesn't delete it while it has another player, unless the narrator leaves before it begins.
 
-**Winning.** It's proved that there are no winners until the season is over, and that they're then exactly the hosts whose aims are met. Whether an unmet aim is `near` or `distant`, and that each aim can be won, are only tested.
+**Winning.** It's proved that there are no winners until the season is over, and that they're then exactly the hosts whose aims are met. Whether an unmet aim is `near` or `distant`, that each aim can be won, and that the town can't be changed after the last night are only tested.
 
 **Signing up (8).** It's proved that the server takes `SIGN_UP_CODE` exactly as it's given and refuses one of under 12 characters, and that while it's set, `POST /join` signs up only a request that has that very text. No other route signs anyone up, and package.stet forbids the library's other ways to make an account. That the right code does get someone in, what a refusal says, that a short code leaves the data unopened, and that the code stays out of answers, the log and the data are only tested.
 
 **Hosts' scandals (9).** It's proved that as a season begins, each host is the subject of a scandal whose witness is a guest, and is at that moment neither discreet nor their friend. That the town always has such a guest, that any of them may be drawn, that a host has no second scandal, and that the witness does tell it at dinner are only tested.
 
-The limit of 50 seasons for each member is only checked, on every change. Whole nights are tested against a plain model of steps 1 to 6, slanders and verdicts. All else about the server is only tested: keeping one season's data from another's players, the clock, closing an account, deleting a season with its last player, simultaneous requests, and surviving crashes and disk faults.
+The limit of 50 seasons for each member is only checked, on every change. Whole nights are tested against a plain model of steps 1 to 6, slanders and verdicts. All else about the server is only tested: that joining a season takes its code, keeping one season's data from another's players, the clock, closing an account, deleting a season with its last player, simultaneous requests, and surviving crashes and disk faults.
