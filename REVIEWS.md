@@ -40,3 +40,35 @@ All of it was over HTTP, on the built server.
 - Killing the server across a nightfall, and a season that ends by the clock after its narrator has left.
 - Starting it on data from before there were slanders, with a plan waiting.
 - Full towns with nearly all their stories about one guest, at the greatest length and in several scripts. The slowest night took 61 ms.
+
+## 2027-01-08, of 1bafe6e
+
+The code is the same as in the review above, so its two bugs stand. This one looked where that didn't, and found one more, which takes very large seasons and a tight memory limit. The examples are set up as above.
+
+### Bugs
+
+**1. A closed account can stay in all its seasons, and go on giving dinners, on a server that isn't full.**
+- Input: set `STET_MEMORY=256M`. One narrator and six hosts play 50 of the largest seasons (40 guests, 300 stories, the longest names and texts) through night 29 of 30. The server says that it uses 131 MB, and still accepts plans and new seasons. One host plans night 30 in each, and then sends `DELETE /me`.
+- Right: NOTES.md says that "closing an account leaves every season", and that a host who leaves "loses tonight's plan". So none of those dinners is held. The member is within their quota, and README.md puts that at about 180 MB.
+- Seen: the request gets 204, but they leave no season. The log says "members.clean_up_removed is stuck … it ran out of memory", 64 times in two minutes. After a restart, the narrator brought on night 30, and the closed account gave its dinner in all 50 seasons. No player is told that anything failed.
+- It also happens with 30 such seasons at 128M. It doesn't at 320M or more, or if the players leave one season at a time. Other players' plans were still accepted meanwhile.
+
+### For the owner to decide
+- **Should a season of one night be allowed?** It deals aims that can't be won in the time. Nobody won in 6,000 such seasons, with no rival and random plans built around the aim's guests. The Doctor has to think 60 of Miss Dove, and never got past 33. README.md's "each aim can be won" is tested only at seven nights.
+- **Should confiding an old story do anything?** README.md calls it "a waste" to confide in someone in `passed_through`, but it decides what they tell. Mr Ash has told Ann a scandal about Miss Elm (-20), and also knows a kind story (40). Ann seats Ash and Mr Birch, who ends at 40 of Miss Elm, or at -20 if she confides the scandal back to Ash. That follows step 4, so it may be the advice that should change.
+- **Should a guest write "I find myself cooling toward" someone they've just warmed to?** Hosts plan by the letters, and 306 of 3,541 such postscripts came on a night when that opinion rose. NOTES.md allows that a dinner can outweigh the cooling, but sometimes there was no cooling at all. Ash, Birch and Cole each think 40 of Miss Elm. Ash thinks -40 of Cole, and Birch 29. Ann seats Ash and Miss Elm. Ash goes from 0 to 1 of Birch, and writes that he's cooling toward him.
+- **Should a quarrel be news to its victim?** Gorse calls Fenn a name to his face, and Fenn falls to -10 of him. The next night Ann confides that story to Fenn, who is "honored" by it, and falls to -25.
+- **Should README.md say more of what a full server refuses?** It mentions only plans. Filled at 96M, it also refused logging in (503), leaving a large season (507) and the narrator's bringing on its night (507), even after a restart. Nights did still fall by the clock.
+- **Should a blank that isn't a space count as a word?** A host may join as "Ann" followed by U+2800, the Braille blank, beside Ann, or as that blank alone. It makes a new story too. So does leaving a space out, as in "know nothing" and "knownothing", which belongs with bug 2 above.
+
+### What I tried
+All of it was over HTTP, on the built server. Apart from the above, it behaved.
+
+- 13,885 letters from 150 random seasons, comparing what they say of cooling, enemies and confidences with the chronicle.
+- 200 seasons of 30 nights in which nobody gave a dinner. No aim was ever met.
+- Data files cut short, altered, removed, replaced while in use and reached through a link, a second server on the same data, and a file that couldn't grow. Each lost nothing, was refused, or was reported in the log.
+- Upgrading from c902235 and e962573, with seasons at every stage and names that are now refused, and then trying to go back.
+- Idempotency keys: a late repeat, a rival's use of the same key, and a repeat after a crash.
+- 3,000 seasons that fell due during an outage. Each passed one night, with its plan, within about a second.
+- 32 connections saving plans in a largest season, while another season was played. Its slowest plan took 31 ms.
+- Closing an account while joining a season, logging out across a crash, `HOSTS`, odd paths, and README.md's first night.
