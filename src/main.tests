@@ -10,6 +10,7 @@ import server/scenarios {
 }
 import server/two_worlds
 import ./dinners { Confidence, Denunciation, Invention }
+import ./gossip { Sway }
 import ./opinions { Opinion }
 import ./season { Name, NewStory, Newcomer, Season }
 import ./town { Temperament }
@@ -759,6 +760,7 @@ const birch = "Mr Birch"
 const cole = "Mr Cole"
 const dale = "Mr Dale"
 const fenn = "Mr Fenn"
+const gorse = "Mr Gorse"
 const whist = "Miss Elm cheats at whist."
 
 // The town has 27 stories of its own and one about each host, so this is the next one's id.
@@ -1103,14 +1105,20 @@ test "a rival can't tell that a story is invented, or by whom" with scenarios {
 
 const bees = "Miss Elm keeps bees."
 
+// A season that Ann and Bea have just begun.
+fn ann_and_bea(nights: Int = 7) -> (Game, TestClient, TestClient) {
+  (game, ann, bea) = (announce(sign_up("nell"), nights), sign_up("ann"), sign_up("bea"))
+  expect game.join(ann, "Ann").status() == 201 and game.join(bea, "Bea").status() == 201
+  game.begin()
+  (game, ann, bea)
+}
+
 // A season of two hosts, with newcomers who know nobody. The first of them knows about the bees.
 fn with_bees(
   nights: Int = 7,
   newcomers: [Text] = [ash, birch, cole, dale, fenn],
 ) -> (Game, TestClient, TestClient) {
-  (game, ann, bea) = (announce(sign_up("nell"), nights), sign_up("ann"), sign_up("bea"))
-  expect game.join(ann, "Ann").status() == 201 and game.join(bea, "Bea").status() == 201
-  game.begin()
+  (game, ann, bea) = ann_and_bea(nights)
   game.introduce(elm, :amiable)
   for name in newcomers { game.introduce(name, :amiable) }
   story = NewStory { about: elm, text: bees, sway: 20, witness: newcomers[0] }
@@ -1172,9 +1180,8 @@ test "if both neighbors tell a story, its way goes through the first" with scena
 test "an overheard quarrel has passed through nobody" with scenarios {
   with_server(() => {
     (game, ann, _) = with_bees()
-    gorse = `{"name":"Mr Gorse","description":"New.","thinks":{"Mr Fenn":-50,"Ann":40}}`
-    expect game.narrator.post("{game.path}/guests", gorse).status() == 201
-    _ = game.play(1, [(ann, seating(["Mr Gorse", fenn]))])
+    game.bring_in(gorse, [(fenn, -50), ("Ann", 40)])
+    _ = game.play(1, [(ann, seating([gorse, fenn]))])
 
     desk = game.desk(ann)
     expect desk.text_at("stories.3.about") == "Mr Gorse"
@@ -1257,5 +1264,60 @@ test "a rival can't tell who confided a story that then reaches them" with scena
     _ = game.play(4, [(cat, confiding)])
     _ = game.play(5, [(bea, seating([birch]))])
     expect game.way_of(bees, bea) == [birch]
+  })
+}
+
+// Introduces an amiable guest who holds just these opinions.
+fn Game.bring_in(self, name: Name, opinions: [(Text, Opinion)] = []) {
+  newcomer = Newcomer { name, description: "New.", thinks: Map.of_pairs(opinions) }
+  expect @narrator.post("{@path}/guests", json.encode(newcomer)).status() == 201
+}
+
+fn Game.start_story(self, about: Str, text: Str, sway: Sway, witness: Str) -> Reply {
+  @narrator.post("{@path}/stories", json.encode(NewStory { about, text, sway, witness }))
+}
+
+// What Gorse thinks of Fenn, and Fenn of Gorse.
+fn Game.feud(self) -> List<Int> { @opinions_of(fenn, [gorse]) + @opinions_of(gorse, [fenn]) }
+
+test "an enemy who is won over by the gossip doesn't quarrel" with scenarios {
+  with_server(() => {
+    (game, ann, _) = ann_and_bea()
+    for name in [ash, fenn] { game.bring_in(name) }
+    game.bring_in(gorse, [(fenn, -30), ("Ann", 40)])
+    expect game.start_story(about: fenn, "He is kind.", sway: 40, witness: ash).status() == 201
+
+    stories = game.chronicle().int_at("stories.size")
+    _ = game.play(1, [(ann, seating([ash, gorse, fenn]))])
+    expect game.feud() == [18, 8] and game.opinions_of("Ann", [gorse, fenn]) == [43, 3]
+    expect game.chronicle().int_at("stories.size") == stories
+  })
+}
+
+test "a slander that makes enemies of two neighbors brings a quarrel that night" with scenarios {
+  with_server(() => {
+    (game, ann, _) = ann_and_bea()
+    game.bring_in(fenn)
+    game.bring_in(gorse, [(fenn, -20), ("Ann", 40)])
+    _ = game.play(1, [(ann, inventing([gorse, fenn], guest: gorse, about: fenn, "He snores."))])
+    expect game.feud() == [-55, -10] and game.opinions_of("Ann", [gorse, fenn]) == [40, -5]
+    expect game.heard_by(ann)[3..].map(story => story.about) == [fenn, gorse]
+  })
+}
+
+test "a truce needs a friend of both after the gossip, and before any warming" with scenarios {
+  (fenns_liking, plan, feud) = each(
+    (40, seating([gorse, fenn, elm]), [-33, 17]),
+    (40, inventing([gorse, fenn, elm], guest: gorse, about: elm, "She snores."), [-60, -10]),
+    (25, seating([elm, fenn, gorse]), [-59, -9]),
+  )
+
+  with_server(() => {
+    (game, ann, _) = ann_and_bea()
+    game.bring_in(elm)
+    game.bring_in(fenn, [(elm, fenns_liking)])
+    game.bring_in(gorse, [(fenn, -50), (elm, 40), ("Ann", 40)])
+    _ = game.play(1, [(ann, plan)])
+    expect game.feud() == feud
   })
 }
