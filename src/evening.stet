@@ -102,6 +102,20 @@ spec fn are_of_neighbors(encounters: [Encounter], guests: [Text]) -> Bool {
   }
 }
 
+// How step 5 in README.md has two neighbors get on, if these are the opinions at their table.
+spec fn Encounter.goes_by(self, opinions: Opinions, guests: [Text]) -> Bool {
+  are_at_odds = min(opinions.of(@first, @second), opinions.of(@second, @first)) <= -30
+  match @rapport {
+    :pleasant => not are_at_odds
+    :truce(friend) => are_at_odds and guests.has(friend) and @both_like(opinions, friend)
+    :quarrel => are_at_odds and every guest in guests { not @both_like(opinions, guest) }
+  }
+}
+
+spec fn Encounter.both_like(self, opinions: Opinions, guest: Str) -> Bool {
+  opinions.of(@first, guest) >= 30 and opinions.of(@second, guest) >= 30
+}
+
 // A host starts a slander only for a dinner at which they planned to.
 pub spec fn starts_only_planned(offered: [Dinner], before: Town, after: Town) -> Bool {
   every host: Text {
@@ -187,6 +201,15 @@ pub fn at_bedtime(town: Town, offered: [Dinner]) -> Town {
   judged
 }
 
+// Likewise, the town once a table's confidence and gossip have been heard, and nothing more.
+fn after_gossip(town: Town, dinner: Dinner, guests: [Text]) -> Town {
+  var informed = copy town
+  confidence = invent(edit informed, dinner, guests) else dinner.confidence
+  _ = confide(edit informed, dinner.host, confidence, guests)
+  _ = converse(edit informed, dinner.host, confidence, guests)
+  informed
+}
+
 fn hold_dinners(edit town: Town, offered: [Dinner]) -> List<Party> {
   claim remembers(old town.stories, town.stories)
   claim starts_only_planned(offered, old town, town)
@@ -232,6 +255,11 @@ fn dine(edit town: Town, dinner: Dinner, guests: [Text]) -> Party {
   claim result.is_honest(old town)
   claim every person: Text {
     is_at(dinner.host, guests, person) or is_left_alone(person, old town, town)
+  }
+
+  // Every pair is judged at the one moment, after the gossip and before any warming or quarreling.
+  claim every encounter in result.encounters {
+    encounter.goes_by(after_gossip(old town, dinner, guests).opinions, guests)
   }
 
   encounters = meet(town.opinions, guests)
@@ -381,6 +409,7 @@ fn choose_stories(town: Town, confidence: Confidence?, teller: Str, listener: St
 
 fn meet(opinions: Opinions, guests: [Text]) -> List<Encounter> {
   claim are_of_neighbors(result, guests)
+  claim every encounter in result { encounter.goes_by(opinions, guests) }
 
   var encounters = List<Encounter>()
   for at in 1..guests.size {

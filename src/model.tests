@@ -91,7 +91,7 @@ fn Model.host_of(self, guest: Text, offered: [Dinner]) -> Text? {
 }
 
 fn Model.dine(edit self, dinner: Dinner, guests: List<Text>) {
-  (host, arriving) = (dinner.host, copy self)
+  host = dinner.host
   var confidence = dinner.confidence
   if dinner.invention is some(Invention { about, text, guest })
       and guests.has(guest)
@@ -115,13 +115,15 @@ fn Model.dine(edit self, dinner: Dinner, guests: List<Text>) {
     }
   }
 
+  // Every pair is judged once the gossip has been heard, before any of them warms or quarrels.
+  informed = copy self
   for guest in guests { @add(guest, host, 3) }
 
   var quarrels = List<(Text, Text)>()
   for seat in 1..guests.size {
     (a, b) = (guests[seat - 1], guests[seat])
-    is_tense = min(arriving.of(a, b), arriving.of(b, a)) <= -30
-    has_peacemaker = guests.any(third => min(arriving.of(a, third), arriving.of(b, third)) >= 30)
+    is_tense = min(informed.of(a, b), informed.of(b, a)) <= -30
+    has_peacemaker = guests.any(third => min(informed.of(a, third), informed.of(b, third)) >= 30)
     points = if not is_tense { 8 } else if has_peacemaker { 16 } else { -10 }
     @add(a, b, points)
     @add(b, a, points)
