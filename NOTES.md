@@ -18,6 +18,7 @@
 11. Until it's exposed or the season is over, my rivals can't read that a story is invented, or that I began it, not even in whether a plan is accepted.
 12. No host starts more slanders than their allowance.
 13. The first person in a story's `passed_through` really told it to me, and each later one really told it to the person listed just before them.
+14. Neighbors quarrel just when, after the gossip, one counts the other an enemy and no guest at the table is a friend to both.
 
 ## Other rules
 - The sign-up code is checked before the name and the password, so while one is set, a body that can't be read gets 403 too. Its 12 characters are counted as Unicode code points, spaces included. Wrong codes aren't limited.
@@ -33,7 +34,7 @@
 - A host may denounce their own slander, naming a rival. It isn't upheld, and uses up their judgment on it.
 - A guest was duped if they heard the slander, even if it took nothing from them. They remark on it only in a thank-you letter for the night of its exposure.
 - A guest cools by 10 for each exposed slander that they had heard, however many hosts denounced it.
-- Only the first quarrel at a table makes a story. Once a guest has insulted another five times, doing it again is no longer news.
+- Only the first quarrel at a table makes a story. It's about whichever of the two thinks less of the other afterward, or in a tie the one who is earlier in `seats`. Once a guest has insulted another five times, doing it again is no longer news.
 - As the season begins, each host gets a different aim and hears three stories, helpful ones first, from witnesses who would repeat them at dinner.
 - Each host's one scandal has one witness, drawn from all the guests who would repeat it, newcomers included. That guest may later grow fond of the host, and keep it quiet. The narrator's own stories may have any guest as their witness, even a discreet one.
 - A season needs at least one host. The narrator can't also host it.

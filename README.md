@@ -40,7 +40,7 @@ Each guest has an opinion of every guest and host, from -100 to 100. At 30 they 
 2. **They sit down,** in the order of `seats`, around a table with the host between the last and the first. Empty chairs are taken away, which can make unplanned neighbors.
 3. **The host confides** a story that they've heard, or a slander that they've invented. If it's news, that guest likes the host better (+5).
 4. **Guests gossip.** Each tells each neighbor, the host included, one story that the neighbor hasn't heard: the host's confidence first, and otherwise their most striking. What's heard at the table is passed on from the next night. Nobody harms a friend, praises an enemy, or talks about themselves or the listener. A story moves a guest's opinion of its subject by its `sway`, the first time that they hear it.
-5. **Neighbors warm to each other** (+8), and everyone to the host (+3). But if either neighbor counts the other an enemy, they quarrel (-10 each, and -8 toward the host), and the host overhears a new story. A guest whom both count a friend, anywhere at the table, turns the quarrel into a truce (+16).
+5. **Neighbors warm to each other** (+8), and everyone to the host (+3). But if either neighbor counts the other an enemy, they quarrel (-10 each, and -8 toward the host), and the host overhears a new story. A guest whom both count a friend, anywhere at the table, turns the quarrel into a truce (+16). Every pair is judged at one moment, once the table's confidence and gossip have all been heard, and before any warming or quarreling. A quarrel's story is about the angrier of the two.
 6. **The whole town sleeps on it,** once any denunciations have been judged. A guest cools toward anyone who counts one of their enemies a friend (-2 for each, to -6), and otherwise warms to anyone who shares a friend (+1). That enemy or friend may be a host.
 
 A `talkative` guest tells two stories, a `discreet` one repeats no scandal, a `credulous` one is swayed half as much again, a `skeptical` one half as much, and an `amiable` one is ordinary. Every host whose aim is met after the last night wins.

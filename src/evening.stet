@@ -262,11 +262,11 @@ fn dine(edit town: Town, dinner: Dinner, guests: [Text]) -> Party {
     encounter.goes_by(after_gossip(old town, dinner, guests).opinions, guests)
   }
 
-  encounters = meet(town.opinions, guests)
   slander = invent(edit town, dinner, guests)
   confidence = slander else dinner.confidence
   confidence_was_news = confide(edit town, dinner.host, confidence, guests)
   remarks = converse(edit town, dinner.host, confidence, guests)
+  encounters = meet(town.opinions, guests)
   thank_host(edit town, dinner.host, guests)
   spec thanked = town
   for at, encounter in encounters {
