@@ -1321,3 +1321,24 @@ test "a truce needs a friend of both after the gossip, and before any warming" w
     expect game.feud() == feud
   })
 }
+
+test "a guest writes of cooling only on a night when they did" with scenarios {
+  with_server(() => {
+    (game, ann, _) = ann_and_bea()
+    game.bring_in(elm)
+    game.bring_in(cole, [(elm, 40)])
+    game.bring_in(ash, [(elm, 40), (cole, -40)])
+    game.bring_in(birch, [(elm, 40), (cole, 29)])
+    for (night, neighbor, opinion) in [(1, elm, 1), (2, elm, -1), (3, birch, 5)] {
+      letter = game.play(night, [(ann, seating([ash, neighbor]))]).text_at("letters.0.text")
+      expect game.opinions_of(birch, [ash]) == [opinion]
+      expect if night == 2 {
+        letter.ends_with(
+          "P.S. I find myself cooling toward Mr Birch, who is so thick with Mr Cole."
+        )
+      } else {
+        not letter.contains("cooling")
+      }
+    }
+  })
+}
