@@ -3,6 +3,7 @@ import random { Rng }
 import ./aims { Goal }
 import ./dinners { Confidence, Dinner }
 import ./evening { Party, Remark }
+import ./letters { Letter }
 import ./season { Host, Season }
 import ./town { Town }
 
@@ -103,4 +104,35 @@ fn confided(party: Party) -> List<Remark> {
   Confidence { story, guest } = party.dinner.confidence else return []
   if not party.confidence_was_news { return [] }
   [Remark { story, teller: party.dinner.host, listener: guest }]
+}
+
+test "in a crowded season, every postscript is true" (seed: Int) {
+  var rng = random.new(seed), game = six_hosts(edit rng), postscripts = 0
+  for night in 1..=7 {
+    before = copy game.town.opinions
+    dinners = game.hosts.map(host => any_dinner(game.town, host.name, edit rng))
+    for dinner in dinners { game.plan(night, dinner) }
+    for Letter { host, guest, text, .. } in game.pass_night(night, Moment.epoch()).letters {
+      postscript = text.cut_text(" P.S. ").1 else continue
+      after = game.town.opinions
+      postscripts += 1
+      if between(postscript, "Do ask my friend ", " another time.") is some(friend) {
+        expect after.of(guest, friend) >= 30
+        expect not dinners.any(dinner => dinner.host == host and dinner.seats.has(friend))
+        continue
+      }
+
+      other = between(postscript, "cooling toward ", ",") else panic("there are two kinds")
+      called = between(postscript, "so thick with ", ".") else panic("it gives a reason")
+      enemy = if called == "you" { host } else { copy called }
+      expect after.of(guest, other) < before.of(guest, other)
+      expect after.of(guest, enemy) <= -30 and after.of(other, enemy) >= 30
+    }
+  }
+
+  expect postscripts > 0
+}
+
+fn between(text: Str, opening: Str, closing: Str) -> Str? {
+  (try text.cut_text(opening).1).cut_text(closing).0
 }

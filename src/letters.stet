@@ -35,7 +35,8 @@ pub fn morning_post(
       turn = night + seat
       post.push(
         if party.guests.has(guest) {
-          Letter { host, guest, kind: :thanks, text: thanks(town, party, verdicts, guest, turn) }
+          text = thanks(town, last_evening, party, verdicts, guest, turn)
+          Letter { host, guest, kind: :thanks, text }
         } else {
           Letter {
             host,
@@ -59,7 +60,14 @@ fn named(party: Party, person: Str) -> Text {
   if person == party.dinner.host { "you" } else { person }
 }
 
-fn thanks(town: Town, party: Party, verdicts: [Verdict], guest: Str, turn: Int) -> Text {
+fn thanks(
+  town: Town,
+  last_evening: Opinions,
+  party: Party,
+  verdicts: [Verdict],
+  guest: Str,
+  turn: Int,
+) -> Text {
   var lines: List<Text> = [
     "Dear {party.dinner.host},",
     pick(turn, openings(town.temperament_of(guest))),
@@ -73,7 +81,7 @@ fn thanks(town: Town, party: Party, verdicts: [Verdict], guest: Str, turn: Int) 
   if on_confidence(town, party, guest) is some(line) { lines.push(line) }
   if on_talk(town, party, guest, turn) is some(line) { lines.push(line) }
   lines.append(on_exposures(town, party, verdicts, guest))
-  asides = postscripts(town, party, guest)
+  asides = postscripts(town, last_evening, party, guest).map(aside => aside.wording(party))
   if not asides.is_empty() { lines.push("P.S. {pick(turn, asides)}") }
   lines.join(" ")
 }
@@ -182,17 +190,36 @@ fn on_exposures(town: Town, party: Party, verdicts: [Verdict], guest: Str) -> Li
 }
 
 // What a guest might let slip about the town at large.
-fn postscripts(town: Town, party: Party, guest: Str) -> List<Text> {
+type Aside = cooling(toward: Text, enemy: Text) | missing(friend: Text)
+
+fn Aside.wording(self, party: Party) -> Text {
+  match self {
+    :cooling(toward, enemy) =>
+      "I find myself cooling toward {toward}, who is so thick with {named(party, enemy)}."
+    :missing(friend) => "Do ask my friend {friend} another time."
+  }
+}
+
+fn postscripts(town: Town, last_evening: Opinions, party: Party, guest: Str) -> List<Aside> {
+  // Hosts plan by these, so each has to be true.
+  claim every aside in result {
+    match aside {
+      :cooling(toward, enemy) => town.opinions.of(guest, toward) < last_evening.of(guest, toward)
+        and town.opinions.of(guest, enemy) <= -30
+        and town.opinions.of(toward, enemy) >= 30
+      :missing(friend) =>
+        town.opinions.of(guest, friend) >= 30 and not party.dinner.seats.has(friend)
+    }
+  }
+
   others = town.guests.keys().filter(other => other != guest)
   enemies = town.opinions.enemies_of(guest)
-  var asides = List<Text>()
+  var asides = List<Aside>()
   for other in others {
     if enemies.first_where(enemy => town.opinions.likes(other, enemy)) is some(enemy) {
-      asides.push(
-        "I find myself cooling toward {other}, who is so thick with {named(party, enemy)}."
-      )
+      asides.push(:cooling(other, enemy))
     } else if town.opinions.likes(guest, other) and not party.dinner.seats.has(other) {
-      asides.push("Do ask my friend {other} another time.")
+      asides.push(:missing(other))
     }
   }
 
