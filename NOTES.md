@@ -19,6 +19,7 @@
 12. No host starts more slanders than their allowance.
 13. The first person in a story's `passed_through` really told it to me, and each later one really told it to the person listed just before them.
 14. Neighbors quarrel just when, after the gossip, one counts the other an enemy and no guest at the table is a friend to both.
+15. A guest who writes that they're cooling toward someone really thinks less of them.
 
 ## Other rules
 - The sign-up code is checked before the name and the password, so while one is set, a body that can't be read gets 403 too. Its 12 characters are counted as Unicode code points, spaces included. Wrong codes aren't limited.

@@ -45,6 +45,8 @@ Each guest has an opinion of every guest and host, from -100 to 100. At 30 they 
 
 A `talkative` guest tells two stories, a `discreet` one repeats no scandal, a `credulous` one is swayed half as much again, a `skeptical` one half as much, and an `amiable` one is ordinary. Every host whose aim is met after the last night wins.
 
+A guest writes that they're **cooling toward** someone only if they think less of them in the morning than as the evening began, and that person counts one of the writer's enemies a friend. A letter has one postscript at most, so not every cooling is mentioned.
+
 ## How a story came to you
 
 Each story on a desk has `passed_through`, a list of names, nearest first: the person in `heard_from`, then whoever told that person, and so on back. If Mr Ash told Mr Birch, who told Mr Cole, who told you, it's `["Mr Cole", "Mr Birch", "Mr Ash"]`. They all know the story, so confiding it to one of them is a waste. Others may know it too, but only those on its way to you are listed.

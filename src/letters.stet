@@ -17,8 +17,8 @@ pub spec fn answers_each_invitation(post: [Letter], parties: [Party]) -> Bool {
     })
 }
 
-// One letter for each invitation. Thanks go by how the town feels now, and regrets by how it felt
-// when it chose, which is `last_evening`.
+// One letter for each invitation. `last_evening` is how the town felt when it chose. Regrets go by
+// that, and thanks by how it feels now and what has changed since.
 pub fn morning_post(
   town: Town,
   last_evening: Opinions,
@@ -216,7 +216,9 @@ fn postscripts(town: Town, last_evening: Opinions, party: Party, guest: Str) -> 
   enemies = town.opinions.enemies_of(guest)
   var asides = List<Aside>()
   for other in others {
-    if enemies.first_where(enemy => town.opinions.likes(other, enemy)) is some(enemy) {
+    has_cooled = town.opinions.of(guest, other) < last_evening.of(guest, other)
+    if has_cooled
+        and enemies.first_where(enemy => town.opinions.likes(other, enemy)) is some(enemy) {
       asides.push(:cooling(other, enemy))
     } else if town.opinions.likes(guest, other) and not party.dinner.seats.has(other) {
       asides.push(:missing(other))
