@@ -1,5 +1,5 @@
 // Plays the largest season that the limits allow on the built server, and then kills the server, to
-// see that the season is really on the disk. PROGRAM is its path, and URL is where it will listen.
+// see that the season is really on the disk.
 import exec
 import io
 import json { Json }
@@ -7,9 +7,8 @@ import settings
 import system
 import unix
 import web
+import ./serving { host_name, sign_up, start }
 
-data Login is Json { name: Text, password: Text }
-data Joined is Json { token: Text }
 data Announced is Json { id: Text, code: Text }
 data Guest { name: Text }
 data Overview is Json { stage: Text, guests: List<Guest> }
@@ -23,15 +22,6 @@ data Letter { text: Text }
 data Verdict { by: Text, story: Int }
 data Morning is Json { dinners: List<Table>, denunciations: List<Verdict>, letters: List<Letter> }
 
-// Starts the server, and waits until it says that it's ready.
-fn start() -> exec.Child {
-  program = settings.program("PROGRAM") else panic("PROGRAM isn't set")
-  options = exec.Start { output: :pipe, error: :inherit, overrides: exec.any_environment() }
-  :started(server) = exec.start(program, options) else panic("the server didn't start")
-  if Exec.stream(server, :output)?.next() is none { panic("the server didn't start") }
-  server
-}
-
 // A sign-up code that's too short, even an empty one, stops the server before it makes its folder.
 fn refuse_short_code(code: system.Setting) {
   program = settings.program("PROGRAM") else panic("PROGRAM isn't set")
@@ -43,15 +33,6 @@ fn refuse_short_code(code: system.Setting) {
   ended = exec.run(program, options, timeout: 30s)
   if ended.status is not :exited(2) { panic("the server took a short sign-up code") }
   if io.exists("data") { panic("the server opened its data") }
-}
-
-fn sign_up(name: Str) -> web.Client {
-  url = settings.url("URL") else panic("URL isn't set")
-  var member = web.Client { site: web.site(url) }
-  login = Login { name, password: "a long password" }
-  member.auth =
-    web.bearer_from_secret(member.post_json<Joined>("/join", json.encode(login)).token, url)
-  member
 }
 
 // Brings the town to 40 guests and 300 stories, with names and texts of the greatest length.
@@ -85,8 +66,6 @@ fn fill_town(narrator: web.Client, id: Str) -> List<Text> {
 
   names
 }
-
-fn host_name(number: Int) -> Text { "Host {number}".pad_start(60, 'x') }
 
 // Every table is full, so eight guests have two invitations, though never the one in the middle.
 // Hosts invent while they can, and confide after that. They peek at the chronicle to see whom to
