@@ -6,7 +6,7 @@ import server/access_test { Customer }
 import server/request_search
 import server/scenarios {
   Reply, TestClient, anonymous, as_user, checkpoint, count_files_containing,
-  count_writes_containing, day, kill, run_command, send_sigterm, start, wait,
+  count_writes_containing, day, kill, run_command, send_sigterm, start, stored_rows, wait,
 }
 import server/two_worlds
 import ./dinners { Confidence, Denunciation, Invention }
@@ -14,7 +14,7 @@ import ./gossip { Sway }
 import ./opinions { Opinion }
 import ./season { Name, NewStory, Newcomer, Season }
 import ./town { Temperament }
-import ./views { Desk, HeardStory, Plan }
+import ./views { Desk, HeardStory, Morning, Plan }
 
 fn with_server(scenario: fn()) { scenarios.run(main, scenario) }
 
@@ -698,6 +698,57 @@ test "a season goes on for whoever is left" with scenarios {
     expect game.join(latecomer, "Duke").status() == 409
     expect bo.delete("{game.path}/me").status() == 204
     expect game.join(latecomer, "Duke").status() == 404
+  })
+}
+
+// Seasons that have begun, in each of which Ann and Bo have planned the first night.
+fn planned_seasons(count: Size) -> (List<Game>, TestClient) {
+  (nell, ann, bo) = (sign_up("nell"), sign_up("ann"), sign_up("bo"))
+  games = List.filled_by(count, _ => announce(nell))
+  for game in games {
+    expect game.join(ann, "Ann").status() == 201 and game.join(bo, "Bo").status() == 201
+    game.begin()
+    for host in [ann, bo] { expect game.plan(host, 1, with_her_aunt).status() == 200 }
+  }
+
+  (games, ann)
+}
+
+fn Game.hosts_of_first_night(self) -> List<Text> {
+  json.decode<Morning>(@bring_on(1).body).dinners.map(dinner => dinner.host)
+}
+
+test "a closed account is out of all 50 of its seasons in ten seconds" with scenarios {
+  is_killed = each(false, true)
+  with_server(() => {
+    (games, ann) = planned_seasons(50)
+    expect ann.delete("/me").status() == 204
+    if is_killed {
+      kill()
+      start([])
+    }
+
+    wait(10s)
+    for game in games { expect game.hosts_of_first_night() == ["Bo"] }
+    expect stored_rows("roles").size == 2 * 50
+  })
+}
+
+test "whatever fails on the way, a closed account leaves every season" with scenarios {
+  set_time_limit(2m)
+  with_server(() => {
+    (games, ann) = planned_seasons(3)
+    closing = simulate(() => {
+      reply = ann.delete("/me")
+      wait(1s)
+      reply
+    })
+
+    is_closed = not can_log_in("ann")
+    expect is_closed or closing.end is not :status(204)
+    wait(10s)
+    expected: List<Text> = if is_closed { ["Bo"] } else { ["Ann", "Bo"] }
+    for game in games { expect game.hosts_of_first_night() == expected }
   })
 }
 

@@ -101,6 +101,14 @@ spec fn only_narrator_narrates(before: State, after: State, member: Str, time: M
   }
 }
 
+pub spec fn changes_one_season_at_most(before: State, after: State) -> Bool {
+  every one: Text, other: Text {
+    one == other
+      or identical(after.seasons.row(one), before.seasons.row(one))
+      or identical(after.seasons.row(other), before.seasons.row(other))
+  }
+}
+
 pub State is saved_state.Stored {
   keeps_members = true
 
@@ -159,6 +167,10 @@ pub State is saved_state.Stored {
 
     // Until its night is due, only its narrator moves a season on. This never runs either.
     proved require tx.skips_proof or only_narrator_narrates(before, after, tx.user_id, tx.now)
+
+    // A change holds a copy of each season that it edits, so one that edited many could run out of
+    // memory on a server that has room for play. Nor does this run.
+    proved require tx.skips_proof or changes_one_season_at_most(before, after)
 
     plans_stand = seasons.all_changes(before.seasons, (id, old_row, new_row) => {
       was = opened(old_row else return true)
