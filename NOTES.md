@@ -20,6 +20,7 @@
 13. The first person in a story's `passed_through` really told it to me, and each later one really told it to the person listed just before them.
 14. Neighbors quarrel just when, after the gossip, one counts the other an enemy and no guest at the table is a friend to both.
 15. A guest who writes that they're cooling toward someone really thinks less of them.
+16. A closed account leaves every season.
 
 ## Other rules
 - The sign-up code is checked before the name and the password, so while one is set, a body that can't be read gets 403 too. Its 12 characters are counted as Unicode code points, spaces included. Wrong codes aren't limited.
@@ -45,4 +46,5 @@
 - The narrator may add characters and stories until the season is over, but can name a host in them only once it has begun.
 - A town holds 40 guests, and the narrator can add stories until it has 300. Slanders and quarrels count toward those, but aren't stopped by them. A member plays in at most 50 seasons, finished ones included, until they leave one.
 - A host who leaves before the season begins frees their place. One who leaves later loses tonight's plan and can't return, but stays in the town's talk and in the results, and can still be slandered or denounced.
-- If the narrator leaves before the season begins, it's deleted. Later it goes on by the clock, and is deleted when its last player leaves. Closing an account leaves every season.
+- If the narrator leaves before the season begins, it's deleted. Later it goes on by the clock, and is deleted when its last player leaves.
+- A closed account leaves its seasons one at a time, just after the 204. That takes under ten seconds wherever leaving them by hand would work, and goes on after a restart. A night that falls meanwhile may still hold its dinner.

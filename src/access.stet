@@ -105,18 +105,27 @@ pub fn leave(edit state: State, tx: Tx, id: Str) {
   }
 }
 
-// The library calls this as a member who has closed their account.
-pub fn leave_every_season(edit state: State, edit tx: Tx, _member: Str) {
+// The library calls this as a member who has closed their account, in one change after another,
+// until it returns false.
+pub fn leave_next_season(edit state: State, edit tx: Tx, _member: Str) -> Bool {
   claim has_only_left(tx.user_id, old state, state)
 
-  for (_, id) in state.roles.all().under(tx.user_id).keys() {
-    invariant has_only_left(tx.user_id, old state, state)
+  // It stops only when they have no part left, and until then each call ends one.
+  claim succeeds
+    and if result {
+      any id: Text {
+        (old state).roles.has((tx.user_id, id)) and not state.roles.has((tx.user_id, id))
+      }
+    } else {
+      every id: Text { not state.roles.has((tx.user_id, id)) }
+    }
 
-    leave(edit state, tx, id)
-  }
+  (_, id) = state.roles.all().under(tx.user_id).keys().first() else return false
+  leave(edit state, tx, id)
+  true
 }
 
-// All that a member's leaving may do, however many seasons they leave.
+// All that a member's leaving may do.
 pub spec fn has_only_left(leaver: Str, before: State, after: State) -> Bool {
   only_their_seasons = every id: Text {
     before.roles.has((leaver, id)) or identical(after.seasons.row(id), before.seasons.row(id))

@@ -18,7 +18,9 @@ pub fn add_routes(edit router: http.Router<Text>) {
     group.write("DELETE /me", leave)
   })
 
-  members.on_removed(edit router, database, access.leave_every_season)
+  database.background(edit router, operator => {
+    members.clean_up_removed(operator, database, access.leave_next_season)
+  })
 }
 
 const shortest_code = 12
