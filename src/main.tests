@@ -1393,3 +1393,53 @@ test "a guest writes of cooling only on a night when they did" with scenarios {
     }
   })
 }
+
+test "a slander that's typed again without its apostrophe isn't told" with scenarios {
+  with_server(() => {
+    (game, ann, _) = ann_and_bea()
+    for name in [ash, fenn] { game.bring_in(name) }
+    for (night, text) in [(1, "He can't cook."), (2, "He cant cook.")] {
+      _ = game.play(night, [(ann, inventing([ash], guest: ash, about: fenn, text))])
+    }
+
+    expect game.opinions_of(fenn, [ash]) == [-25] and game.opinions_of("Ann", [ash]) == [11]
+    expect game.desk(ann).int_at("slanders_left") == 2
+  })
+}
+
+test "the narrator's second story has to differ in more than spaces and punctuation"
+    with scenarios {
+  with_server(() => {
+    (game, _, _) = ann_and_bea()
+    for name in [ash, fenn] { game.bring_in(name) }
+    for (first, second) in [
+      ("He is an M.P.", "He is an MP"),
+      ("He owes 1,000.", "He owes 1000."),
+      ("他很好，很富。", "他很好很富。"),
+      ("He knows nothing.", "He knowsnothing."),
+      ("He snores.", "He snores.\u{2800}"),
+    ] {
+      expect game.start_story(about: fenn, first, sway: -20, witness: ash).status() == 201
+      expect refusal(game.start_story(about: fenn, second, sway: -20, witness: ash))
+        == "409 old_story"
+    }
+
+    for text in ["He owes 10.", "He owes 100."] {
+      expect game.start_story(about: fenn, text, sway: -20, witness: ash).status() == 201
+    }
+  })
+}
+
+test "a name has to differ in more than spaces and punctuation, and be more than those"
+    with scenarios {
+  with_server(() => {
+    (game, cat) = (announce(sign_up("nell")), sign_up("cat"))
+    expect game.join(sign_up("ann"), "Ann").status() == 201
+    expect game.join(sign_up("bea"), "Mr O'Hara").status() == 201
+    for name in ["Ann\u{2800}", "Mr OHara", "MrWisp"] {
+      expect refusal(game.join(cat, name)) == "409 name_taken"
+    }
+
+    expect game.join(cat, "\u{2800}").status() == 400
+  })
+}
