@@ -29,7 +29,7 @@
 - A guest who likes two invitations equally takes that of the host with precedence. The first host to join has it on the first night, and it passes to the next each night.
 - A guest judges an invitation by everyone who's asked, not knowing who will come.
 - A story doesn't sway its witness, or a host.
-- Two stories are the same if they have the same subject and words, whatever the case, spacing, punctuation or invisible characters. A rewording by the narrator is a new story.
+- Punctuation is what Unicode calls that, so a symbol such as $, + or an emoji tells two texts or names apart. So does an accent, however it's typed.
 - A story can't be confided to its own subject. One that's meant for a guest who stays away isn't told.
 - A plan for tonight with several faults gets a 400 before any 409. So a story that the host hasn't heard gets `unknown_story` even if it's exposed.
 - A slander that matches a story isn't told even if the host has heard that story. One that's exposed stays spent, and stays on the desks that had it.
@@ -42,7 +42,7 @@
 - A season needs at least one host. The narrator can't also host it.
 - A plan is for one night. A host who makes none gives no dinner.
 - Each day is counted from the night before it, so an outage costs at most one night, and a night that's brought on early is followed by a whole day.
-- A name needs at least one word, and is refused if someone in town has the same words for theirs. Letters that only look alike, such as a Latin and a Cyrillic M, count as different. A request has to spell a name exactly.
+- A request has to spell a name exactly, and a story's subject goes by that spelling too.
 - The narrator may add characters and stories until the season is over, but can name a host in them only once it has begun.
 - A town holds 40 guests, and the narrator can add stories until it has 300. Slanders and quarrels count toward those, but aren't stopped by them. A member plays in at most 50 seasons, finished ones included, until they leave one.
 - A host who leaves before the season begins frees their place. One who leaves later loses tonight's plan and can't return, but stays in the town's talk and in the results, and can still be slandered or denounced.

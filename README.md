@@ -57,6 +57,14 @@ Each story on a desk has `passed_through`, a list of names, nearest first: the p
 
 Seasons from before there was this field show it too, for the stories already on their desks.
 
+## When two stories or names are the same
+
+Two texts, or two names, are the same if they match once case is ignored and all spaces, punctuation and invisible characters are taken out, the Braille blank (U+2800) among them. So "now here" is the same as "nowhere", while a rewording, or a look-alike letter such as a Cyrillic M for a Latin one, is different.
+
+- The town has a story already if it has the same text about the same person. The narrator then gets 409 `old_story`, and a slander isn't told.
+- A name that's the same as a guest's or a host's gets 409 `name_taken`, and one with nothing left gets 400.
+- Stories and names that are already saved stay as they are, even if they'd now be refused.
+
 ## Slanders
 
 **A host may lie.** In place of `confide`, a plan may have `"invent": {"about": "Lady Orme", "text": "She cheats at whist.", "guest": "Mr Wisp"}`. The subject is any guest or host but the listener and the inventor, and the text is one line of 1 to 500 bytes, like the narrator's.

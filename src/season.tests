@@ -396,6 +396,24 @@ test "a name can't be made of spaces, punctuation and invisible characters" {
   expect Name.of(name) is none and Name.of("A{name}A") is not none
 }
 
+test "a saved season goes on with names and stories that would now be refused" {
+  var rng = random.new(1), season = Season("Spring", nights: 7, day_minutes: 60, edit rng)
+  hosts: List<Text> = ["Ann", "Ann\u{2800}", "\u{2800}"]
+  season.hosts = hosts.map(name => Host { name })
+  season.begin(noon, edit rng)
+  for name in ["Mr Ash", "Mr Fenn"] { season.introduce(Newcomer { name, description: "New." }) }
+  for night, text in ["He can't cook.", "He cant cook."] {
+    id = town.add_saved_story(edit season.town, Tale { about: "Mr Fenn", text, sway: -25 }, "Ann")
+    expect season.town.tell(id, "Ann", "Mr Ash")
+    _ = season.pass_night(night + 1, noon)
+  }
+
+  for host in hosts { season.plan(3, Dinner { host, seats: ["Mr Ash"] }) }
+  expect season.pass_night(3, noon).parties.map(party => party.dinner.host).sorted() == hosts
+  expect season.town.stories.count(story => story.tale.about == "Mr Fenn") == 2
+  expect season.town.opinions.of("Mr Ash", "Mr Fenn") == -50
+}
+
 fn slander_of(about: Str, text: Prose = "Snores.") -> Dinner {
   Dinner {
     host: "Duke",

@@ -2,7 +2,7 @@
 import server/store
 import ./gossip { Story, Tale }
 import ./opinions { Opinions, coldest, warmest }
-import ./wording { words_of }
+import ./wording { letters_of }
 
 // `chatter` is how many stories a guest tells each neighbor at dinner, and `belief` is the
 // percentage of a story's sway that they feel.
@@ -153,7 +153,7 @@ pub spec fn has_slept(bedtime: Town, morning: Town) -> Bool {
     }
 }
 
-// Returns the new story's id, or none if the same words are already said of the same person. A
+// Returns the new story's id, or none if the same text is already said of the same person. A
 // second copy would sway those who had heard the first.
 pub fn Town.start_story(
   edit self,
@@ -162,7 +162,7 @@ pub fn Town.start_story(
   is_invented: Bool = false,
 ) -> Size? {
   claim (result is none) == any story in old @stories {
-    story.tale.about == tale.about and words_of(story.tale.text) == words_of(tale.text)
+    story.tale.about == tale.about and letters_of(story.tale.text) == letters_of(tale.text)
   }
 
   claim if result is none { identical(self, old self) } else { identical(@opinions, old @opinions) }
@@ -173,9 +173,9 @@ pub fn Town.start_story(
     @slanders_by(host) == (old self).slanders_by(host) + if is_spent { 1 } else { 0 }
   }
 
-  words = words_of(tale.text)
+  letters = letters_of(tale.text)
   is_old = @stories.any(story => {
-    story.tale.about == tale.about and words_of(story.tale.text) == words
+    story.tale.about == tale.about and letters_of(story.tale.text) == letters
   })
 
   if is_old { return none }

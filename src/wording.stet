@@ -1,26 +1,27 @@
 // What people may type, and when two things, such as stories or names, count as the same.
 import unicode
 
-// Two texts have the same words if they differ only in case, spacing, punctuation or characters
-// that can't be seen.
-pub fn words_of(text: Str) -> List<Text> {
-  var visible = ""
+// What's left of a text without its case, spaces, punctuation and invisible characters. Two texts
+// are the same if this is.
+pub fn letters_of(text: Str) -> Text {
+  var kept = ""
   for letter in text.chars {
-    if not unicode.is_default_ignorable(letter) { visible.push_char(letter) }
+    is_punctuation = unicode.category(letter).label.starts_with("P")
+    if not (letter.is_space() or is_punctuation or is_invisible(letter)) { kept.push_char(letter) }
   }
 
-  key = unicode.name_key(visible)
-  unicode.split_where(key, is_between_words)
-    .filter(word => not word.is_empty())
-    .map(word => copy word)
+  unicode.name_key(kept)
 }
 
-fn is_between_words(letter: Char) -> Bool {
-  is_punctuation = unicode.category(letter).label.starts_with("P")
-  is_punctuation or letter.is_space()
+// Unicode's own list leaves out a few that show nothing.
+fn is_invisible(letter: Char) -> Bool {
+  unicode.is_default_ignorable(letter)
+    or letter is '\u{2800}' | '\u{1d159}' | '\u{16fe4}'  // Braille, musical and Khitan blanks
+    or letter is '\u{fff9}'..='\u{fffb}'                 // marks around an annotation
+    or letter is '\u{13430}'..='\u{13442}'               // hieroglyphs' joiners and blanks
 }
 
-expect words_of("“He  SNORES!”") == ["he", "snores"]
+expect letters_of("“He  SNORES!”") == "hesnores"
 
 pub fn is_one_line(text: Str) -> Bool {
   not text.is_empty()
