@@ -11,7 +11,17 @@ A comedy of manners, played over HTTP. Up to six rival hosts in Little Prattling
 
 It listens on `HOST` and `PORT` (127.0.0.1 and 8080), and keeps its data in the folder `DATA` (data). Behind a public name, list that in `HOSTS`.
 
-**A public server should set `SIGN_UP_CODE`,** or else anyone who can reach it may sign up. Use a random code, such as `openssl rand -hex 16` prints, and give it to the people you ask. Wrong guesses aren't limited, so a common phrase could be found. It needs at least 12 characters, and the server won't start with a shorter or an empty one. Only signing up needs it, so you can change it without shutting any member out. The members you let in can still fill the server's memory, at about 180 MB for 50 of the largest seasons, which is one member's quota. Nobody's plan is then accepted, though nights still fall.
+**A public server should set `SIGN_UP_CODE`,** or else anyone who can reach it may sign up. Use a random code, such as `openssl rand -hex 16` prints, and give it to the people you ask. Wrong guesses aren't limited, so a common phrase could be found. It needs at least 12 characters, and the server won't start with a shorter or an empty one. Only signing up needs it, so you can change it without shutting any member out.
+
+**The members you let in can still fill the server's memory,** at about 180 MB for 50 of the largest seasons, which is one member's quota. It's full at three quarters of `STET_MEMORY`, which is all of the container's or the machine's memory unless you set it. Players who are logged in can then still read, but it may refuse:
+
+- Plans, and anything else that adds data (507).
+- Logging in, signing up, and closing an account with a password (503).
+- Leaving a large season, and the narrator's bringing on its night (507).
+
+Nights mostly still fall by the clock. But a large season's night, or a closed account's leaving its seasons, may have to wait for memory, and the log then says that it's "stuck".
+
+**To mend that, restart it with a higher limit,** such as `STET_MEMORY=1G`, on a machine that has that much. Nothing is lost, and whatever was waiting goes ahead. A restart alone may not help, and players may be unable to make room by leaving. So act when the log warns that "half of memory is used": raise the limit, or ask players to leave their finished seasons, since each is deleted only when its last player has left.
 
 Here is a first night, in another shell, on a server with no code:
 
