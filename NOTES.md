@@ -1,8 +1,7 @@
 # Notes
 
 ## Open questions
-- Should `passed_through` name a rival host during play? The ticket asks for the whole way back, but a host tells a story only by confiding or inventing it, which rules 6 and 11 hide. So here the list stops short of a rival until the season is over. Naming them sooner would mean relaxing those rules.
-- Should it name the inventor of an exposed slander? Here it does, since rule 11's secret ends with exposure, though that also shows which guest they told.
+None.
 
 ## Rules that must always hold
 1. No guest is at two dinners on one night, or at one that they weren't invited to.
@@ -25,6 +24,7 @@
 ## Other rules
 - The sign-up code is checked before the name and the password, so while one is set, a body that can't be read gets 403 too. Its 12 characters are counted as Unicode code points, spaces included. Wrong codes aren't limited.
 - Rules 6 and 11 hide what a host planned, confided and invented, but not its effects. What a rival infers from the tables, from letters and prospects, from a confidence that a guest repeats, from a story's `id` or `sway`, from where its `passed_through` ends, or from their own slander going unspent is part of the game. A denunciation is secret until it's judged, and public from then on.
+- During play, `passed_through` names no rival except an exposed slander's inventor, though that also shows which guest they told.
 - The cooling in rule 5 comes after dinner, so an evening side by side, or a kind story, can outweigh it.
 - A guest who likes two invitations equally takes that of the host with precedence. The first host to join has it on the first night, and it passes to the next each night.
 - A guest judges an invitation by everyone who's asked, not knowing who will come.
@@ -36,7 +36,7 @@
 - A host may denounce their own slander, naming a rival. It isn't upheld, and uses up their judgment on it.
 - A guest was duped if they heard the slander, even if it took nothing from them. They remark on it only in a thank-you letter for the night of its exposure.
 - A guest cools by 10 for each exposed slander that they had heard, however many hosts denounced it.
-- Only the first quarrel at a table makes a story. It's about whichever of the two thinks less of the other afterward, or in a tie the one who is earlier in `seats`. Once a guest has insulted another five times, doing it again is no longer news.
+- Only the first quarrel at a table makes a story. It's about whichever of the two thinks less of the other afterward, or in a tie the one who is earlier in `seats`. Once a guest has insulted another five times, doing it again is no longer news. A quarrel's story can be news to its victim, and sways them like any other.
 - As the season begins, each host gets a different aim and hears three stories, helpful ones first, from witnesses who would repeat them at dinner.
 - Each host's one scandal has one witness, drawn from all the guests who would repeat it, newcomers included. That guest may later grow fond of the host, and keep it quiet. The narrator's own stories may have any guest as their witness, even a discreet one.
 - A season needs at least one host. The narrator can't also host it.

@@ -53,13 +53,13 @@ Each guest has an opinion of every guest and host, from -100 to 100. At 30 they 
 5. **Neighbors warm to each other** (+8), and everyone to the host (+3). But if either neighbor counts the other an enemy, they quarrel (-10 each, and -8 toward the host), and the host overhears a new story. A guest whom both count a friend, anywhere at the table, turns the quarrel into a truce (+16). Every pair is judged at one moment, once the table's confidence and gossip have all been heard, and before any warming or quarreling. A quarrel's story is about the angrier of the two.
 6. **The whole town sleeps on it,** once any denunciations have been judged. A guest cools toward anyone who counts one of their enemies a friend (-2 for each, to -6), and otherwise warms to anyone who shares a friend (+1). That enemy or friend may be a host.
 
-A `talkative` guest tells two stories, a `discreet` one repeats no scandal, a `credulous` one is swayed half as much again, a `skeptical` one half as much, and an `amiable` one is ordinary. Every host whose aim is met after the last night wins.
+A `talkative` guest tells two stories, a `discreet` one repeats no scandal, a `credulous` one is swayed half as much again, a `skeptical` one half as much, and an `amiable` one is ordinary. Every host whose aim is met after the last night wins. A short season is allowed, though its aims may be out of reach.
 
 A guest writes that they're **cooling toward** someone only if they think less of them in the morning than as the evening began, and that person counts one of the writer's enemies a friend. A letter has one postscript at most, so not every cooling is mentioned.
 
 ## How a story came to you
 
-Each story on a desk has `passed_through`, a list of names, nearest first: the person in `heard_from`, then whoever told that person, and so on back. If Mr Ash told Mr Birch, who told Mr Cole, who told you, it's `["Mr Cole", "Mr Birch", "Mr Ash"]`. They all know the story, so confiding it to one of them is a waste. Others may know it too, but only those on its way to you are listed.
+Each story on a desk has `passed_through`, a list of names, nearest first: the person in `heard_from`, then whoever told that person, and so on back. If Mr Ash told Mr Birch, who told Mr Cole, who told you, it's `["Mr Cole", "Mr Birch", "Mr Ash"]`. They all know the story, so confiding it to one of them neither sways nor flatters them, though it does make them lead with it at that dinner. Others may know it too, but only those on its way to you are listed.
 
 - Only a first hearing counts. If both neighbors told you at one dinner, the list begins with the one in `heard_from`.
 - A story that its witness told you, as with the three opening ones, lists that guest alone. One that nobody told you, such as a quarrel that you overheard or your own slander, has an empty list.
