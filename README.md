@@ -142,13 +142,17 @@ The numbers are those of the rules in NOTES.md. The proofs take the store's libr
 **The way that a story came (13).** It's proved that, by the season's record of who told whom, the first person in `passed_through` told the host, each later one told the one before, and the host isn't listed. The list follows first hearings, which never change, and goes all the way back, except that during play it stops just before a rival, unless they've been exposed as that story's inventor. That a dinner records the right teller, and which of two neighbors is first, are only tested.
 
 **What moves an opinion (4).** It's proved that:
-- Telling a story to someone who knows it changes nothing, and confiding it doesn't flatter them. No step of a season makes anyone forget one, and the same words about the same person can't be started as a second story. Which texts have the same words is only tested, and punctuation inside a word still gets past it (REVIEWS.md).
+- Telling a story to someone who knows it changes nothing, and confiding it doesn't flatter them. No step of a season makes anyone forget one, and the same text about the same person can't be started as a second story. Which texts, or names, count as the same is only tested.
 - A night's dinners move an opinion no further than the stories that are new to its holder, each counted once, plus the amounts in steps 3 and 5.
 - Between nights, an opinion moves only by news, or as a newcomer arrives who holds it or is its subject.
 
-The dinners' proof gives a limit. The exact result is only tested, as are what each temperament believes and whether neighbors quarrel.
+The dinners' proof gives a limit. The exact result is only tested, as is what each temperament believes.
+
+**Quarrels (14).** It's proved that at each dinner, every pair of neighbors is judged by the opinions that its confidence and gossip leave. They quarrel if and only if one then counts the other an enemy and no guest at the table is a friend to both. With such a friend they make a truce, and if neither is an enemy they warm. That those amounts are then applied in full, and whom a quarrel's story is about, are only tested.
 
 **Overnight (5).** It's proved that each night of a season ends with step 6, once, for every guest including newcomers, and by exactly the amounts given there. So in that step a guest cools toward each friend of an enemy, unless already at -100, and toward nobody else. The evening's dinner can outweigh it.
+
+**Postscripts (15).** It's proved that a guest's choice of postscripts has a cooling only toward someone whom they think less of than before, and who counts one of their enemies a friend. That "before" is as the evening began, and that the letter's words say the same, are only tested, by reading the letters of random seasons.
 
 **Secrets (6 and 11).** It's proved that the overview, the desk, a morning, the chronicle and the answer to a plan, refusals included, don't show a host:
 - A rival's letters, or who declined them.
@@ -182,10 +186,12 @@ That a judgment stays on the record, so that a host gets only one, is only teste
 
 **The narrator's powers.** It's proved, for every route, that only the narrator begins a season, and that until a night is due nobody else can bring it on, or change the town's guests, stories or opinions. It's also proved that leaving a season ends the leaver's part in it, and doesn't delete it while it has another player, unless the narrator leaves before it begins.
 
+**Closing an account (16).** It's proved that each step of the cleanup takes the member out of a season, and that it reports being done only when they're in none. No route or job edits more than one season in a change, so a step needs no more memory for a member of many. That the steps are all run within ten seconds, despite a crash, and that the member's plans go with them, are only tested. So is closing an account in 30 of the largest seasons with `STET_MEMORY=128M`, by slow/closing.stet, which is run by hand.
+
 **Winning.** It's proved that there are no winners until the season is over, and that they're then exactly the hosts whose aims are met. Whether an unmet aim is `near` or `distant`, that each aim can be won, and that the town can't be changed after the last night are only tested.
 
 **Signing up (8).** It's proved that the server takes `SIGN_UP_CODE` exactly as it's given and refuses one of under 12 characters, and that while it's set, `POST /join` signs up only a request that has that very text. No other route signs anyone up, and package.stet forbids the library's other ways to make an account. That the right code does get someone in, what a refusal says, that a short code leaves the data unopened, and that the code stays out of answers, the log and the data are only tested.
 
 **Hosts' scandals (9).** It's proved that as a season begins, each host is the subject of a scandal whose witness is a guest, and is at that moment neither discreet nor their friend. That the town always has such a guest, that any of them may be drawn, that a host has no second scandal, and that the witness does tell it at dinner are only tested.
 
-The limit of 50 seasons for each member is only checked, on every change. Whole nights are tested against a plain model of steps 1 to 6, slanders and verdicts. All else about the server is only tested: that joining a season takes its code, keeping one season's data from another's players, the clock, closing an account, deleting a season with its last player, simultaneous requests, and surviving crashes and disk faults.
+The limit of 50 seasons for each member is only checked, on every change. Whole nights are tested against a plain model of steps 1 to 6, slanders and verdicts. All else about the server is only tested: that joining a season takes its code, keeping one season's data from another's players, the clock, the request that closes an account, deleting a season with its last player, simultaneous requests, and surviving crashes and disk faults.
