@@ -11,3 +11,6 @@ limits src/main.stet
   nobody may use members.sign_up, members.sign_up_and_log_in, members.sign_up_as_guest
   nobody may use members.sign_up_with_identity, members.add_account, server/password_reset
   nobody may use members.add_admin_from_env, members.add_admin_from_env_with
+  // The store's Operator can act as any member. Only the cleanup after a closed account needs it.
+  only src/accounts may use saved_state.Database.background
+  nobody may use saved_state.Tx.act_for

@@ -101,7 +101,7 @@ spec fn only_narrator_narrates(before: State, after: State, member: Str, time: M
   }
 }
 
-pub spec fn changes_one_season_at_most(before: State, after: State) -> Bool {
+spec fn changes_one_season_at_most(before: State, after: State) -> Bool {
   every one: Text, other: Text {
     one == other
       or identical(after.seasons.row(one), before.seasons.row(one))
@@ -169,7 +169,7 @@ pub State is saved_state.Stored {
     proved require tx.skips_proof or only_narrator_narrates(before, after, tx.user_id, tx.now)
 
     // A change holds a copy of each season that it edits, so one that edited many could run out of
-    // memory on a server that has room for play. Nor does this run.
+    // memory on a server that has room for play. This too is only proved.
     proved require tx.skips_proof or changes_one_season_at_most(before, after)
 
     plans_stand = seasons.all_changes(before.seasons, (id, old_row, new_row) => {
