@@ -139,7 +139,7 @@ The numbers are those of the rules in NOTES.md. The proofs take the store's libr
 
 **How stories spread (3).** It's proved that everyone who has told a story was its witness or had been told it earlier, and that someone who is at no table hears nothing that night. That guests tell only their neighbors, and what they choose to tell, is only tested.
 
-**The way that a story came (13).** It's proved that, by the season's record of who told whom, the first person in `passed_through` told the host, each later one told the one before, and the host isn't listed. The list follows first hearings, which never change, and goes all the way back, except that during play it stops just before a rival, unless they've been exposed as that story's inventor. That a dinner records the right teller, and which of two neighbors is first, are only tested.
+**The way that a story came (12).** It's proved that, by the season's record of who told whom, the first person in `passed_through` told the host, each later one told the one before, and the host isn't listed. The list follows first hearings, which never change, and goes all the way back, except that during play it stops just before a rival, unless they've been exposed as that story's inventor. That a dinner records the right teller, and which of two neighbors is first, are only tested.
 
 **What moves an opinion (4).** It's proved that:
 - Telling a story to someone who knows it changes nothing, and confiding it doesn't flatter them. No step of a season makes anyone forget one, and the same text about the same person can't be started as a second story. Which texts, or names, count as the same is only tested.
@@ -148,13 +148,13 @@ The numbers are those of the rules in NOTES.md. The proofs take the store's libr
 
 The dinners' proof gives a limit. The exact result is only tested, as is what each temperament believes.
 
-**Quarrels (14).** It's proved that at each dinner, every pair of neighbors is judged by the opinions that its confidence and gossip leave. They quarrel if and only if one then counts the other an enemy and no guest at the table is a friend to both. With such a friend they make a truce, and if neither is an enemy they warm. That those amounts are then applied in full, and whom a quarrel's story is about, are only tested.
+**Quarrels (13).** It's proved that at each dinner, every pair of neighbors is judged by the opinions that its confidence and gossip leave. They quarrel if and only if one then counts the other an enemy and no guest at the table is a friend to both. With such a friend they make a truce, and if neither is an enemy they warm. That those amounts are then applied in full, and whom a quarrel's story is about, are only tested.
 
 **Overnight (5).** It's proved that each night of a season ends with step 6, once, for every guest including newcomers, and by exactly the amounts given there. So in that step a guest cools toward each friend of an enemy, unless already at -100, and toward nobody else. The evening's dinner can outweigh it.
 
-**Postscripts (15).** It's proved that a guest's choice of postscripts has a cooling only toward someone whom they think less of than before, and who counts one of their enemies a friend. That "before" is as the evening began, and that the letter's words say the same, are only tested, by reading the letters of random seasons.
+**Postscripts (14).** It's proved that a guest's choice of postscripts has a cooling only toward someone whom they think less of than before, and who counts one of their enemies a friend. That "before" is as the evening began, and that the letter's words say the same, are only tested, by reading the letters of random seasons.
 
-**Secrets (6 and 11).** It's proved that the overview, the desk, a morning, the chronicle and the answer to a plan, refusals included, don't show a host:
+**Secrets (6).** It's proved that the overview, the desk, a morning, the chronicle and the answer to a plan, refusals included, don't show a host:
 - A rival's letters, or who declined them.
 - Until the season is over, a rival's aim, plan or confidences, a story that the host hasn't heard, or who told whom, beyond what `passed_through` lists.
 - Until then too, unless a story is exposed, whether a rival invented it, or whether it began with the last guest in `passed_through`.
@@ -177,7 +177,7 @@ It's also proved that a host's desk has their plan and exactly the stories they'
 
 That a judgment stays on the record, so that a host gets only one, is only tested. So are the order of the verdicts, which refusal a plan gets, and what the letters say of an exposure.
 
-**Inventing (12).** It's proved that no host ever has more slanders than their allowance, that their desk shows what's left, and that one starts only at a dinner that planned it and that its guest came to, with the planned subject and text and a sway of -25. That it does start then, that it's confided, and who wins when two hosts have the same one are only tested.
+**Inventing (11).** It's proved that no host ever has more slanders than their allowance, that their desk shows what's left, and that one starts only at a dinner that planned it and that its guest came to, with the planned subject and text and a sway of -25. That it does start then, that it's confided, and who wins when two hosts have the same one are only tested.
 
 **Nights and plans (7).** It's proved that a plan for tonight is accepted and saved as given unless it breaks one of the game's rules, and that a season is over after its last night. These are proved for every route and the clock, and are checked on every change too:
 - A season moves on one night at a time, and only together with that night's record, which is kept unchanged as long as the season.
@@ -186,7 +186,7 @@ That a judgment stays on the record, so that a host gets only one, is only teste
 
 **The narrator's powers.** It's proved, for every route, that only the narrator begins a season, and that until a night is due nobody else can bring it on, or change the town's guests, stories or opinions. It's also proved that leaving a season ends the leaver's part in it, and doesn't delete it while it has another player, unless the narrator leaves before it begins.
 
-**Closing an account (16).** It's proved that each step of the cleanup takes the member out of a season, and that it reports being done only when they're in none. No route or job edits more than one season in a change, so a step needs no more memory for a member of many. That the steps are all run within ten seconds, despite a crash, and that the member's plans go with them, are only tested. So is closing an account in 30 of the largest seasons with `STET_MEMORY=128M`, by slow/closing.stet, which is run by hand.
+**Closing an account (15).** It's proved that each step of the cleanup takes the member out of a season, and that it reports being done only when they're in none. No route or job edits more than one season in a change, so a step needs no more memory for a member of many. That the steps are all run within ten seconds, despite a crash, and that the member's plans go with them, are only tested. So is closing an account in 30 of the largest seasons with `STET_MEMORY=128M`, by slow/closing.stet, which is run by hand.
 
 **Winning.** It's proved that there are no winners until the season is over, and that they're then exactly the hosts whose aims are met. Whether an unmet aim is `near` or `distant`, that each aim can be won, and that the town can't be changed after the last night are only tested.
 

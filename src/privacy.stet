@@ -1,4 +1,4 @@
-// Proves rules 6 and 11: what a host is sent doesn't depend on a rival's secrets. Each function
+// Proves rule 6: what a host is sent doesn't depend on a rival's secrets. Each function
 // makes one request in two worlds that differ only in those, and compares the replies or refusals.
 // Nothing calls them. Add one for each new thing that a host can ask.
 import ./access { player }

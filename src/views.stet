@@ -179,7 +179,7 @@ pub spec fn open_teller(season: Season, story: Story, host: Str, steps: Int) -> 
 }
 
 // Until the season is over, the way stops short of a rival, since naming them would give away what
-// they confided or invented (rules 6 and 11). An exposed slander's inventor is no secret.
+// they confided or invented (rule 6). An exposed slander's inventor is no secret.
 fn way_shown(season: Season, story: Story, host: Str) -> List<Text> {
   claim is_true_way(result, story, host) and is_open_way(result, season, story, host)
 
