@@ -216,8 +216,8 @@ fn postscripts(town: Town, last_evening: Opinions, party: Party, guest: Str) -> 
   enemies = town.opinions.enemies_of(guest)
   var asides = List<Aside>()
   for other in others {
-    has_cooled = town.opinions.of(guest, other) < last_evening.of(guest, other)
-    if has_cooled
+    thinks_less = town.opinions.of(guest, other) < last_evening.of(guest, other)
+    if thinks_less
         and enemies.first_where(enemy => town.opinions.likes(other, enemy)) is some(enemy) {
       asides.push(:cooling(other, enemy))
     } else if town.opinions.likes(guest, other) and not party.dinner.seats.has(other) {

@@ -7,7 +7,7 @@ pub const enmity = -30
 
 pub type Opinion = Int where coldest <= it <= warmest
 
-// For each guest, their opinion of other guests and of hosts. It needn't be returned.
+// For each guest, their opinion of other guests and of hosts. A feeling needn't be mutual.
 pub data Opinions { held_by: Map<Text, Map<Text, Opinion>> = Map() }
 
 // A guest is indifferent to someone until they have a reason not to be.
@@ -81,7 +81,9 @@ fn Opinions.drift(self, holder: Str, subject: Str) -> Int {
   if held.any((third, opinion) => opinion >= friendship and @likes(subject, third)) { 1 } else { 0 }
 }
 
-pub spec fn has_cooled(before: Int, after: Int) -> Bool { after < before or after == coldest }
+pub spec fn is_cooler_or_coldest(before: Int, after: Int) -> Bool {
+  after < before or after == coldest
+}
 
 // The town's opinions after a night's sleep. Everyone goes by the evening's friendships, so the
 // order of the guests doesn't matter.
@@ -91,7 +93,7 @@ pub fn Opinions.slept_on(self, guests: [Text]) -> Opinions {
 
   // Friends of enemies grow cooler, and nobody else does.
   claim every a in guests, b in guests {
-    if @is_enemys_friend(a, b) { has_cooled(@of(a, b), result.of(a, b)) }
+    if @is_enemys_friend(a, b) { is_cooler_or_coldest(@of(a, b), result.of(a, b)) }
   }
 
   claim every a: Text, b: Text { @is_enemys_friend(a, b) or result.of(a, b) >= @of(a, b) }

@@ -18,7 +18,7 @@ import ./town {
   starts_no_slander,
 }
 import ./verdicts { Verdict, answers_each_charge, has_taken_effect }
-import ./wording { Prose, is_one_line, letters_of }
+import ./wording { Prose, comparison_key, is_one_line }
 
 pub const max_hosts = 6
 pub const max_seats = 8
@@ -30,7 +30,7 @@ pub type Title = Text
     "must be one line of 1 to 200 bytes, with no space at either end"
 
 pub type Name = Text
-  where it.size <= 60 and is_one_line(it) and not letters_of(it).is_empty(),
+  where it.size <= 60 and is_one_line(it) and not comparison_key(it).is_empty(),
     "must be one line of 1 to 60 bytes, with a word in it and no space at either end"
 
 pub type NightCount = Int where 1 <= it <= 30
@@ -132,7 +132,7 @@ pub fn Season.winners(self) -> List<Text>? {
 // Guests and hosts share one set of names, since a story or an opinion may be about either.
 fn Season.check_name_is_free(self, name: Str) {
   names = @town.guests.keys() + @hosts.map(host => host.name)
-  if names.any(taken => letters_of(taken) == letters_of(name)) {
+  if names.any(taken => comparison_key(taken) == comparison_key(name)) {
     fail error.conflict("Someone in town already has that name.", code: "name_taken")
   }
 }

@@ -403,7 +403,8 @@ test "a saved season goes on with names and stories that would now be refused" {
   season.begin(noon, edit rng)
   for name in ["Mr Ash", "Mr Fenn"] { season.introduce(Newcomer { name, description: "New." }) }
   for night, text in ["He can't cook.", "He cant cook."] {
-    id = town.add_saved_story(edit season.town, Tale { about: "Mr Fenn", text, sway: -25 }, "Ann")
+    tale = Tale { about: "Mr Fenn", text, sway: -25 }
+    id = town.add_saved_slander(edit season.town, tale, inventor: "Ann")
     expect season.town.tell(id, "Ann", "Mr Ash")
     _ = season.pass_night(night + 1, noon)
   }

@@ -2,7 +2,7 @@
 import server/store
 import ./gossip { Story, Tale }
 import ./opinions { Opinions, coldest, warmest }
-import ./wording { letters_of }
+import ./wording { comparison_key }
 
 // `chatter` is how many stories a guest tells each neighbor at dinner, and `belief` is the
 // percentage of a story's sway that they feel.
@@ -162,7 +162,7 @@ pub fn Town.start_story(
   is_invented: Bool = false,
 ) -> Size? {
   claim (result is none) == any story in old @stories {
-    story.tale.about == tale.about and letters_of(story.tale.text) == letters_of(tale.text)
+    story.tale.about == tale.about and comparison_key(story.tale.text) == comparison_key(tale.text)
   }
 
   claim if result is none { identical(self, old self) } else { identical(@opinions, old @opinions) }
@@ -173,9 +173,9 @@ pub fn Town.start_story(
     @slanders_by(host) == (old self).slanders_by(host) + if is_spent { 1 } else { 0 }
   }
 
-  letters = letters_of(tale.text)
+  new_key = comparison_key(tale.text)
   is_old = @stories.any(story => {
-    story.tale.about == tale.about and letters_of(story.tale.text) == letters
+    story.tale.about == tale.about and comparison_key(story.tale.text) == new_key
   })
 
   if is_old { return none }
@@ -232,20 +232,22 @@ pub fn Town.tell(edit self, id: Size, teller: Str, listener: Str) -> Bool {
 pub fn Town.hearers_of(self, id: Size) -> List<Text> {
   require id < @stories.size
   claim every person: Text {
-    result.count_of(person) == if has_duped(@guests, @stories[id], person) { 1 } else { 0 }
+    result.count_of(person) == if is_guest_who_knows(@guests, @stories[id], person) { 1 } else { 0 }
   }
 
   @guests.keys().filter(guest => @stories[id].is_known_to(guest))
 }
 
-pub spec fn has_duped(guests: Map<Text, Guest>, story: Story, person: Str) -> Bool {
+pub spec fn is_guest_who_knows(guests: Map<Text, Guest>, story: Story, person: Str) -> Bool {
   guests.has(person) and story.is_known_to(person)
 }
 
 // What all the exposed slanders about `subject` had taken from `holder`, counting each once.
 pub spec fn Town.repaid(self, holder: Str, subject: Str) -> Int {
   @stories.sum(story => {
-    is_due = story.is_exposed and story.tale.about == subject and has_duped(@guests, story, holder)
+    is_due = story.is_exposed
+      and story.tale.about == subject
+      and is_guest_who_knows(@guests, story, holder)
     if is_due { story.taken_from(holder) } else { 0 }
   })
 }
@@ -253,7 +255,7 @@ pub spec fn Town.repaid(self, holder: Str, subject: Str) -> Int {
 // How many of a host's exposed slanders `holder` had heard.
 pub spec fn Town.grievances(self, holder: Str, host: Str) -> Int {
   @stories.count(story => {
-    story.is_exposed and story.witness == host and has_duped(@guests, story, holder)
+    story.is_exposed and story.witness == host and is_guest_who_knows(@guests, story, holder)
   })
 }
 
@@ -277,7 +279,7 @@ pub fn Town.expose(edit self, id: Size) -> Bool {
 
   claim has_no_news(old self, self) and starts_no_slander(old self, self)
   claim every a: Text, b: Text {
-    is_duped = result and has_duped(@guests, story, a)
+    is_duped = result and is_guest_who_knows(@guests, story, a)
     due = if is_duped and b == story.tale.about { story.taken_from(a) } else { 0 }
     @opinions.of(a, b) == min((old @opinions).of(a, b) + due, 100)
       and @repaid(a, b) == (old self).repaid(a, b) + due

@@ -72,8 +72,8 @@ test "an exposed story can't be told, or started again" {
   expect town.start_story(town.stories[id].tale, "Earl", is_invented: each(false, true)) is none
 }
 
-// Adds a story as if it had been saved earlier, whether or not the town has it already.
-pub fn add_saved_story(edit town: Town, take tale: Tale, witness: Str) -> Size {
-  town.stories.push(Story(tale, witness, is_invented: true))
+// Adds a slander as if it had been saved earlier, whether or not the town has it already.
+pub fn add_saved_slander(edit town: Town, take tale: Tale, inventor: Str) -> Size {
+  town.stories.push(Story(tale, inventor, is_invented: true))
   town.stories.size - 1
 }

@@ -1,6 +1,6 @@
 // How a night's denunciations are judged, and what the town makes of them.
 import ./dinners { Denunciation, Dinner }
-import ./town { Town, has_duped, has_no_news, is_exposed, starts_no_slander }
+import ./town { Town, has_no_news, is_exposed, is_guest_who_knows, starts_no_slander }
 
 // `by` said that `host` invented a story. One that isn't upheld doesn't say whether anyone did.
 pub data Verdict { by: Text, host: Text, story: Size, about: Text, is_upheld: Bool }
@@ -74,12 +74,12 @@ fn verdicts_on(town: Town, offered: [Dinner]) -> List<Verdict> {
   verdicts
 }
 
-// How many of these stories came from `host`, and reached the guest `holder`.
-spec fn heard_from(town: Town, ids: [Size], holder: Str, host: Str) -> Int {
+// How many of these stories have `host` as their witness, and are known to the guest `holder`.
+spec fn count_witnessed_by(town: Town, ids: [Size], holder: Str, host: Str) -> Int {
   ids.count(id => {
     town.stories.get(id) is some(story)
       and story.witness == host
-      and has_duped(town.guests, story, holder)
+      and is_guest_who_knows(town.guests, story, holder)
   })
 }
 
@@ -90,7 +90,8 @@ fn expose_the_upheld(edit town: Town, verdicts: [Verdict]) -> List<Size> {
   claim every a: Text, b: Text {
     given = town.repaid(a, b) - (old town).repaid(a, b)
     town.opinions.of(a, b) == min((old town.opinions).of(a, b) + given, 100)
-      and town.grievances(a, b) == (old town).grievances(a, b) + heard_from(old town, result, a, b)
+      and town.grievances(a, b)
+        == (old town).grievances(a, b) + count_witnessed_by(old town, result, a, b)
   }
 
   var exposed = List<Size>()
@@ -102,7 +103,8 @@ fn expose_the_upheld(edit town: Town, verdicts: [Verdict]) -> List<Size> {
     }
 
     invariant every a: Text, b: Text {
-      town.grievances(a, b) == (old town).grievances(a, b) + heard_from(old town, exposed, a, b)
+      town.grievances(a, b)
+        == (old town).grievances(a, b) + count_witnessed_by(old town, exposed, a, b)
     }
 
     if verdict.is_upheld and town.expose(verdict.story) { exposed.push(verdict.story) }
@@ -112,7 +114,7 @@ fn expose_the_upheld(edit town: Town, verdicts: [Verdict]) -> List<Size> {
 }
 
 // Nothing has changed but that opinions have fallen, by these amounts or to the end of the scale.
-spec fn has_cooled(before: Town, after: Town, points: fn(Str, Str) -> Int) -> Bool {
+spec fn only_lowers_opinions(before: Town, after: Town, points: fn(Str, Str) -> Int) -> Bool {
   identical(after.guests, before.guests)
     and identical(after.stories, before.stories)
     and every a: Text, b: Text {
@@ -121,7 +123,11 @@ spec fn has_cooled(before: Town, after: Town, points: fn(Str, Str) -> Int) -> Bo
 }
 
 fn disgrace_inventors(edit town: Town, exposed: [Size]) {
-  claim has_cooled(old town, town, (a, b) => 10 * heard_from(old town, exposed, a, b))
+  claim only_lowers_opinions(
+    old town,
+    town,
+    (a, b) => 10 * count_witnessed_by(old town, exposed, a, b),
+  )
 
   for id in exposed {
     cool(edit town, town.hearers_of(id), town.stories[id].witness, disgrace)
@@ -129,14 +135,14 @@ fn disgrace_inventors(edit town: Town, exposed: [Size]) {
 }
 
 fn discredit_accusers(edit town: Town, verdicts: [Verdict]) {
-  claim has_cooled(old town, town, (a, b) => if town.guests.has(a) {
+  claim only_lowers_opinions(old town, town, (a, b) => if town.guests.has(a) {
     5 * false_charges(verdicts, b)
   } else {
     0
   })
 
   for at, verdict in verdicts {
-    invariant has_cooled(old town, town, (a, b) => if town.guests.has(a) {
+    invariant only_lowers_opinions(old town, town, (a, b) => if town.guests.has(a) {
       5 * false_charges(verdicts[..at], b)
     } else {
       0
@@ -147,7 +153,7 @@ fn discredit_accusers(edit town: Town, verdicts: [Verdict]) {
 }
 
 fn cool(edit town: Town, guests: [Text], host: Str, points: Size) {
-  claim has_cooled(old town, town, (a, b) => if b == host {
+  claim only_lowers_opinions(old town, town, (a, b) => if b == host {
     points * guests.count_of(a)
   } else {
     0

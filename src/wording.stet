@@ -3,30 +3,32 @@ import unicode
 
 // What's left of a text without its case, spaces, punctuation and invisible characters. Two texts
 // are the same if this is.
-pub fn letters_of(text: Str) -> Text {
+pub fn comparison_key(text: Str) -> Text {
   var kept = ""
-  for letter in text.chars {
-    is_punctuation = unicode.category(letter).label.starts_with("P")
-    if not (letter.is_space() or is_punctuation or is_invisible(letter)) { kept.push_char(letter) }
+  for character in text.chars {
+    is_punctuation = unicode.category(character).label.starts_with("P")
+    if not (character.is_space() or is_punctuation or is_invisible(character)) {
+      kept.push_char(character)
+    }
   }
 
   unicode.name_key(kept)
 }
 
 // Unicode's own list leaves out a few that show nothing.
-fn is_invisible(letter: Char) -> Bool {
-  unicode.is_default_ignorable(letter)
-    or letter is '\u{2800}' | '\u{1d159}' | '\u{16fe4}'  // Braille, musical and Khitan blanks
-    or letter is '\u{fff9}'..='\u{fffb}'                 // marks around an annotation
-    or letter is '\u{13430}'..='\u{13442}'               // hieroglyphs' joiners and blanks
+fn is_invisible(character: Char) -> Bool {
+  unicode.is_default_ignorable(character)
+    or character is '\u{2800}' | '\u{1d159}' | '\u{16fe4}'  // Braille, musical and Khitan blanks
+    or character is '\u{fff9}'..='\u{fffb}'                 // marks around an annotation
+    or character is '\u{13430}'..='\u{13442}'               // hieroglyphs' joiners and blanks
 }
 
-expect letters_of("“He  SNORES!”") == "hesnores"
+expect comparison_key("“He  SNORES!”") == "hesnores"
 
 pub fn is_one_line(text: Str) -> Bool {
   not text.is_empty()
     and unicode.trim(text) == text
-    and not text.chars.any(letter => letter.is_unsafe_to_print() or letter is '\n' | '\t')
+    and not text.chars.any(character => character.is_unsafe_to_print() or character is '\n' | '\t')
 }
 
 pub type Prose = Text
