@@ -189,12 +189,8 @@ pub fn Player.cancel_dinner(self, edit state: State, night: Int) {
 }
 
 pub fn Player.morning(self, state: State, night: Int) -> Morning {
-  // A host reads only their own letters.
-  claim if succeeds and @role is :host(name) {
-    every letter in result.letters { letter.host == name }
-  }
-
-  // Each recorded night is shown, with its tables and verdicts, and all of the player's letters.
+  // Each recorded night is shown, with its tables and verdicts. A host reads all of their own
+  // letters, and nobody else's.
   spec recorded = state.night((@reader.owner, night))
   claim succeeds == (recorded is not none)
   claim if succeeds and recorded is some(Night { parties, letters, verdicts }) {

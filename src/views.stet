@@ -85,13 +85,6 @@ pub data Desk is Json {
 }
 
 pub fn desk(season: Season, host: Host) -> Desk {
-  // A host is shown only the stories that have reached them.
-  claim every shown in result.stories {
-    any story in season.town.stories {
-      story.is_known_to(host.name) and story.tale.text == shown.text
-    }
-  }
-
   // Each person on a story's way really told it to the one before, and the first to the host.
   claim every shown in result.stories {
     is_true_way(shown.passed_through, season.town.stories[shown.id], host.name)
@@ -105,7 +98,7 @@ pub fn desk(season: Season, host: Host) -> Desk {
     }
   }
 
-  // They're shown all that they've heard, once each, and their own aim and plan.
+  // A host is shown just the stories that they've heard, once each, and their own aim and plan.
   claim lists_all_heard(result.stories, season, host.name)
   claim result.host == host.name and result.aim == host.aim.map(aim => aim_view(season.town, aim))
   claim result.dinner?.seats == host.dinner?.seats
