@@ -58,10 +58,3 @@ pub fn Season.start_story(edit self, story: NewStory) {
     fail error.conflict("That story is already going around.", code: "old_story")
   }
 }
-
-// Hosts aren't settled until the season begins, so until then the town has no view of them.
-fn Season.check_is_talked_of(self, person: Str) {
-  is_host = @phase is not :gathering and @hosts.any(host => host.name == person)
-  is_known = is_host or @town.guests.has(person)
-  error.check(is_known, "The town knows nobody of that name.", code: "unknown_person")
-}

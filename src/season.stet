@@ -1,16 +1,16 @@
 // One game, from its announcement to its last night.
-part novelties
+part novelties, planning
 
 import error
 import json { Json }
 import random { Rng }
-import unicode
 import server/store
 import ./aims { Aim }
 import ./cast
+import ./deal
 import ./dinners { Confidence, Denunciation, Dinner, Invention }
 import ./evening { Evening, Party }
-import ./gossip { Story, Sway, Tale }
+import ./gossip { Sway, Tale }
 import ./letters { Letter }
 import ./opinions { Opinion }
 import ./town {
@@ -21,8 +21,6 @@ import ./verdicts { Verdict, answers_each_charge, has_taken_effect }
 import ./wording { Prose, comparison_key, is_one_line }
 
 pub const max_hosts = 6
-pub const max_seats = 8
-const opening_stories = 3
 const nights_per_slander = 3
 
 pub type Title = Text
@@ -105,17 +103,6 @@ pub fn Season.slanders_left(self, host: Str) -> Int {
   Int(@nights).ceil_div(nights_per_slander) - @town.slanders_by(host)
 }
 
-pub spec fn Season.plan_of(self, name: Str) -> Dinner? {
-  at = try @hosts.find_where(host => host.name == name)
-  @hosts[at].dinner
-}
-
-pub spec fn keeps_plans(before: Season, after: Season, except: Str) -> Bool {
-  every name: Text {
-    name == except or after.plan_of(name) == before.plan_of(name)
-  }
-}
-
 // The hosts whose aims were met after the last night, or none until then.
 pub fn Season.winners(self) -> List<Text>? {
   claim (result is not none) == (@phase is :over)
@@ -135,6 +122,17 @@ fn Season.check_name_is_free(self, name: Str) {
   if names.any(taken => comparison_key(taken) == comparison_key(name)) {
     fail error.conflict("Someone in town already has that name.", code: "name_taken")
   }
+}
+
+fn check_is_guest(town: Town, name: Str) {
+  error.check(town.guests.has(name), "No guest has that name.", code: "unknown_guest")
+}
+
+// Hosts aren't settled until the season begins, so until then the town has no view of them.
+fn Season.check_is_talked_of(self, person: Str) {
+  is_host = @phase is not :gathering and @hosts.any(host => host.name == person)
+  is_known = is_host or @town.guests.has(person)
+  error.check(is_known, "The town knows nobody of that name.", code: "unknown_person")
 }
 
 fn Season.check_gathering(self) {
@@ -183,7 +181,7 @@ pub fn Season.begin(edit self, now: Moment, edit rng: Rng) {
   // No host is safe by luck.
   claim if succeeds {
     every host in @hosts {
-      any story in @town.stories { is_threat(@town, story, host.name) }
+      any story in @town.stories { deal.is_threat(@town, story, host.name) }
     }
   }
 
@@ -193,204 +191,12 @@ pub fn Season.begin(edit self, now: Moment, edit rng: Rng) {
   }
 
   for at, aim in cast.draw_aims(edit rng, @hosts.size) {
-    pay_opening_calls(edit @town, @hosts[at].name, aim, edit rng)
+    deal.pay_opening_calls(edit @town, @hosts[at].name, aim, edit rng)
     @hosts[at].aim = aim
   }
 
-  start_scandals(edit @town, @hosts.map(host => host.name), edit rng)
+  deal.start_scandals(edit @town, @hosts.map(host => host.name), edit rng)
   @phase = :playing(now + 1m * @day_minutes)
-}
-
-// Each host's scandal goes to any one of the guests who would spread it.
-fn start_scandals(edit town: Town, hosts: [Text], edit rng: Rng) {
-  claim remembers(old town.stories, town.stories) and moved_only_by_news(old town, town)
-  claim starts_no_slander(old town, town)
-  spec first = old town.stories.size
-  claim town.stories.size == first + hosts.size
-  claim every at, host in hosts { is_threat(town, town.stories[first + at], host) }
-
-  for done, scandal in cast.draw_scandals(edit rng, hosts) {
-    invariant town.stories.size == first + done
-    invariant every at in 0..done { is_threat(town, town.stories[first + at], hosts[at]) }
-
-    gossips = town.guests.keys().filter(guest => town.would_spread(scandal, guest))
-    witness = rng.choice(gossips) else panic("the town has gossips, and no host has friends yet")
-    _ = town.start_story(scandal, witness) else panic("nothing is said of a host yet")
-  }
-}
-
-// A scandal about the host, whose witness is a guest who is neither discreet nor the host's friend.
-spec fn is_threat(town: Town, story: Story, host: Str) -> Bool {
-  story.tale.about == host
-    and story.tale.sway < 0
-    and story.witness != host
-    and town.guests.get(story.witness) is some(guest)
-    and guest.temperament is not :discreet
-    and town.opinions.of(story.witness, host) < 30
-}
-
-// Even a host's first stories are told to them, by their witnesses. Those that help the aim come
-// first, so that luck doesn't leave anyone without a way to win.
-fn pay_opening_calls(edit town: Town, host: Str, aim: Aim, edit rng: Rng) {
-  var ids = List.filled_by(town.stories.size, id => id)
-  ids.retain(id => town.would_repeat(town.stories[id].tale, town.stories[id].witness, host))
-  rng.shuffle(edit ids)
-  ids.sort_by(id => not aim.goal.is_helped_by(town.stories[id].tale))
-  for id in ids.first_items(opening_stories) { _ = town.tell(id, town.stories[id].witness, host) }
-}
-
-// Replaces any plan that the host had for that night.
-pub fn Season.plan(edit self, night: Int, take dinner: Dinner) {
-  // Every proper plan for tonight is accepted, and is kept as it was given. No other is.
-  claim succeeds == (old self).takes(night, dinner)
-  claim if succeeds { @plan_of(dinner.host) == dinner } else { identical(self, old self) }
-  claim keeps_plans(old self, self, except: dinner.host)
-
-  @check_is_tonight(night)
-  @check_dinner(dinner)
-  @check_is_still_possible(dinner)
-  at = @position_of(dinner.host)
-  @hosts[at].dinner = dinner
-}
-
-pub spec fn Season.takes(self, night: Int, dinner: Dinner) -> Bool {
-  @phase is :playing(_)
-    and night == @nights_past + 1
-    and @is_proper(dinner)
-    and @is_still_possible(dinner)
-}
-
-spec fn Season.is_proper(self, dinner: Dinner) -> Bool {
-  seats = dinner.seats
-  can_be_laid = 1 <= seats.size <= 8
-    and every at, guest in seats { @town.guests.has(guest) and not seats[..at].has(guest) }
-
-  can_confide = if dinner.confidence is some(Confidence { story, guest }) {
-    seats.has(guest)
-      and knows(@town, dinner.host, story)
-      and @town.stories[story].tale.about != guest
-  }
-
-  can_invent = if dinner.invention is some(Invention { about, guest, .. }) {
-    dinner.confidence is none
-      and seats.has(guest)
-      and (@town.guests.has(about) or any host in @hosts { host.name == about })
-      and about != guest
-      and about != dinner.host
-  }
-
-  can_denounce = if dinner.denunciation is some(Denunciation { story, host }) {
-    knows(@town, dinner.host, story)
-      and host != dinner.host
-      and any rival in @hosts { rival.name == host }
-  }
-
-  can_be_laid and can_confide and can_invent and can_denounce
-}
-
-spec fn Season.is_still_possible(self, dinner: Dinner) -> Bool {
-  // One slander for every three nights, rounded up, in the claims' own numbers.
-  can_invent = dinner.invention is none or 3 * @town.slanders_by(dinner.host) < @nights
-  can_confide = if dinner.confidence is some(Confidence { story, .. }) {
-    not is_exposed(@town, story)
-  }
-
-  can_denounce = if dinner.denunciation is some(Denunciation { story, .. }) {
-    not is_exposed(@town, story) and not @has_tried(dinner.host, story)
-  }
-
-  can_invent and can_confide and can_denounce
-}
-
-pub spec fn Season.has_tried(self, name: Str, story: Size) -> Bool {
-  @hosts.find_where(host => host.name == name) is some(at) and @hosts[at].tried.has(story)
-}
-
-fn check_is_guest(town: Town, name: Str) {
-  error.check(town.guests.has(name), "No guest has that name.", code: "unknown_guest")
-}
-
-fn Season.check_dinner(self, dinner: Dinner) {
-  proved require @phase is not :gathering
-  claim succeeds == @is_proper(dinner)
-
-  seats = dinner.seats
-  error.check(1 <= seats.size <= max_seats, "A table seats 1 to 8 guests.", code: "table_size")
-  for guest in seats { check_is_guest(@town, guest) }
-  error.check(Set.of(seats).size == seats.size, "A guest takes one chair.", code: "seated_twice")
-  error.check(
-    dinner.confidence is none or dinner.invention is none,
-    "Confide a story or invent one, but not both.",
-    code: "one_confidence",
-  )
-
-  if dinner.confidence is some(Confidence { story, guest }) {
-    check_is_invited(seats, guest)
-    check_has_heard(@town, dinner.host, story)
-    check_is_behind_their_back(@town.stories[story].tale.about, guest)
-  }
-
-  // Whether the town has that story isn't asked until the night, so that a host can't fish for it.
-  if dinner.invention is some(Invention { about, guest, .. }) {
-    check_is_invited(seats, guest)
-    @check_is_talked_of(about)
-    check_is_behind_their_back(about, guest)
-    error.check(about != dinner.host, "One doesn't slander oneself.", code: "own_story")
-  }
-
-  if dinner.denunciation is some(Denunciation { story, host }) {
-    check_has_heard(@town, dinner.host, story)
-    is_rival = host != dinner.host and @hosts.any(rival => rival.name == host)
-    error.check(is_rival, "Denounce a rival host.", code: "not_a_rival")
-  }
-}
-
-fn check_is_invited(seats: [Text], guest: Str) {
-  error.check(seats.has(guest), "Confide in someone you've invited.", code: "not_invited")
-}
-
-// The answer is the same for a story that doesn't exist, so that a host can't fish for them.
-fn check_has_heard(town: Town, host: Str, id: Size) {
-  is_known = town.stories.get(id) is some(story) and story.is_known_to(host)
-  error.check(is_known, "You haven't heard that story.", code: "unknown_story")
-}
-
-fn check_is_behind_their_back(subject: Str, listener: Str) {
-  error.check(subject != listener, "One doesn't say it to their face.", code: "own_story")
-}
-
-// Earlier nights may have ruled out a plan that's otherwise proper.
-fn Season.check_is_still_possible(self, dinner: Dinner) {
-  proved require @is_proper(dinner)
-  claim succeeds == @is_still_possible(dinner)
-
-  if dinner.invention is not none and @slanders_left(dinner.host) <= 0 {
-    fail error.conflict("You have no slanders left.", code: "no_slanders")
-  }
-
-  if dinner.confidence is some(confidence) { check_not_exposed(@town, confidence.story) }
-  if dinner.denunciation is some(Denunciation { story, .. }) {
-    check_not_exposed(@town, story)
-    if @host(dinner.host).tried.has(story) {
-      fail error.conflict("You've had your judgment on that story.", code: "tried_already")
-    }
-  }
-}
-
-fn check_not_exposed(town: Town, id: Size) {
-  if town.stories[id].is_exposed {
-    fail error.conflict("That story has been exposed.", code: "exposed")
-  }
-}
-
-pub fn Season.cancel(edit self, night: Int, host: Str) {
-  claim succeeds == (old @phase is :playing(_) and night == old @nights_past + 1)
-  claim if succeeds { @plan_of(host) is none } else { identical(self, old self) }
-  claim keeps_plans(old self, self, except: host)
-
-  @check_is_tonight(night)
-  at = @position_of(host)
-  @hosts[at].dinner = none
 }
 
 spec fn Season.plans(self) -> [Dinner] { @hosts.filter_map(host => host.dinner) }

@@ -1,3 +1,4 @@
+import unicode
 import ./aims { Goal }
 import ./samples { any_of, town_with }
 
