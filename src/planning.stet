@@ -148,8 +148,10 @@ spec fn Season.is_proper(self, dinner: Dinner) -> Bool {
 }
 
 spec fn Season.is_still_possible(self, dinner: Dinner) -> Bool {
-  // One slander for every three nights, rounded up, in the claims' own numbers.
-  can_invent = dinner.invention is none or 3 * @town.slanders_by(dinner.host) < @nights
+  can_invent = if dinner.invention is not none {
+    @town.slanders_by(dinner.host) < slander_allowance(@nights)
+  }
+
   can_confide = if dinner.confidence is some(Confidence { story, .. }) {
     not is_exposed(@town, story)
   }

@@ -1,5 +1,5 @@
 // One game, from its announcement to its last night.
-part novelties, planning
+part allowance, novelties, planning
 
 import error
 import json { Json }
@@ -21,7 +21,6 @@ import ./verdicts { Verdict, answers_each_charge, has_taken_effect }
 import ./wording { Prose, comparison_key, is_one_line }
 
 pub const max_hosts = 6
-const nights_per_slander = 3
 
 pub type Title = Text
   where it.size <= 200 and is_one_line(it),
@@ -59,7 +58,7 @@ pub type Season {
   // No host starts more slanders than their allowance, even if tonight's plan starts another.
   claim every host in @hosts {
     planned = if host.dinner?.invention is none { 0 } else { 1 }
-    @town.slanders_by(host.name) + planned <= (@nights + 2) / 3
+    @town.slanders_by(host.name) + planned <= slander_allowance(@nights)
   }
 
   // A slander is charged to the host who plans it.
@@ -97,11 +96,6 @@ fn Season.position_of(self, host: Str) -> Size {
 }
 
 pub fn Season.host(self, name: Str) -> read Host { @hosts[@position_of(name)] }
-
-// A slander is spent by becoming a story, so a plan that comes to nothing spends nothing.
-pub fn Season.slanders_left(self, host: Str) -> Int {
-  Int(@nights).ceil_div(nights_per_slander) - @town.slanders_by(host)
-}
 
 // The hosts whose aims were met after the last night, or none until then.
 pub fn Season.winners(self) -> List<Text>? {
@@ -266,7 +260,8 @@ pub fn Season.pass_night(edit self, night: Int, now: Moment) -> Night {
   last_evening = copy @town.opinions
   offered = @dinners_by_precedence()
   prove every host in @hosts {
-    @town.slanders_by(host.name) + evening.inventions_by(offered, host.name) <= (@nights + 2) / 3
+    @town.slanders_by(host.name) + evening.inventions_by(offered, host.name)
+      <= slander_allowance(@nights)
   } by {
     plans_fit_allowance(self, offered, host.name)
   }
@@ -293,34 +288,4 @@ fn Season.dinners_by_precedence(self) -> List<Dinner> {
   if @hosts.is_empty() { return [] }
   first = @nights_past.floor_mod(@hosts.size)
   @hosts[first..].filter_map(host => host.dinner) + @hosts[..first].filter_map(host => host.dinner)
-}
-
-// Only the first host of a name can have planned a slander in it, so that's one at the most.
-proof fn plans_fit_allowance(season: Season, offered: [Dinner], name: Str) {
-  require is_permutation(offered, season.plans())
-  require any host in season.hosts { host.name == name }
-  claim season.town.slanders_by(name) + evening.inventions_by(offered, name)
-    <= (season.nights + 2) / 3
-
-  hosts = season.hosts
-  prove evening.inventions_by(offered, name) == evening.inventions_by(season.plans(), name)
-  inventions_are_hosts(hosts, name)
-  if hosts.find_where(host => host.name == name) is some(at) {
-    prove hosts[..at].count(host => invents_as(host, name)) == 0
-    prove every later in at + 1..hosts.size { not invents_as(hosts[later], name) }
-    prove hosts[at + 1..].count(host => invents_as(host, name)) == 0
-    prove hosts.count(host => invents_as(host, name))
-      == if invents_as(hosts[at], name) { 1 } else { 0 }
-  }
-}
-
-proof fn inventions_are_hosts(hosts: [Host], name: Str) {
-  claim evening.inventions_by(hosts.filter_map(host => host.dinner), name)
-    == hosts.count(host => invents_as(host, name))
-
-  if hosts.size > 0 { inventions_are_hosts(hosts[..hosts.size - 1], name) }
-}
-
-spec fn invents_as(host: Host, name: Str) -> Bool {
-  host.dinner is some(dinner) and dinner.host == name and dinner.invention is not none
 }

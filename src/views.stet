@@ -6,7 +6,7 @@ import ./dinners { Confidence, Denunciation, Dinner, Invention }
 import ./gossip { Story, Tale, Telling }
 import ./letters { Letter }
 import ./opinions { Opinion }
-import ./season { Host, Night, Season }
+import ./season { Host, Night, Season, slander_allowance }
 import ./town { Temperament, Town, knows }
 import ./verdicts { Verdict }
 
@@ -105,7 +105,8 @@ pub fn desk(season: Season, host: Host) -> Desk {
   claim result.dinner?.confide == host.dinner?.confidence
   claim result.dinner?.invent == host.dinner?.invention
   claim result.dinner?.denounce == host.dinner?.denunciation
-  claim result.slanders_left == (season.nights + 2) / 3 - season.town.slanders_by(host.name)
+  claim result.slanders_left
+    == slander_allowance(season.nights) - season.town.slanders_by(host.name)
 
   var stories = List<HeardStory>()
   for id, story in season.town.stories {
