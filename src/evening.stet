@@ -1,5 +1,7 @@
 // One night in the town: the guests choose their dinners, talk to their neighbors, hear the
-// verdicts, and sleep on it.
+// verdicts, and sleep on it. The steps are those of "How a night goes" in README.md.
+part evening_specs
+
 import ./dinners { Confidence, Dinner, Invention }
 import ./gossip { Tale }
 import ./opinions { Opinions }
@@ -27,6 +29,9 @@ pub data Party {
 
 pub fn Party.confidence(self) -> Confidence? { @slander else @dinner.confidence }
 
+// A party for each dinner, and a verdict for each denunciation, in the order of the dinners.
+pub data Evening { parties: List<Party>, verdicts: List<Verdict> }
+
 const slander_sway = -25
 
 // What each of these does to a guest's opinion of their host.
@@ -39,100 +44,6 @@ table warmth(rapport: Rapport) -> Int {
   :truce(_) => 16
   :quarrel  => -10
 }
-
-// The claims' own account of steps 3 and 5 in README.md, with its own numbers. An encounter acts on
-// each neighbor's opinion of the other, so this is 1 for those, and 0 for any other.
-spec fn Encounter.ties(self, holder: Str, subject: Str) -> Int {
-  (if holder == @first and subject == @second { 1 } else { 0 })
-    + (if holder == @second and subject == @first { 1 } else { 0 })
-}
-
-spec fn Encounter.gain(self, holder: Str, subject: Str) -> Int {
-  match @rapport {
-    :pleasant => 8 * @ties(holder, subject)
-    :truce(_) => 16 * @ties(holder, subject)
-    :quarrel => 0
-  }
-}
-
-spec fn Encounter.loss(self, host: Str, holder: Str, subject: Str) -> Int {
-  if @rapport is not :quarrel { return 0 }
-  10 * @ties(holder, subject)
-    + (if holder == @first and subject == host { 8 } else { 0 })
-    + (if holder == @second and subject == host { 8 } else { 0 })
-}
-
-// What a dinner adds to an opinion, apart from its stories.
-spec fn Party.gain(self, holder: Str, subject: Str) -> Int {
-  is_flattered = @confidence_was_news and @confidence()?.guest == holder
-  thanks = 3 * @guests.count(guest => guest == holder) + if is_flattered { 5 } else { 0 }
-  @encounters.sum(encounter => encounter.gain(holder, subject))
-    + if subject == @dinner.host { thanks } else { 0 }
-}
-
-spec fn Party.loss(self, holder: Str, subject: Str) -> Int {
-  @encounters.sum(encounter => encounter.loss(@dinner.host, holder, subject))
-}
-
-// No opinion has moved further than news and these dinners account for. A story that its hearer
-// already knew accounts for nothing, and one that they heard twice counts once.
-pub spec fn accounts_for(parties: [Party], before: Town, after: Town) -> Bool {
-  every a: Text, b: Text {
-    moved_by_news(
-      before,
-      after,
-      a,
-      b,
-      loss: parties.sum(party => party.loss(a, b)),
-      gain: parties.sum(party => party.gain(a, b)),
-    )
-  }
-}
-
-spec fn Party.is_honest(self, before: Town) -> Bool {
-  are_of_neighbors(@encounters, @guests)
-    and if @confidence_was_news {
-      @confidence() is some(confidence) and not knows(before, confidence.guest, confidence.story)
-    }
-}
-
-spec fn are_of_neighbors(encounters: [Encounter], guests: [Text]) -> Bool {
-  encounters.size == max(guests.size - 1, 0) and every at, encounter in encounters {
-    encounter.first == guests[at] and encounter.second == guests[at + 1]
-  }
-}
-
-// How step 5 in README.md has two neighbors get on, if these are the opinions at their table.
-spec fn Encounter.goes_by(self, opinions: Opinions, guests: [Text]) -> Bool {
-  are_at_odds = min(opinions.of(@first, @second), opinions.of(@second, @first)) <= -30
-  match @rapport {
-    :pleasant => not are_at_odds
-    :truce(friend) => are_at_odds and guests.has(friend) and @both_like(opinions, friend)
-    :quarrel => are_at_odds and every guest in guests { not @both_like(opinions, guest) }
-  }
-}
-
-spec fn Encounter.both_like(self, opinions: Opinions, guest: Str) -> Bool {
-  opinions.of(@first, guest) >= 30 and opinions.of(@second, guest) >= 30
-}
-
-// A host starts a slander only for a dinner at which they planned to.
-pub spec fn starts_only_planned(offered: [Dinner], before: Town, after: Town) -> Bool {
-  every host: Text {
-    after.slanders_by(host) <= before.slanders_by(host) + inventions_by(offered, host)
-  }
-}
-
-pub spec fn inventions_by(offered: [Dinner], host: Str) -> Int {
-  offered.count(dinner => dinner.host == host and dinner.invention is not none)
-}
-
-spec fn is_at(host: Str, guests: [Text], person: Str) -> Bool {
-  person == host or guests.has(person)
-}
-
-// A party for each dinner, and a verdict for each denunciation, in the order of the dinners.
-pub data Evening { parties: List<Party>, verdicts: List<Verdict> }
 
 pub fn pass_night(edit town: Town, offered: [Dinner]) -> Evening {
   // No guest is at two dinners.
@@ -180,36 +91,13 @@ pub fn pass_night(edit town: Town, offered: [Dinner]) -> Evening {
   claim has_slept(at_bedtime(old town, offered), town)
   claim starts_only_planned(offered, old town, town)
 
-  parties = hold_dinners(edit town, offered)
+  parties = hold_dinners(edit town, offered)  // steps 1 to 5
   verdicts = judge(edit town, offered)
-  town.sleep()
+  town.sleep()  // step 6
   Evening { parties, verdicts }
 }
 
-// The town as the dinners leave it. This is here for claims, which can't call a function that
-// edits.
-pub fn after_dinners(town: Town, offered: [Dinner]) -> Town {
-  var dined = copy town
-  _ = hold_dinners(edit dined, offered)
-  dined
-}
-
-// Likewise, the town as the verdicts leave it.
-pub fn at_bedtime(town: Town, offered: [Dinner]) -> Town {
-  var judged = after_dinners(town, offered)
-  _ = judge(edit judged, offered)
-  judged
-}
-
-// Likewise, the town once a table's confidence and gossip have been heard, and nothing more.
-fn after_gossip(town: Town, dinner: Dinner, guests: [Text]) -> Town {
-  var informed = copy town
-  confidence = invent(edit informed, dinner, guests) else dinner.confidence
-  _ = confide(edit informed, dinner.host, confidence, guests)
-  _ = converse(edit informed, dinner.host, confidence, guests)
-  informed
-}
-
+// Step 1: the guests choose, all before the first dinner. Each dinner is then held in turn.
 fn hold_dinners(edit town: Town, offered: [Dinner]) -> List<Party> {
   claim remembers(old town.stories, town.stories)
   claim starts_only_planned(offered, old town, town)
@@ -236,6 +124,7 @@ fn hold_dinners(edit town: Town, offered: [Dinner]) -> List<Party> {
   parties
 }
 
+// Steps 2 to 5, at one table. `guests` is those who came, in the order that they sit.
 fn dine(edit town: Town, dinner: Dinner, guests: [Text]) -> Party {
   claim result.guests == guests and result.dinner == dinner
   claim remembers(old town.stories, town.stories)
@@ -268,21 +157,7 @@ fn dine(edit town: Town, dinner: Dinner, guests: [Text]) -> Party {
   remarks = converse(edit town, dinner.host, confidence, guests)
   encounters = meet(town.opinions, guests)
   thank_host(edit town, dinner.host, guests)
-  spec thanked = town
-  for at, encounter in encounters {
-    invariant identical(town.stories, thanked.stories)
-    invariant every a: Text, b: Text {
-      loss = encounters[..at].sum(each => each.loss(dinner.host, a, b))
-      gain = encounters[..at].sum(each => each.gain(a, b))
-      moved_by_news(thanked, town, a, b, loss, gain)
-    }
-
-    invariant every person: Text { guests.has(person) or is_left_alone(person, thanked, town) }
-
-    prove guests.has(encounter.first) and guests.has(encounter.second)
-    take_to_heart(edit town, encounter, dinner.host)
-  }
-
+  take_all_to_heart(edit town, encounters, dinner.host)
   if encounters.first_where(encounter => encounter.rapport is :quarrel) is some(quarrel) {
     overhear(edit town, quarrel, dinner.host)
   }
@@ -290,27 +165,8 @@ fn dine(edit town: Town, dinner: Dinner, guests: [Text]) -> Party {
   Party { dinner, guests, confidence_was_news, remarks, encounters, slander }
 }
 
-fn thank_host(edit town: Town, host: Str, guests: [Text]) {
-  claim identical(town.stories, old town.stories)
-  claim every a: Text, b: Text {
-    gain = if b == host { 3 * guests.count(guest => guest == a) } else { 0 }
-    moved_by_news(old town, town, a, b, loss: 0, gain)
-  }
-
-  claim every person: Text { guests.has(person) or is_left_alone(person, old town, town) }
-
-  for at, guest in guests {
-    invariant every a: Text, b: Text {
-      gain = if b == host { 3 * guests[..at].count(each => each == a) } else { 0 }
-      moved_by_news(old town, town, a, b, loss: 0, gain)
-    }
-
-    town.shift_opinion(guest, host, hospitality)
-  }
-}
-
-// Each pair who sit side by side. The table is round, with the host between the last guest and the
-// first, and the chairs of those who declined are taken away.
+// Step 2: each pair who sit side by side. The table is round, with the host between the last guest
+// and the first, and the chairs of those who declined are taken away.
 fn neighbors(host: Str, guests: [Text]) -> List<(Text, Text)> {
   claim every pair in result { is_at(host, guests, pair.0) and is_at(host, guests, pair.1) }
 
@@ -321,8 +177,8 @@ fn neighbors(host: Str, guests: [Text]) -> List<(Text, Text)> {
   pairs
 }
 
-// Starts the host's slander, and returns it for them to confide. Dinners are held in order of
-// precedence, so that decides between two hosts who have the same idea.
+// Step 3: starts the host's slander, and returns it for them to confide. Dinners are held in order
+// of precedence, so that decides between two hosts who have the same idea.
 fn invent(edit town: Town, dinner: Dinner, guests: [Text]) -> Confidence? {
   claim remembers(old town.stories, town.stories) and moved_only_by_news(old town, town)
   claim every person: Text {
@@ -363,8 +219,8 @@ fn confide(edit town: Town, host: Str, confidence: Confidence?, guests: [Text]) 
   is_news
 }
 
-// Returns the remarks that were news. Everyone settles what to say before anyone speaks, so a story
-// moves only one seat in a night, in both directions alike.
+// Step 4: the guests gossip. Everyone settles what to say before anyone speaks, so a story moves
+// only one seat in a night, in both directions alike. Returns the remarks that were news.
 fn converse(edit town: Town, host: Str, confidence: Confidence?, guests: [Text]) -> List<Remark> {
   claim remembers(old town.stories, town.stories) and starts_no_slander(old town, town)
   claim moved_only_by_news(old town, town)
@@ -407,6 +263,7 @@ fn choose_stories(town: Town, confidence: Confidence?, teller: Str, listener: St
   fit
 }
 
+// Step 5: how each pair of neighbors get on.
 fn meet(opinions: Opinions, guests: [Text]) -> List<Encounter> {
   claim are_of_neighbors(result, guests)
   claim every encounter in result { encounter.goes_by(opinions, guests) }
@@ -429,6 +286,41 @@ fn rapport(opinions: Opinions, first: Str, second: Str, guests: [Text]) -> Rappo
   friend =
     guests.first_where(guest => opinions.likes(first, guest) and opinions.likes(second, guest))
   :truce(friend else return :quarrel)
+}
+
+fn thank_host(edit town: Town, host: Str, guests: [Text]) {
+  claim identical(town.stories, old town.stories)
+  claim every a: Text, b: Text {
+    gain = if b == host { 3 * guests.count(guest => guest == a) } else { 0 }
+    moved_by_news(old town, town, a, b, loss: 0, gain)
+  }
+
+  claim every person: Text { guests.has(person) or is_left_alone(person, old town, town) }
+
+  for at, guest in guests {
+    invariant every a: Text, b: Text {
+      gain = if b == host { 3 * guests[..at].count(each => each == a) } else { 0 }
+      moved_by_news(old town, town, a, b, loss: 0, gain)
+    }
+
+    town.shift_opinion(guest, host, hospitality)
+  }
+}
+
+fn take_all_to_heart(edit town: Town, encounters: [Encounter], host: Str) {
+  claim identical(town.stories, old town.stories)
+  claim every a: Text, b: Text {
+    loss = encounters.sum(each => each.loss(host, a, b))
+    gain = encounters.sum(each => each.gain(a, b))
+    moved_by_news(old town, town, a, b, loss, gain)
+  }
+
+  claim every person: Text {
+    encounters.any(each => person == each.first or person == each.second)
+      or is_left_alone(person, old town, town)
+  }
+
+  for encounter in encounters { take_to_heart(edit town, encounter, host) }
 }
 
 fn take_to_heart(edit town: Town, encounter: Encounter, host: Str) {
