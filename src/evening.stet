@@ -46,27 +46,9 @@ table warmth(rapport: Rapport) -> Int {
 }
 
 pub fn pass_night(edit town: Town, offered: [Dinner]) -> Evening {
-  // No guest is at two dinners.
-  claim every here in 0..result.parties.size, there in 0..result.parties.size {
-    here == there
-      or every guest in result.parties[here].guests { not result.parties[there].guests.has(guest) }
-  }
-
-  // Each chose by how they felt as the evening began.
-  claim result.parties.size == offered.size and every at, party in result.parties {
-    party.dinner == offered[at] and every guest in party.guests {
-      dinners.is_best(old town.opinions, guest, offered[at], offered)
-    }
-  }
-
-  // Nobody stays at home who was offered tolerable company.
-  claim every dinner in offered {
-    every guest in dinner.seats {
-      if dinners.is_tempting(old town.opinions, guest, dinner) {
-        any party in result.parties { party.guests.has(guest) }
-      }
-    }
-  }
+  // Each dinner is held, and its guests chose it by how they felt as the evening began.
+  claim result.parties.map(party => party.dinner) == offered
+  claim follow_guests_choices(result.parties, old town.opinions, offered)
 
   claim remembers(old town.stories, town.stories)
   claim accounts_for(result.parties, old town, after_dinners(old town, offered))

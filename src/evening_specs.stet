@@ -24,6 +24,27 @@ fn after_gossip(town: Town, dinner: Dinner, guests: [Text]) -> Town {
   informed
 }
 
+// Rules 1 and 2 in NOTES.md, which make up step 1.
+pub spec fn follow_guests_choices(parties: [Party], opinions: Opinions, offered: [Dinner]) -> Bool {
+  nobody_dines_twice = every here in 0..parties.size, there in 0..parties.size {
+    here == there or every guest in parties[here].guests { not parties[there].guests.has(guest) }
+  }
+
+  each_chose_best = every party in parties {
+    every guest in party.guests { dinners.is_best(opinions, guest, party.dinner, offered) }
+  }
+
+  nobody_tempted_stays_home = every dinner in offered {
+    every guest in dinner.seats {
+      if dinners.is_tempting(opinions, guest, dinner) {
+        any party in parties { party.guests.has(guest) }
+      }
+    }
+  }
+
+  nobody_dines_twice and each_chose_best and nobody_tempted_stays_home
+}
+
 // The claims' own account of steps 3 and 5 in README.md, with its own numbers. An encounter acts on
 // each neighbor's opinion of the other, so this is 1 for those, and 0 for any other.
 spec fn Encounter.ties(self, holder: Str, subject: Str) -> Int {

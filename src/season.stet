@@ -195,27 +195,11 @@ pub fn Season.begin(edit self, now: Moment, edit rng: Rng) {
 
 spec fn Season.plans(self) -> [Dinner] { @hosts.filter_map(host => host.dinner) }
 
-// Rules 1 and 2, in terms of the plans and opinions that the season had as night fell.
+// Each plan that the season had as night fell was held once, and the guests chose among them by the
+// opinions that they had then.
 pub spec fn Night.follows_from(self, season: Season) -> Bool {
-  (plans, opinions) = (season.plans(), season.town.opinions)
-  each_plan_is_held_once = is_permutation(@parties.map(party => party.dinner), plans)
-  nobody_dines_twice = every here in 0..@parties.size, there in 0..@parties.size {
-    here == there or every guest in @parties[here].guests { not @parties[there].guests.has(guest) }
-  }
-
-  each_chose_best = every party in @parties {
-    every guest in party.guests { dinners.is_best(opinions, guest, party.dinner, plans) }
-  }
-
-  nobody_tempted_stays_home = every plan in plans {
-    every guest in plan.seats {
-      if dinners.is_tempting(opinions, guest, plan) {
-        any party in @parties { party.guests.has(guest) }
-      }
-    }
-  }
-
-  each_plan_is_held_once and nobody_dines_twice and each_chose_best and nobody_tempted_stays_home
+  is_permutation(@parties.map(party => party.dinner), season.plans())
+    and evening.follow_guests_choices(@parties, season.town.opinions, season.plans())
 }
 
 // The next day is counted from now, so that hosts get a whole one even after an outage.
