@@ -167,6 +167,11 @@ fn invent(edit town: Town, dinner: Dinner, guests: [Text]) -> Confidence? {
     person == dinner.host or is_left_alone(person, old town, town)
   }
 
+  claim every host: Text {
+    is_spent = host == dinner.host and result is not none
+    town.slanders_by(host) == (old town).slanders_by(host) + if is_spent { 1 } else { 0 }
+  }
+
   claim if result is some(Confidence { story: id, guest }) {
     story = town.stories[id]
     dinner.invention is some(planned)

@@ -85,6 +85,9 @@ pub data Desk is Json {
 }
 
 pub fn desk(season: Season, host: Host) -> Desk {
+  // A host is shown just the stories that they've heard, once each.
+  claim lists_all_heard(result.stories, season, host.name)
+
   // Each person on a story's way really told it to the one before, and the first to the host.
   claim every shown in result.stories {
     is_true_way(shown.passed_through, season.town.stories[shown.id], host.name)
@@ -98,8 +101,7 @@ pub fn desk(season: Season, host: Host) -> Desk {
     }
   }
 
-  // A host is shown just the stories that they've heard, once each, and their own aim and plan.
-  claim lists_all_heard(result.stories, season, host.name)
+  // They're shown their own aim, plan and slanders left.
   claim result.host == host.name and result.aim == host.aim.map(aim => aim_view(season.town, aim))
   claim result.dinner?.seats == host.dinner?.seats
   claim result.dinner?.confide == host.dinner?.confidence
