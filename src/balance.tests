@@ -4,15 +4,9 @@ import ./aims { Goal }
 import ./dinners { Confidence, Dinner }
 import ./evening { Party, Remark }
 import ./letters { Letter }
+import ./samples { begun, noon, six_hosts }
 import ./season { Host, Season }
 import ./town { Town }
-
-fn six_hosts(edit rng: Rng) -> Season {
-  var game = Season("Spring", nights: 7, day_minutes: 60, edit rng)
-  for host in ["A", "B", "C", "D", "E", "F"] { game.add_host(host) }
-  game.begin(Moment.epoch(), edit rng)
-  game
-}
 
 fn goal_of(host: Host) -> Goal { host.aim?.goal else panic("the season has begun") }
 
@@ -41,13 +35,13 @@ fn scheme(town: Town, host: Host, tries: Int, edit rng: Rng) -> Dinner {
 
 // Only the first `schemers` hosts give dinners.
 fn play(seed: Int, schemers: Size, tries: Int) -> Season {
-  var rng = random.new(seed), game = six_hosts(edit rng)
+  var rng = random.new(seed), game = begun(six_hosts, seed, nights: 7)
   for night in 1..=7 {
     for at in 0..schemers {
       game.plan(night, scheme(game.town, game.hosts[at], tries, edit rng))
     }
 
-    _ = game.pass_night(night, Moment.epoch())
+    _ = game.pass_night(night, noon)
   }
 
   game
@@ -61,8 +55,7 @@ test "each aim can be won in seven nights by a host with no rivals" {
   set_time_limit(5m)
   var won = List<Goal>()
   for seed in 0..100 {
-    var rng = random.new(seed)
-    goal = goal_of(six_hosts(edit rng).hosts[0])
+    goal = goal_of(begun(six_hosts, seed).hosts[0])
     if not won.has(goal) and play(seed, schemers: 1, tries: 200).winners()?.has("A") == true {
       won.push(goal)
     }
@@ -72,14 +65,15 @@ test "each aim can be won in seven nights by a host with no rivals" {
 }
 
 test "in a crowded season, nobody dines twice, and all that's learned was told by one who knew" {
-  var rng = random.new(each(0..40)), game = six_hosts(edit rng)
+  seed = each(0..40)
+  var rng = random.new(seed), game = begun(six_hosts, seed, nights: 7)
   for night in 1..=7 {
     before = copy game.town
     for at in 0..6 {
       game.plan(night, any_dinner(game.town, game.hosts[at].name, edit rng))
     }
 
-    parties = game.pass_night(night, Moment.epoch()).parties
+    parties = game.pass_night(night, noon).parties
     diners = parties.flat_map(party => party.guests)
     expect Set.of(diners).size == diners.size
 
@@ -107,12 +101,12 @@ fn confided(party: Party) -> List<Remark> {
 }
 
 test "in a crowded season, every postscript is true" (seed: Int) {
-  var rng = random.new(seed), game = six_hosts(edit rng), postscripts = 0
+  var rng = random.new(seed), game = begun(six_hosts, seed, nights: 7), postscripts = 0
   for night in 1..=7 {
     before = copy game.town.opinions
     dinners = game.hosts.map(host => any_dinner(game.town, host.name, edit rng))
     for dinner in dinners { game.plan(night, dinner) }
-    for Letter { host, guest, text, .. } in game.pass_night(night, Moment.epoch()).letters {
+    for Letter { host, guest, text, .. } in game.pass_night(night, noon).letters {
       postscript = text.cut_text(" P.S. ").1 else continue
       after = game.town.opinions
       postscripts += 1

@@ -1,6 +1,5 @@
 // These tests run the real server on a simulated network, disk and clock.
 import json
-import random
 import tasks
 import server/access_test { Customer }
 import server/request_search
@@ -12,7 +11,8 @@ import server/two_worlds
 import ./dinners { Confidence, Denunciation, Invention }
 import ./gossip { Sway }
 import ./opinions { Opinion }
-import ./season { Name, NewStory, Newcomer, Season }
+import ./samples { begun }
+import ./season { Name, NewStory, Newcomer }
 import ./town { Temperament }
 import ./views { Desk, HeardStory, Morning, Plan }
 
@@ -476,7 +476,7 @@ fn Game.learn_two_trifles(self, host: TestClient) -> (Size, Size) {
 fn seeds_for_two_aims(diners: [Text]) -> (Int, Int) {
   var deals = List<(Int, List<Desk>)>()
   for seed in 0..1_000 {
-    spring = dealt_by(seed)
+    spring = begun(["Lady ann", "Lady bo"], seed)
     scandals = spring.town.stories.filter(story => not spring.town.guests.has(story.tale.about))
     if scandals.any(story => diners.has(story.witness)) { continue }
 
@@ -489,14 +489,6 @@ fn seeds_for_two_aims(diners: [Text]) -> (Int, Int) {
   }
 
   panic("a host's own desk gives away their rival's aim")
-}
-
-fn dealt_by(seed: Int) -> Season {
-  var whims = random.new(0), deal = random.new(seed)
-  var spring = Season("Spring", nights: 3, day_minutes: 60, edit whims)
-  for host in ["Lady ann", "Lady bo"] { spring.add_host(host) }
-  spring.begin(Moment.epoch(), edit deal)
-  spring
 }
 
 fn Game.begin_with_seed(self, seed: Int) -> Reply {
@@ -530,7 +522,10 @@ test "a rival can't tell which aim a host was dealt, on any day of the season" w
 test "a host sees their prospect improve, and wins only if it's met" with scenarios {
   (fourth, prospect) = each((30, "met"), (29, "near"))
   var seed = 0
-  while dealt_by(seed).hosts[0].aim?.goal is not some(:launch(_)) { seed += 1 }
+  while begun(["Lady ann", "Lady bo"], seed).hosts[0].aim?.goal is not some(:launch(_)) {
+    seed += 1
+  }
+
   with_server(() => {
     game = announce(sign_up("nell"), nights: 1)
     (ann, bo) = (game.new_host("ann"), game.new_host("bo"))

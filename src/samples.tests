@@ -1,6 +1,7 @@
-// Small towns for the tests of other modules.
+// Small towns, and seasons, for the tests of other modules.
 import random { Rng }
 import ./gossip { Sway, Tale }
+import ./season { NightCount, Season }
 import ./town { Guest, Temperament, Town }
 
 pub const names: List<Text> = ["Ann", "Bo", "Cy", "Di", "Ed", "Flo"]
@@ -22,9 +23,25 @@ pub fn add_story(edit town: Town, about: Str, sway: Sway, witness: Str) -> Size 
   town.start_story(tale, witness) else panic("the story is new")
 }
 
-pub fn any_of<T: Copy>(choices: [T], edit rng: Rng) -> T { choices[rng.below(choices.size)] }
-
 pub fn add_slander(edit town: Town, about: Str, inventor: Str) -> Size {
   tale = Tale { about, text: "Story number {town.stories.size}.", sway: -25 }
   town.start_story(tale, inventor, is_invented: true) else panic("the story is new")
 }
+
+pub const noon = Moment.epoch()
+pub const six_hosts: List<Text> = ["A", "B", "C", "D", "E", "F"]
+
+// A season in Little Prattling that these hosts have joined. Its days last an hour.
+pub fn gathered(hosts: [Text], seed: Int = 1, nights: NightCount = 2) -> Season {
+  var rng = random.new(seed), spring = Season("Spring", nights, day_minutes: 60, edit rng)
+  for host in hosts { spring.add_host(host) }
+  spring
+}
+
+pub fn begun(hosts: [Text], seed: Int = 1, nights: NightCount = 2, at: Moment = noon) -> Season {
+  var rng = random.new(seed), spring = gathered(hosts, seed, nights)
+  spring.begin(at, edit rng)
+  spring
+}
+
+pub fn any_of<T: Copy>(choices: [T], edit rng: Rng) -> T { choices[rng.below(choices.size)] }

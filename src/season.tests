@@ -1,24 +1,10 @@
 import unicode
 import ./aims { Goal }
-import ./samples { any_of, town_with }
-
-const noon = Moment.epoch()
-
-fn gathered(hosts: [Str], seed: Int = 1) -> Season {
-  var rng = random.new(seed), season = Season("Spring", nights: 2, day_minutes: 60, edit rng)
-  for host in hosts { season.add_host(host) }
-  season
-}
-
-fn begun(hosts: [Str], seed: Int = 1) -> Season {
-  var rng = random.new(seed), season = gathered(hosts, seed)
-  season.begin(noon, edit rng)
-  season
-}
+import ./samples { any_of, begun, gathered, noon, six_hosts, town_with }
 
 test "a host needs a name of their own, and room, before the season begins" {
   var season = gathered(["Duke"])
-  var full = gathered(["A", "B", "C", "D", "E", "F"])
+  var full = gathered(six_hosts)
   var late = begun(["Duke"])
   expect season.add_host(each("DUKE", "miss dove")) fails error.Error { code: "name_taken", .. }
   expect full.add_host("G") fails error.Error { code: "full", .. }
@@ -27,7 +13,7 @@ test "a host needs a name of their own, and room, before the season begins" {
 }
 
 test "each host is dealt an aim of their own, and is told a story that helps it" (seed: Int) {
-  season = begun(["A", "B", "C", "D", "E", "F"], seed)
+  season = begun(six_hosts, seed)
   for host in season.hosts {
     aim = host.aim else panic("aims are dealt")
     expect season.hosts.count(other => other.aim == aim) == 1
@@ -38,7 +24,7 @@ test "each host is dealt an aim of their own, and is told a story that helps it"
 }
 
 test "a discreet guest brings no scandal on their opening calls" {
-  var rng = random.new(1), season = gathered(["A", "B", "C", "D", "E", "F"])
+  var rng = random.new(1), season = gathered(six_hosts)
   for about in season.town.guests.keys().filter(guest => guest != "Aunt Lavinia") {
     season.start_story(NewStory { about, text: "Cheats.", sway: -40, witness: "Aunt Lavinia" })
   }
@@ -51,7 +37,7 @@ test "a discreet guest brings no scandal on their opening calls" {
 test "whatever the narrator has added, hosts first hear three stories that guests would repeat" (
   seed: Int,
 ) {
-  var rng = random.new(seed), season = gathered(["A", "B", "C", "D", "E", "F"], seed)
+  var rng = random.new(seed), season = gathered(six_hosts, seed)
   for number in 0..60 {
     pair = rng.sample(season.town.guests.keys(), 2)
     sway = rng.below(81) - 40
@@ -73,7 +59,7 @@ test "whatever the narrator has added, hosts first hear three stories that guest
 }
 
 test "one guest starts out knowing a scandal about each host" (seed: Int) {
-  season = begun(["A", "B", "C", "D", "E", "F"], seed)
+  season = begun(six_hosts, seed)
   for host in season.hosts {
     scandals = season.town.stories.filter(story => story.tale.about == host.name)
     expect scandals.size == 1 and scandals[0].tale.sway < 0
@@ -86,8 +72,7 @@ test "whoever is in town, a rival who dines with its witness hears a host's scan
   seed: Int,
   newcomers: List<Temperament>,
 ) {
-  var rng = random.new(seed), season = Season("Spring", nights: 4, day_minutes: 60, edit rng)
-  for host in ["Duke", "Earl"] { season.add_host(host) }
+  var rng = random.new(seed), season = gathered(["Duke", "Earl"], seed, nights: 4)
   for at, temperament in newcomers.first_items(28) {
     season.introduce(Newcomer { name: "Guest {at}", description: "Nobody much.", temperament })
   }
@@ -180,9 +165,7 @@ test "the hosts take turns to win a tie" {
 }
 
 test "precedence goes around the hosts and starts again, past any who give no dinner" {
-  var rng = random.new(1), season = Season("Spring", nights: 5, day_minutes: 60, edit rng)
-  for host in ["A", "B", "C", "D"] { season.add_host(host) }
-  season.begin(noon, edit rng)
+  var season = begun(["A", "B", "C", "D"], nights: 5)
   for at, order in ["A C D", "C D A", "C D A", "D A C", "A C D"] {
     for host in ["D", "C", "A"] { season.plan(at + 1, Dinner { host, seats: ["Mr Wisp"] }) }
     expect season.pass_night(at + 1, noon).parties.map(party => party.dinner.host).join(" ")
@@ -398,7 +381,7 @@ test "a name can't be made of spaces, punctuation and invisible characters" {
 }
 
 test "a saved season goes on with names and stories that would now be refused" {
-  var rng = random.new(1), season = Season("Spring", nights: 7, day_minutes: 60, edit rng)
+  var rng = random.new(1), season = gathered([], nights: 7)
   hosts: List<Text> = ["Ann", "Ann\u{2800}", "\u{2800}"]
   season.hosts = hosts.map(name => Host { name })
   season.begin(noon, edit rng)

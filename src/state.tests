@@ -1,43 +1,20 @@
 // These tests break each rule in `State.rules` on purpose. The routes never do, so nothing else
 // would notice if a rule were weakened or removed.
-import random
 import ./dinners { Dinner }
+import ./samples { begun, gathered, noon }
 
 fn is_allowed(before: State = State {}, make_edit: fn(edit State)) -> Bool {
-  var after = copy before, tx = saved_state.fake_tx("nell", Moment.epoch())
+  var after = copy before, tx = saved_state.fake_tx("nell", noon)
   make_edit(edit after)
   saved_state.run_rules(before, after, edit tx)
   tx.broken_rule is none
 }
 
 fn with_seasons(ids: [Text]) -> State {
-  var state = State {}, rng = random.new(1)
-  spring = Season("Spring", nights: 2, day_minutes: 60, edit rng)
+  var state = State {}
+  spring = gathered([])
   for id in ids { state.seasons.put(id, Private(id, spring)) }
   state
-}
-
-test "a season's rows belong to it" {
-  var rng = random.new(1)
-  spring = Season("Spring", nights: 2, day_minutes: 60, edit rng)
-  expect is_allowed(state => state.seasons.put("spring", Private("spring", spring)))
-  expect not is_allowed(state => state.seasons.put("spring", Private("autumn", spring)))
-}
-
-test "until its night is due, only its players change a season" {
-  (is_player, began_ago) = (each(false, true), each(59m, 60m))
-  var rng = random.new(1), spring = Season("Spring", nights: 2, day_minutes: 60, edit rng)
-  spring.add_host("Duke")
-  spring.begin(Moment.epoch() - began_ago, edit rng)
-
-  var before = State {}
-  before.seasons.put("spring", Private("spring", spring))
-  if is_player { before.roles.put(("nell", "spring"), :narrator) }
-  night = spring.pass_night(1, Moment.epoch())
-  expect is_allowed(before, state => {
-    state.save(spring)
-    state.record(1, night)
-  }) == (is_player or began_ago == 60m)
 }
 
 fn State.save(edit self, spring: Season) { @seasons.put("spring", Private("spring", spring)) }
@@ -48,23 +25,36 @@ fn State.record(edit self, number: Int, night: Night) {
 
 // A season that has just begun, and a state that holds it. Nell is the Duke, and Ann is the Earl.
 fn in_play() -> (Season, State) {
-  var rng = random.new(1), spring = Season("Spring", nights: 2, day_minutes: 60, edit rng)
+  spring = begun(["Duke", "Earl"])
   var state = State {}
-  for (member, host) in [("nell", "Duke"), ("ann", "Earl")] {
-    spring.add_host(host)
-    state.roles.put((member, "spring"), :host(host))
-  }
-
-  spring.begin(Moment.epoch(), edit rng)
+  state.roles.put(("nell", "spring"), :host("Duke"))
+  state.roles.put(("ann", "spring"), :host("Earl"))
   state.save(spring)
   (spring, state)
 }
 
+test "a season's rows belong to it" {
+  spring = gathered([])
+  expect is_allowed(state => state.seasons.put("spring", Private("spring", spring)))
+  expect not is_allowed(state => state.seasons.put("spring", Private("autumn", spring)))
+}
+
+test "until its night is due, only its players change a season" {
+  (is_player, began_ago) = (each(false, true), each(59m, 60m))
+  var spring = begun(["Duke"], at: noon - began_ago), before = State {}
+  before.seasons.put("spring", Private("spring", spring))
+  if is_player { before.roles.put(("nell", "spring"), :narrator) }
+  night = spring.pass_night(1, noon)
+  expect is_allowed(before, state => {
+    state.save(spring)
+    state.record(1, night)
+  }) == (is_player or began_ago == 60m)
+}
+
 test "a season moves on by one night, and only together with its record" {
   (passed, recorded) = (each(0..3), each("", "1", "2", "1 2"))
-  (begun, before) = in_play()
-  var spring = begun
-  for night in 1..=passed { _ = spring.pass_night(night, Moment.epoch()) }
+  var (spring, before) = in_play()
+  for night in 1..=passed { _ = spring.pass_night(night, noon) }
   expect is_allowed(before, state => {
     state.save(spring)
     for night in 1..=2 {
@@ -75,8 +65,7 @@ test "a season moves on by one night, and only together with its record" {
 
 test "until night falls, only its host changes or cancels a plan" {
   (host, cancels) = (each("Duke", "Earl"), each(false, true))
-  (begun, stored) = in_play()
-  var spring = begun, before = stored
+  var (spring, before) = in_play()
   spring.plan(1, Dinner { host, seats: ["Mr Wisp"] })
   before.save(spring)
 
@@ -91,8 +80,7 @@ test "until night falls, only its host changes or cancels a plan" {
 
 test "nobody makes a plan for another host who has none" {
   host = each("Duke", "Earl")
-  (begun, before) = in_play()
-  var spring = begun
+  var (spring, before) = in_play()
   spring.plan(1, Dinner { host, seats: ["Mr Wisp"] })
   expect is_allowed(before, state => state.save(spring)) == (host == "Duke")
 }
