@@ -1,4 +1,5 @@
 // Small towns, and seasons, for the tests of other modules.
+import error
 import random { Rng }
 import ./gossip { Sway, Tale }
 import ./season { NightCount, Season }
@@ -45,3 +46,9 @@ pub fn begun(hosts: [Text], seed: Int = 1, nights: NightCount = 2, at: Moment = 
 }
 
 pub fn any_of<T: Copy>(choices: [T], edit rng: Rng) -> T { choices[rng.below(choices.size)] }
+
+// The code that an action is refused with, if it is.
+pub fn refusal_of(action: fn() fails error.Error) -> Text? {
+  action() catch e { return e.code }
+  none
+}
