@@ -1,7 +1,10 @@
+import random
 import ./dinners { Confidence, Denunciation }
 import ./gossip { Sway }
 import ./opinions { Opinion }
-import ./samples { add_slander, add_story, names, set_temperament, town_with }
+import ./samples {
+  add_slander, add_story, any_dinner, begun, names, noon, set_temperament, six_hosts, town_with,
+}
 
 fn dinner_for(seats: Str, confidence: Confidence? = none) -> Dinner {
   Dinner { host: "Duke", seats: seats.words().map(name => copy name), confidence }
@@ -188,6 +191,42 @@ test "a story goes only to a neighbor of someone who came knowing it" (
       circle = party.guests + [party.dinner.host]
       seat = circle.find(telling.teller) else panic("they had a seat")
       expect [1, -1].any(step => circle[(seat + step).floor_mod(circle.size)] == telling.listener)
+    }
+  }
+}
+
+fn confided(party: Party) -> List<Remark> {
+  Confidence { story, guest } = party.dinner.confidence else return []
+  if not party.confidence_was_news { return [] }
+  [Remark { story, teller: party.dinner.host, listener: guest }]
+}
+
+test "in a crowded season, nobody dines twice, and all that's learned was told by one who knew" {
+  seed = each(0..40)
+  var rng = random.new(seed), game = begun(six_hosts, seed, nights: 7)
+  for night in 1..=7 {
+    before = copy game.town
+    for at in 0..6 {
+      game.plan(night, any_dinner(game.town, game.hosts[at].name, edit rng))
+    }
+
+    parties = game.pass_night(night, noon).parties
+    diners = parties.flat_map(party => party.guests)
+    expect Set.of(diners).size == diners.size
+
+    var learned = Set<(Int, Text)>()
+    for party in parties {
+      for Remark { story, teller, listener } in confided(party) + party.remarks {
+        expect before.stories[story].is_known_to(teller) or learned.has((story, teller))
+        expect not before.stories[story].is_known_to(listener) and learned.add((story, listener))
+      }
+    }
+
+    for id, story in before.stories {
+      for person in before.guests.keys() + game.hosts.map(host => host.name) {
+        should_know = story.is_known_to(person) or learned.has((id, person))
+        expect game.town.stories[id].is_known_to(person) == should_know
+      }
     }
   }
 }

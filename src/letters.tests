@@ -1,7 +1,8 @@
+import random
 import ./dinners { Confidence, Denunciation, Dinner }
 import ./evening { Evening }
 import ./opinions { Opinion }
-import ./samples { add_slander, add_story, town_with }
+import ./samples { add_slander, add_story, any_dinner, begun, noon, six_hosts, town_with }
 
 fn post_after(take town: Town, offered: [Dinner]) -> List<Letter> {
   before = copy town.opinions
@@ -83,4 +84,35 @@ test "a letter's words for a feeling can be relied on" (opinion: Opinion) {
     expect line.contains("friend") == (30 <= opinion < 60)
     expect line.contains("enemy") == (opinion <= -30)
   }
+}
+
+fn between(text: Str, opening: Str, closing: Str) -> Str? {
+  (try text.cut_text(opening).1).cut_text(closing).0
+}
+
+test "in a crowded season, every postscript is true" (seed: Int) {
+  var rng = random.new(seed), game = begun(six_hosts, seed, nights: 7), postscripts = 0
+  for night in 1..=7 {
+    before = copy game.town.opinions
+    dinners = game.hosts.map(host => any_dinner(game.town, host.name, edit rng))
+    for dinner in dinners { game.plan(night, dinner) }
+    for Letter { host, guest, text, .. } in game.pass_night(night, noon).letters {
+      postscript = text.cut_text(" P.S. ").1 else continue
+      after = game.town.opinions
+      postscripts += 1
+      if between(postscript, "Do ask my friend ", " another time.") is some(friend) {
+        expect after.of(guest, friend) >= 30
+        expect not dinners.any(dinner => dinner.host == host and dinner.seats.has(friend))
+        continue
+      }
+
+      other = between(postscript, "cooling toward ", ",") else panic("there are two kinds")
+      called = between(postscript, "so thick with ", ".") else panic("it gives a reason")
+      enemy = if called == "you" { host } else { copy called }
+      expect after.of(guest, other) < before.of(guest, other)
+      expect after.of(guest, enemy) <= -30 and after.of(other, enemy) >= 30
+    }
+  }
+
+  expect postscripts > 0
 }

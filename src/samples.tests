@@ -1,6 +1,7 @@
 // Small towns, and seasons, for the tests of other modules.
 import error
 import random { Rng }
+import ./dinners { Confidence, Dinner }
 import ./gossip { Sway, Tale }
 import ./season { NightCount, Season }
 import ./town { Guest, Temperament, Town }
@@ -46,6 +47,18 @@ pub fn begun(hosts: [Text], seed: Int = 1, nights: NightCount = 2, at: Moment = 
 }
 
 pub fn any_of<T: Copy>(choices: [T], edit rng: Rng) -> T { choices[rng.below(choices.size)] }
+
+// A random table, and a confidence if the host has a story for the guest who is drawn.
+pub fn any_dinner(town: Town, host: Str, edit rng: Rng) -> Dinner {
+  size = 2 + rng.below(6)
+  seats = rng.sample(town.guests.keys(), size)
+  guest = seats[rng.below(size)]
+  usable = List.filled_by(town.stories.size, id => id).filter(id => {
+    town.stories[id].is_known_to(host) and town.stories[id].tale.about != guest
+  })
+
+  Dinner { host, seats, confidence: rng.choice(usable).map(story => Confidence { story, guest }) }
+}
 
 // The code that an action is refused with, if it is.
 pub fn refusal_of(action: fn() fails error.Error) -> Text? {
