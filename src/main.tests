@@ -27,18 +27,20 @@ fn log_in(name: Str) -> TestClient {
     .with_login(anonymous().post("/login", "name={name}&password={name}+password", :form))
 }
 
-test "a member announces a season" with scenarios {
-  with_server(() => {
-    nell = sign_up("nell")
-    expect nell.post("/seasons", `{"title":"Spring"}`).text_at("title") == "Spring"
-    expect nell.post("/seasons", `{"title":""}`).status() == 400
-    expect anonymous().post("/seasons", `{"title":"Spring"}`).status() == 401
-  })
+fn credentials(name: Str) -> json.Writer {
+  json.object().put("name", name).put("password", "{name} password")
 }
 
+fn can_log_in(name: Str) -> Bool {
+  anonymous().post("/login", credentials(name).finish()).status() == 200
+}
+
+fn refusal(reply: Reply) -> Text { "{reply.status()} {reply.text_at("error")}" }
+
+// A season on the server. A method that returns nothing expects its request to succeed.
 data Game { narrator: TestClient, path: Text, code: Text }
 
-fn announce(narrator: TestClient, nights: Int = 3) -> Game {
+fn announce(narrator: TestClient, nights: Int = 7) -> Game {
   body = json.object().put("title", "{narrator.name}'s season").put("nights", nights).finish()
   reply = narrator.post("/seasons", body)
   Game { narrator, path: "/seasons/{reply.text_at("id")}", code: reply.text_at("code") }
@@ -48,20 +50,164 @@ fn Game.join(self, member: TestClient, name: Str) -> Reply {
   member.post("{@path}/hosts", json.object().put("code", @code).put("name", name).finish())
 }
 
-fn Game.new_host(self, name: Str) -> TestClient {
-  member = sign_up(name)
-  expect @join(member, "Lady {name}").status() == 201
-  member
+fn Game.leave(self, player: TestClient) { expect player.delete("{@path}/me").status() == 204 }
+
+fn Game.begin(self) { expect @narrator.post("{@path}/begin", "").status() == 200 }
+
+// This deals as `samples.begun` does with the same seed.
+fn Game.begin_with_seed(self, seed: Int) -> Reply {
+  Random.below.answer_next(seed)
+  @narrator.post("{@path}/begin", "")
+}
+
+fn Game.introduce(
+  self,
+  name: Name,
+  thinks: [(Text, Opinion)] = [],
+  thought_of: [(Text, Opinion)] = [],
+  temperament: Temperament = :amiable,
+) {
+  newcomer = Newcomer {
+    name,
+    description: "New.",
+    temperament,
+    thinks: Map.of_pairs(thinks),
+    thought_of: Map.of_pairs(thought_of),
+  }
+
+  expect @narrator.post("{@path}/guests", json.encode(newcomer)).status() == 201
+}
+
+fn Game.start_story(self, about: Str, text: Str, sway: Sway, witness: Str) -> Reply {
+  @narrator.post("{@path}/stories", json.encode(NewStory { about, text, sway, witness }))
+}
+
+fn Game.plan(self, host: TestClient, night: Int, plan: Plan) -> Reply {
+  host.put("{@path}/nights/{night}/dinner", json.encode(plan))
+}
+
+fn Game.bring_on(self, night: Int) -> Reply { @narrator.post("{@path}/nights/{night}", "") }
+
+// Has each plan accepted, and brings the night on. Returns the narrator's morning.
+fn Game.play(self, night: Int, plans: [(TestClient, Plan)]) -> Reply {
+  for (host, plan) in plans { expect @plan(host, night, plan).status() == 200 }
+  morning = @bring_on(night)
+  expect morning.status() == 201
+  morning
+}
+
+fn Game.morning(self, player: TestClient, night: Int) -> Reply {
+  player.get("{@path}/nights/{night}")
+}
+
+fn Game.desk(self, host: TestClient) -> Reply { host.get("{@path}/desk") }
+
+fn Game.heard_by(self, host: TestClient) -> List<HeardStory> {
+  json.decode<Desk>(@desk(host).body).stories
+}
+
+// The id of the story at this position on the host's desk, which starts with three.
+fn Game.story_on_desk(self, host: TestClient, at: Size) -> Size {
+  Size(@desk(host).int_at("stories.{at}.id"))
+}
+
+// The story has to be on the host's desk once, and heard from the first person on its way.
+fn Game.way_of(self, text: Str, host: TestClient) -> List<Text> {
+  listed = @heard_by(host).filter(story => story.text == text)
+  expect listed.size == 1 and listed[0].heard_from == listed[0].passed_through.first()
+  listed[0].passed_through
+}
+
+fn Game.chronicle(self) -> Reply { @narrator.get("{@path}/chronicle") }
+
+fn Game.opinions_of(self, subject: Str, holders: [Str]) -> List<Int> {
+  chronicle = json.parse(@chronicle().body)
+  holders.map(holder => chronicle.at("opinions").at(holder).at(subject).opt_int() else 0)
+}
+
+// The member ann plays as Ann.
+fn host_name(member: TestClient) -> Text { member.name[..1].upper_ascii() + member.name[1..] }
+
+// A new season that these hosts have joined.
+fn gather(narrator: TestClient, hosts: [TestClient], nights: Int = 7) -> Game {
+  game = announce(narrator, nights)
+  for host in hosts { expect game.join(host, host_name(host)).status() == 201 }
+  game
+}
+
+// A season that has just begun, and its hosts, Ann and Bea.
+fn rivals(nights: Int = 7) -> (Game, TestClient, TestClient) {
+  (ann, bea) = (sign_up("ann"), sign_up("bea"))
+  game = gather(sign_up("nell"), [ann, bea], nights)
+  game.begin()
+  (game, ann, bea)
+}
+
+const elm = "Miss Elm"
+const ash = "Mr Ash"
+const birch = "Mr Birch"
+const cole = "Mr Cole"
+const dale = "Mr Dale"
+const fenn = "Mr Fenn"
+const gorse = "Mr Gorse"
+const whist = "Miss Elm cheats at whist."
+const bees = "Miss Elm keeps bees."
+
+// A season that has begun, with three hosts, and six newcomers who know nobody else in town.
+data Salon { game: Game, ann: TestClient, bea: TestClient, cat: TestClient }
+
+// A salon's town has 27 stories of its own and one about each host, so this is the next one's id.
+const first_slander = 30
+
+// `bystanders` are the members who join as further hosts, and then do nothing.
+fn salon(nights: Int = 7, bystanders: [Text] = []) -> Salon {
+  (ann, bea, cat) = (sign_up("ann"), sign_up("bea"), sign_up("cat"))
+  game = gather(sign_up("nell"), [ann, bea, cat] + bystanders.map(name => sign_up(name)), nights)
+  game.begin()
+  for name in [elm, ash, fenn] { game.introduce(name) }
+  game.introduce(birch, temperament: :credulous)
+  game.introduce(cole, temperament: :skeptical)
+  game.introduce(dale, thinks: [(elm, -90)])
+  Salon { game, ann, bea, cat }
+}
+
+fn seating(seats: [Text]) -> Plan { Plan { seats } }
+
+fn confiding(seats: [Text], guest: Str, story: Size) -> Plan {
+  Plan { seats, confide: Confidence { story, guest } }
+}
+
+fn inventing(seats: [Text], guest: Str, about: Str = elm, text: Str = whist) -> Plan {
+  Plan { seats, invent: Invention { about, text, guest } }
+}
+
+fn denouncing(seats: [Text], host: Str, story: Size = first_slander) -> Plan {
+  Plan { seats, denounce: Denunciation { story, host } }
+}
+
+// Augusta is on both lists, and would far rather see her aunt than her cousin.
+const with_her_aunt = seating(["Augusta Finch", "Aunt Lavinia"])
+const with_her_cousin = seating(["Augusta Finch", "Barnaby Finch"])
+
+// A newcomer and his story, as a client would spell them.
+const captain = `{"name":"Captain Rook","description":"Back from the sea.",`
+  + `"thinks":{"Mr Wisp":-50,"Miss Dove":20},"thought_of":{"Mr Wisp":-10,"Miss Dove":70}}`
+
+const wig = `{"about":"Mr Wisp","text":"The curls come off.","sway":-20,"witness":"Captain Rook"}`
+
+test "a member announces a season" with scenarios {
+  with_server(() => {
+    nell = sign_up("nell")
+    expect nell.post("/seasons", `{"title":"Spring"}`).text_at("title") == "Spring"
+    expect nell.post("/seasons", `{"title":""}`).status() == 400
+    expect anonymous().post("/seasons", `{"title":"Spring"}`).status() == 401
+  })
 }
 
 const sign_up_code = "turbot-and-trifle"
 
 fn with_code(code: Str, scenario: fn()) {
   scenarios.run(main, settings: ["SIGN_UP_CODE={code}"], scenario)
-}
-
-fn credentials(name: Str) -> json.Writer {
-  json.object().put("name", name).put("password", "{name} password")
 }
 
 fn try_sign_up(name: Str, code: Str?) -> Reply {
@@ -74,15 +220,9 @@ fn try_sign_up(name: Str, code: Str?) -> Reply {
   anonymous().post("/join", body.finish())
 }
 
-fn can_log_in(name: Str) -> Bool {
-  anonymous().post("/login", credentials(name).finish()).status() == 200
-}
-
 fn is_welcomed(reply: Reply) -> Bool { reply.status() == 200 and reply.text_at("token") != "" }
 
-fn is_turned_away(reply: Reply) -> Bool {
-  reply.status() == 403 and reply.text_at("error") == "bad_sign_up_code"
-}
+fn is_turned_away(reply: Reply) -> Bool { refusal(reply) == "403 bad_sign_up_code" }
 
 test "with no sign-up code set, anyone signs up, whatever they send for one" with scenarios {
   with_server(() => {
@@ -101,12 +241,12 @@ test "once a sign-up code is set, members play on and strangers are turned away"
       expect ann.get("/seasons").text_at("seasons.0.title") == "ann's season"
     }
 
-    refusal = try_sign_up("cat", none)
-    expect is_turned_away(refusal)
+    first = try_sign_up("cat", none)
+    expect is_turned_away(first)
     for code in [none, some(""), "Turbot-and-trifle", "turbot-and-trifle ", game.code] {
       for name in ["cat", "ann"] {
         reply = try_sign_up(name, code)
-        expect reply.status() == 403 and reply.body == refusal.body
+        expect reply.status() == 403 and reply.body == first.body
       }
     }
 
@@ -121,7 +261,7 @@ test "any number sign up with the code, which opens no season and is kept nowher
     (cat, dot) = (try_sign_up("cat", sign_up_code), try_sign_up("dot", sign_up_code))
     expect is_welcomed(cat) and is_welcomed(dot)
     ann = try_sign_up("ann", sign_up_code)
-    expect ann.status() == 409 and ann.text_at("error") == "taken"
+    expect refusal(ann) == "409 taken"
     near_miss = try_sign_up("eve", "{sign_up_code}!")
     expect is_turned_away(near_miss)
 
@@ -205,61 +345,32 @@ test "a host joins with the narrator's code, and nobody has two parts" with scen
 
 test "a host can't take a name that looks just like a rival's, or like none" with scenarios {
   with_server(() => {
-    (game, bo) = (announce(sign_up("nell")), sign_up("bo"))
-    _ = game.new_host("ann")
-    expect game.join(bo, "Lady ann\u{200b}").status() == 409
-    expect game.join(bo, "\u{200b}").status() == 400
+    (game, bea) = (gather(sign_up("nell"), [sign_up("ann")]), sign_up("bea"))
+    expect game.join(bea, "Ann\u{200b}").status() == 409
+    expect game.join(bea, "\u{200b}").status() == 400
   })
 }
 
 test "when two members ask for one name at once, one gets it" with scenarios {
   with_server(() => {
-    (game, hopefuls) = (announce(sign_up("nell")), [sign_up("ann"), sign_up("bo")])
+    (game, hopefuls) = (announce(sign_up("nell")), [sign_up("ann"), sign_up("bea")])
     statuses =
       simulate(only: [], () => tasks.map(hopefuls, member => game.join(member, "Duke").status()))
     expect statuses.sorted() == [201, 409]
   })
 }
 
-fn Game.begin(self) { expect @narrator.post("{@path}/begin", "").status() == 200 }
-
-fn Game.plan(self, host: TestClient, night: Int, seats: [Text]) -> Reply {
-  host.put("{@path}/nights/{night}/dinner", json.encode(Plan { seats }))
-}
-
-// Plans to confide the first story that the host knows.
-fn Game.confide(self, host: TestClient, night: Int) -> Reply {
-  desk = host.get("{@path}/desk")
-  guest = if desk.text_at("stories.0.about") == "Mr Wisp" { "Canon Plum" } else { "Mr Wisp" }
-  confide = Confidence { story: Size(desk.int_at("stories.0.id")), guest }
-  host.put("{@path}/nights/{night}/dinner", json.encode(Plan { seats: [guest], confide }))
-}
-
-fn Game.bring_on(self, night: Int) -> Reply { @narrator.post("{@path}/nights/{night}", "") }
-
-// A season that has just begun, and its two hosts.
-fn rivals() -> (Game, TestClient, TestClient) {
-  game = announce(sign_up("nell"))
-  (ann, bo) = (game.new_host("ann"), game.new_host("bo"))
-  game.begin()
-  (game, ann, bo)
-}
-
-// Augusta is on both lists, and would far rather see her aunt than her cousin.
-const with_her_aunt: List<Text> = ["Augusta Finch", "Aunt Lavinia"]
-const with_her_cousin: List<Text> = ["Augusta Finch", "Barnaby Finch"]
-
 test "a guest with two invitations accepts one, and each host gets their own post" with scenarios {
   with_server(() => {
-    (game, ann, bo) = rivals()
+    (game, ann, bea) = rivals()
     expect game.plan(ann, 1, with_her_cousin).status() == 200
-    expect game.plan(bo, 1, with_her_aunt).status() == 200
-    expect ann.get("{game.path}/nights/1").status() == 404
+    expect game.plan(bea, 1, with_her_aunt).status() == 200
+    expect game.morning(ann, 1).status() == 404
     expect game.bring_on(1).int_at("letters.size") == 4
 
-    (snubbed, thanked) = (ann.get("{game.path}/nights/1"), bo.get("{game.path}/nights/1"))
+    (snubbed, thanked) = (game.morning(ann, 1), game.morning(bea, 1))
     expect snubbed.json_at("dinners.0.guests") == "[]"
-    expect snubbed.json_at("dinners.1.guests") == json.encode(with_her_aunt)
+    expect snubbed.json_at("dinners.1.guests") == json.encode(with_her_aunt.seats)
     expect snubbed.int_at("letters.size") == 2 and snubbed.text_at("letters.0.kind") == "regrets"
     expect thanked.int_at("letters.size") == 2 and thanked.text_at("letters.0.kind") == "thanks"
     expect game.plan(ann, 1, with_her_aunt).status() == 409
@@ -269,36 +380,29 @@ test "a guest with two invitations accepts one, and each host gets their own pos
 test "a host may change or cancel a plan until night falls" with scenarios {
   with_server(() => {
     (game, ann, _) = rivals()
-    for seats in [with_her_cousin, with_her_aunt] {
-      expect game.plan(ann, 1, seats).status() == 200
-    }
+    for plan in [with_her_cousin, with_her_aunt] { expect game.plan(ann, 1, plan).status() == 200 }
 
-    expect game.plan(ann, 1, ["Nobody"]).status() == 400
-    expect ann.get("{game.path}/desk").json_at("dinner.seats") == json.encode(with_her_aunt)
+    expect game.plan(ann, 1, seating(["Nobody"])).status() == 400
+    expect game.desk(ann).json_at("dinner.seats") == json.encode(with_her_aunt.seats)
     expect ann.delete("{game.path}/nights/1/dinner").status() == 204
     expect game.bring_on(1).int_at("dinners.size") == 0
   })
 }
 
-const captain = `{"name":"Captain Rook","description":"Back from the sea.",`
-  + `"thinks":{"Mr Wisp":-50,"Miss Dove":20},"thought_of":{"Mr Wisp":-10,"Miss Dove":70}}`
-
-const wig = `{"about":"Mr Wisp","text":"The curls come off.","sway":-20,"witness":"Captain Rook"}`
-
 test "the narrator's newcomer brings a story to one host's table" with scenarios {
   with_server(() => {
-    (game, ann, bo) = rivals()
+    (game, ann, bea) = rivals()
     for (route, body) in [("guests", captain), ("stories", wig)] {
       expect ann.post("{game.path}/{route}", body).status() == 403
       expect game.narrator.post("{game.path}/{route}", body).status() == 201
     }
 
-    expect not ann.get("{game.path}/desk").contains("curls")
-    expect game.plan(ann, 1, ["Captain Rook"]).status() == 200 and game.bring_on(1).status() == 201
-    desk = ann.get("{game.path}/desk")
+    expect not game.desk(ann).contains("curls")
+    _ = game.play(1, [(ann, seating(["Captain Rook"]))])
+    desk = game.desk(ann)
     expect desk.text_at("stories.3.text") == "The curls come off."
     expect desk.text_at("stories.3.heard_from") == "Captain Rook"
-    expect not bo.get("{game.path}/desk").contains("curls")
+    expect not game.desk(bea).contains("curls")
   })
 }
 
@@ -310,23 +414,23 @@ test "hosts don't narrate, and the narrator doesn't host" with scenarios {
     }
 
     expect game.plan(game.narrator, 1, with_her_aunt).status() == 403
-    expect game.narrator.get("{game.path}/desk").status() == 403
+    expect game.desk(game.narrator).status() == 403
   })
 }
 
 test "a plan that races the night is either held or refused, and the night happens once"
     with scenarios {
   with_server(() => {
-    (game, ann, bo) = rivals()
+    (game, ann, bea) = rivals()
     statuses = simulate(only: [], () => tasks.map_index(4, task => match task {
       0 => game.plan(ann, 1, with_her_aunt).status()
-      1 => game.plan(bo, 1, with_her_aunt).status()
+      1 => game.plan(bea, 1, with_her_aunt).status()
       else => game.bring_on(1).status()
     }))
 
     expect statuses[2..].sorted() == [201, 409] and ann.get(game.path).int_at("tonight") == 2
-    for at, host in [ann, bo] {
-      letters = host.get("{game.path}/nights/1").int_at("letters.size")
+    for at, host in [ann, bea] {
+      letters = game.morning(host, 1).int_at("letters.size")
       expect (statuses[at], letters) is (200, 2) | (409, 0)
     }
 
@@ -336,36 +440,36 @@ test "a plan that races the night is either held or refused, and the night happe
 
 test "night falls each day by itself, until the season is over" with scenarios {
   with_server(() => {
-    (game, ann, _) = rivals()
+    (game, ann, _) = rivals(nights: 3)
     expect game.plan(ann, 1, with_her_aunt).status() == 200
     wait(day - 1m)
     expect ann.get(game.path).int_at("tonight") == 1
     wait(2m)
-    expect ann.get("{game.path}/nights/1").int_at("letters.size") == 2
+    expect game.morning(ann, 1).int_at("letters.size") == 2
     wait(day * 4)
     expect ann.get(game.path).text_at("stage") == "over"
-    expect ann.get("{game.path}/nights/3").status() == 200
-    expect ann.get("{game.path}/nights/4").status() == 404
+    expect game.morning(ann, 3).status() == 200
+    expect game.morning(ann, 4).status() == 404
   })
 }
 
 test "a host's aim is kept from rivals until the last night has passed" with scenarios {
   with_server(() => {
-    (game, ann, bo) = rivals()
-    aim = ann.get("{game.path}/desk").text_at("aim.condition")
-    expect game.narrator.get("{game.path}/chronicle").contains(aim)
+    (game, ann, bea) = rivals(nights: 3)
+    aim = game.desk(ann).text_at("aim.condition")
+    expect game.chronicle().contains(aim)
     for night in 1..=3 {
-      expect bo.get("{game.path}/chronicle").status() == 403
+      expect bea.get("{game.path}/chronicle").status() == 403
       for page in ["", "/desk", "/nights/1"] {
-        expect not bo.get("{game.path}{page}").contains(aim)
+        expect not bea.get("{game.path}{page}").contains(aim)
       }
 
-      expect not bo.get(game.path).contains("winners")
+      expect not bea.get(game.path).contains("winners")
       expect game.bring_on(night).status() == 201
     }
 
-    expect bo.get("{game.path}/chronicle").text_at("hosts.0.aim.condition") == aim
-    expect bo.get(game.path).json_at("winners") == "[]"
+    expect bea.get("{game.path}/chronicle").text_at("hosts.0.aim.condition") == aim
+    expect bea.get(game.path).json_at("winners") == "[]"
   })
 }
 
@@ -401,21 +505,19 @@ test "whatever fails, an accepted plan is kept and a night is whole or absent" w
 
     has_passed = ann.get(game.path).int_at("tonight") == 2
     expect has_passed or passed.end is not :status(201)
-    expect ann.get("{game.path}/nights/1").status() == if has_passed { 200 } else { 404 }
+    expect game.morning(ann, 1).status() == if has_passed { 200 } else { 404 }
     expect game.bring_on(1).status() == if has_passed { 409 } else { 201 }
-    if planned.end is :status(200) {
-      expect ann.get("{game.path}/nights/1").int_at("letters.size") == 2
-    }
+    if planned.end is :status(200) { expect game.morning(ann, 1).int_at("letters.size") == 2 }
   })
 }
 
 test "a rival can't tell that a host has made a plan" with scenarios {
   set_time_limit(5m)
   two_worlds.run(with_server, worlds => {
-    (game, ann, bo) = rivals()
+    (game, ann, bea) = rivals()
     _ = worlds.secretly(
       owner: ann,
-      outsiders: [bo, anonymous()],
+      outsiders: [bea, anonymous()],
       () => game.plan(ann, 1, with_her_aunt),
     )
   })
@@ -427,48 +529,41 @@ test "once the night has passed, a rival can't tell what a host confided, or who
   set_time_limit(5m)
   confides_in_both = each(false, true)
   two_worlds.run(with_server, worlds => {
-    (game, ann, bo) = rivals()
+    (game, ann, bea) = rivals()
     (first, second) = game.learn_two_trifles(ann)
-    expect game.plan(bo, 2, ["Colonel Blunt", "Doctor Quill", "Aunt Lavinia"]).status() == 200
+    expect game.plan(bea, 2, seating(["Colonel Blunt", "Doctor Quill", "Aunt Lavinia"])).status()
+      == 200
 
-    // Mr Brass stays at home, and Aunt Lavinia sends Bo her regrets.
-    seats = with_her_aunt + ["Miss Prism"]
-    one = Plan { seats, confide: Confidence { story: first, guest: "Aunt Lavinia" } }
-    other = Plan {
-      seats: seats + ["Mr Brass"],
-      confide: if confides_in_both {
-        Confidence { story: second, guest: "Augusta Finch" }
-      } else {
-        none
-      },
+    // Mr Brass stays at home, and Aunt Lavinia sends Bea her regrets.
+    seats = with_her_aunt.seats + ["Miss Prism"]
+    one = confiding(seats, guest: "Aunt Lavinia", story: first)
+    other = if confides_in_both {
+      confiding(seats + ["Mr Brass"], guest: "Augusta Finch", story: second)
+    } else {
+      seating(seats + ["Mr Brass"])
     }
 
-    path = "{game.path}/nights/2/dinner"
     _ = worlds.secretly_either(
       owner: ann,
-      outsiders: [bo],
-      () => ann.put(path, json.encode(one)),
-      () => ann.put(path, json.encode(other)),
+      outsiders: [bea],
+      () => game.plan(ann, 2, one),
+      () => game.plan(ann, 2, other),
     )
 
     expect game.bring_on(2).json_at("dinners.1.guests") == json.encode(seats)
-    expect bo.get("{game.path}/nights/2").text_at("letters.2.text").contains("promised to Lady ann")
+    expect game.morning(bea, 2).text_at("letters.2.text").contains("promised to Ann")
   })
 }
 
 // Spends the first night on having a newcomer tell the host two stories, and returns their ids.
 fn Game.learn_two_trifles(self, host: TestClient) -> (Size, Size) {
-  prism = `{"name":"Miss Prism","description":"New.","temperament":"talkative",`
-    + `"thought_of":{"Mr Brass":-25}}`
-  expect @narrator.post("{@path}/guests", prism).status() == 201
+  @introduce("Miss Prism", thought_of: [("Mr Brass", -25)], temperament: :talkative)
   for about in ["Mr Wisp", "Canon Plum"] {
-    story = NewStory { about, text: "He takes sugar.", sway: 0, witness: "Miss Prism" }
-    expect @narrator.post("{@path}/stories", json.encode(story)).status() == 201
+    expect @start_story(about, "He takes sugar.", sway: 0, witness: "Miss Prism").status() == 201
   }
 
-  expect @plan(host, 1, ["Miss Prism"]).status() == 200 and @bring_on(1).status() == 201
-  desk = host.get("{@path}/desk")
-  (Size(desk.int_at("stories.3.id")), Size(desk.int_at("stories.4.id")))
+  _ = @play(1, [(host, seating(["Miss Prism"]))])
+  (@story_on_desk(host, 3), @story_on_desk(host, 4))
 }
 
 // Two seeds that deal the second host the same aim and stories, and the first host different aims.
@@ -476,7 +571,7 @@ fn Game.learn_two_trifles(self, host: TestClient) -> (Size, Size) {
 fn seeds_for_two_aims(diners: [Text]) -> (Int, Int) {
   var deals = List<(Int, List<Desk>)>()
   for seed in 0..1_000 {
-    spring = begun(["Lady ann", "Lady bo"], seed)
+    spring = begun(["Ann", "Bea"], seed)
     scandals = spring.town.stories.filter(story => not spring.town.guests.has(story.tale.about))
     if scandals.any(story => diners.has(story.witness)) { continue }
 
@@ -491,30 +586,23 @@ fn seeds_for_two_aims(diners: [Text]) -> (Int, Int) {
   panic("a host's own desk gives away their rival's aim")
 }
 
-fn Game.begin_with_seed(self, seed: Int) -> Reply {
-  Random.below.answer_next(seed)
-  @narrator.post("{@path}/begin", "")
-}
-
 test "a rival can't tell which aim a host was dealt, on any day of the season" with scenarios {
   set_time_limit(5m)
-  (one, other) = seeds_for_two_aims(diners: with_her_aunt + ["Miss Dove"])
+  (one, other) = seeds_for_two_aims(diners: with_her_aunt.seats + ["Miss Dove"])
   two_worlds.run(with_server, worlds => {
-    game = announce(sign_up("nell"))
-    (ann, bo) = (game.new_host("ann"), game.new_host("bo"))
+    (ann, bea) = (sign_up("ann"), sign_up("bea"))
+    game = gather(sign_up("nell"), [ann, bea], nights: 3)
     _ = worlds.secretly_either(
       owner: ann,
-      outsiders: [bo],
+      outsiders: [bea],
       () => game.begin_with_seed(one),
       () => game.begin_with_seed(other),
     )
 
     for night in 1..=2 {
-      for page in ["", "/desk", "/chronicle"] { _ = bo.get("{game.path}{page}") }
-      expect game.plan(ann, night, with_her_aunt).status() == 200
-      expect game.plan(bo, night, ["Miss Dove", "Aunt Lavinia"]).status() == 200
-      expect game.bring_on(night).status() == 201
-      expect bo.get("{game.path}/nights/{night}").int_at("letters.size") == 2
+      for page in ["", "/desk", "/chronicle"] { _ = bea.get("{game.path}{page}") }
+      _ = game.play(night, [(ann, with_her_aunt), (bea, seating(["Miss Dove", "Aunt Lavinia"]))])
+      expect game.morning(bea, night).int_at("letters.size") == 2
     }
   })
 }
@@ -522,52 +610,44 @@ test "a rival can't tell which aim a host was dealt, on any day of the season" w
 test "a host sees their prospect improve, and wins only if it's met" with scenarios {
   (fourth, prospect) = each((30, "met"), (29, "near"))
   var seed = 0
-  while begun(["Lady ann", "Lady bo"], seed).hosts[0].aim?.goal is not some(:launch(_)) {
-    seed += 1
-  }
+  while begun(["Ann", "Bea"], seed).hosts[0].aim?.goal is not some(:launch(_)) { seed += 1 }
 
   with_server(() => {
-    game = announce(sign_up("nell"), nights: 1)
-    (ann, bo) = (game.new_host("ann"), game.new_host("bo"))
+    (ann, bea) = (sign_up("ann"), sign_up("bea"))
+    game = gather(sign_up("nell"), [ann, bea], nights: 1)
     expect game.begin_with_seed(seed).status() == 200
-    expect ann.get("{game.path}/desk").text_at("aim.prospect") == "distant"
+    expect game.desk(ann).text_at("aim.prospect") == "distant"
 
     // Mr Brass needs four friends, and starts with only the Canon.
     for at, opinion in [30, 30, fourth] {
-      thinks: Map<Text, Opinion> = Map.of_pairs([("Mr Brass", opinion)])
-      admirer = Newcomer { name: "Admirer {at}", description: "Fond of soap.", thinks }
-      expect game.narrator.post("{game.path}/guests", json.encode(admirer)).status() == 201
+      game.introduce("Admirer {at}", thinks: [("Mr Brass", opinion)])
     }
 
-    expect ann.get("{game.path}/desk").text_at("aim.prospect") == prospect
+    expect game.desk(ann).text_at("aim.prospect") == prospect
     expect game.bring_on(1).status() == 201
-    expect bo.get(game.path).json_at("winners")
-      == if prospect == "met" { `["Lady ann"]` } else { "[]" }
+    expect bea.get(game.path).json_at("winners") == if prospect == "met" { `["Ann"]` } else { "[]" }
   })
 }
 
 test "a confidence reaches its guest, and sways them on the first night only" with scenarios {
   with_server(() => {
     (game, ann, _) = rivals()
-    desk = ann.get("{game.path}/desk")
+    desk = game.desk(ann)
     (id, subject) = (desk.int_at("stories.0.id"), desk.text_at("stories.0.about"))
+
+    // The optional fields are left out, so she has to be amiable and have no opinions.
     stranger = `{"name":"Miss Prism","description":"Knows nobody."}`
     expect game.narrator.post("{game.path}/guests", stranger).status() == 201
 
-    plan = Plan {
-      seats: ["Miss Prism"],
-      confide: Confidence { story: Size(id), guest: "Miss Prism" },
-    }
-
+    plan = confiding(["Miss Prism"], guest: "Miss Prism", story: Size(id))
     for night in 1..=2 {
-      expect ann.put("{game.path}/nights/{night}/dinner", json.encode(plan)).status() == 200
-      expect game.bring_on(night).status() == 201
-      chronicle = game.narrator.get("{game.path}/chronicle")
+      _ = game.play(night, [(ann, plan)])
+      chronicle = game.chronicle()
       expect chronicle.int_at("stories.{id}.tellings.size") == 2
       expect chronicle.json_at("stories.{id}.tellings.1")
-        == `{"teller":"Lady ann","listener":"Miss Prism"}`
+        == `{"teller":"Ann","listener":"Miss Prism"}`
       expect chronicle.int_at("opinions.Miss Prism.{subject}") == desk.int_at("stories.0.sway")
-      expect chronicle.int_at("opinions.Miss Prism.Lady ann") == 5 + 3 * night
+      expect chronicle.int_at("opinions.Miss Prism.Ann") == 5 + 3 * night
     }
   })
 }
@@ -575,16 +655,13 @@ test "a confidence reaches its guest, and sways them on the first night only" wi
 test "a story that the narrator types again without its period doesn't sway twice" with scenarios {
   with_server(() => {
     (game, ann, _) = rivals()
-    stranger = `{"name":"Miss Prism","description":"Knows nobody."}`
-    expect game.narrator.post("{game.path}/guests", stranger).status() == 201
+    game.introduce("Miss Prism")
     statuses = ["He snores.", "He snores"].map(text => {
-      story = NewStory { about: "Mr Brass", text, sway: -40, witness: "Mr Wisp" }
-      game.narrator.post("{game.path}/stories", json.encode(story)).status()
+      game.start_story(about: "Mr Brass", text, sway: -40, witness: "Mr Wisp").status()
     })
 
-    expect game.plan(ann, 1, ["Mr Wisp", "Miss Prism"]).status() == 200
-    expect game.bring_on(1).status() == 201
-    expect game.narrator.get("{game.path}/chronicle").int_at("opinions.Miss Prism.Mr Brass") == -40
+    _ = game.play(1, [(ann, seating(["Mr Wisp", "Miss Prism"]))])
+    expect game.opinions_of("Mr Brass", ["Miss Prism"]) == [-40]
     expect statuses == [201, 409]
   })
 }
@@ -596,25 +673,21 @@ fn witnesses_of_scandals(before: fn(Game), after: fn(Game)) -> List<Text> {
   members = List.filled_by(6, at => sign_up("host{at}"))
   var witnesses = List<Text>()
   for _ in 0..100 {
-    game = announce(nell)
-    for member in members {
-      expect game.join(member, "Lady {member.name}").status() == 201
-    }
-
+    game = gather(nell, members)
     before(game)
     game.begin()
 
-    chronicle = json.parse(nell.get("{game.path}/chronicle").body)
+    chronicle = json.parse(game.chronicle().body)
     for member in members {
       scandals = chronicle.at("stories")
         .items()
-        .filter(story => story.at("about").text() == "Lady {member.name}")
+        .filter(story => story.at("about").text() == host_name(member))
       expect scandals.size == 1
       witnesses.push(scandals[0].at("witness").text())
     }
 
     after(game)
-    for member in members + [nell] { expect member.delete("{game.path}/me").status() == 204 }
+    for member in members + [nell] { game.leave(member) }
   }
 
   witnesses
@@ -635,18 +708,12 @@ test "a host's scandal passes over discreet newcomers, though the narrator's nee
   with_server(() => {
     witnesses = witnesses_of_scandals(
       before: game => {
-        for number in 1..=27 { game.introduce("Discreet {number}", :discreet) }
-        game.introduce("Miss Prism", :talkative)
+        for number in 1..=27 { game.introduce("Discreet {number}", temperament: :discreet) }
+        game.introduce("Miss Prism", temperament: :talkative)
       },
       after: game => {
-        story = NewStory {
-          about: "Lady host0",
-          text: "She snores.",
-          sway: -20,
-          witness: "Miss Dove",
-        }
-
-        expect game.narrator.post("{game.path}/stories", json.encode(story)).status() == 201
+        reply = game.start_story(about: "Host0", "She snores.", sway: -20, witness: "Miss Dove")
+        expect reply.status() == 201
       },
     )
 
@@ -657,53 +724,49 @@ test "a host's scandal passes over discreet newcomers, though the narrator's nee
   })
 }
 
-fn Game.introduce(self, name: Name, temperament: Temperament) {
-  newcomer = Newcomer { name, description: "New.", temperament }
-  expect @narrator.post("{@path}/guests", json.encode(newcomer)).status() == 201
-}
-
 test "a host who leaves early frees their name, and a narrator who does calls it off"
     with scenarios {
   with_server(() => {
-    game = announce(sign_up("nell"))
-    (ann, bo) = (game.new_host("ann"), sign_up("bo"))
-    expect ann.delete("{game.path}/me").status() == 204 and ann.get(game.path).status() == 404
-    expect game.join(bo, "Lady ann").status() == 201
+    (ann, bea) = (sign_up("ann"), sign_up("bea"))
+    game = gather(sign_up("nell"), [ann])
+    game.leave(ann)
+    expect ann.get(game.path).status() == 404
+    expect game.join(bea, "Ann").status() == 201
 
-    expect game.narrator.delete("{game.path}/me").status() == 204
-    expect bo.get("/seasons").int_at("seasons.size") == 0 and game.join(ann, "Duke").status() == 404
+    game.leave(game.narrator)
+    expect bea.get("/seasons").int_at("seasons.size") == 0
+      and game.join(ann, "Duke").status() == 404
   })
 }
 
 test "a season goes on for whoever is left" with scenarios {
   closes_account = each(false, true)
   with_server(() => {
-    (game, ann, bo) = rivals()
-    for host in [ann, bo] { expect game.plan(host, 1, with_her_aunt).status() == 200 }
+    (game, ann, bea) = rivals()
+    for host in [ann, bea] { expect game.plan(host, 1, with_her_aunt).status() == 200 }
     for leaver in [ann, game.narrator] {
       expect leaver.delete(if closes_account { "/me" } else { "{game.path}/me" }).status() == 204
     }
 
     wait(day + 1m)
-    morning = bo.get("{game.path}/nights/1")
+    morning = game.morning(bea, 1)
     expect morning.int_at("dinners.size") == 1 and morning.int_at("dinners.0.guests.size") == 2
 
     // The code finds the season for as long as it's stored.
     latecomer = sign_up("cy")
     expect game.join(latecomer, "Duke").status() == 409
-    expect bo.delete("{game.path}/me").status() == 204
+    game.leave(bea)
     expect game.join(latecomer, "Duke").status() == 404
   })
 }
 
-// Seasons that have begun, in each of which Ann and Bo have planned the first night.
+// Seasons that have begun, in each of which Ann and Bea have planned the first night.
 fn planned_seasons(count: Size) -> (List<Game>, TestClient) {
-  (nell, ann, bo) = (sign_up("nell"), sign_up("ann"), sign_up("bo"))
-  games = List.filled_by(count, _ => announce(nell))
+  (nell, ann, bea) = (sign_up("nell"), sign_up("ann"), sign_up("bea"))
+  games = List.filled_by(count, _ => gather(nell, [ann, bea]))
   for game in games {
-    expect game.join(ann, "Ann").status() == 201 and game.join(bo, "Bo").status() == 201
     game.begin()
-    for host in [ann, bo] { expect game.plan(host, 1, with_her_aunt).status() == 200 }
+    for host in [ann, bea] { expect game.plan(host, 1, with_her_aunt).status() == 200 }
   }
 
   (games, ann)
@@ -724,7 +787,7 @@ test "a closed account is out of all 50 of its seasons in ten seconds" with scen
     }
 
     wait(10s)
-    for game in games { expect game.hosts_of_first_night() == ["Bo"] }
+    for game in games { expect game.hosts_of_first_night() == ["Bea"] }
     expect stored_rows("roles").size == 2 * 50
   })
 }
@@ -742,7 +805,7 @@ test "whatever fails on the way, a closed account leaves every season" with scen
     is_closed = not can_log_in("ann")
     expect is_closed or closing.end is not :status(204)
     wait(10s)
-    expected: List<Text> = if is_closed { ["Bo"] } else { ["Ann", "Bo"] }
+    expected: List<Text> = if is_closed { ["Bea"] } else { ["Ann", "Bea"] }
     for game in games { expect game.hosts_of_first_night() == expected }
   })
 }
@@ -758,20 +821,24 @@ test "an old session needs the password to delete the account" with scenarios {
 
 fn set_up_customer(name: Str) -> Customer {
   (owner, spare) = (sign_up(name), log_in(name))
-  game = announce(owner)
-  (leaver, host) = (game.new_host("{name}_leaver"), game.new_host("{name}_host"))
+  (leaver, host) = (sign_up("{name}_leaver"), sign_up("{name}_host"))
+  game = gather(owner, [leaver, host], nights: 3)
   game.begin()
-  expect game.plan(host, 1, with_her_aunt).status() == 200
-  expect game.bring_on(1).status() == 201
-  expect host.get("{game.path}/nights/1").status() == 200
+  _ = game.play(1, [(host, with_her_aunt)])
+  expect game.morning(host, 1).status() == 200
   expect owner.post("{game.path}/guests", captain).status() == 201
   expect owner.post("{game.path}/stories", wig).status() == 201
-  slander = inventing(["Mr Wisp"], guest: "Mr Wisp", about: "Mr Brass", text: "He hums.")
-  expect game.send(host, 2, slander).status() == 200
-  heard = Size(game.desk(host).int_at("stories.0.id"))
-  charge = denouncing(["Mr Wisp"], host: "Lady {name}_leaver", story: heard)
-  expect game.send(host, 2, charge).status() == 200
-  expect game.confide(host, 2).status() == 200
+
+  (story, about) = (game.story_on_desk(host, 0), game.desk(host).text_at("stories.0.about"))
+  guest = if about == "Mr Wisp" { "Canon Plum" } else { "Mr Wisp" }
+  for plan in [
+    inventing(["Mr Wisp"], guest: "Mr Wisp", about: "Mr Brass", text: "He hums."),
+    denouncing(["Mr Wisp"], host: host_name(leaver), story),
+    confiding([guest], guest, story),
+  ] {
+    expect game.plan(host, 2, plan).status() == 200
+  }
+
   Customer {
     people: [owner, host, leaver],
     leavers: [
@@ -794,70 +861,13 @@ test "each route keeps one season's players from another's" with scenarios {
 // This sends thousands of generated requests, and fails if one breaks a rule in state.stet, causes
 // a panic or gets a 500.
 test "no sequence of requests breaks a rule" (seed: request_search.Seed) with scenarios {
+  set_time_limit(2m)
   request_search.run(with_server, seed, set_up_customer)
-}
-
-// A season that has begun, with three hosts, and six newcomers who know nobody else in town.
-data Salon { game: Game, ann: TestClient, bea: TestClient, cat: TestClient }
-
-const elm = "Miss Elm"
-const ash = "Mr Ash"
-const birch = "Mr Birch"
-const cole = "Mr Cole"
-const dale = "Mr Dale"
-const fenn = "Mr Fenn"
-const gorse = "Mr Gorse"
-const whist = "Miss Elm cheats at whist."
-
-// The town has 27 stories of its own and one about each host, so this is the next one's id.
-const first_slander = 30
-
-fn salon(nights: Int = 7, bystander: Str? = none) -> Salon {
-  game = announce(sign_up("nell"), nights)
-  (ann, bea, cat) = (sign_up("ann"), sign_up("bea"), sign_up("cat"))
-  for (member, name) in [(ann, "Ann"), (bea, "Bea"), (cat, "Cat")] {
-    expect game.join(member, name).status() == 201
-  }
-
-  if bystander is some(name) { expect game.join(sign_up("bystander"), name).status() == 201 }
-  game.begin()
-  for name in [elm, ash, fenn] { game.introduce(name, :amiable) }
-  game.introduce(birch, :credulous)
-  game.introduce(cole, :skeptical)
-  sour = Newcomer { name: dale, description: "New.", thinks: Map.of_pairs([(elm, -90)]) }
-  expect game.narrator.post("{game.path}/guests", json.encode(sour)).status() == 201
-  Salon { game, ann, bea, cat }
-}
-
-fn Game.send(self, host: TestClient, night: Int, plan: Plan) -> Reply {
-  host.put("{@path}/nights/{night}/dinner", json.encode(plan))
-}
-
-// Has each plan accepted, and brings the night on. Returns the narrator's morning.
-fn Game.play(self, night: Int, plans: [(TestClient, Plan)]) -> Reply {
-  for (host, plan) in plans { expect @send(host, night, plan).status() == 200 }
-  morning = @bring_on(night)
-  expect morning.status() == 201
-  morning
-}
-
-fn Game.desk(self, host: TestClient) -> Reply { host.get("{@path}/desk") }
-fn Game.chronicle(self) -> Reply { @narrator.get("{@path}/chronicle") }
-
-fn Game.opinions_of(self, subject: Str, holders: [Str]) -> List<Int> {
-  chronicle = json.parse(@chronicle().body)
-  holders.map(holder => chronicle.at("opinions").at(holder).at(subject).opt_int() else 0)
 }
 
 fn Salon.slanders_left(self) -> List<Int> {
   [@ann, @bea, @cat].map(host => @game.desk(host).int_at("slanders_left"))
 }
-
-fn inventing(seats: [Text], guest: Str, about: Str = elm, text: Str = whist) -> Plan {
-  Plan { seats, invent: Invention { about, text, guest } }
-}
-
-fn refusal(reply: Reply) -> Text { "{reply.status()} {reply.text_at("error")}" }
 
 test "a slander is spent at dinner, and spreads like any other story" with scenarios {
   with_server(() => {
@@ -866,7 +876,7 @@ test "a slander is spent at dinner, and spreads like any other story" with scena
     expect town.slanders_left() == [3, 3, 3]
 
     plan = inventing([birch, ash, cole], guest: ash)
-    expect game.send(ann, 1, plan).status() == 200
+    expect game.plan(ann, 1, plan).status() == 200
     expect game.desk(ann).json_at("dinner") == json.encode(plan)
     expect town.slanders_left() == [3, 3, 3] and not game.chronicle().contains(whist)
 
@@ -905,9 +915,9 @@ test "of two hosts with one slander, precedence decides, and an absent guest hea
 test "an improper slander is refused, and the earlier plan stands" with scenarios {
   with_server(() => {
     Salon { game, ann, .. } = salon()
-    expect game.plan(ann, 1, [ash]).status() == 200
+    expect game.plan(ann, 1, seating([ash])).status() == 200
 
-    confide = Confidence { story: Size(game.desk(ann).int_at("stories.0.id")), guest: ash }
+    confide = Confidence { story: game.story_on_desk(ann, 0), guest: ash }
     for (plan, code) in [
       (Plan { ..inventing([ash], guest: ash), confide }, "one_confidence"),
       (inventing([ash], guest: birch), "not_invited"),
@@ -915,7 +925,7 @@ test "an improper slander is refused, and the earlier plan stands" with scenario
       (inventing([ash], guest: ash, about: ash), "own_story"),
       (inventing([ash], guest: ash, about: "Ann"), "own_story"),
     ] {
-      expect refusal(game.send(ann, 1, plan)) == "400 {code}"
+      expect refusal(game.plan(ann, 1, plan)) == "400 {code}"
       expect game.desk(ann).json_at("dinner") == `{"seats":["Mr Ash"]}`
     }
 
@@ -942,21 +952,14 @@ test "a host who has spent their slanders may still give a dinner" with scenario
 
     expect game.opinions_of("Bea", [ash]) == [-50] and game.opinions_of("Ann", [ash]) == [16]
     third = inventing([ash], guest: ash, about: "Bea", text: "Bea hums.")
-    expect refusal(game.send(ann, 3, third)) == "409 no_slanders"
-    expect game.plan(ann, 3, [ash]).status() == 200
+    expect refusal(game.plan(ann, 3, third)) == "409 no_slanders"
+    expect game.plan(ann, 3, seating([ash])).status() == 200
   })
-}
-
-fn seating(seats: [Text]) -> Plan { Plan { seats } }
-
-fn denouncing(seats: [Text], host: Str, story: Size = first_slander) -> Plan {
-  Plan { seats, denounce: Denunciation { story, host } }
 }
 
 // What every player's morning lists, which has to be the same for all of them.
 fn Salon.denunciations(self, night: Int) -> Text {
-  mornings =
-    [@game.narrator, @ann, @bea, @cat].map(player => player.get("{@game.path}/nights/{night}"))
+  mornings = [@game.narrator, @ann, @bea, @cat].map(player => @game.morning(player, night))
   listed = mornings[0].json_at("denunciations")
   expect mornings.all(morning => morning.json_at("denunciations") == listed)
   expect not mornings.any(morning => morning.contains("cheats at whist"))
@@ -1001,7 +1004,7 @@ test "a false accusation costs the accuser, and uses up their judgment" with sce
     expect town.denunciations(3) == "[{verdict(by: "Bea", host: "Cat", upheld: false)}]"
     expect game.opinions_of("Bea", [ash, birch, cole, dale, fenn]) == [1, -5, -5, -5, -5]
     expect game.opinions_of(elm, [ash]) == [-25]
-    expect refusal(game.send(bea, 4, denouncing([ash], host: "Ann"))) == "409 tried_already"
+    expect refusal(game.plan(bea, 4, denouncing([ash], host: "Ann"))) == "409 tried_already"
   })
 }
 
@@ -1011,7 +1014,7 @@ test "an exposed slander is undone, and is never told again" with scenarios {
     Salon { game, ann, bea, cat } = town
     town.play_three_nights()
     plan = denouncing([birch, dale], host: "Ann")
-    expect game.send(cat, 4, plan).status() == 200
+    expect game.plan(cat, 4, plan).status() == 200
     kill()
     start([])
     expect game.desk(cat).json_at("dinner") == json.encode(plan)
@@ -1027,9 +1030,9 @@ test "an exposed slander is undone, and is never told again" with scenarios {
     expect game.chronicle().json_at("stories.{first_slander}.exposed") == "true"
     expect town.slanders_left() == [2, 3, 3]
 
-    confiding = Plan { seats: [fenn], confide: Confidence { story: first_slander, guest: fenn } }
-    for refused in [confiding, denouncing([fenn], host: "Ann")] {
-      expect refusal(game.send(bea, 5, refused)) == "409 exposed"
+    retelling = confiding([fenn], guest: fenn, story: first_slander)
+    for refused in [retelling, denouncing([fenn], host: "Ann")] {
+      expect refusal(game.plan(bea, 5, refused)) == "409 exposed"
     }
 
     again = inventing([fenn], guest: fenn, text: "miss elm CHEATS at whist")
@@ -1061,7 +1064,7 @@ test "two hosts who denounce a slander at once are both upheld, and it's exposed
     plans = [(bea, denouncing([ash], host: "Ann")), (cat, denouncing([cole], host: "Ann"))]
     statuses = simulate(
       only: [],
-      () => tasks.map(plans, ((host, plan)) => game.send(host, 3, plan).status()),
+      () => tasks.map(plans, ((host, plan)) => game.plan(host, 3, plan).status()),
     )
     expect statuses == [200, 200]
 
@@ -1076,13 +1079,13 @@ test "two hosts who denounce a slander at once are both upheld, and it's exposed
 test "a host denounces only a story that they've heard, and only a rival" with scenarios {
   with_server(() => {
     Salon { game, ann, .. } = salon()
-    expect game.plan(ann, 1, [ash]).status() == 200
+    expect game.plan(ann, 1, seating([ash])).status() == 200
 
     // The last story so far is Cat's scandal, which only its witness knows.
-    story = Size(game.desk(ann).int_at("stories.0.id"))
+    story = game.story_on_desk(ann, 0)
     replies = [("Bea", first_slander - 1), ("Bea", 999), ("Ann", story), (ash, story)].map(
       ((host, id)) => {
-        reply = game.send(ann, 1, denouncing([birch], host, story: id))
+        reply = game.plan(ann, 1, denouncing([birch], host, story: id))
         expect game.desk(ann).json_at("dinner") == `{"seats":["Mr Ash"]}`
         reply
       }
@@ -1101,11 +1104,11 @@ test "a host who has left can be found out, though not by one who hasn't heard" 
   with_server(() => {
     Salon { game, ann, bea, cat } = salon()
     _ = game.play(1, [(ann, inventing([ash], guest: ash))])
-    expect ann.delete("{game.path}/me").status() == 204
+    game.leave(ann)
     _ = game.play(2, [(bea, seating([ash]))])
     morning = game.play(3, [(bea, denouncing([ash], host: "Ann"))])
     expect morning.json_at("denunciations.0") == verdict(by: "Bea", host: "Ann", upheld: true)
-    expect refusal(game.send(cat, 4, denouncing([ash], host: "Ann"))) == "400 unknown_story"
+    expect refusal(game.plan(cat, 4, denouncing([ash], host: "Ann"))) == "400 unknown_story"
   })
 }
 
@@ -1115,21 +1118,21 @@ test "a rival can't tell that a story is invented, or by whom" with scenarios {
   set_time_limit(5m)
   is_cats = each(false, true)
   two_worlds.run(with_server, worlds => {
-    Salon { game, ann, bea, cat } = salon(bystander: "Dot")
-    expect game.plan(ann, 1, [ash]).status() == 200 and game.plan(cat, 1, [birch]).status() == 200
-    story = NewStory { about: elm, text: whist, sway: -25, witness: ash }
+    Salon { game, ann, bea, cat } = salon(bystanders: ["dot"])
+    expect game.plan(ann, 1, seating([ash])).status() == 200
+    expect game.plan(cat, 1, seating([birch])).status() == 200
     _ = worlds.secretly_either(
       owner: ann,
       outsiders: [bea],
-      () => game.send(ann, 1, inventing([ash], guest: ash)),
+      () => game.plan(ann, 1, inventing([ash], guest: ash)),
       () => if is_cats {
-        game.plan(ann, 1, [ash])
+        game.plan(ann, 1, seating([ash]))
       } else {
-        game.narrator.post("{game.path}/stories", json.encode(story))
+        game.start_story(about: elm, whist, sway: -25, witness: ash)
       },
     )
 
-    expect game.send(bea, 1, inventing([fenn], guest: fenn)).status() == 200
+    expect game.plan(bea, 1, inventing([fenn], guest: fenn)).status() == 200
     _ = game.play(1, [(bea, seating([fenn]))])
 
     // This comes to nothing if the town already has the story.
@@ -1140,23 +1143,13 @@ test "a rival can't tell that a story is invented, or by whom" with scenarios {
 
     id = Size(heard.int_at("stories.3.id"))
     for host in ["Ann", "Cat"] {
-      expect game.send(bea, 4, denouncing([fenn], host, story: id)).status() == 200
+      expect game.plan(bea, 4, denouncing([fenn], host, story: id)).status() == 200
     }
 
     confide = Confidence { story: id, guest: fenn }
     _ = game.play(4, [(bea, Plan { ..denouncing([fenn, ash], host: "Dot", story: id), confide })])
-    expect bea.get("{game.path}/nights/4").json_at("denunciations.0.upheld") == "false"
+    expect game.morning(bea, 4).json_at("denunciations.0.upheld") == "false"
   })
-}
-
-const bees = "Miss Elm keeps bees."
-
-// A season that Ann and Bea have just begun.
-fn ann_and_bea(nights: Int = 7) -> (Game, TestClient, TestClient) {
-  (game, ann, bea) = (announce(sign_up("nell"), nights), sign_up("ann"), sign_up("bea"))
-  expect game.join(ann, "Ann").status() == 201 and game.join(bea, "Bea").status() == 201
-  game.begin()
-  (game, ann, bea)
 }
 
 // A season of two hosts, with newcomers who know nobody. The first of them knows about the bees.
@@ -1164,23 +1157,11 @@ fn with_bees(
   nights: Int = 7,
   newcomers: [Text] = [ash, birch, cole, dale, fenn],
 ) -> (Game, TestClient, TestClient) {
-  (game, ann, bea) = ann_and_bea(nights)
-  game.introduce(elm, :amiable)
-  for name in newcomers { game.introduce(name, :amiable) }
-  story = NewStory { about: elm, text: bees, sway: 20, witness: newcomers[0] }
-  expect game.narrator.post("{game.path}/stories", json.encode(story)).status() == 201
+  (game, ann, bea) = rivals(nights)
+  game.introduce(elm)
+  for name in newcomers { game.introduce(name) }
+  expect game.start_story(about: elm, bees, sway: 20, witness: newcomers[0]).status() == 201
   (game, ann, bea)
-}
-
-fn Game.heard_by(self, host: TestClient) -> List<HeardStory> {
-  json.decode<Desk>(@desk(host).body).stories
-}
-
-// The story has to be on the host's desk once, and heard from the first person on its way.
-fn Game.way_of(self, text: Str, host: TestClient) -> List<Text> {
-  listed = @heard_by(host).filter(story => story.text == text)
-  expect listed.size == 1 and listed[0].heard_from == listed[0].passed_through.first()
-  listed[0].passed_through
 }
 
 test "an opening story has passed through its witness alone" with scenarios {
@@ -1226,7 +1207,7 @@ test "if both neighbors tell a story, its way goes through the first" with scena
 test "an overheard quarrel has passed through nobody" with scenarios {
   with_server(() => {
     (game, ann, _) = with_bees()
-    game.bring_in(gorse, [(fenn, -50), ("Ann", 40)])
+    game.introduce(gorse, thinks: [(fenn, -50), ("Ann", 40)])
     _ = game.play(1, [(ann, seating([gorse, fenn]))])
 
     desk = game.desk(ann)
@@ -1255,11 +1236,10 @@ test "a way stops short of a rival who confided or invented, until the season is
   with_server(() => {
     (game, ann, bea) = with_bees(nights: 4)
     _ = game.play(1, [(ann, seating([ash]))])
-    confide = Confidence { story: Size(game.desk(ann).int_at("stories.3.id")), guest: birch }
     (text, plan) = if invents {
       (whist, inventing([birch, cole], guest: birch))
     } else {
-      (bees, Plan { seats: [birch, cole], confide })
+      (bees, confiding([birch, cole], guest: birch, story: game.story_on_desk(ann, 3)))
     }
 
     _ = game.play(2, [(ann, plan)])
@@ -1274,10 +1254,9 @@ test "a way stops short of a rival who confided or invented, until the season is
 test "exposure names a slander's inventor, but not a rival who passed it on" with scenarios {
   with_server(() => {
     Salon { game, ann, bea, cat } = salon(nights: 6)
-    confide = Confidence { story: first_slander, guest: fenn }
     _ = game.play(1, [(ann, inventing([ash], guest: ash))])
     _ = game.play(2, [(bea, seating([ash]))])
-    _ = game.play(3, [(bea, Plan { seats: [fenn], confide })])
+    _ = game.play(3, [(bea, confiding([fenn], guest: fenn, story: first_slander))])
     _ = game.play(4, [(cat, seating([fenn]))])
     _ = game.play(5, [(cat, denouncing([fenn], host: "Ann"))])
     expect game.way_of(whist, bea) == [ash, "Ann"] and game.way_of(whist, cat) == [fenn]
@@ -1292,35 +1271,23 @@ test "a rival can't tell who confided a story that then reaches them" with scena
   set_time_limit(5m)
   two_worlds.run(with_server, worlds => {
     Salon { game, ann, bea, cat } = salon()
-    story = NewStory { about: elm, text: bees, sway: 20, witness: ash }
-    expect game.narrator.post("{game.path}/stories", json.encode(story)).status() == 201
+    expect game.start_story(about: elm, bees, sway: 20, witness: ash).status() == 201
     _ = game.play(1, [(ann, seating([ash]))])
     _ = game.play(2, [(cat, seating([ash]))])
 
-    confide = Confidence { story: Size(game.desk(ann).int_at("stories.3.id")), guest: birch }
-    confiding = Plan { seats: [birch], confide }
+    telling_birch = confiding([birch], guest: birch, story: game.story_on_desk(ann, 3))
     _ = worlds.secretly_either(
       owner: ann,
       outsiders: [bea],
-      () => game.send(ann, 3, confiding),
-      () => game.plan(ann, 3, [birch]),
+      () => game.plan(ann, 3, telling_birch),
+      () => game.plan(ann, 3, seating([birch])),
     )
 
     _ = game.play(3, [])
-    _ = game.play(4, [(cat, confiding)])
+    _ = game.play(4, [(cat, telling_birch)])
     _ = game.play(5, [(bea, seating([birch]))])
     expect game.way_of(bees, bea) == [birch]
   })
-}
-
-// Introduces an amiable guest who holds just these opinions.
-fn Game.bring_in(self, name: Name, opinions: [(Text, Opinion)] = []) {
-  newcomer = Newcomer { name, description: "New.", thinks: Map.of_pairs(opinions) }
-  expect @narrator.post("{@path}/guests", json.encode(newcomer)).status() == 201
-}
-
-fn Game.start_story(self, about: Str, text: Str, sway: Sway, witness: Str) -> Reply {
-  @narrator.post("{@path}/stories", json.encode(NewStory { about, text, sway, witness }))
 }
 
 // What Gorse thinks of Fenn, and Fenn of Gorse.
@@ -1328,9 +1295,9 @@ fn Game.feud(self) -> List<Int> { @opinions_of(fenn, [gorse]) + @opinions_of(gor
 
 test "an enemy who is won over by the gossip doesn't quarrel" with scenarios {
   with_server(() => {
-    (game, ann, _) = ann_and_bea()
-    for name in [ash, fenn] { game.bring_in(name) }
-    game.bring_in(gorse, [(fenn, -30), ("Ann", 40)])
+    (game, ann, _) = rivals()
+    for name in [ash, fenn] { game.introduce(name) }
+    game.introduce(gorse, thinks: [(fenn, -30), ("Ann", 40)])
     expect game.start_story(about: fenn, "He is kind.", sway: 40, witness: ash).status() == 201
 
     stories = game.chronicle().int_at("stories.size")
@@ -1342,9 +1309,9 @@ test "an enemy who is won over by the gossip doesn't quarrel" with scenarios {
 
 test "a slander that makes enemies of two neighbors brings a quarrel that night" with scenarios {
   with_server(() => {
-    (game, ann, _) = ann_and_bea()
-    game.bring_in(fenn)
-    game.bring_in(gorse, [(fenn, -20), ("Ann", 40)])
+    (game, ann, _) = rivals()
+    game.introduce(fenn)
+    game.introduce(gorse, thinks: [(fenn, -20), ("Ann", 40)])
     _ = game.play(1, [(ann, inventing([gorse, fenn], guest: gorse, about: fenn, "He snores."))])
     expect game.feud() == [-55, -10] and game.opinions_of("Ann", [gorse, fenn]) == [40, -5]
     expect game.heard_by(ann)[3..].map(story => story.about) == [fenn, gorse]
@@ -1359,10 +1326,10 @@ test "a truce needs a friend of both after the gossip, and before any warming" w
   )
 
   with_server(() => {
-    (game, ann, _) = ann_and_bea()
-    game.bring_in(elm)
-    game.bring_in(fenn, [(elm, fenns_liking)])
-    game.bring_in(gorse, [(fenn, -50), (elm, 40), ("Ann", 40)])
+    (game, ann, _) = rivals()
+    game.introduce(elm)
+    game.introduce(fenn, thinks: [(elm, fenns_liking)])
+    game.introduce(gorse, thinks: [(fenn, -50), (elm, 40), ("Ann", 40)])
     _ = game.play(1, [(ann, plan)])
     expect game.feud() == feud
   })
@@ -1370,11 +1337,11 @@ test "a truce needs a friend of both after the gossip, and before any warming" w
 
 test "a guest writes of cooling only on a night when they did" with scenarios {
   with_server(() => {
-    (game, ann, _) = ann_and_bea()
-    game.bring_in(elm)
-    game.bring_in(cole, [(elm, 40)])
-    game.bring_in(ash, [(elm, 40), (cole, -40)])
-    game.bring_in(birch, [(elm, 40), (cole, 29)])
+    (game, ann, _) = rivals()
+    game.introduce(elm)
+    game.introduce(cole, thinks: [(elm, 40)])
+    game.introduce(ash, thinks: [(elm, 40), (cole, -40)])
+    game.introduce(birch, thinks: [(elm, 40), (cole, 29)])
     for (night, neighbor, opinion) in [(1, elm, 1), (2, elm, -1), (3, birch, 5)] {
       letter = game.play(night, [(ann, seating([ash, neighbor]))]).text_at("letters.0.text")
       expect game.opinions_of(birch, [ash]) == [opinion]
@@ -1391,8 +1358,8 @@ test "a guest writes of cooling only on a night when they did" with scenarios {
 
 test "a slander that's typed again without its apostrophe isn't told" with scenarios {
   with_server(() => {
-    (game, ann, _) = ann_and_bea()
-    for name in [ash, fenn] { game.bring_in(name) }
+    (game, ann, _) = rivals()
+    for name in [ash, fenn] { game.introduce(name) }
     for (night, text) in [(1, "He can't cook."), (2, "He cant cook.")] {
       _ = game.play(night, [(ann, inventing([ash], guest: ash, about: fenn, text))])
     }
@@ -1405,8 +1372,8 @@ test "a slander that's typed again without its apostrophe isn't told" with scena
 test "the narrator's second story has to differ in more than spaces and punctuation"
     with scenarios {
   with_server(() => {
-    (game, _, _) = ann_and_bea()
-    for name in [ash, fenn] { game.bring_in(name) }
+    (game, _, _) = rivals()
+    for name in [ash, fenn] { game.introduce(name) }
     for (first, second) in [
       ("He is an M.P.", "He is an MP"),
       ("He owes 1,000.", "He owes 1000."),
