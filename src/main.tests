@@ -3,345 +3,24 @@ import json
 import tasks
 import server/access_test { Customer }
 import server/request_search
-import server/scenarios {
-  Reply, TestClient, anonymous, as_user, checkpoint, count_files_containing,
-  count_writes_containing, day, kill, run_command, send_sigterm, start, stored_rows, wait,
-}
+import server/scenarios { TestClient, anonymous, day, kill, start, stored_rows, wait }
 import server/two_worlds
-import ./dinners { Confidence, Denunciation, Invention }
-import ./gossip { Sway }
-import ./opinions { Opinion }
+import ./dinners { Confidence }
 import ./samples { begun }
-import ./season { Name, NewStory, Newcomer }
-import ./town { Temperament }
-import ./views { Desk, HeardStory, Morning, Plan }
-
-fn with_server(scenario: fn()) { scenarios.run(main, scenario) }
-
-fn sign_up(name: Str) -> TestClient {
-  as_user(name).with_login(anonymous().post("/join", "name={name}&password={name}+password", :form))
+import ./views { Desk, Morning, Plan }
+import ./scenes/helpers {
+  Game, Salon, announce, ash, bees, birch, can_log_in, captain, cole, confiding, dale, denouncing,
+  elm, fenn, first_slander, gather, gorse, host_name, inventing, log_in, refusal, rivals, salon,
+  seating, sign_up, whist, wig, with_her_aunt, with_her_cousin,
 }
 
-fn log_in(name: Str) -> TestClient {
-  as_user(name)
-    .with_login(anonymous().post("/login", "name={name}&password={name}+password", :form))
-}
+pub fn with_server(scenario: fn()) { scenarios.run(main, scenario) }
 
-fn credentials(name: Str) -> json.Writer {
-  json.object().put("name", name).put("password", "{name} password")
-}
-
-fn can_log_in(name: Str) -> Bool {
-  anonymous().post("/login", credentials(name).finish()).status() == 200
-}
-
-fn refusal(reply: Reply) -> Text { "{reply.status()} {reply.text_at("error")}" }
-
-// A season on the server. A method that returns nothing expects its request to succeed.
-data Game { narrator: TestClient, path: Text, code: Text }
-
-fn announce(narrator: TestClient, nights: Int = 7) -> Game {
-  body = json.object().put("title", "{narrator.name}'s season").put("nights", nights).finish()
-  reply = narrator.post("/seasons", body)
-  Game { narrator, path: "/seasons/{reply.text_at("id")}", code: reply.text_at("code") }
-}
-
-fn Game.join(self, member: TestClient, name: Str) -> Reply {
-  member.post("{@path}/hosts", json.object().put("code", @code).put("name", name).finish())
-}
-
-fn Game.leave(self, player: TestClient) { expect player.delete("{@path}/me").status() == 204 }
-
-fn Game.begin(self) { expect @narrator.post("{@path}/begin", "").status() == 200 }
-
-// This deals as `samples.begun` does with the same seed.
-fn Game.begin_with_seed(self, seed: Int) -> Reply {
-  Random.below.answer_next(seed)
-  @narrator.post("{@path}/begin", "")
-}
-
-fn Game.introduce(
-  self,
-  name: Name,
-  thinks: [(Text, Opinion)] = [],
-  thought_of: [(Text, Opinion)] = [],
-  temperament: Temperament = :amiable,
-) {
-  newcomer = Newcomer {
-    name,
-    description: "New.",
-    temperament,
-    thinks: Map.of_pairs(thinks),
-    thought_of: Map.of_pairs(thought_of),
-  }
-
-  expect @narrator.post("{@path}/guests", json.encode(newcomer)).status() == 201
-}
-
-fn Game.start_story(self, about: Str, text: Str, sway: Sway, witness: Str) -> Reply {
-  @narrator.post("{@path}/stories", json.encode(NewStory { about, text, sway, witness }))
-}
-
-fn Game.plan(self, host: TestClient, night: Int, plan: Plan) -> Reply {
-  host.put("{@path}/nights/{night}/dinner", json.encode(plan))
-}
-
-fn Game.bring_on(self, night: Int) -> Reply { @narrator.post("{@path}/nights/{night}", "") }
-
-// Has each plan accepted, and brings the night on. Returns the narrator's morning.
-fn Game.play(self, night: Int, plans: [(TestClient, Plan)]) -> Reply {
-  for (host, plan) in plans { expect @plan(host, night, plan).status() == 200 }
-  morning = @bring_on(night)
-  expect morning.status() == 201
-  morning
-}
-
-fn Game.morning(self, player: TestClient, night: Int) -> Reply {
-  player.get("{@path}/nights/{night}")
-}
-
-fn Game.desk(self, host: TestClient) -> Reply { host.get("{@path}/desk") }
-
-fn Game.heard_by(self, host: TestClient) -> List<HeardStory> {
-  json.decode<Desk>(@desk(host).body).stories
-}
-
-// The id of the story at this position on the host's desk, which starts with three.
-fn Game.story_on_desk(self, host: TestClient, at: Size) -> Size {
-  Size(@desk(host).int_at("stories.{at}.id"))
-}
-
-// The story has to be on the host's desk once, and heard from the first person on its way.
-fn Game.way_of(self, text: Str, host: TestClient) -> List<Text> {
-  listed = @heard_by(host).filter(story => story.text == text)
-  expect listed.size == 1 and listed[0].heard_from == listed[0].passed_through.first()
-  listed[0].passed_through
-}
-
-fn Game.chronicle(self) -> Reply { @narrator.get("{@path}/chronicle") }
-
-fn Game.opinions_of(self, subject: Str, holders: [Str]) -> List<Int> {
-  chronicle = json.parse(@chronicle().body)
-  holders.map(holder => chronicle.at("opinions").at(holder).at(subject).opt_int() else 0)
-}
-
-// The member ann plays as Ann.
-fn host_name(member: TestClient) -> Text { member.name[..1].upper_ascii() + member.name[1..] }
-
-// A new season that these hosts have joined.
-fn gather(narrator: TestClient, hosts: [TestClient], nights: Int = 7) -> Game {
-  game = announce(narrator, nights)
-  for host in hosts { expect game.join(host, host_name(host)).status() == 201 }
-  game
-}
-
-// A season that has just begun, and its hosts, Ann and Bea.
-fn rivals(nights: Int = 7) -> (Game, TestClient, TestClient) {
-  (ann, bea) = (sign_up("ann"), sign_up("bea"))
-  game = gather(sign_up("nell"), [ann, bea], nights)
-  game.begin()
-  (game, ann, bea)
-}
-
-const elm = "Miss Elm"
-const ash = "Mr Ash"
-const birch = "Mr Birch"
-const cole = "Mr Cole"
-const dale = "Mr Dale"
-const fenn = "Mr Fenn"
-const gorse = "Mr Gorse"
-const whist = "Miss Elm cheats at whist."
-const bees = "Miss Elm keeps bees."
-
-// A season that has begun, with three hosts, and six newcomers who know nobody else in town.
-data Salon { game: Game, ann: TestClient, bea: TestClient, cat: TestClient }
-
-// A salon's town has 27 stories of its own and one about each host, so this is the next one's id.
-const first_slander = 30
-
-// `bystanders` are the members who join as further hosts, and then do nothing.
-fn salon(nights: Int = 7, bystanders: [Text] = []) -> Salon {
-  (ann, bea, cat) = (sign_up("ann"), sign_up("bea"), sign_up("cat"))
-  game = gather(sign_up("nell"), [ann, bea, cat] + bystanders.map(name => sign_up(name)), nights)
-  game.begin()
-  for name in [elm, ash, fenn] { game.introduce(name) }
-  game.introduce(birch, temperament: :credulous)
-  game.introduce(cole, temperament: :skeptical)
-  game.introduce(dale, thinks: [(elm, -90)])
-  Salon { game, ann, bea, cat }
-}
-
-fn seating(seats: [Text]) -> Plan { Plan { seats } }
-
-fn confiding(seats: [Text], guest: Str, story: Size) -> Plan {
-  Plan { seats, confide: Confidence { story, guest } }
-}
-
-fn inventing(seats: [Text], guest: Str, about: Str = elm, text: Str = whist) -> Plan {
-  Plan { seats, invent: Invention { about, text, guest } }
-}
-
-fn denouncing(seats: [Text], host: Str, story: Size = first_slander) -> Plan {
-  Plan { seats, denounce: Denunciation { story, host } }
-}
-
-// Augusta is on both lists, and would far rather see her aunt than her cousin.
-const with_her_aunt = seating(["Augusta Finch", "Aunt Lavinia"])
-const with_her_cousin = seating(["Augusta Finch", "Barnaby Finch"])
-
-// A newcomer and his story, as a client would spell them.
-const captain = `{"name":"Captain Rook","description":"Back from the sea.",`
-  + `"thinks":{"Mr Wisp":-50,"Miss Dove":20},"thought_of":{"Mr Wisp":-10,"Miss Dove":70}}`
-
-const wig = `{"about":"Mr Wisp","text":"The curls come off.","sway":-20,"witness":"Captain Rook"}`
-
-test "a member announces a season" with scenarios {
-  with_server(() => {
-    nell = sign_up("nell")
-    expect nell.post("/seasons", `{"title":"Spring"}`).text_at("title") == "Spring"
-    expect nell.post("/seasons", `{"title":""}`).status() == 400
-    expect anonymous().post("/seasons", `{"title":"Spring"}`).status() == 401
-  })
-}
-
-const sign_up_code = "turbot-and-trifle"
-
-fn with_code(code: Str, scenario: fn()) {
+pub fn with_sign_up_code(code: Str, scenario: fn()) {
   scenarios.run(main, settings: ["SIGN_UP_CODE={code}"], scenario)
 }
 
-fn try_sign_up(name: Str, code: Str?) -> Reply {
-  body = if code is some(text) {
-    credentials(name).put("sign_up_code", text)
-  } else {
-    credentials(name)
-  }
-
-  anonymous().post("/join", body.finish())
-}
-
-fn is_welcomed(reply: Reply) -> Bool { reply.status() == 200 and reply.text_at("token") != "" }
-
-fn is_turned_away(reply: Reply) -> Bool { refusal(reply) == "403 bad_sign_up_code" }
-
-test "with no sign-up code set, anyone signs up, whatever they send for one" with scenarios {
-  with_server(() => {
-    expect is_welcomed(try_sign_up("ann", none)) and is_welcomed(try_sign_up("bea", "anything"))
-    expect is_welcomed(
-      anonymous().post("/join", credentials("cat").put("sign_up_code", 7).finish())
-    )
-  })
-}
-
-test "once a sign-up code is set, members play on and strangers are turned away" with scenarios {
-  with_server(() => {
-    game = announce(sign_up("ann"))
-    start(["SIGN_UP_CODE={sign_up_code}"])
-    for ann in [game.narrator, log_in("ann")] {
-      expect ann.get("/seasons").text_at("seasons.0.title") == "ann's season"
-    }
-
-    first = try_sign_up("cat", none)
-    expect is_turned_away(first)
-    for code in [none, some(""), "Turbot-and-trifle", "turbot-and-trifle ", game.code] {
-      for name in ["cat", "ann"] {
-        reply = try_sign_up(name, code)
-        expect reply.status() == 403 and reply.body == first.body
-      }
-    }
-
-    expect not can_log_in("cat")
-  })
-}
-
-test "any number sign up with the code, which opens no season and is kept nowhere" with scenarios {
-  with_server(() => {
-    (since, game) = (checkpoint(), announce(sign_up("ann")))
-    start(["SIGN_UP_CODE={sign_up_code}"])
-    (cat, dot) = (try_sign_up("cat", sign_up_code), try_sign_up("dot", sign_up_code))
-    expect is_welcomed(cat) and is_welcomed(dot)
-    ann = try_sign_up("ann", sign_up_code)
-    expect refusal(ann) == "409 taken"
-    near_miss = try_sign_up("eve", "{sign_up_code}!")
-    expect is_turned_away(near_miss)
-
-    member = as_user("cat").with_login(cat)
-    wrong_door = Game { ..game, code: sign_up_code }.join(member, "Lady Cat")
-    expect wrong_door.status() == 404 and game.join(member, "Lady Cat").status() == 201
-
-    send_sigterm()
-    expect not [cat, dot, ann, near_miss, wrong_door].any(reply => reply.contains(sign_up_code))
-    expect since.was_logged("POST /join") and since.places_reached(sign_up_code).is_empty()
-    expect count_writes_containing("Lady Cat") > 0 and count_writes_containing(sign_up_code) == 0
-  })
-}
-
-test "only the very text is the code, in JSON or in a form" with scenarios {
-  with_code(" 123456789012 é ", () => {
-    for sent in [
-      `"123456789012 é"`,
-      `" 123456789012 e\u0301 "`,
-      `" 123456789012 é \u0000"`,
-      `[" 123456789012 é "]`,
-      "123456789012",
-      "true",
-      "null",
-    ] {
-      body = `{"name":"cat","password":"cat password","sign_up_code":` + sent + "}"
-      expect is_turned_away(anonymous().post("/join", body))
-    }
-
-    for body in ["", "\{"] { expect is_turned_away(anonymous().post("/join", body)) }
-    expect not can_log_in("cat") and is_welcomed(try_sign_up("cat", " 123456789012 é "))
-
-    form = "name=dot&password=dot+password&sign_up_code=+123456789012+%C3%A9"
-    expect is_turned_away(anonymous().post("/join", form, :form))
-    expect is_welcomed(anonymous().post("/join", form + "+", :form))
-  })
-}
-
-test "when several ask for one name at once, it goes to one who has the code" with scenarios {
-  with_code(sign_up_code, () => {
-    codes: List<Text> = ["a lucky guess", sign_up_code, sign_up_code]
-    statuses = simulate(only: [], () => tasks.map(codes, code => try_sign_up("cat", code).status()))
-    expect statuses[0] == 403 and statuses[1..].sorted() == [200, 409]
-  })
-}
-
-test "a new sign-up code replaces the old one, and members stay" with scenarios {
-  with_code(sign_up_code, () => {
-    expect is_welcomed(try_sign_up("cat", sign_up_code))
-    start(["SIGN_UP_CODE=twelve-chars"])
-    expect is_turned_away(try_sign_up("eve", sign_up_code))
-    expect is_welcomed(try_sign_up("eve", "twelve-chars")) and can_log_in("cat")
-  })
-}
-
-// The last has 11 characters in 14 bytes.
-test "a sign-up code that's too short stops the server before it opens its data" with scenarios {
-  code = each("eleven-char", "", "pâté-truffé")
-  scenarios.run(main, autostart: false, () => {
-    ended = run_command("PORT=8090 DATA=data SIGN_UP_CODE={code}")
-    expect ended.exit_code == 2 and ended.stdout == ""
-    expect ended.stderr.contains("SIGN_UP_CODE") and (code == "" or not ended.stderr.contains(code))
-    expect count_files_containing("") == 0
-  })
-}
-
-test "a host joins with the narrator's code, and nobody has two parts" with scenarios {
-  with_server(() => {
-    (game, ann) = (announce(sign_up("nell")), sign_up("ann"))
-    expect Game { ..game, code: "" }.join(ann, "Lady Ann").status() == 404
-    expect ann.get(game.path).status() == 404
-
-    expect game.join(ann, "Lady Ann").status() == 201
-    expect ann.get(game.path).text_at("hosts.0") == "Lady Ann"
-    expect ann.get("/seasons").text_at("seasons.0.host") == "Lady Ann"
-    expect game.narrator.get("/seasons").contains(game.code)
-    expect not ann.get("/seasons").contains(game.code)
-    for member in [ann, game.narrator] { expect game.join(member, "Lord Other").status() == 409 }
-  })
-}
+pub fn with_server_stopped(scenario: fn()) { scenarios.run(main, autostart: false, scenario) }
 
 test "a host can't take a name that looks just like a rival's, or like none" with scenarios {
   with_server(() => {
@@ -403,18 +82,6 @@ test "the narrator's newcomer brings a story to one host's table" with scenarios
     expect desk.text_at("stories.3.text") == "The curls come off."
     expect desk.text_at("stories.3.heard_from") == "Captain Rook"
     expect not game.desk(bea).contains("curls")
-  })
-}
-
-test "hosts don't narrate, and the narrator doesn't host" with scenarios {
-  with_server(() => {
-    (game, ann, _) = rivals()
-    for route in ["begin", "nights/1"] {
-      expect ann.post("{game.path}/{route}", "").status() == 403
-    }
-
-    expect game.plan(game.narrator, 1, with_her_aunt).status() == 403
-    expect game.desk(game.narrator).status() == 403
   })
 }
 
