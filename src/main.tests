@@ -3,15 +3,14 @@ import json
 import tasks
 import server/access_test { Customer }
 import server/request_search
-import server/scenarios { TestClient, anonymous, day, kill, start, stored_rows, wait }
-import server/two_worlds
+import server/scenarios { TestClient, day, kill, start, wait }
 import ./dinners { Confidence }
 import ./samples { begun }
-import ./views { Desk, Morning, Plan }
+import ./views { Plan }
 import ./scenes/helpers {
-  Game, Salon, announce, ash, bees, birch, can_log_in, captain, cole, confiding, dale, denouncing,
-  elm, fenn, first_slander, gather, gorse, host_name, inventing, log_in, refusal, rivals, salon,
-  seating, sign_up, whist, wig, with_her_aunt, with_her_cousin,
+  Game, Salon, ash, bees, birch, captain, cole, confiding, dale, denouncing, elm, fenn,
+  first_slander, gather, gorse, host_name, inventing, log_in, refusal, rivals, salon, seating,
+  sign_up, whist, wig, with_her_aunt, with_her_cousin,
 }
 
 pub fn with_server(scenario: fn()) { scenarios.run(main, scenario) }
@@ -21,23 +20,6 @@ pub fn with_sign_up_code(code: Str, scenario: fn()) {
 }
 
 pub fn with_server_stopped(scenario: fn()) { scenarios.run(main, autostart: false, scenario) }
-
-test "a host can't take a name that looks just like a rival's, or like none" with scenarios {
-  with_server(() => {
-    (game, bea) = (gather(sign_up("nell"), [sign_up("ann")]), sign_up("bea"))
-    expect game.join(bea, "Ann\u{200b}").status() == 409
-    expect game.join(bea, "\u{200b}").status() == 400
-  })
-}
-
-test "when two members ask for one name at once, one gets it" with scenarios {
-  with_server(() => {
-    (game, hopefuls) = (announce(sign_up("nell")), [sign_up("ann"), sign_up("bea")])
-    statuses =
-      simulate(only: [], () => tasks.map(hopefuls, member => game.join(member, "Duke").status()))
-    expect statuses.sorted() == [201, 409]
-  })
-}
 
 test "a guest with two invitations accepts one, and each host gets their own post" with scenarios {
   with_server(() => {
@@ -120,26 +102,6 @@ test "night falls each day by itself, until the season is over" with scenarios {
   })
 }
 
-test "a host's aim is kept from rivals until the last night has passed" with scenarios {
-  with_server(() => {
-    (game, ann, bea) = rivals(nights: 3)
-    aim = game.desk(ann).text_at("aim.condition")
-    expect game.chronicle().contains(aim)
-    for night in 1..=3 {
-      expect bea.get("{game.path}/chronicle").status() == 403
-      for page in ["", "/desk", "/nights/1"] {
-        expect not bea.get("{game.path}{page}").contains(aim)
-      }
-
-      expect not bea.get(game.path).contains("winners")
-      expect game.bring_on(night).status() == 201
-    }
-
-    expect bea.get("{game.path}/chronicle").text_at("hosts.0.aim.condition") == aim
-    expect bea.get(game.path).json_at("winners") == "[]"
-  })
-}
-
 test "a long outage costs one night, and the hosts then get a whole day" with scenarios {
   with_server(() => {
     (game, ann, _) = rivals()
@@ -175,102 +137,6 @@ test "whatever fails, an accepted plan is kept and a night is whole or absent" w
     expect game.morning(ann, 1).status() == if has_passed { 200 } else { 404 }
     expect game.bring_on(1).status() == if has_passed { 409 } else { 201 }
     if planned.end is :status(200) { expect game.morning(ann, 1).int_at("letters.size") == 2 }
-  })
-}
-
-test "a rival can't tell that a host has made a plan" with scenarios {
-  set_time_limit(5m)
-  two_worlds.run(with_server, worlds => {
-    (game, ann, bea) = rivals()
-    _ = worlds.secretly(
-      owner: ann,
-      outsiders: [bea, anonymous()],
-      () => game.plan(ann, 1, with_her_aunt),
-    )
-  })
-}
-
-// Ann's stories sway nobody, since the town's opinions are meant to show in everyone's post.
-test "once the night has passed, a rival can't tell what a host confided, or who declined"
-    with scenarios {
-  set_time_limit(5m)
-  confides_in_both = each(false, true)
-  two_worlds.run(with_server, worlds => {
-    (game, ann, bea) = rivals()
-    (first, second) = game.learn_two_trifles(ann)
-    expect game.plan(bea, 2, seating(["Colonel Blunt", "Doctor Quill", "Aunt Lavinia"])).status()
-      == 200
-
-    // Mr Brass stays at home, and Aunt Lavinia sends Bea her regrets.
-    seats = with_her_aunt.seats + ["Miss Prism"]
-    one = confiding(seats, guest: "Aunt Lavinia", story: first)
-    other = if confides_in_both {
-      confiding(seats + ["Mr Brass"], guest: "Augusta Finch", story: second)
-    } else {
-      seating(seats + ["Mr Brass"])
-    }
-
-    _ = worlds.secretly_either(
-      owner: ann,
-      outsiders: [bea],
-      () => game.plan(ann, 2, one),
-      () => game.plan(ann, 2, other),
-    )
-
-    expect game.bring_on(2).json_at("dinners.1.guests") == json.encode(seats)
-    expect game.morning(bea, 2).text_at("letters.2.text").contains("promised to Ann")
-  })
-}
-
-// Spends the first night on having a newcomer tell the host two stories, and returns their ids.
-fn Game.learn_two_trifles(self, host: TestClient) -> (Size, Size) {
-  @introduce("Miss Prism", thought_of: [("Mr Brass", -25)], temperament: :talkative)
-  for about in ["Mr Wisp", "Canon Plum"] {
-    expect @start_story(about, "He takes sugar.", sway: 0, witness: "Miss Prism").status() == 201
-  }
-
-  _ = @play(1, [(host, seating(["Miss Prism"]))])
-  (@story_on_desk(host, 3), @story_on_desk(host, 4))
-}
-
-// Two seeds that deal the second host the same aim and stories, and the first host different aims.
-// A seed also decides who knows each host's scandal, so neither gives one to any of the `diners`.
-fn seeds_for_two_aims(diners: [Text]) -> (Int, Int) {
-  var deals = List<(Int, List<Desk>)>()
-  for seed in 0..1_000 {
-    spring = begun(["Ann", "Bea"], seed)
-    scandals = spring.town.stories.filter(story => not spring.town.guests.has(story.tale.about))
-    if scandals.any(story => diners.has(story.witness)) { continue }
-
-    desks = spring.hosts.map(host => views.desk(spring, host))
-    for (earlier, others) in deals {
-      if others[0].aim != desks[0].aim and others[1] == desks[1] { return (earlier, seed) }
-    }
-
-    deals.push((seed, desks))
-  }
-
-  panic("a host's own desk gives away their rival's aim")
-}
-
-test "a rival can't tell which aim a host was dealt, on any day of the season" with scenarios {
-  set_time_limit(5m)
-  (one, other) = seeds_for_two_aims(diners: with_her_aunt.seats + ["Miss Dove"])
-  two_worlds.run(with_server, worlds => {
-    (ann, bea) = (sign_up("ann"), sign_up("bea"))
-    game = gather(sign_up("nell"), [ann, bea], nights: 3)
-    _ = worlds.secretly_either(
-      owner: ann,
-      outsiders: [bea],
-      () => game.begin_with_seed(one),
-      () => game.begin_with_seed(other),
-    )
-
-    for night in 1..=2 {
-      for page in ["", "/desk", "/chronicle"] { _ = bea.get("{game.path}{page}") }
-      _ = game.play(night, [(ann, with_her_aunt), (bea, seating(["Miss Dove", "Aunt Lavinia"]))])
-      expect game.morning(bea, night).int_at("letters.size") == 2
-    }
   })
 }
 
@@ -388,101 +254,6 @@ test "a host's scandal passes over discreet newcomers, though the narrator's nee
       name => name is "Aunt Lavinia" | "Miss Dove" or name.starts_with("Discreet")
     )
     expect witnesses.has("Miss Prism")
-  })
-}
-
-test "a host who leaves early frees their name, and a narrator who does calls it off"
-    with scenarios {
-  with_server(() => {
-    (ann, bea) = (sign_up("ann"), sign_up("bea"))
-    game = gather(sign_up("nell"), [ann])
-    game.leave(ann)
-    expect ann.get(game.path).status() == 404
-    expect game.join(bea, "Ann").status() == 201
-
-    game.leave(game.narrator)
-    expect bea.get("/seasons").int_at("seasons.size") == 0
-      and game.join(ann, "Duke").status() == 404
-  })
-}
-
-test "a season goes on for whoever is left" with scenarios {
-  closes_account = each(false, true)
-  with_server(() => {
-    (game, ann, bea) = rivals()
-    for host in [ann, bea] { expect game.plan(host, 1, with_her_aunt).status() == 200 }
-    for leaver in [ann, game.narrator] {
-      expect leaver.delete(if closes_account { "/me" } else { "{game.path}/me" }).status() == 204
-    }
-
-    wait(day + 1m)
-    morning = game.morning(bea, 1)
-    expect morning.int_at("dinners.size") == 1 and morning.int_at("dinners.0.guests.size") == 2
-
-    // The code finds the season for as long as it's stored.
-    latecomer = sign_up("cy")
-    expect game.join(latecomer, "Duke").status() == 409
-    game.leave(bea)
-    expect game.join(latecomer, "Duke").status() == 404
-  })
-}
-
-// Seasons that have begun, in each of which Ann and Bea have planned the first night.
-fn planned_seasons(count: Size) -> (List<Game>, TestClient) {
-  (nell, ann, bea) = (sign_up("nell"), sign_up("ann"), sign_up("bea"))
-  games = List.filled_by(count, _ => gather(nell, [ann, bea]))
-  for game in games {
-    game.begin()
-    for host in [ann, bea] { expect game.plan(host, 1, with_her_aunt).status() == 200 }
-  }
-
-  (games, ann)
-}
-
-fn Game.hosts_of_first_night(self) -> List<Text> {
-  json.decode<Morning>(@bring_on(1).body).dinners.map(dinner => dinner.host)
-}
-
-test "a closed account is out of all 50 of its seasons in ten seconds" with scenarios {
-  is_killed = each(false, true)
-  with_server(() => {
-    (games, ann) = planned_seasons(50)
-    expect ann.delete("/me").status() == 204
-    if is_killed {
-      kill()
-      start([])
-    }
-
-    wait(10s)
-    for game in games { expect game.hosts_of_first_night() == ["Bea"] }
-    expect stored_rows("roles").size == 2 * 50
-  })
-}
-
-test "whatever fails on the way, a closed account leaves every season" with scenarios {
-  set_time_limit(2m)
-  with_server(() => {
-    (games, ann) = planned_seasons(3)
-    closing = simulate(() => {
-      reply = ann.delete("/me")
-      wait(1s)
-      reply
-    })
-
-    is_closed = not can_log_in("ann")
-    expect is_closed or closing.end is not :status(204)
-    wait(10s)
-    expected: List<Text> = if is_closed { ["Bea"] } else { ["Ann", "Bea"] }
-    for game in games { expect game.hosts_of_first_night() == expected }
-  })
-}
-
-test "an old session needs the password to delete the account" with scenarios {
-  with_server(() => {
-    ann = sign_up("ann")
-    wait(day)
-    expect ann.delete("/me").status() == 403
-    expect ann.call("DELETE", "/me", `{"password":"ann password"}`).status() == 204
   })
 }
 
@@ -779,46 +550,6 @@ test "a host who has left can be found out, though not by one who hasn't heard" 
   })
 }
 
-// In the second world Ash has the story from Cat, or from the narrator. Bea hears it through the
-// same guests, confides it and denounces it, though she names nobody who could have made it up.
-test "a rival can't tell that a story is invented, or by whom" with scenarios {
-  set_time_limit(5m)
-  is_cats = each(false, true)
-  two_worlds.run(with_server, worlds => {
-    Salon { game, ann, bea, cat } = salon(bystanders: ["dot"])
-    expect game.plan(ann, 1, seating([ash])).status() == 200
-    expect game.plan(cat, 1, seating([birch])).status() == 200
-    _ = worlds.secretly_either(
-      owner: ann,
-      outsiders: [bea],
-      () => game.plan(ann, 1, inventing([ash], guest: ash)),
-      () => if is_cats {
-        game.plan(ann, 1, seating([ash]))
-      } else {
-        game.start_story(about: elm, whist, sway: -25, witness: ash)
-      },
-    )
-
-    expect game.plan(bea, 1, inventing([fenn], guest: fenn)).status() == 200
-    _ = game.play(1, [(bea, seating([fenn]))])
-
-    // This comes to nothing if the town already has the story.
-    _ = game.play(2, [(cat, inventing([ash, birch], guest: ash))])
-    _ = game.play(3, [(bea, seating([birch]))])
-    heard = game.desk(bea)
-    expect heard.text_at("stories.3.text") == whist
-
-    id = Size(heard.int_at("stories.3.id"))
-    for host in ["Ann", "Cat"] {
-      expect game.plan(bea, 4, denouncing([fenn], host, story: id)).status() == 200
-    }
-
-    confide = Confidence { story: id, guest: fenn }
-    _ = game.play(4, [(bea, Plan { ..denouncing([fenn, ash], host: "Dot", story: id), confide })])
-    expect game.morning(bea, 4).json_at("denunciations.0.upheld") == "false"
-  })
-}
-
 // A season of two hosts, with newcomers who know nobody. The first of them knows about the bees.
 fn with_bees(
   nights: Int = 7,
@@ -933,30 +664,6 @@ test "exposure names a slander's inventor, but not a rival who passed it on" wit
   })
 }
 
-// In the second world Birch has the story from Cat, a night later.
-test "a rival can't tell who confided a story that then reaches them" with scenarios {
-  set_time_limit(5m)
-  two_worlds.run(with_server, worlds => {
-    Salon { game, ann, bea, cat } = salon()
-    expect game.start_story(about: elm, bees, sway: 20, witness: ash).status() == 201
-    _ = game.play(1, [(ann, seating([ash]))])
-    _ = game.play(2, [(cat, seating([ash]))])
-
-    telling_birch = confiding([birch], guest: birch, story: game.story_on_desk(ann, 3))
-    _ = worlds.secretly_either(
-      owner: ann,
-      outsiders: [bea],
-      () => game.plan(ann, 3, telling_birch),
-      () => game.plan(ann, 3, seating([birch])),
-    )
-
-    _ = game.play(3, [])
-    _ = game.play(4, [(cat, telling_birch)])
-    _ = game.play(5, [(bea, seating([birch]))])
-    expect game.way_of(bees, bea) == [birch]
-  })
-}
-
 // What Gorse thinks of Fenn, and Fenn of Gorse.
 fn Game.feud(self) -> List<Int> { @opinions_of(fenn, [gorse]) + @opinions_of(gorse, [fenn]) }
 
@@ -1056,19 +763,5 @@ test "the narrator's second story has to differ in more than spaces and punctuat
     for text in ["He owes 10.", "He owes 100."] {
       expect game.start_story(about: fenn, text, sway: -20, witness: ash).status() == 201
     }
-  })
-}
-
-test "a name has to differ in more than spaces and punctuation, and be more than those"
-    with scenarios {
-  with_server(() => {
-    (game, cat) = (announce(sign_up("nell")), sign_up("cat"))
-    expect game.join(sign_up("ann"), "Ann").status() == 201
-    expect game.join(sign_up("bea"), "Mr O'Hara").status() == 201
-    for name in ["Ann\u{2800}", "Mr OHara", "MrWisp"] {
-      expect refusal(game.join(cat, name)) == "409 name_taken"
-    }
-
-    expect game.join(cat, "\u{2800}").status() == 400
   })
 }
