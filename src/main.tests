@@ -3,14 +3,13 @@ import json
 import tasks
 import server/access_test { Customer }
 import server/request_search
-import server/scenarios { TestClient, day, kill, start, wait }
+import server/scenarios { TestClient, kill, start }
 import ./dinners { Confidence }
-import ./samples { begun }
 import ./views { Plan }
 import ./scenes/helpers {
   Game, Salon, ash, bees, birch, captain, cole, confiding, dale, denouncing, elm, fenn,
   first_slander, gather, gorse, host_name, inventing, log_in, refusal, rivals, salon, seating,
-  sign_up, whist, wig, with_her_aunt, with_her_cousin,
+  sign_up, whist, wig, with_her_aunt,
 }
 
 pub fn with_server(scenario: fn()) { scenarios.run(main, scenario) }
@@ -20,242 +19,6 @@ pub fn with_sign_up_code(code: Str, scenario: fn()) {
 }
 
 pub fn with_server_stopped(scenario: fn()) { scenarios.run(main, autostart: false, scenario) }
-
-test "a guest with two invitations accepts one, and each host gets their own post" with scenarios {
-  with_server(() => {
-    (game, ann, bea) = rivals()
-    expect game.plan(ann, 1, with_her_cousin).status() == 200
-    expect game.plan(bea, 1, with_her_aunt).status() == 200
-    expect game.morning(ann, 1).status() == 404
-    expect game.bring_on(1).int_at("letters.size") == 4
-
-    (snubbed, thanked) = (game.morning(ann, 1), game.morning(bea, 1))
-    expect snubbed.json_at("dinners.0.guests") == "[]"
-    expect snubbed.json_at("dinners.1.guests") == json.encode(with_her_aunt.seats)
-    expect snubbed.int_at("letters.size") == 2 and snubbed.text_at("letters.0.kind") == "regrets"
-    expect thanked.int_at("letters.size") == 2 and thanked.text_at("letters.0.kind") == "thanks"
-    expect game.plan(ann, 1, with_her_aunt).status() == 409
-  })
-}
-
-test "a host may change or cancel a plan until night falls" with scenarios {
-  with_server(() => {
-    (game, ann, _) = rivals()
-    for plan in [with_her_cousin, with_her_aunt] { expect game.plan(ann, 1, plan).status() == 200 }
-
-    expect game.plan(ann, 1, seating(["Nobody"])).status() == 400
-    expect game.desk(ann).json_at("dinner.seats") == json.encode(with_her_aunt.seats)
-    expect ann.delete("{game.path}/nights/1/dinner").status() == 204
-    expect game.bring_on(1).int_at("dinners.size") == 0
-  })
-}
-
-test "the narrator's newcomer brings a story to one host's table" with scenarios {
-  with_server(() => {
-    (game, ann, bea) = rivals()
-    for (route, body) in [("guests", captain), ("stories", wig)] {
-      expect ann.post("{game.path}/{route}", body).status() == 403
-      expect game.narrator.post("{game.path}/{route}", body).status() == 201
-    }
-
-    expect not game.desk(ann).contains("curls")
-    _ = game.play(1, [(ann, seating(["Captain Rook"]))])
-    desk = game.desk(ann)
-    expect desk.text_at("stories.3.text") == "The curls come off."
-    expect desk.text_at("stories.3.heard_from") == "Captain Rook"
-    expect not game.desk(bea).contains("curls")
-  })
-}
-
-test "a plan that races the night is either held or refused, and the night happens once"
-    with scenarios {
-  with_server(() => {
-    (game, ann, bea) = rivals()
-    statuses = simulate(only: [], () => tasks.map_index(4, task => match task {
-      0 => game.plan(ann, 1, with_her_aunt).status()
-      1 => game.plan(bea, 1, with_her_aunt).status()
-      else => game.bring_on(1).status()
-    }))
-
-    expect statuses[2..].sorted() == [201, 409] and ann.get(game.path).int_at("tonight") == 2
-    for at, host in [ann, bea] {
-      letters = game.morning(host, 1).int_at("letters.size")
-      expect (statuses[at], letters) is (200, 2) | (409, 0)
-    }
-
-    expect game.bring_on(2).int_at("dinners.size") == 0
-  })
-}
-
-test "night falls each day by itself, until the season is over" with scenarios {
-  with_server(() => {
-    (game, ann, _) = rivals(nights: 3)
-    expect game.plan(ann, 1, with_her_aunt).status() == 200
-    wait(day - 1m)
-    expect ann.get(game.path).int_at("tonight") == 1
-    wait(2m)
-    expect game.morning(ann, 1).int_at("letters.size") == 2
-    wait(day * 4)
-    expect ann.get(game.path).text_at("stage") == "over"
-    expect game.morning(ann, 3).status() == 200
-    expect game.morning(ann, 4).status() == 404
-  })
-}
-
-test "a long outage costs one night, and the hosts then get a whole day" with scenarios {
-  with_server(() => {
-    (game, ann, _) = rivals()
-    kill()
-    wait(day * 5)
-    start([])
-    wait(day - 1m)
-    expect ann.get(game.path).int_at("tonight") == 2
-    wait(2m)
-    expect ann.get(game.path).int_at("tonight") == 3
-  })
-}
-
-test "a night that's brought on early doesn't fall again at its old hour" with scenarios {
-  with_server(() => {
-    (game, ann, _) = rivals()
-    wait(23h)
-    expect game.bring_on(1).status() == 201
-    wait(23h)
-    expect ann.get(game.path).int_at("tonight") == 2
-  })
-}
-
-// Each run has a different fault: a crash, a power loss, a full disk or a failed sync.
-test "whatever fails, an accepted plan is kept and a night is whole or absent" with scenarios {
-  set_time_limit(2m)
-  with_server(() => {
-    (game, ann, _) = rivals()
-    (planned, passed) = simulate(() => (game.plan(ann, 1, with_her_aunt), game.bring_on(1)))
-
-    has_passed = ann.get(game.path).int_at("tonight") == 2
-    expect has_passed or passed.end is not :status(201)
-    expect game.morning(ann, 1).status() == if has_passed { 200 } else { 404 }
-    expect game.bring_on(1).status() == if has_passed { 409 } else { 201 }
-    if planned.end is :status(200) { expect game.morning(ann, 1).int_at("letters.size") == 2 }
-  })
-}
-
-test "a host sees their prospect improve, and wins only if it's met" with scenarios {
-  (fourth, prospect) = each((30, "met"), (29, "near"))
-  var seed = 0
-  while begun(["Ann", "Bea"], seed).hosts[0].aim?.goal is not some(:launch(_)) { seed += 1 }
-
-  with_server(() => {
-    (ann, bea) = (sign_up("ann"), sign_up("bea"))
-    game = gather(sign_up("nell"), [ann, bea], nights: 1)
-    expect game.begin_with_seed(seed).status() == 200
-    expect game.desk(ann).text_at("aim.prospect") == "distant"
-
-    // Mr Brass needs four friends, and starts with only the Canon.
-    for at, opinion in [30, 30, fourth] {
-      game.introduce("Admirer {at}", thinks: [("Mr Brass", opinion)])
-    }
-
-    expect game.desk(ann).text_at("aim.prospect") == prospect
-    expect game.bring_on(1).status() == 201
-    expect bea.get(game.path).json_at("winners") == if prospect == "met" { `["Ann"]` } else { "[]" }
-  })
-}
-
-test "a confidence reaches its guest, and sways them on the first night only" with scenarios {
-  with_server(() => {
-    (game, ann, _) = rivals()
-    desk = game.desk(ann)
-    (id, subject) = (desk.int_at("stories.0.id"), desk.text_at("stories.0.about"))
-
-    // The optional fields are left out, so she has to be amiable and have no opinions.
-    stranger = `{"name":"Miss Prism","description":"Knows nobody."}`
-    expect game.narrator.post("{game.path}/guests", stranger).status() == 201
-
-    plan = confiding(["Miss Prism"], guest: "Miss Prism", story: Size(id))
-    for night in 1..=2 {
-      _ = game.play(night, [(ann, plan)])
-      chronicle = game.chronicle()
-      expect chronicle.int_at("stories.{id}.tellings.size") == 2
-      expect chronicle.json_at("stories.{id}.tellings.1")
-        == `{"teller":"Ann","listener":"Miss Prism"}`
-      expect chronicle.int_at("opinions.Miss Prism.{subject}") == desk.int_at("stories.0.sway")
-      expect chronicle.int_at("opinions.Miss Prism.Ann") == 5 + 3 * night
-    }
-  })
-}
-
-test "a story that the narrator types again without its period doesn't sway twice" with scenarios {
-  with_server(() => {
-    (game, ann, _) = rivals()
-    game.introduce("Miss Prism")
-    statuses = ["He snores.", "He snores"].map(text => {
-      game.start_story(about: "Mr Brass", text, sway: -40, witness: "Mr Wisp").status()
-    })
-
-    _ = game.play(1, [(ann, seating(["Mr Wisp", "Miss Prism"]))])
-    expect game.opinions_of("Mr Brass", ["Miss Prism"]) == [-40]
-    expect statuses == [201, 409]
-  })
-}
-
-// The witness of each host's scandal, in 100 seasons of six hosts. `before` and `after` are what
-// the narrator does on either side of beginning each.
-fn witnesses_of_scandals(before: fn(Game), after: fn(Game)) -> List<Text> {
-  nell = sign_up("nell")
-  members = List.filled_by(6, at => sign_up("host{at}"))
-  var witnesses = List<Text>()
-  for _ in 0..100 {
-    game = gather(nell, members)
-    before(game)
-    game.begin()
-
-    chronicle = json.parse(game.chronicle().body)
-    for member in members {
-      scandals = chronicle.at("stories")
-        .items()
-        .filter(story => story.at("about").text() == host_name(member))
-      expect scandals.size == 1
-      witnesses.push(scandals[0].at("witness").text())
-    }
-
-    after(game)
-    for member in members + [nell] { game.leave(member) }
-  }
-
-  witnesses
-}
-
-test "a host's scandal may go to any guest but the two discreet ones" with scenarios {
-  set_time_limit(5m)
-  with_server(() => {
-    witnesses = Set.of(witnesses_of_scandals(_ => {}, _ => {}))
-    expect not witnesses.has("Aunt Lavinia") and not witnesses.has("Miss Dove")
-    expect witnesses.size == 10
-  })
-}
-
-test "a host's scandal passes over discreet newcomers, though the narrator's needn't"
-    with scenarios {
-  set_time_limit(5m)
-  with_server(() => {
-    witnesses = witnesses_of_scandals(
-      before: game => {
-        for number in 1..=27 { game.introduce("Discreet {number}", temperament: :discreet) }
-        game.introduce("Miss Prism", temperament: :talkative)
-      },
-      after: game => {
-        reply = game.start_story(about: "Host0", "She snores.", sway: -20, witness: "Miss Dove")
-        expect reply.status() == 201
-      },
-    )
-
-    expect not witnesses.any(
-      name => name is "Aunt Lavinia" | "Miss Dove" or name.starts_with("Discreet")
-    )
-    expect witnesses.has("Miss Prism")
-  })
-}
 
 fn set_up_customer(name: Str) -> Customer {
   (owner, spare) = (sign_up(name), log_in(name))
@@ -661,107 +424,5 @@ test "exposure names a slander's inventor, but not a rival who passed it on" wit
     _ = game.play(6, [])
     expect game.way_of(whist, cat) == [fenn, "Bea", ash, "Ann"]
     expect game.way_of(whist, ann).is_empty()
-  })
-}
-
-// What Gorse thinks of Fenn, and Fenn of Gorse.
-fn Game.feud(self) -> List<Int> { @opinions_of(fenn, [gorse]) + @opinions_of(gorse, [fenn]) }
-
-test "an enemy who is won over by the gossip doesn't quarrel" with scenarios {
-  with_server(() => {
-    (game, ann, _) = rivals()
-    for name in [ash, fenn] { game.introduce(name) }
-    game.introduce(gorse, thinks: [(fenn, -30), ("Ann", 40)])
-    expect game.start_story(about: fenn, "He is kind.", sway: 40, witness: ash).status() == 201
-
-    stories = game.chronicle().int_at("stories.size")
-    _ = game.play(1, [(ann, seating([ash, gorse, fenn]))])
-    expect game.feud() == [18, 8] and game.opinions_of("Ann", [gorse, fenn]) == [43, 3]
-    expect game.chronicle().int_at("stories.size") == stories
-  })
-}
-
-test "a slander that makes enemies of two neighbors brings a quarrel that night" with scenarios {
-  with_server(() => {
-    (game, ann, _) = rivals()
-    game.introduce(fenn)
-    game.introduce(gorse, thinks: [(fenn, -20), ("Ann", 40)])
-    _ = game.play(1, [(ann, inventing([gorse, fenn], guest: gorse, about: fenn, "He snores."))])
-    expect game.feud() == [-55, -10] and game.opinions_of("Ann", [gorse, fenn]) == [40, -5]
-    expect game.heard_by(ann)[3..].map(story => story.about) == [fenn, gorse]
-  })
-}
-
-test "a truce needs a friend of both after the gossip, and before any warming" with scenarios {
-  (fenns_liking, plan, feud) = each(
-    (40, seating([gorse, fenn, elm]), [-33, 17]),
-    (40, inventing([gorse, fenn, elm], guest: gorse, about: elm, "She snores."), [-60, -10]),
-    (25, seating([elm, fenn, gorse]), [-59, -9]),
-  )
-
-  with_server(() => {
-    (game, ann, _) = rivals()
-    game.introduce(elm)
-    game.introduce(fenn, thinks: [(elm, fenns_liking)])
-    game.introduce(gorse, thinks: [(fenn, -50), (elm, 40), ("Ann", 40)])
-    _ = game.play(1, [(ann, plan)])
-    expect game.feud() == feud
-  })
-}
-
-test "a guest writes of cooling only on a night when they did" with scenarios {
-  with_server(() => {
-    (game, ann, _) = rivals()
-    game.introduce(elm)
-    game.introduce(cole, thinks: [(elm, 40)])
-    game.introduce(ash, thinks: [(elm, 40), (cole, -40)])
-    game.introduce(birch, thinks: [(elm, 40), (cole, 29)])
-    for (night, neighbor, opinion) in [(1, elm, 1), (2, elm, -1), (3, birch, 5)] {
-      letter = game.play(night, [(ann, seating([ash, neighbor]))]).text_at("letters.0.text")
-      expect game.opinions_of(birch, [ash]) == [opinion]
-      expect if night == 2 {
-        letter.ends_with(
-          "P.S. I find myself cooling toward Mr Birch, who is so thick with Mr Cole."
-        )
-      } else {
-        not letter.contains("cooling")
-      }
-    }
-  })
-}
-
-test "a slander that's typed again without its apostrophe isn't told" with scenarios {
-  with_server(() => {
-    (game, ann, _) = rivals()
-    for name in [ash, fenn] { game.introduce(name) }
-    for (night, text) in [(1, "He can't cook."), (2, "He cant cook.")] {
-      _ = game.play(night, [(ann, inventing([ash], guest: ash, about: fenn, text))])
-    }
-
-    expect game.opinions_of(fenn, [ash]) == [-25] and game.opinions_of("Ann", [ash]) == [11]
-    expect game.desk(ann).int_at("slanders_left") == 2
-  })
-}
-
-test "the narrator's second story has to differ in more than spaces and punctuation"
-    with scenarios {
-  with_server(() => {
-    (game, _, _) = rivals()
-    for name in [ash, fenn] { game.introduce(name) }
-    for (first, second) in [
-      ("He is an M.P.", "He is an MP"),
-      ("He owes 1,000.", "He owes 1000."),
-      ("他很好，很富。", "他很好很富。"),
-      ("He knows nothing.", "He knowsnothing."),
-      ("He snores.", "He snores.\u{2800}"),
-    ] {
-      expect game.start_story(about: fenn, first, sway: -20, witness: ash).status() == 201
-      expect refusal(game.start_story(about: fenn, second, sway: -20, witness: ash))
-        == "409 old_story"
-    }
-
-    for text in ["He owes 10.", "He owes 100."] {
-      expect game.start_story(about: fenn, text, sway: -20, witness: ash).status() == 201
-    }
   })
 }

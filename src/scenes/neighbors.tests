@@ -1,0 +1,70 @@
+// How neighbors get on at dinner, and what they write of their feelings.
+import server/scenarios
+import ../main { with_server }
+import ./helpers { Game, ash, birch, cole, elm, fenn, gorse, inventing, rivals, seating }
+
+// What Gorse thinks of Fenn, and Fenn of Gorse.
+fn Game.feud(self) -> List<Int> { @opinions_of(fenn, [gorse]) + @opinions_of(gorse, [fenn]) }
+
+test "an enemy who is won over by the gossip doesn't quarrel" with scenarios {
+  with_server(() => {
+    (game, ann, _) = rivals()
+    for name in [ash, fenn] { game.introduce(name) }
+    game.introduce(gorse, thinks: [(fenn, -30), ("Ann", 40)])
+    expect game.start_story(about: fenn, "He is kind.", sway: 40, witness: ash).status() == 201
+
+    stories = game.chronicle().int_at("stories.size")
+    _ = game.play(1, [(ann, seating([ash, gorse, fenn]))])
+    expect game.feud() == [18, 8] and game.opinions_of("Ann", [gorse, fenn]) == [43, 3]
+    expect game.chronicle().int_at("stories.size") == stories
+  })
+}
+
+test "a slander that makes enemies of two neighbors brings a quarrel that night" with scenarios {
+  with_server(() => {
+    (game, ann, _) = rivals()
+    game.introduce(fenn)
+    game.introduce(gorse, thinks: [(fenn, -20), ("Ann", 40)])
+    _ = game.play(1, [(ann, inventing([gorse, fenn], guest: gorse, about: fenn, "He snores."))])
+    expect game.feud() == [-55, -10] and game.opinions_of("Ann", [gorse, fenn]) == [40, -5]
+    expect game.heard_by(ann)[3..].map(story => story.about) == [fenn, gorse]
+  })
+}
+
+test "a truce needs a friend of both after the gossip, and before any warming" with scenarios {
+  (fenns_liking, plan, feud) = each(
+    (40, seating([gorse, fenn, elm]), [-33, 17]),
+    (40, inventing([gorse, fenn, elm], guest: gorse, about: elm, "She snores."), [-60, -10]),
+    (25, seating([elm, fenn, gorse]), [-59, -9]),
+  )
+
+  with_server(() => {
+    (game, ann, _) = rivals()
+    game.introduce(elm)
+    game.introduce(fenn, thinks: [(elm, fenns_liking)])
+    game.introduce(gorse, thinks: [(fenn, -50), (elm, 40), ("Ann", 40)])
+    _ = game.play(1, [(ann, plan)])
+    expect game.feud() == feud
+  })
+}
+
+test "a guest writes of cooling only on a night when they did" with scenarios {
+  with_server(() => {
+    (game, ann, _) = rivals()
+    game.introduce(elm)
+    game.introduce(cole, thinks: [(elm, 40)])
+    game.introduce(ash, thinks: [(elm, 40), (cole, -40)])
+    game.introduce(birch, thinks: [(elm, 40), (cole, 29)])
+    for (night, neighbor, opinion) in [(1, elm, 1), (2, elm, -1), (3, birch, 5)] {
+      letter = game.play(night, [(ann, seating([ash, neighbor]))]).text_at("letters.0.text")
+      expect game.opinions_of(birch, [ash]) == [opinion]
+      expect if night == 2 {
+        letter.ends_with(
+          "P.S. I find myself cooling toward Mr Birch, who is so thick with Mr Cole."
+        )
+      } else {
+        not letter.contains("cooling")
+      }
+    }
+  })
+}
