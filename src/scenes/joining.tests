@@ -1,4 +1,5 @@
 // Announcing a season and joining it, and what each part in it may do.
+import json
 import server/scenarios { anonymous }
 import ../main { with_server }
 import ./helpers { Game, announce, rivals, sign_up, with_her_aunt }
@@ -9,6 +10,23 @@ test "a member announces a season" with scenarios {
     expect nell.post("/seasons", `{"title":"Spring"}`).text_at("title") == "Spring"
     expect nell.post("/seasons", `{"title":""}`).status() == 400
     expect anonymous().post("/seasons", `{"title":"Spring"}`).status() == 401
+  })
+}
+
+test "a season has 1 to 30 nights, and a day has 1 to 10,080 minutes" with scenarios {
+  with_server(() => {
+    nell = sign_up("nell")
+    for (nights, day_minutes, status) in [
+      (0, 60, 400),
+      (31, 60, 400),
+      (7, 0, 400),
+      (7, 10_081, 400),
+      (30, 10_080, 201),
+    ] {
+      body =
+        json.object().put("title", "Spring").put("nights", nights).put("day_minutes", day_minutes)
+      expect nell.post("/seasons", body.finish()).status() == status
+    }
   })
 }
 

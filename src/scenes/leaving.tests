@@ -3,7 +3,7 @@ import json
 import server/scenarios { TestClient, day, kill, start, stored_rows, wait }
 import ../main { with_server }
 import ../views { Morning }
-import ./helpers { Game, can_log_in, gather, rivals, sign_up, with_her_aunt }
+import ./helpers { Game, can_log_in, gather, refusal, rivals, sign_up, with_her_aunt }
 
 test "a host who leaves early frees their name, and a narrator who does calls it off"
     with scenarios {
@@ -17,6 +17,15 @@ test "a host who leaves early frees their name, and a narrator who does calls it
     game.leave(game.narrator)
     expect bea.get("/seasons").int_at("seasons.size") == 0
       and game.join(ann, "Duke").status() == 404
+  })
+}
+
+test "a host who leaves once it has begun can't return, but is still listed" with scenarios {
+  with_server(() => {
+    (game, ann, bea) = rivals()
+    game.leave(ann)
+    expect ann.get(game.path).status() == 404 and refusal(game.join(ann, "Ann")) == "409 begun"
+    expect bea.get(game.path).json_at("hosts") == `["Ann","Bea"]`
   })
 }
 

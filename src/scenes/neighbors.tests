@@ -1,7 +1,7 @@
 // How neighbors get on at dinner, and what they write of their feelings.
-import server/scenarios
+import server/scenarios { TestClient }
 import ../main { with_server }
-import ./helpers { Game, ash, birch, cole, elm, fenn, gorse, inventing, rivals, seating }
+import ./helpers { Game, ash, birch, cole, confiding, elm, fenn, gorse, inventing, rivals, seating }
 
 // What Gorse thinks of Fenn, and Fenn of Gorse.
 fn Game.feud(self) -> List<Int> { @opinions_of(fenn, [gorse]) + @opinions_of(gorse, [fenn]) }
@@ -31,6 +31,37 @@ test "a slander that makes enemies of two neighbors brings a quarrel that night"
   })
 }
 
+// On the first night, Gorse quarrels with Fenn, and Cole with Birch.
+fn Game.play_two_quarrels(self, ann: TestClient) {
+  @introduce(birch)
+  @introduce(fenn, thinks: [("Ann", 10)])
+  @introduce(gorse, thinks: [(fenn, -50), ("Ann", 60)])
+  @introduce(cole, thinks: [(birch, -40), ("Ann", 60)])
+  _ = @play(1, [(ann, seating([gorse, fenn, cole, birch]))])
+}
+
+test "two quarrels at one table make one story, which is of the first" with scenarios {
+  with_server(() => {
+    (game, ann, _) = rivals()
+    stories = game.chronicle().int_at("stories.size")
+    game.play_two_quarrels(ann)
+    expect game.feud() == [-60, -10]
+    expect game.opinions_of(birch, [cole]) == [-50]
+    expect game.opinions_of(cole, [birch, fenn]) == [-10, 8]
+    expect game.chronicle().int_at("stories.size") == stories + 1
+    expect game.chronicle().text_at("stories.{stories}.about") == gorse
+  })
+}
+
+test "a quarrel's story is news to its victim" with scenarios {
+  with_server(() => {
+    (game, ann, _) = rivals()
+    game.play_two_quarrels(ann)
+    _ = game.play(2, [(ann, confiding([fenn], guest: fenn, story: game.story_on_desk(ann, 3)))])
+    expect game.opinions_of(gorse, [fenn]) == [-25] and game.opinions_of("Ann", [fenn]) == [13]
+  })
+}
+
 test "a truce needs a friend of both after the gossip, and before any warming" with scenarios {
   (fenns_liking, plan, feud) = each(
     (40, seating([gorse, fenn, elm]), [-33, 17]),
@@ -45,6 +76,19 @@ test "a truce needs a friend of both after the gossip, and before any warming" w
     game.introduce(gorse, thinks: [(fenn, -50), (elm, 40), ("Ann", 40)])
     _ = game.play(1, [(ann, plan)])
     expect game.feud() == feud
+  })
+}
+
+test "both sides of a truce write of it, and the friend who kept the peace doesn't" with scenarios {
+  with_server(() => {
+    (game, ann, _) = rivals()
+    game.introduce(elm)
+    game.introduce(fenn, thinks: [(elm, 40)])
+    game.introduce(gorse, thinks: [(fenn, -50), (elm, 40), ("Ann", 40)])
+    morning = game.play(1, [(ann, seating([gorse, fenn, elm]))])
+    line = "We were civil for the sake of Miss Elm, and it did us good."
+    expect [0, 1, 2].map(at => morning.text_at("letters.{at}.text").contains(line))
+      == [true, true, false]
   })
 }
 

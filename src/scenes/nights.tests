@@ -3,7 +3,7 @@ import json
 import tasks
 import server/scenarios { day, kill, start, wait }
 import ../main { with_server }
-import ./helpers { rivals, seating, with_her_aunt, with_her_cousin }
+import ./helpers { gather, refusal, rivals, seating, sign_up, with_her_aunt, with_her_cousin }
 
 test "a guest with two invitations accepts one, and each host gets their own post" with scenarios {
   with_server(() => {
@@ -31,6 +31,20 @@ test "a host may change or cancel a plan until night falls" with scenarios {
     expect game.desk(ann).json_at("dinner.seats") == json.encode(with_her_aunt.seats)
     expect ann.delete("{game.path}/nights/1/dinner").status() == 204
     expect game.bring_on(1).int_at("dinners.size") == 0
+  })
+}
+
+test "a season has no night before it begins, and takes no story once it's over" with scenarios {
+  with_server(() => {
+    ann = sign_up("ann")
+    game = gather(sign_up("nell"), [ann, sign_up("bea")], nights: 1)
+    expect refusal(game.plan(ann, 1, with_her_aunt)) == "409 not_begun"
+    expect refusal(game.bring_on(1)) == "409 not_begun"
+
+    game.begin()
+    _ = game.play(1, [])
+    late = game.start_story(about: "Mr Brass", "He snores.", sway: -20, witness: "Mr Wisp")
+    expect refusal(late) == "409 over"
   })
 }
 

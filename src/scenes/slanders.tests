@@ -7,7 +7,7 @@ import ../main { with_server }
 import ../views { Plan }
 import ./helpers {
   Game, Salon, ash, birch, cole, confiding, dale, denouncing, elm, fenn, first_slander, inventing,
-  refusal, salon, seating, whist,
+  refusal, rivals, salon, seating, whist,
 }
 
 fn Salon.slanders_left(self) -> List<Int> {
@@ -174,6 +174,23 @@ test "a false accusation costs the accuser, and uses up their judgment" with sce
     expect game.opinions_of("Bea", [ash, birch, cole, dale, fenn]) == [1, -5, -5, -5, -5]
     expect game.opinions_of(elm, [ash]) == [-25]
     expect refusal(game.plan(bea, 4, denouncing([ash], host: "Ann"))) == "409 tried_already"
+  })
+}
+
+test "a host who denounces their own slander isn't upheld, and uses up their judgment"
+    with scenarios {
+  with_server(() => {
+    (game, ann, _) = rivals()
+    for name in [ash, fenn] { game.introduce(name) }
+    _ = game.play(1, [(ann, inventing([ash], guest: ash, about: fenn, "He snores."))])
+
+    story = game.story_on_desk(ann, 3)
+    plan = denouncing([ash], host: "Bea", story)
+    expect game.play(2, [(ann, plan)]).json_at("denunciations.0.upheld") == "false"
+    expect game.chronicle().json_at("stories.{story}.exposed") == "false"
+    expect game.opinions_of(fenn, [ash]) == [-25]
+    expect game.opinions_of("Ann", [ash, fenn]) == [6, -5]
+    expect refusal(game.plan(ann, 3, plan)) == "409 tried_already"
   })
 }
 

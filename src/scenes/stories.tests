@@ -1,7 +1,9 @@
 // How stories are started, confided and told, and that each sways a guest only once.
 import server/scenarios
 import ../main { with_server }
-import ./helpers { ash, captain, confiding, fenn, inventing, refusal, rivals, seating, wig }
+import ./helpers {
+  ash, birch, captain, cole, confiding, elm, fenn, inventing, refusal, rivals, seating, wig,
+}
 
 test "the narrator's newcomer brings a story to one host's table" with scenarios {
   with_server(() => {
@@ -40,6 +42,29 @@ test "a confidence reaches its guest, and sways them on the first night only" wi
       expect chronicle.int_at("opinions.Miss Prism.{subject}") == desk.int_at("stories.0.sway")
       expect chronicle.int_at("opinions.Miss Prism.Ann") == 5 + 3 * night
     }
+  })
+}
+
+test "a guest leads with a confidence that they already knew, but isn't flattered" with scenarios {
+  (confides, opinion) = each((true, 10), (false, -40))
+  with_server(() => {
+    (game, ann, _) = rivals()
+    for name in [elm, ash, birch, cole] { game.introduce(name) }
+    expect game.start_story(about: elm, "She is kind.", sway: 10, witness: ash).status() == 201
+    _ = game.play(1, [(ann, seating([ash]))])
+    expect game.start_story(about: elm, "She drinks.", sway: -40, witness: ash).status() == 201
+
+    plan = if confides {
+      confiding([birch, ash, cole], guest: ash, story: game.story_on_desk(ann, 3))
+    } else {
+      seating([birch, ash, cole])
+    }
+
+    letter = game.play(2, [(ann, plan)]).text_at("letters.1.text")
+    expect game.opinions_of(elm, [birch, cole]) == [opinion, opinion]
+    expect game.opinions_of("Ann", [ash]) == [6]
+    line = "I already knew that about Miss Elm, and have told nobody but Mr Birch and Mr Cole."
+    expect letter.contains(line) == confides
   })
 }
 
