@@ -7,20 +7,13 @@ import settings
 import system
 import unix
 import web
-import ./serving { host_name, sign_up, start }
+import ./largest_season {
+  Chronicle, Overview, Verdict, begin_season, bring_on_night, fill_town, host_name, plan_dinner,
+}
+import ./serving { sign_up, start }
 
-data Announced is Json { id: Text, code: Text }
-data Guest { name: Text }
-data Overview is Json { stage: Text, guests: List<Guest> }
 data Story { id: Int, about: Text, exposed: Bool }
-data Stories is Json { stories: List<Story> }
 data Desk is Json { stories: List<Story>, slanders_left: Int }
-data Trail { witness: Text, invented: Bool, exposed: Bool }
-data Chronicle is Json { stories: List<Trail> }
-data Table { guests: List<Text> }
-data Letter { text: Text }
-data Verdict { by: Text, story: Int }
-data Morning is Json { dinners: List<Table>, denunciations: List<Verdict>, letters: List<Letter> }
 
 // A sign-up code that's too short, even an empty one, stops the server before it makes its folder.
 fn refuse_short_code(code: system.Setting) {
@@ -33,38 +26,6 @@ fn refuse_short_code(code: system.Setting) {
   ended = exec.run(program, options, timeout: 30s)
   if ended.status is not :exited(2) { panic("the server took a short sign-up code") }
   if io.exists("data") { panic("the server opened its data") }
-}
-
-// Brings the town to 40 guests and 300 stories, with names and texts of the greatest length.
-fn fill_town(narrator: web.Client, id: Str) -> List<Text> {
-  var names = narrator.get_json<Overview>("/seasons/{id}").guests.map(guest => guest.name)
-  while names.size < 40 {
-    name = "Guest {names.size}".pad_start(60, 'x')
-    opinions = Map.of(names, other => (copy other, if other.size < 10 { -30 } else { 25 }))
-    newcomer = json.object()
-      .put("name", name)
-      .put("description", "x".repeat(500))
-      .put("temperament", "talkative")
-      .put("thinks", opinions)
-      .put("thought_of", opinions)
-      .finish()
-    _ = narrator.post("/seasons/{id}/guests", :json(newcomer))
-    names.push(name)
-  }
-
-  for number in narrator.get_json<Stories>("/seasons/{id}/chronicle").stories.size..=300 {
-    story = json.object()
-      .put("about", names[number % 40])
-      .put("witness", names[(number + 1) % 40])
-      .put("text", "{number}".pad_start(500, 'x'))
-      .put("sway", number % 9 - 2)
-      .finish()
-    sent =
-      narrator.send("/seasons/{id}/stories", web.Request { method: "POST", body: :json(story) })
-    if sent.status() != if number < 300 { 201 } else { 409 } { panic("a town holds 300 stories") }
-  }
-
-  names
 }
 
 // Every table is full, so eight guests have two invitations, though never the one in the middle.
@@ -108,13 +69,10 @@ fn play_night(
       plan = plan.object("denounce", json.object().put("story", charged.id).put("host", rival))
     }
 
-    _ = host.request("/seasons/{id}/nights/{night}/dinner", web.Request {
-      method: "PUT",
-      body: :json(plan.finish()),
-    })
+    plan_dinner(host, id, night, plan)
   }
 
-  morning = narrator.post_json<Morning>("/seasons/{id}/nights/{night}", `{}`)
+  morning = bring_on_night(narrator, id, night)
   diners = morning.dinners.flat_map(dinner => dinner.guests)
   if diners.is_empty() { panic("nobody dined") }
   if Set.of(diners).size != diners.size { panic("a guest dined twice") }
@@ -128,14 +86,8 @@ fn main() {
 
   var server = start()
   narrator = sign_up("nell")
-  Announced { id, code } = narrator.post_json<Announced>("/seasons", `{"title":"Long","nights":30}`)
   hosts = List.filled_by(6, number => sign_up("host{number}"))
-  for number, host in hosts {
-    new_host = json.object().put("code", code).put("name", host_name(number)).finish()
-    _ = host.post("/seasons/{id}/hosts", :json(new_host))
-  }
-
-  _ = narrator.post("/seasons/{id}/begin", :json(`{}`))
+  id = begin_season(narrator, hosts)
   names = fill_town(narrator, id)
   var judged = List<Verdict>()
   for night in 1..=30 { play_night(narrator, hosts, id, names, night, edit judged) }

@@ -1,4 +1,5 @@
-// What the scripts share. PROGRAM is the built server's path, and URL is where it will listen.
+// How the scripts start the server and sign up. PROGRAM is the built server's path, and URL is
+// where it will listen.
 import exec
 import json { Json }
 import settings
@@ -30,5 +31,3 @@ pub fn sign_up(name: Str) -> web.Client {
     web.bearer_from_secret(member.post_json<Joined>("/join", json.encode(login)).token, url)
   member
 }
-
-pub fn host_name(number: Int) -> Text { "Host {number}".pad_start(60, 'x') }
