@@ -1,79 +1,68 @@
 # A Season of Invitations
 
-A comedy of manners, played over HTTP. Up to six rival hosts in Little Prattling each have a secret aim, such as reconciling the Finch cousins. Each day they invite guests, arrange a table and confide one story, which they may have made up. Overnight the guests choose a dinner, gossip with their neighbors and change their minds, and in the morning they write:
+This is a server for a comedy of manners, which is played over HTTP. Up to six rival hosts in Little Prattling each have a secret aim, such as reconciling the Finch cousins. Each day they invite guests, arrange a table and confide one story, which they may have made up. Overnight the guests choose a dinner, gossip with their neighbors and change their minds, and in the morning they write:
 
 > Dear Lady Ashby, thank you for what was described as veal. Doctor Quill passes the salt agreeably. P.S. I find myself cooling toward Colonel Blunt, who is so thick with Mr Brass.
 
-## Running it
+One game is a season. Its narrator announces it, and may add characters and stories between nights. Every host whose aim is met after the last night wins. A short season is allowed, though its aims may be out of reach.
+
+## A first night
+
+Build the server and start it, with no data from an earlier run:
 
     stet build
     tmp/main
 
-It listens on `HOST` and `PORT` (127.0.0.1 and 8080), and keeps its data in the folder `DATA` (data). Behind a public name, list that in `HOSTS`.
-
-**A public server should set `SIGN_UP_CODE`,** or else anyone who can reach it may sign up. Use a random code, such as `openssl rand -hex 16` prints, and give it to the people you ask. Wrong guesses aren't limited, so a common phrase could be found. It needs at least 12 characters, and the server won't start with a shorter or an empty one. Only signing up needs it, so you can change it without shutting any member out.
-
-**The members you let in can still fill the server's memory,** at about 180 MB for 50 of the largest seasons, which is one member's quota. It's full at three quarters of `STET_MEMORY`, which is all of the container's or the machine's memory unless you set it. Players who are logged in can then still read, but it may refuse:
-
-- Plans, and anything else that adds data (507).
-- Logging in, signing up, and closing an account with a password (503).
-- Leaving a large season, and the narrator's bringing on its night (507).
-
-Nights mostly still fall by the clock. But a large season's night, or a closed account's leaving its seasons, may have to wait for memory, and the log then says that it's "stuck".
-
-**To mend that, restart it with a higher limit,** such as `STET_MEMORY=1G`, on a machine that has that much. Nothing is lost, and whatever was waiting goes ahead. A restart alone may not help, and players may be unable to make room by leaving. So act when the log warns that "half of memory is used": raise the limit, or ask players to leave their finished seasons, since each is deleted only when its last player has left.
-
-Here is a first night, in another shell, on a server with no code:
+Then paste this into another shell. Nell announces a season, and Ann joins it as Lady Ashby. Ann reads her aim and invites three guests, Nell brings on the night, and Ann reads her letters.
 
 ```sh
 api() { token=$1 route=$2; shift 2; curl -s -w '\n' "127.0.0.1:8080$route" -H "Authorization: Bearer $token" "$@"; }
-field() { sed -n "s/.*\"$1\":\"\([^\"]*\)\".*/\1/p"; }
+field() { grep -o "\"$1\":\"[^\"]*\"" | cut -d'"' -f4; }
+
 nell=$(curl -s 127.0.0.1:8080/join --json '{"name":"nell","password":"a long password"}' | field token)
 ann=$(curl -s 127.0.0.1:8080/join --json '{"name":"ann","password":"a long password"}' | field token)
 
 announced=$(api $nell /seasons --json '{"title":"Spring"}')
 season=/seasons/$(echo "$announced" | field id) code=$(echo "$announced" | field code)
-api $ann $season/hosts --json '{"name":"Lady Ashby","code":"'$code'"}'
-api $nell $season/begin -X POST
+api $ann $season/hosts --json '{"name":"Lady Ashby","code":"'$code'"}' | field host
+api $nell $season/begin -X POST | field stage
 
-api $ann $season/desk
+api $ann $season/desk | field brief
 api $ann $season/nights/1/dinner -X PUT --json '{"seats":["Aunt Lavinia","Augusta Finch","Barnaby Finch"]}'
-api $nell $season/nights/1 -X POST
-api $ann $season/nights/1
+api $nell $season/nights/1 -X POST > /dev/null
+api $ann $season/nights/1 | field text
 ```
+
+It prints Ann's name, the season's stage, her aim, her plan and three letters, of which the first two are cut short here. The aim is drawn at random, and a few sentences of the letters vary.
+
+```text
+Lady Ashby
+playing
+Reconcile the Finch cousins. It was you who chipped the teapot.
+{"seats":["Aunt Lavinia","Augusta Finch","Barnaby Finch"]}
+Dear Lady Ashby, the flowers were lovely, and useful to look at. …
+Dear Lady Ashby, it was all delightful, and I'm sure the jelly was meant to do that. …
+Dear Lady Ashby, what a happy evening! I hardly noticed the soup. I can't say that I care for Augusta Finch. We were civil for the sake of Aunt Lavinia, and it did us good. Augusta Finch told me something about Mrs Tattersall that quite put me off the trifle. P.S. Do ask my friend Doctor Quill another time.
+```
+
+The last is Barnaby's, and shows that the cousins get on better with their aunt at the table. To play on, repeat the last three commands with `nights/2`. Before you let others in, read [Running a server](#running-a-server).
 
 ## How a night goes
 
 Each guest has an opinion of every guest and host, from -100 to 100. At 30 they count someone a **friend**, at 60 they're **devoted**, and at -30 they have an **enemy**. Hosts never see these numbers during play, and have to read the descriptions and the letters.
 
-1. **Guests choose.** Each adds up their opinions of everyone on an invitation, with the host counted twice, and takes the best. If every total is below 0, they stay at home.
+1. **Guests choose.** Each adds up their opinions of everyone on an invitation, not knowing who will come, with the host counted twice, and takes the best. If every total is below 0, they stay at home.
 2. **They sit down,** in the order of `seats`, around a table with the host between the last and the first. Empty chairs are taken away, which can make unplanned neighbors.
 3. **The host confides** a story that they've heard, or a slander that they've invented. If it's news, that guest likes the host better (+5).
 4. **Guests gossip.** Each tells each neighbor, the host included, one story that the neighbor hasn't heard: the host's confidence first, and otherwise their most striking. What's heard at the table is passed on from the next night. Nobody harms a friend, praises an enemy, or talks about themselves or the listener. A story moves a guest's opinion of its subject by its `sway`, the first time that they hear it.
 5. **Neighbors warm to each other** (+8), and everyone to the host (+3). But if either neighbor counts the other an enemy, they quarrel (-10 each, and -8 toward the host), and the host overhears a new story. A guest whom both count a friend, anywhere at the table, turns the quarrel into a truce (+16). Every pair is judged at one moment, once the table's confidence and gossip have all been heard, and before any warming or quarreling. A quarrel's story is about the angrier of the two.
-6. **The whole town sleeps on it,** once any denunciations have been judged. A guest cools toward anyone who counts one of their enemies a friend (-2 for each, to -6), and otherwise warms to anyone who shares a friend (+1). That enemy or friend may be a host.
+6. **The whole town sleeps on it,** once any denunciations have been judged. A guest cools toward anyone who counts one of their enemies a friend (-2 for each, to -6), and otherwise warms to anyone who shares a friend (+1). That enemy or friend may be a host. The evening's dinner can outweigh this.
 
-A `talkative` guest tells two stories, a `discreet` one repeats no scandal, a `credulous` one is swayed half as much again, a `skeptical` one half as much, and an `amiable` one is ordinary. Every host whose aim is met after the last night wins. A short season is allowed, though its aims may be out of reach.
+A `talkative` guest tells two stories, a `discreet` one repeats no scandal, a `credulous` one is swayed half as much again, a `skeptical` one half as much, and an `amiable` one is ordinary.
+
+The hosts take turns to have **precedence**, which settles ties between them. The first to join has it on the first night, and it passes to the next each night.
 
 A guest writes that they're **cooling toward** someone only if they think less of them in the morning than as the evening began, and that person counts one of the writer's enemies a friend. A letter has one postscript at most, so not every cooling is mentioned.
-
-## How a story came to you
-
-Each story on a desk has `passed_through`, a list of names, nearest first: the person in `heard_from`, then whoever told that person, and so on back. If Mr Ash told Mr Birch, who told Mr Cole, who told you, it's `["Mr Cole", "Mr Birch", "Mr Ash"]`. They all know the story, so confiding it to one of them neither sways nor flatters them, though it does make them lead with it at that dinner. Others may know it too, but only those on its way to you are listed.
-
-- Only a first hearing counts. If both neighbors told you at one dinner, the list begins with the one in `heard_from`.
-- A story that its witness told you, as with the three opening ones, lists that guest alone. One that nobody told you, such as a quarrel that you overheard or your own slander, has an empty list.
-- **Until the season is over, the list stops short of a rival host,** since what they confide or invent is their secret. So the last guest listed may be the story's witness, or may have had it from a rival. The one rival who is named during play is the inventor of a slander that has been exposed. Once the season is over, every list goes back to the story's witness.
-
-Seasons from before there was this field show it too, for the stories already on their desks.
-
-## When two stories or names are the same
-
-Two texts, or two names, are the same if they match once case is ignored and all spaces, punctuation and invisible characters are taken out, the Braille blank (U+2800) among them. So "now here" is the same as "nowhere", while a rewording, or a look-alike letter such as a Cyrillic M for a Latin one, is different.
-
-- The town has a story already if it has the same text about the same person. The narrator then gets 409 `old_story`, and a slander isn't told.
-- A name that's the same as a guest's or a host's gets 409 `name_taken`, and one with nothing left gets 400.
-- Stories and names that are already saved stay as they are, even if they'd now be refused.
 
 ## Slanders
 
@@ -81,7 +70,7 @@ Two texts, or two names, are the same if they match once case is ignored and all
 
 - Each host has one slander for every three nights of the season, rounded up. Their desk shows `slanders_left`.
 - If that guest comes, one is spent. It becomes a story of sway -25, with the host as its witness, and is confided and spreads like any other. The town's limit of 300 stories doesn't stop it.
-- If the guest stays away, or the town already has that story, nothing is told or spent. A plan is never refused for matching a story. If two hosts would start the same one on a night, the one with precedence does. That's the first to join on the first night, and passes to the next each night.
+- If the guest stays away, or the town already has that story, nothing is told or spent. A plan is never refused for matching a story. If two hosts would start the same one on a night, the one with precedence does.
 - Until it's exposed or the season is over, nothing tells a rival that the story is invented, or who began it. They have to work that out.
 
 **A host may catch a liar.** Any plan may also have `"denounce": {"story": 31, "host": "Lady Ashby"}`, which names a story on their desk and a rival, even one who has left. It's judged after all the dinners and before the town sleeps, even if nobody came. Each host gets one judgment on each story.
@@ -95,21 +84,20 @@ Two texts, or two names, are the same if they match once case is ignored and all
 
 Every player's morning lists the `denunciations`, in that night's precedence, each with `by`, `host`, `story`, `about` and `upheld`, and never the text. A story on a desk says whether it's `exposed`, and one in the chronicle also says whether it was `invented`.
 
-A plan that's refused leaves the earlier one standing, and one that's replaced or canceled spends nothing.
+## How a story came to you
 
-| Refusal | Why |
-|-|-|
-| 400 `one_confidence` | It has both `invent` and `confide` |
-| 400 `not_invited` | The listener isn't in `seats` |
-| 400 `unknown_person` | The subject is neither a guest nor a host |
-| 400 `own_story` | The subject is the listener or the inventor |
-| 400 `unknown_story` | The host hasn't heard that story, or there's none |
-| 400 `not_a_rival` | It denounces its own host, or anyone but a host |
-| 409 `no_slanders` | The host has none left |
-| 409 `exposed` | It confides or denounces an exposed story |
-| 409 `tried_already` | The host has had their judgment on that story, and it isn't exposed |
+Each story on a desk has `passed_through`, a list of names, nearest first: the person in `heard_from`, then whoever told that person, and so on back. If Mr Ash told Mr Birch, who told Mr Cole, who told you, it's `["Mr Cole", "Mr Birch", "Mr Ash"]`. They all know the story, so confiding it to one of them neither sways nor flatters them, though it does make them lead with it at that dinner. Others may know it too, but only those on its way to you are listed.
 
-A season from before there were slanders goes on, with a full allowance for each host, and its past mornings list no denunciations. The older server can't read what this one saves, so back the data up first if you may want to go back.
+- Only a first hearing counts. If both neighbors told you at one dinner, the list begins with the one in `heard_from`.
+- A story that its witness told you, as with the three opening ones, lists that guest alone. One that nobody told you, such as a quarrel that you overheard or your own slander, has an empty list.
+- **Until the season is over, the list stops short of a rival host,** since what they confide or invent is their secret. So the last guest listed may be the story's witness, or may have had it from a rival. The one rival who is named during play is the inventor of a slander that has been exposed. Once the season is over, every list goes back to the story's witness.
+
+## When two stories or names are the same
+
+Two texts, or two names, are the same if they match once case is ignored and all spaces, punctuation and invisible characters are taken out, the Braille blank (U+2800) among them. So "now here" is the same as "nowhere", while a rewording, or a look-alike letter such as a Cyrillic M for a Latin one, is different.
+
+- The town has a story already if it has the same text about the same person. The narrator then gets 409 `old_story`, and a slander isn't told.
+- A name that's the same as a guest's or a host's gets 409 `name_taken`, and one with nothing left gets 400.
 
 ## Routes
 
@@ -122,76 +110,77 @@ Bodies are JSON. `POST /join` and `POST /login` take a `name` and a `password`, 
 | `POST /seasons/:id/hosts` | any member | Joins before it begins, with the `code` and a `name` to play under |
 | `GET /seasons/:id` | player | The guests, the hosts, `tonight`'s number and its `nightfall`, and at the end the `winners` |
 | `GET /seasons/:id/nights/:night` | player | Who dined where, the `denunciations`, and the host's own letters. The narrator gets everyone's |
-| `DELETE /seasons/:id/me` | player | Leaves |
+| `DELETE /seasons/:id/me` | player | Leaves. A season is deleted when its last player has left |
 | `GET /seasons/:id/desk` | host | Their aim and its prospect (`distant`, `near` or `met`), the stories they've heard and whom each `passed_through`, their `slanders_left`, and tonight's plan |
 | `PUT /seasons/:id/nights/:night/dinner` | host | Plans tonight: 1 to 8 `seats`, and optionally `"confide": {"story": 4, "guest": "Mr Wisp"}` with a story's `id` from the desk, or else `invent`. It may also `denounce`. `DELETE` cancels it |
 | `POST /seasons/:id/begin` | narrator | Deals the aims, and starts the clock |
 | `POST /seasons/:id/nights/:night` | narrator | Brings tonight on without waiting for the clock |
 | `POST /seasons/:id/guests` | narrator | Introduces a character: `name`, `description`, and optionally `temperament`, and `thinks` and `thought_of`, which are like `{"Mr Wisp": -50}` |
-| `POST /seasons/:id/stories` | narrator | Starts a story: `about`, `text`, `sway` (-40 to 40) and the guest who is its `witness` |
+| `POST /seasons/:id/stories` | narrator | Starts a story: `about`, `text`, `sway` (-40 to 40) and any other guest as its `witness` |
 | `GET /seasons/:id/chronicle` | narrator, and hosts once it's over | Every aim and opinion, which stories were invented, and who told each to whom |
 
-## What's proved, and what's tested
+A plan that's refused leaves the earlier one standing, and one that's replaced or canceled spends nothing. What it confides, invents or denounces may be refused for these reasons:
 
-The numbers are those of the rules in NOTES.md. The proofs take the store's library on trust, and don't cover a request that crashes, or that's refused because the server's memory or disk is full.
+| Refusal | Why |
+|-|-|
+| 400 `one_confidence` | It has both `invent` and `confide` |
+| 400 `not_invited` | The listener isn't in `seats` |
+| 400 `unknown_person` | The subject is neither a guest nor a host |
+| 400 `own_story` | The story is about its listener, or its inventor |
+| 400 `unknown_story` | The host hasn't heard that story, or there's none |
+| 400 `not_a_rival` | It denounces its own host, or anyone but a host |
+| 409 `no_slanders` | The host has none left |
+| 409 `exposed` | It confides or denounces an exposed story |
+| 409 `tried_already` | The host has had their judgment on that story, and it isn't exposed |
 
-**Who dines where (1 and 2).** It's proved, for every route and the clock, that a night which is recorded holds each saved plan once, and no other dinner. No guest is at two. Each is at one that they were invited to, and had no invitation whose company they liked better as the evening began. Nobody stays at home who had one totaling 0 or more. The morning shows those same tables. Ties, and who sits by whom, are only tested.
+## Running a server
 
-**How stories spread (3).** It's proved that everyone who has told a story was its witness or had been told it earlier, and that someone who is at no table hears nothing that night. That guests tell only their neighbors, and what they choose to tell, is only tested.
+The server listens on `HOST` and `PORT` (127.0.0.1 and 8080), and keeps its data in the folder `DATA` (data). Behind a public name, list that in `HOSTS`.
 
-**The way that a story came (12).** It's proved that, by the season's record of who told whom, the first person in `passed_through` told the host, each later one told the one before, and the host isn't listed. The list follows first hearings, which never change, and goes all the way back, except that during play it stops just before a rival, unless they've been exposed as that story's inventor. That a dinner records the right teller, and which of two neighbors is first, are only tested.
+**A public server should set `SIGN_UP_CODE`,** or else anyone who can reach it may sign up. Use a random code, such as `openssl rand -hex 16` prints, and give it to the people you ask. Wrong guesses aren't limited, so a common phrase could be found. It needs at least 12 characters, and the server won't start with a shorter or an empty one. Only signing up needs it, so you can change it without shutting any member out.
 
-**What moves an opinion (4).** It's proved that:
-- Telling a story to someone who knows it changes nothing, and confiding it doesn't flatter them. No step of a season makes anyone forget one, and the same text about the same person can't be started as a second story. Which texts, or names, count as the same is only tested.
-- A night's dinners move an opinion no further than the stories that are new to its holder, each counted once, plus the amounts in steps 3 and 5.
-- Between nights, an opinion moves only by news, or as a newcomer arrives who holds it or is its subject.
+**The members you let in can still fill the server's memory,** at about 180 MB for 50 of the largest seasons, which is one member's quota. It's full at three quarters of `STET_MEMORY`, which is all of the container's or the machine's memory unless you set it. Players who are logged in can then still read, but it may refuse:
 
-The dinners' proof gives a limit. The exact result is only tested, as is what each temperament believes.
+- Plans, and anything else that adds data (507).
+- Logging in, signing up, and closing an account with a password (503).
+- Leaving a large season, and the narrator's bringing on its night (507).
 
-**Quarrels (13).** It's proved that at each dinner, every pair of neighbors is judged by the opinions that its confidence and gossip leave. They quarrel if and only if one then counts the other an enemy and no guest at the table is a friend to both. With such a friend they make a truce, and if neither is an enemy they warm. That those amounts are then applied in full, and whom a quarrel's story is about, are only tested.
+Nights mostly still fall by the clock. But a large season's night, or a closed account's leaving its seasons, may have to wait for memory, and the log then says that it's "stuck".
 
-**Overnight (5).** It's proved that each night of a season ends with step 6, once, for every guest including newcomers, and by exactly the amounts given there. So in that step a guest cools toward each friend of an enemy, unless already at -100, and toward nobody else. The evening's dinner can outweigh it.
+**To mend that, restart it with a higher limit,** such as `STET_MEMORY=1G`, on a machine that has that much. Nothing is lost, and whatever was waiting goes ahead. A restart alone may not help, and players may be unable to make room by leaving. So act when the log warns that "half of memory is used": raise the limit, or ask players to leave their finished seasons, since each is deleted only when its last player has left.
 
-**Postscripts (14).** It's proved that a guest's choice of postscripts has a cooling only toward someone whom they think less of than before, and who counts one of their enemies a friend. That "before" is as the evening began, and that the letter's words say the same, are only tested, by reading the letters of random seasons.
+**Data from an older server still opens.** A season from before there were slanders goes on with a full allowance for each host, and its past mornings list no denunciations. The stories already on its desks show `passed_through`. Saved stories and names stay as they are, even if they'd now be refused. A server from before slanders can't read what this one saves, so back the data up first if you may want to go back.
 
-**Secrets (6).** It's proved that the overview, the desk, a morning, the chronicle and the answer to a plan, refusals included, don't show a host:
-- A rival's letters, or who declined them.
-- Until the season is over, a rival's aim, plan or confidences, a story that the host hasn't heard, or who told whom, beyond what `passed_through` lists.
-- Until then too, unless a story is exposed, whether a rival invented it, or whether it began with the last guest in `passed_through`.
+## What's proved, and what's only tested
 
-It isn't proved that a host can't work these out. The proof, in src/privacy.stet, shows that two saved seasons with different secrets get the same answers, provided that they agree on:
+A proof covers every input, while a test tries only some. Each numbered rule in NOTES.md has a part that's proved, and most have a part that's only tested. The proofs take the store's library on trust, and don't cover a request that crashes, or that's refused because the server's memory or disk is full.
+
+| Rule | Proved | Only tested |
+|-|-|-|
+| **Who dines where** (1, 2) | A night holds just the saved plans, once each. No guest is at two, and each chooses as step 1 says. The morning shows those tables. | Precedence settles a tie, and guests sit as step 2 says. |
+| **How stories spread** (3) | Every teller was the story's witness, or had been told it. Someone who is at no table hears nothing that night. | Guests tell only their neighbors, and choose what to tell as step 4 says. |
+| **What moves an opinion** (4) | A story that's heard again neither sways nor flatters. None is forgotten, or started twice. Dinners move an opinion no further than its holder's news and steps 3 and 5 allow. Between nights, only news or a newcomer does. | A dinner's result is exact, each temperament believes its share, and the right texts and names count as the same. |
+| **Overnight** (5) | Each night ends with step 6, once, for every guest, by exactly its amounts. | |
+| **Secrets** (6) | The overview, the desk, a morning, the chronicle and the answer to a plan show no rival's secret, within the limits below. | The other routes keep secrets too, and each route passes on the real caller and request. |
+| **Nights and plans** (7) | A plan for tonight that keeps the rules is saved as given, and until night falls or the season is deleted, only its host changes it. Nights pass one at a time, each with a record that lasts unchanged as long as the season. The last night ends it. | Nights fall on time, and both they and plans survive crashes and disk faults. |
+| **Signing up** (8) | While a code is set, nobody signs up without that very text. One of under 12 characters stops the server. | The right code gets someone in, and a wrong one gets its 403. A short code leaves the data unopened. The code stays out of answers, the log and the data. |
+| **Hosts' scandals** (9) | As a season begins, each host has a scandal whose witness is a guest, and is neither discreet nor their friend. | There's always such a guest, and any of them may be drawn. A host has no second scandal. The witness does tell it. |
+| **Denouncing** (10) | Each denunciation gets one verdict, which the morning shows. Just the true ones are upheld, and they expose the story for good. Its hearers get back what it took, once and up to 100, and the coolings are exact. A judgment is recorded, and a plan can't denounce a story on that record, or use an exposed one. | A judgment stays on the record, so a host gets only one. Verdicts come in order, a plan gets the right refusal, and letters remark on an exposure. |
+| **Inventing** (11) | No host exceeds their allowance, and their desk shows what's left. A slander starts only as planned, with a sway of -25, and only if its guest came. | It does start then, and is confided. Precedence decides between two hosts who have the same one. |
+| **`passed_through`** (12) | The list follows the season's record of first hearings all the way back, except that during play it stops before any rival but an exposed inventor. | A dinner records the right teller, even if both neighbors tell the story. |
+| **Quarrels** (13) | Each pair of neighbors quarrel, make a truce or warm just when step 5 says, by their opinions after the gossip. | The amounts are applied in full, and the story is about the angrier guest. |
+| **Postscripts** (14) | A cooling is chosen only toward an enemy's friend whom the writer thinks less of than before. | "Before" is as the evening began, and the letter's words say the same. |
+| **Closing an account** (15) | Each step of the cleanup takes the member out of a season, and it's done only when they're in none. No change edits two seasons. | The request works, every step runs within ten seconds despite a crash, and the member's plans go. It works for 30 of the largest seasons in 128 MB (slow/closing.stet, which is run by hand). |
+| **A host's desk and post** | A desk has its host's plan and just the stories they've heard. Each invitation gets one letter, of thanks just if the guest came. A host's morning has all their letters, and no others. | The letters' words are right. |
+| **Who may do what** | Until a night is due, only players change a season, and only its narrator begins it, brings a night on or changes the town. Nobody swaps roles. Leaving ends the leaver's part, and deletes no season that has another player, unless the narrator leaves before it begins. | Joining takes the season's code. One season's data is kept from another's players. A season is deleted with its last player. |
+| **Winning** | There are no winners until the season is over. They're then exactly the hosts whose aims are met. | An unmet aim is rightly `near` or `distant`, each aim can be won in seven nights, and the town can't be changed after the last night. |
+
+**The proof about secrets doesn't say that a host can't work them out.** The secrets are a rival's letters and who declined them, and until the season is over, their aim, plan, confidences and unexposed slanders, any story that the host hasn't heard, and who told whom beyond `passed_through`. src/privacy.stet shows that two seasons with different secrets give a host the same answers, refusals included, provided that they agree on:
+
 - Every opinion, table and verdict, and the number of stories.
 - That host's own aim, plan and letters.
 - Each story that the host has heard: its `id`, subject, text and `sway`, the way that it came, and whether it's exposed.
 
-So any of those may give a secret away, and some do. Every slander has a sway of -25 and a later `id` than the town's opening stories, which is usually enough to spot one. That dealing the aims and playing a night let no more slip is only tested, by playing one season twice with a different plan, aim, confidence or slander for a rival. The other routes are only tested too, as is that each route passes on the real caller and request.
+Any of those may give a secret away, and some do. Every slander has a sway of -25 and a later `id` than the town's opening stories, which is usually enough to spot one. That dealing the aims and playing a night let no more slip is only tested.
 
-It's also proved that a host's desk has their plan and exactly the stories they've heard, that each invitation gets one letter, which thanks the host if and only if the guest came, and that a host's morning has all of their letters and no others. The letters' words are only tested.
-
-**Denouncing (10).** It's proved that:
-- Each denunciation in a night's plans gets one verdict, which is upheld if and only if that rival invented that story. The morning shows the verdicts that were recorded.
-- What a slander took from a guest is noted as they hear it, is just how far their opinion fell, and never changes.
-- The verdicts expose just the stories that were upheld. Each guest who had heard one gets back what was noted, once, though no opinion goes above 100. The coolings follow, by exactly the amounts above, and the verdicts move no other opinion.
-- An exposed story stays exposed, and reaches nobody new.
-- A judgment is recorded against its host that night, and a plan is refused if it denounces a story on that record, or confides or denounces an exposed one.
-
-That a judgment stays on the record, so that a host gets only one, is only tested. So are the order of the verdicts, which refusal a plan gets, and what the letters say of an exposure.
-
-**Inventing (11).** It's proved that no host ever has more slanders than their allowance, that their desk shows what's left, and that one starts only at a dinner that planned it and that its guest came to, with the planned subject and text and a sway of -25. That it does start then, that it's confided, and who wins when two hosts have the same one are only tested.
-
-**Nights and plans (7).** It's proved that a plan for tonight is accepted and saved as given unless it breaks one of the game's rules, and that a season is over after its last night. These are proved for every route and the clock, and are checked on every change too:
-- A season moves on one night at a time, and only together with that night's record, which is kept unchanged as long as the season.
-- Until night falls or the season is deleted, only its host makes, changes or cancels a plan.
-- Only players change a season whose night isn't due, and nobody swaps roles.
-
-**The narrator's powers.** It's proved, for every route, that only the narrator begins a season, and that until a night is due nobody else can bring it on, or change the town's guests, stories or opinions. It's also proved that leaving a season ends the leaver's part in it, and doesn't delete it while it has another player, unless the narrator leaves before it begins.
-
-**Closing an account (15).** It's proved that each step of the cleanup takes the member out of a season, and that it reports being done only when they're in none. No route or job edits more than one season in a change, so a step needs no more memory for a member of many. That the steps are all run within ten seconds, despite a crash, and that the member's plans go with them, are only tested. So is closing an account in 30 of the largest seasons with `STET_MEMORY=128M`, by slow/closing.stet, which is run by hand.
-
-**Winning.** It's proved that there are no winners until the season is over, and that they're then exactly the hosts whose aims are met. Whether an unmet aim is `near` or `distant`, that each aim can be won, and that the town can't be changed after the last night are only tested.
-
-**Signing up (8).** It's proved that the server takes `SIGN_UP_CODE` exactly as it's given and refuses one of under 12 characters, and that while it's set, `POST /join` signs up only a request that has that very text. No other route signs anyone up, and package.stet forbids the library's other ways to make an account. That the right code does get someone in, what a refusal says, that a short code leaves the data unopened, and that the code stays out of answers, the log and the data are only tested.
-
-**Hosts' scandals (9).** It's proved that as a season begins, each host is the subject of a scandal whose witness is a guest, and is at that moment neither discreet nor their friend. That the town always has such a guest, that any of them may be drawn, that a host has no second scandal, and that the witness does tell it at dinner are only tested.
-
-The limit of 50 seasons for each member is only checked, on every change. Whole nights are tested against a plain model of steps 1 to 6, slanders and verdicts. All else about the server is only tested: that joining a season takes its code, keeping one season's data from another's players, the clock, the request that closes an account, deleting a season with its last player, simultaneous requests, and surviving crashes and disk faults.
+The limit of 50 seasons for each member isn't proved, but is checked on every change. Whole nights are tested against a plain model of the six steps, slanders and verdicts. All else about the server, such as simultaneous requests, is only tested. To check it all, run `stet prove --thorough`, and then `stet test --thorough --scripts`.
